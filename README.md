@@ -1,0 +1,3 @@
+# What Your Gift Did
+
+An HTTP service that tells each giver which of the parish's work their gifts paid for.
