@@ -35,7 +35,9 @@ pub fn draw(wanted: Amount, offers: [Offer]) -> List<Portion> {
     invariant left == max(wanted - in_order[..done].sum(each => each.amount), 0)
     invariant every portion in portions { left == 0 or portion.taken == portion.offer.amount }
     invariant every j in 0..done {
-      every i in 0..j { portions[j].taken == 0 or portions[i].taken == portions[i].offer.amount }
+      every i in 0..j {
+        portions[j].taken == 0 or portions[i].taken == portions[i].offer.amount
+      }
     }
 
     taken = min(left, offer.amount)

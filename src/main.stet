@@ -9,11 +9,13 @@ import server/http
 import server/members
 import server/saved_state
 import ./accounts
+import ./people
 import ./purposes
 import ./state { database, treasurer_role }
 
 fn add_routes(edit router: http.Router<Text>) {
   accounts.add_routes(edit router)
+  people.add_routes(edit router)
   purposes.add_routes(edit router)
   router.health("/healthz", () => true)
 }
