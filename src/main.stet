@@ -9,6 +9,7 @@ import server/http
 import server/members
 import server/saved_state
 import ./accounts
+import ./gifts
 import ./people
 import ./purposes
 import ./state { database, treasurer_role }
@@ -17,6 +18,7 @@ fn add_routes(edit router: http.Router<Text>) {
   accounts.add_routes(edit router)
   people.add_routes(edit router)
   purposes.add_routes(edit router)
+  gifts.add_routes(edit router)
   router.health("/healthz", () => true)
 }
 

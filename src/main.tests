@@ -2,6 +2,7 @@
 import json
 import tasks
 import server/scenarios { Reply, TestClient, anonymous, as_user, day, kill, start, wait }
+import ./money { Money }
 
 with scenarios
 
@@ -30,6 +31,22 @@ data Parishioner { id: Text, client: TestClient }
 
 fn joined(treasurer: TestClient, name: Str) -> Parishioner {
   Parishioner { id: join(name, invite(treasurer, name)).text_at("id"), client: log_in(name) }
+}
+
+fn add_purpose(treasurer: TestClient, name: Str) -> Text {
+  treasurer.post("/purposes", json.object().put("name", name).finish()).text_at("id")
+}
+
+// A scene begins on 2027-03-01.
+fn record_gift(
+  treasurer: TestClient,
+  giver: Parishioner,
+  amount: Money,
+  purpose: Text? = none,
+  on: Str = "2027-02-01",
+) -> Text {
+  body = json.object().put("giver", giver.id).put("amount", amount).put("purpose", purpose)
+  treasurer.post("/gifts", body.put("received_on", on).finish()).text_at("id")
 }
 
 // ## People
@@ -128,5 +145,50 @@ test "the treasurer adds a purpose, whose name is still taken after a crash" {
     kill()
     start([])
     expect tess.post("/purposes", `{"name":"roof "}`).status() == 409
+  })
+}
+
+// ## Gifts
+
+test "a giver sees their own gifts, and the treasurer sees them all" {
+  with_server(() => {
+    tess = log_in("tess")
+    (ann, bo, roof) = (joined(tess, "ann"), joined(tess, "bo"), add_purpose(tess, "Roof"))
+    _ = record_gift(tess, ann, 100.5, roof)
+    _ = record_gift(tess, bo, 20)
+    expect tess.post("/gifts", `{"amount":3,"received_on":"2027-03-01"}`).status() == 201
+
+    own = ann.client.get("/my/gifts")
+    expect own.int_at("items.size") == 1 and own.text_at("items.0.purpose_name") == "Roof"
+    expect own.json_at("items.0.remaining") == "100.50"
+    expect ann.client.get("/gifts").status() == 403
+    expect tess.get("/gifts?giver={bo.id}").int_at("items.size") == 1
+
+    first = tess.get("/gifts?limit=2")
+    expect first.json_at("items.0.giver") == "null" and first.text_at("items.1.giver") == bo.id
+    last = tess.get("/gifts?limit=2&from={first.text_at("next")}")
+    expect last.text_at("items.0.giver") == ann.id and last.json_at("next") == "null"
+  })
+}
+
+test "a gift that can't be right is refused" {
+  with_server(() => {
+    tess = log_in("tess")
+    for body in [
+      `{"amount":0,"received_on":"2027-03-01"}`,
+      `{"amount":-1,"received_on":"2027-03-01"}`,
+      `{"amount":1.005,"received_on":"2027-03-01"}`,
+      `{"amount":1000000000.01,"received_on":"2027-03-01"}`,
+      `{"amount":1,"received_on":"2027-02-30"}`,
+      `{"amount":1,"received_on":"2027-03-03"}`,
+      `{"amount":1,"received_on":"2027-03-01","giver":"nobody"}`,
+      `{"amount":1,"received_on":"2027-03-01","purpose":"nothing"}`,
+      `{"amount":1,"received_on":"2027-03-01","purpose":""}`,
+      `{"amount":1,"received_on":"2027-03-01","spent":1}`,
+    ] {
+      expect tess.post("/gifts", body).status() == 400
+    }
+
+    expect tess.get("/gifts").int_at("items.size") == 0
   })
 }

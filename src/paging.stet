@@ -7,3 +7,7 @@ pub data Wanted is http.Query { from: Text = "", limit: PageSize = 50 }
 
 pub data Page<T> { items: List<T>, next: Text? }
 pub Page<T: Json> is Json { writes_null = true }
+
+pub fn Page.map<T, U: Owned>(self, convert: fn(T) -> U) -> Page<U> {
+  Page { items: @items.map(convert), next: @next }
+}

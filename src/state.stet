@@ -1,13 +1,29 @@
-// The stored data, and the rules that every change to it has to follow.
+// The stored data. books.stet changes it, rules.stet checks every change, and access.stet says who
+// may see and do what.
 //
-// The tables are private to this module, so a route reaches them only through its functions.
+// The tables are private to these four files, so a route reaches them only through their functions.
+part access, books, rules
+
 import error
+import json { Json }
+import time
 import unicode
+import server/http { SignedIn, Staff }
 import server/saved_state { Tx }
 import server/store
+import ./money { Amount, NewAmount }
+import ./paging { Page, Wanted }
 
-// The role that server/members keeps for a treasurer. Everyone else has 0.
-pub const treasurer_role = 1
+pub type State {
+  purposes: store.Table<Text, Purpose, store.InMemory, PurposeIndexes> = store.Table(),
+  gifts: store.Table<Text, Gift, store.InMemory, GiftIndexes> = store.Table(),
+}
+
+pub State is store.Tables
+
+pub const database = saved_state.Database<State>.new()
+
+// ## Purposes
 
 pub type PurposeName = Text
   where not unicode.trim(it).is_empty() and it.char_count() <= 80, "must have 1 to 80 characters"
@@ -23,37 +39,27 @@ PurposeIndexes is store.Indexes<Text, Purpose> {
   }
 }
 
-pub type State {
-  purposes: store.Table<Text, Purpose, store.InMemory, PurposeIndexes> = store.Table(),
+pub fn State.purpose_name(self, id: Str) -> Text {
+  @purposes.get(id)?.name else panic("a purpose is never removed")
 }
 
-pub State is store.Tables
+// ## Gifts
 
-pub const database = saved_state.Database<State>.new()
+// A gift with no `giver` is anonymous, and one with no `purpose` is general money.
+pub data Gift {
+  giver: Text?,
+  purpose: Text?,
+  received_on: time.Date,
+  amount: Amount,
+  spent: Amount = 0,
+} where spent <= amount
 
-pub State is saved_state.Stored {
-  keeps_members = true
+pub fn Gift.remaining(self) -> Amount { @amount - @spent }
 
-  // This runs after every change, whichever route made it. If a rule is broken, nothing is saved.
-  fn rules(before: State, after: State, edit tx: Tx) {
-    // A new table won't compile until it's listed here.
-    State { purposes } = after
-    is_treasurer = tx.role >= treasurer_role
+data GiftIndexes { giver: store.Index<Text> }
 
-    purposes_are_added =
-      purposes.all_changes(before.purposes, (_, was, _) => { is_treasurer and was is none })
-
-    tx.guard_rule("only the treasurer adds a purpose, and it never changes", purposes_are_added)
+GiftIndexes is store.Indexes<Text, Gift> {
+  fn add_keys(edit self, _id: Text, gift: Gift) {
+    if gift.giver is some(giver) { @giver.add(giver) }
   }
-}
-
-// Returns the new purpose's id.
-pub fn State.add_purpose(edit self, edit tx: Tx, purpose: Purpose) -> Text {
-  id = tx.new_id()
-  if @purposes.has_conflict(id, purpose) {
-    fail error.conflict("There's already a purpose with that name.", code: "taken")
-  }
-
-  @purposes.insert(id, purpose)
-  id
 }

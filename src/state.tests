@@ -1,9 +1,15 @@
 // These tests break each rule in `State.rules` on purpose. The routes never do, so nothing else
 // would notice if a rule were weakened or removed.
 
+fn gift_from(giver: Str, purpose: Text?) -> Gift {
+  Gift { giver, purpose, received_on: time.date(Moment.epoch()), amount: 100 }
+}
+
 fn sample() -> State {
   var state = State {}
   state.purposes.insert("roof", Purpose { name: "Roof" })
+  state.gifts.insert("for roof", gift_from("ann", some("roof")))
+  state.gifts.insert("general", gift_from("bo", none))
   state
 }
 
@@ -25,4 +31,19 @@ test "only the treasurer adds a purpose, and it never changes" {
   expect rule_broken_by("ann", state => state.purposes.put("bells", bells)) == rule
   expect rule_broken_by("tess", state => state.purposes.put("roof", bells)) == rule
   expect rule_broken_by("tess", state => state.purposes.remove("roof")) == rule
+}
+
+test "only the treasurer sets a gift's amount" {
+  rule = "only the treasurer sets a gift's amount"
+  (id, gift) = (each("general", "new"), Gift { ..gift_from("bo", none), amount: 5 })
+  expect rule_broken_by("tess", state => state.gifts.put(id, gift)) == ""
+  expect rule_broken_by("bo", state => state.gifts.put(id, gift)) == rule
+}
+
+test "a gift keeps its giver, purpose and date" {
+  rule = "a gift keeps its giver, purpose and date"
+  later = Gift { ..gift_from("bo", none), received_on: time.date(Moment.epoch() + 24h) }
+  changed = each(gift_from("ann", none), gift_from("bo", some("roof")), later)
+  expect rule_broken_by("tess", state => state.gifts.put("general", changed)) == rule
+  expect rule_broken_by("tess", state => state.gifts.remove("general")) == rule
 }

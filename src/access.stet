@@ -1,0 +1,31 @@
+// Who may see and do what. Only the server library can make a `SignedIn` or a `Staff`, so a route
+// can't ask as someone else. The only staff are the treasurers.
+part of state
+
+// The role that server/members keeps for a treasurer. Everyone else has 0.
+pub const treasurer_role = 1
+
+fn require_treasurer(tx: Tx) {
+  if tx.role < treasurer_role { fail error.forbidden() }
+}
+
+// ## Gifts
+
+pub fn State.own_gifts(self, caller: SignedIn<Text>, wanted: Wanted) -> Page<(Text, Gift)> {
+  claim every row in result.items { row.1.giver == some(caller.id) }
+
+  @gifts_from(caller.id, wanted)
+}
+
+// Everyone's gifts, or else one giver's.
+pub fn State.all_gifts(self, _: Staff<Text>, giver: Text?, wanted: Wanted) -> Page<(Text, Gift)> {
+  if giver is some(person) { return @gifts_from(person, wanted) }
+  page = @gifts.all().reversed().page(wanted.from, wanted.limit, (id, gift) => (id, gift))
+  Page { items: page.items, next: page.next }
+}
+
+fn State.gifts_from(self, giver: Str, wanted: Wanted) -> Page<(Text, Gift)> {
+  rows = @gifts.all_with_key(it => it.giver, giver).reversed()
+  page = rows.page(wanted.from, wanted.limit, (id, gift) => (id, gift))
+  Page { items: page.items, next: page.next }
+}

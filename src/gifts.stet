@@ -1,0 +1,66 @@
+// The routes for gifts. The treasurer records them and sees them all, and a giver sees their own.
+import json { Json }
+import time
+import server/http { Created, Reply, Request, Response, SignedIn, Staff }
+import server/verbs { Verbs }
+import ./money { Amount }
+import ./paging { Page, Wanted }
+import ./state { database, Gift, NewGift, State }
+
+pub fn add_routes(edit router: http.Router<Text>) {
+  router.write("POST /gifts", record)
+  router.read("GET /gifts", list_all)
+  router.read("GET /my/gifts", list_own)
+}
+
+data GiftReply {
+  id: Text,
+  giver: Text?,
+  purpose: Text?,
+  purpose_name: Text?,
+  received_on: time.Date,
+  amount: Amount,
+  spent: Amount,
+  remaining: Amount,
+}
+
+GiftReply is Json { writes_null = true }
+
+fn reply_for(state: State, id: Str, gift: Gift) -> GiftReply {
+  GiftReply {
+    id,
+    giver: gift.giver,
+    purpose: gift.purpose,
+    purpose_name: gift.purpose.map(purpose => state.purpose_name(purpose)),
+    received_on: gift.received_on,
+    amount: gift.amount,
+    spent: gift.spent,
+    remaining: gift.remaining(),
+  }
+}
+
+fn record(treasurer: Staff<Text>, request: Request, new: NewGift) -> Response {
+  database.write(request, treasurer, (state, tx) => {
+    (id, gift) = state.record_gift(edit tx, new)
+    Created(reply_for(state, id, gift)).respond()
+  })
+}
+
+data Filter is http.Query { giver: Text? }
+
+fn list_all(
+  treasurer: Staff<Text>,
+  request: Request,
+  only: Filter,
+  wanted: Wanted,
+) -> Page<GiftReply> {
+  database.read(request, state => {
+    state.all_gifts(treasurer, only.giver, wanted).map(((id, gift)) => reply_for(state, id, gift))
+  })
+}
+
+fn list_own(caller: SignedIn<Text>, request: Request, wanted: Wanted) -> Page<GiftReply> {
+  database.read(request, state => {
+    state.own_gifts(caller, wanted).map(((id, gift)) => reply_for(state, id, gift))
+  })
+}
