@@ -9,6 +9,26 @@ fn require_treasurer(tx: Tx) {
   if tx.role < treasurer_role { fail error.forbidden() }
 }
 
+// ## Purposes
+
+// Every parishioner may see these.
+pub fn State.list_purposes(self, wanted: Wanted) -> Page<(Text, Purpose)> {
+  page = @purposes.all().page(wanted.from, wanted.limit, (id, purpose) => (id, purpose))
+  Page { items: page.items, next: page.next }
+}
+
+pub fn State.leaders_of(
+  self,
+  _: Staff<Text>,
+  purpose: Str,
+  wanted: Wanted,
+) -> Page<(Text, Leader)> {
+  if not @purposes.has(purpose) { fail error.not_found() }
+  rows = @leaders.all().under(purpose)
+  page = rows.page(wanted.from, wanted.limit, ((_, person), leader) => (person, leader))
+  Page { items: page.items, next: page.next }
+}
+
 // ## Gifts
 
 pub fn State.own_gifts(self, caller: SignedIn<Text>, wanted: Wanted) -> Page<(Text, Gift)> {

@@ -1,6 +1,8 @@
 // The changes to the parish's books.
 part of state
 
+// ## Purposes
+
 // Returns the new purpose's id.
 pub fn State.add_purpose(edit self, edit tx: Tx, purpose: Purpose) -> Text {
   require_treasurer(tx)
@@ -11,6 +13,20 @@ pub fn State.add_purpose(edit self, edit tx: Tx, purpose: Purpose) -> Text {
 
   @purposes.insert(id, purpose)
   id
+}
+
+pub fn State.appoint_leader(edit self, tx: Tx, purpose: Str, person: Str) {
+  require_treasurer(tx)
+  if not @purposes.has(purpose) or tx.members.get(person) is none { fail error.not_found() }
+  if not @leaders.has((purpose, person)) {
+    @leaders.insert((purpose, person), Leader { since: tx.now })
+  }
+}
+
+pub fn State.dismiss_leader(edit self, tx: Tx, purpose: Str, person: Str) {
+  require_treasurer(tx)
+  if not @leaders.has((purpose, person)) { fail error.not_found() }
+  @leaders.remove((purpose, person))
 }
 
 // ## Gifts

@@ -148,6 +148,25 @@ test "the treasurer adds a purpose, whose name is still taken after a crash" {
   })
 }
 
+test "the treasurer appoints and dismisses a purpose's leaders" {
+  with_server(() => {
+    tess = log_in("tess")
+    (lee, roof) = (joined(tess, "lee"), add_purpose(tess, "Roof"))
+    expect lee.client.get("/purposes").text_at("items.0.name") == "Roof"
+
+    seat = "/purposes/{roof}/leaders/{lee.id}"
+    expect lee.client.put(seat, "").status() == 403
+    expect tess.put("/purposes/{roof}/leaders/nobody", "").status() == 404
+    expect tess.put("/purposes/nothing/leaders/{lee.id}", "").status() == 404
+    for _ in 0..2 { expect tess.put(seat, "").status() == 204 }
+    expect tess.get("/purposes/{roof}/leaders").text_at("items.0.person") == lee.id
+
+    expect tess.delete(seat).status() == 204
+    expect tess.delete(seat).status() == 404
+    expect tess.get("/purposes/{roof}/leaders").int_at("items.size") == 0
+  })
+}
+
 // ## Gifts
 
 test "a giver sees their own gifts, and the treasurer sees them all" {

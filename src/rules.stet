@@ -7,13 +7,16 @@ pub State is saved_state.Stored {
 
   fn rules(before: State, after: State, edit tx: Tx) {
     // A new table won't compile until it's listed here.
-    State { purposes, gifts } = after
+    State { purposes, leaders, gifts } = after
     is_treasurer = tx.role >= treasurer_role
 
     purposes_are_added =
       purposes.all_changes(before.purposes, (_, was, _) => { is_treasurer and was is none })
 
     tx.guard_rule("only the treasurer adds a purpose, and it never changes", purposes_are_added)
+
+    treasurer_appoints = leaders.all_changes(before.leaders, (_, _, _) => is_treasurer)
+    tx.guard_rule("only the treasurer appoints or dismisses a leader", treasurer_appoints)
 
     treasurer_records = gifts.all_changes(before.gifts, (_, was, now) => {
       is_treasurer or was?.amount == now?.amount

@@ -16,6 +16,7 @@ import ./paging { Page, Wanted }
 
 pub type State {
   purposes: store.Table<Text, Purpose, store.InMemory, PurposeIndexes> = store.Table(),
+  leaders: store.Table<(Text, Text), Leader> = store.Table(),  // by purpose and person
   gifts: store.Table<Text, Gift, store.InMemory, GiftIndexes> = store.Table(),
 }
 
@@ -42,6 +43,9 @@ PurposeIndexes is store.Indexes<Text, Purpose> {
 pub fn State.purpose_name(self, id: Str) -> Text {
   @purposes.get(id)?.name else panic("a purpose is never removed")
 }
+
+// Someone who leads a purpose's committee, and so may post its expenses.
+pub data Leader { since: Moment }
 
 // ## Gifts
 

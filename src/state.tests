@@ -8,6 +8,7 @@ fn gift_from(giver: Str, purpose: Text?) -> Gift {
 fn sample() -> State {
   var state = State {}
   state.purposes.insert("roof", Purpose { name: "Roof" })
+  state.leaders.insert(("roof", "lee"), Leader { since: Moment.epoch() })
   state.gifts.insert("for roof", gift_from("ann", some("roof")))
   state.gifts.insert("general", gift_from("bo", none))
   state
@@ -31,6 +32,14 @@ test "only the treasurer adds a purpose, and it never changes" {
   expect rule_broken_by("ann", state => state.purposes.put("bells", bells)) == rule
   expect rule_broken_by("tess", state => state.purposes.put("roof", bells)) == rule
   expect rule_broken_by("tess", state => state.purposes.remove("roof")) == rule
+}
+
+test "only the treasurer appoints or dismisses a leader" {
+  rule = "only the treasurer appoints or dismisses a leader"
+  leader = Leader { since: Moment.epoch() }
+  expect rule_broken_by("tess", state => state.leaders.put(("roof", "ann"), leader)) == ""
+  expect rule_broken_by("lee", state => state.leaders.put(("roof", "ann"), leader)) == rule
+  expect rule_broken_by("ann", state => state.leaders.remove(("roof", "lee"))) == rule
 }
 
 test "only the treasurer sets a gift's amount" {
