@@ -9,6 +9,13 @@ fn require_treasurer(tx: Tx) {
   if tx.role < treasurer_role { fail error.forbidden() }
 }
 
+// The treasurer may do all that a leader may.
+fn State.require_leader(self, person: Str, role: Int, purpose: Str) {
+  if role < treasurer_role and not @leaders.has((purpose, person)) {
+    fail error.forbidden("Only this purpose's leaders may do that.", code: "not_a_leader")
+  }
+}
+
 // ## Purposes
 
 // Every parishioner may see these.
@@ -47,5 +54,28 @@ pub fn State.all_gifts(self, _: Staff<Text>, giver: Text?, wanted: Wanted) -> Pa
 fn State.gifts_from(self, giver: Str, wanted: Wanted) -> Page<(Text, Gift)> {
   rows = @gifts.all_with_key(it => it.giver, giver).reversed()
   page = rows.page(wanted.from, wanted.limit, (id, gift) => (id, gift))
+  Page { items: page.items, next: page.next }
+}
+
+// ## Expenses
+
+pub fn State.expenses_for(
+  self,
+  caller: SignedIn<Text>,
+  purpose: Str,
+  wanted: Wanted,
+) -> Page<(Text, Expense)> {
+  if not @purposes.has(purpose) { fail error.not_found() }
+  @require_leader(caller.id, caller.role, purpose)
+  rows = @expenses.all_with_key(it => it.purpose, purpose).reversed()
+  page = rows.page(wanted.from, wanted.limit, (id, expense) => (id, expense))
+  Page { items: page.items, next: page.next }
+}
+
+// Leaders are givers too, so not even they see who paid for an expense.
+pub fn State.shares_of(self, _: Staff<Text>, expense: Str, wanted: Wanted) -> Page<(Share, Gift)> {
+  if not @expenses.has(expense) { fail error.not_found() }
+  rows = @shares.all().under(expense)
+  page = rows.page(wanted.from, wanted.limit, (_, share) => (share, @gift(share.gift)))
   Page { items: page.items, next: page.next }
 }

@@ -54,3 +54,77 @@ pub fn State.record_gift(edit self, edit tx: Tx, new: NewGift) -> (Text, Gift) {
   @gifts.insert(id, gift)
   (id, gift)
 }
+
+// ## Expenses
+
+pub fn State.post_expense(
+  edit self,
+  edit tx: Tx,
+  purpose: Str,
+  news: News,
+  amount: NewAmount,
+) -> (Text, Expense) {
+  if not @purposes.has(purpose) { fail error.not_found() }
+  @require_leader(tx.user_id, tx.role, purpose)
+  id = tx.new_id()
+  @expenses.insert(id, Expense {
+    purpose,
+    news,
+    amount: 0,
+    posted_by: tx.user_id,
+    posted_at: tx.now,
+  })
+
+  if @pay_toward(id, amount) < amount { fail not_enough_money() }
+  (id, @expense(id))
+}
+
+fn not_enough_money() -> error.Error {
+  error.conflict("The gifts that may pay for this don't cover it.", code: "not_enough_money")
+}
+
+// Adds `wanted` to an expense from the gifts that may pay for it, or all that they have if that's
+// less. Returns how much it added.
+fn State.pay_toward(edit self, expense_id: Str, wanted: Amount) -> Money {
+  portions = allocation.draw(wanted, @offers_for(@expense(expense_id).purpose, wanted))
+  for portion in portions { @change_share(expense_id, portion.offer.gift, portion.taken) }
+  portions.sum(portion => portion.taken)
+}
+
+// Finds the gifts that are next in line to pay for a purpose, and stops once they cover `wanted`.
+fn State.offers_for(self, purpose: Str, wanted: Amount) -> List<Offer> {
+  var offers = List<Offer>(), found: Money = 0
+  for fund in [purpose, general_fund] {
+    for row in @gifts.all_by(it => it.unspent).under(fund) {
+      if found >= wanted { return offers }
+      gift = row.value()
+      offers.push(offer_from(row.key(), gift, gift.remaining()))
+      found += gift.remaining()
+    }
+  }
+
+  offers
+}
+
+fn offer_from(id: Str, gift: Gift, amount: Amount) -> Offer {
+  Offer { gift: id, is_reserved: gift.purpose is not none, received_on: gift.received_on, amount }
+}
+
+// This is the only place where money moves. A share, its gift's spending and its expense's amount
+// change together, so they always agree.
+fn State.change_share(edit self, expense_id: Str, gift_id: Str, change: Money) {
+  if change == 0 { return }
+  var gift = @gift(gift_id), expense = @expense(expense_id)
+  gift.spent += change
+  expense.amount += change
+  @gifts.put(gift_id, gift)
+  @expenses.put(expense_id, expense)
+
+  key = (expense_id, gift_id)
+  amount = (@shares.get(key)?.amount else 0) + change
+  if amount == 0 {
+    @shares.remove(key)
+  } else {
+    @shares.put(key, Share { expense: expense_id, gift: gift_id, amount })
+  }
+}

@@ -9,6 +9,7 @@ import server/http
 import server/members
 import server/saved_state
 import ./accounts
+import ./expenses
 import ./gifts
 import ./people
 import ./purposes
@@ -19,6 +20,7 @@ fn add_routes(edit router: http.Router<Text>) {
   people.add_routes(edit router)
   purposes.add_routes(edit router)
   gifts.add_routes(edit router)
+  expenses.add_routes(edit router)
   router.health("/healthz", () => true)
 }
 

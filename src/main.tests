@@ -49,6 +49,39 @@ fn record_gift(
   treasurer.post("/gifts", body.put("received_on", on).finish()).text_at("id")
 }
 
+fn spend(leader: TestClient, purpose: Str, amount: Money, news: Str = "New slates") -> Reply {
+  body = json.object().put("news", news).put("amount", amount)
+  leader.post("/purposes/{purpose}/expenses", body.finish())
+}
+
+// Lee leads the roof's committee, and the organ has no leader.
+data Parish {
+  tess: TestClient,
+  ann: Parishioner,
+  bo: Parishioner,
+  lee: Parishioner,
+  roof: Text,
+  organ: Text,
+}
+
+fn set_up_parish() -> Parish {
+  tess = log_in("tess")
+  (ann, bo, lee) = (joined(tess, "ann"), joined(tess, "bo"), joined(tess, "lee"))
+  (roof, organ) = (add_purpose(tess, "Roof"), add_purpose(tess, "Organ"))
+  expect tess.put("/purposes/{roof}/leaders/{lee.id}", "").status() == 204
+  Parish { tess, ann, bo, lee, roof, organ }
+}
+
+// One field of each item on a page, as JSON.
+fn column(page: Reply, field: Str) -> Text {
+  List.filled_by(page.int_at("items.size"), i => page.json_at("items.{i}.{field}")).join(" ")
+}
+
+// An expense's shares, in the order that their gifts were recorded.
+fn shares_of(treasurer: TestClient, expense: Str) -> Text {
+  column(treasurer.get("/expenses/{expense}/shares"), "amount")
+}
+
 // ## People
 
 test "someone joins with the treasurer's code, which works once and for a week" {
@@ -209,5 +242,66 @@ test "a gift that can't be right is refused" {
     }
 
     expect tess.get("/gifts").int_at("items.size") == 0
+  })
+}
+
+// ## Expenses
+
+test "an expense takes reserved money first, then general money, and the oldest of each first" {
+  with_server(() => {
+    Parish { tess, ann, bo, lee, roof, organ } = set_up_parish()
+    _ = record_gift(tess, ann, 500, organ, on: "2027-01-01")
+    _ = record_gift(tess, ann, 70, on: "2027-01-03")
+    _ = record_gift(tess, bo, 10, on: "2027-01-02")
+    _ = record_gift(tess, bo, 30, roof, on: "2027-02-02")
+    _ = record_gift(tess, ann, 20, roof, on: "2027-02-01")
+
+    expect shares_of(tess, spend(lee.client, roof, 25.01).text_at("id")) == "5.01 20.00"
+    expect shares_of(tess, spend(lee.client, roof, 40).text_at("id")) == "5.01 10.00 24.99"
+    expect column(tess.get("/gifts"), "remaining") == "0.00 0.00 0.00 64.99 500.00"
+    expect column(lee.client.get("/purposes/{roof}/expenses"), "amount") == "40.00 25.01"
+  })
+}
+
+test "an expense that's a cent more than the suitable gifts is refused, and takes nothing" {
+  with_server(() => {
+    Parish { tess, ann, lee, roof, organ, .. } = set_up_parish()
+    _ = record_gift(tess, ann, 500, organ)
+    _ = record_gift(tess, ann, 10)
+    refusal = spend(lee.client, roof, 10.01)
+    expect refusal.status() == 409 and refusal.contains("not_enough_money")
+    expect spend(lee.client, roof, 10).status() == 201
+  })
+}
+
+test "only a purpose's leaders and the treasurer post or list its expenses" {
+  with_server(() => {
+    Parish { tess, ann, lee, roof, organ, .. } = set_up_parish()
+    _ = record_gift(tess, ann, 10)
+    expect spend(ann.client, roof, 1).status() == 403
+    expect ann.client.get("/purposes/{roof}/expenses").status() == 403
+    expect spend(lee.client, organ, 1).status() == 403
+    expect spend(tess, organ, 1).status() == 201
+    expect spend(tess, "nothing", 1).status() == 404
+    expect spend(tess, roof, 0).status() == 400
+
+    expense = spend(lee.client, roof, 1).text_at("id")
+    expect lee.client.get("/expenses/{expense}/shares").status() == 403
+    expect tess.delete("/purposes/{roof}/leaders/{lee.id}").status() == 204
+    expect spend(lee.client, roof, 1).status() == 403
+  })
+}
+
+test "when two expenses want the same money at once, only one gets it" {
+  with_server(() => {
+    Parish { tess, ann, lee, roof, organ, .. } = set_up_parish()
+    _ = record_gift(tess, ann, 100)
+    statuses = simulate(only: [], () => tasks.map_index(2, i => {
+      reply = if i == 0 { spend(lee.client, roof, 60) } else { spend(tess, organ, 60) }
+      reply.status()
+    }))
+
+    expect statuses.has(201) and statuses.has(409)
+    expect column(ann.client.get("/my/gifts"), "remaining") == "40.00"
   })
 }

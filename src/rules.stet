@@ -7,7 +7,7 @@ pub State is saved_state.Stored {
 
   fn rules(before: State, after: State, edit tx: Tx) {
     // A new table won't compile until it's listed here.
-    State { purposes, leaders, gifts } = after
+    State { purposes, leaders, gifts, expenses, shares } = after
     is_treasurer = tx.role >= treasurer_role
 
     purposes_are_added =
@@ -33,5 +33,46 @@ pub State is saved_state.Stored {
     })
 
     tx.guard_rule("a gift keeps its giver, purpose and date", gifts_keep_terms)
+
+    leaders_spend = expenses.all_changes(before.expenses, (_, was, now) => {
+      now is some(expense)
+        and (was is none or was?.purpose == expense.purpose)
+        and (is_treasurer or before.leaders.has((expense.purpose, tx.user_id)))
+    })
+
+    tx.guard_rule("an expense keeps its purpose, and only its leaders change it", leaders_spend)
+
+    shares_add_up = shares.totals_match(
+      before.shares,
+      key: share => share.expense,
+      amount: share => share.amount.units,
+      totals: expenses,
+      totals_before: before.expenses,
+      total: expense => expense.amount.units,
+    )
+
+    tx.guard_rule("an expense's shares add up to it", shares_add_up)
+
+    // Gift's own `where` keeps what's spent within its amount.
+    spending_adds_up = shares.totals_match(
+      before.shares,
+      key: share => share.gift,
+      amount: share => share.amount.units,
+      totals: gifts,
+      totals_before: before.gifts,
+      total: gift => gift.spent.units,
+    )
+
+    tx.guard_rule("a gift's shares add up to what's spent of it", spending_adds_up)
+
+    purposes_are_kept = shares.all_changes(before.shares, (key, _, now) => {
+      share = now else return true
+      key == (share.expense, share.gift)
+        and gifts.get(share.gift) is some(gift)
+        and expenses.get(share.expense) is some(expense)
+        and (gift.purpose is none or gift.purpose == some(expense.purpose))
+    })
+
+    tx.guard_rule("a reserved gift pays only for its purpose", purposes_are_kept)
   }
 }

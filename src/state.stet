@@ -11,13 +11,16 @@ import unicode
 import server/http { SignedIn, Staff }
 import server/saved_state { Tx }
 import server/store
-import ./money { Amount, NewAmount }
+import ./allocation { Offer }
+import ./money { Amount, Money, NewAmount }
 import ./paging { Page, Wanted }
 
 pub type State {
   purposes: store.Table<Text, Purpose, store.InMemory, PurposeIndexes> = store.Table(),
   leaders: store.Table<(Text, Text), Leader> = store.Table(),  // by purpose and person
   gifts: store.Table<Text, Gift, store.InMemory, GiftIndexes> = store.Table(),
+  expenses: store.Table<Text, Expense, store.InMemory, ExpenseIndexes> = store.Table(),
+  shares: store.Table<(Text, Text), Share> = store.Table(),  // by expense and gift
 }
 
 pub State is store.Tables
@@ -60,10 +63,42 @@ pub data Gift {
 
 pub fn Gift.remaining(self) -> Amount { @amount - @spent }
 
-data GiftIndexes { giver: store.Index<Text> }
+// A fund is the gifts that are reserved for one purpose, and has that purpose's id, or else it's
+// the general money.
+const general_fund = ""
+
+// `unspent` has the gifts that have money left, by fund, and in the order that they're to be spent.
+data GiftIndexes { giver: store.Index<Text>, unspent: store.Index<(Text, time.Date)> }
 
 GiftIndexes is store.Indexes<Text, Gift> {
   fn add_keys(edit self, _id: Text, gift: Gift) {
     if gift.giver is some(giver) { @giver.add(giver) }
+    if gift.spent < gift.amount {
+      @unspent.add((gift.purpose else general_fund, gift.received_on))
+    }
   }
 }
+
+fn State.gift(self, id: Str) -> Gift { @gifts.get(id) else panic("a gift is never removed") }
+
+// ## Expenses
+
+pub type News = Text
+  where not unicode.trim(it).is_empty() and it.char_count() <= 4_000,
+    "must have 1 to 4000 characters"
+
+pub data Expense { purpose: Text, news: News, amount: Amount, posted_by: Text, posted_at: Moment }
+
+data ExpenseIndexes { purpose: store.Index<Text> }
+
+ExpenseIndexes is store.Indexes<Text, Expense> {
+  fn add_keys(edit self, _id: Text, expense: Expense) { @purpose.add(expense.purpose) }
+}
+
+fn State.expense(self, id: Str) -> Expense {
+  @expenses.get(id) else panic("an expense is never removed")
+}
+
+// What one gift pays toward one expense. It repeats its key, because the rules that add shares up
+// are only given the row.
+pub data Share { expense: Text, gift: Text, amount: NewAmount }

@@ -11,6 +11,18 @@ fn sample() -> State {
   state.leaders.insert(("roof", "lee"), Leader { since: Moment.epoch() })
   state.gifts.insert("for roof", gift_from("ann", some("roof")))
   state.gifts.insert("general", gift_from("bo", none))
+  for purpose in ["roof", "organ"] {
+    expense = Expense {
+      purpose,
+      news: "Work",
+      amount: 0,
+      posted_by: "tess",
+      posted_at: Moment.epoch(),
+    }
+
+    state.expenses.insert("{purpose} work", expense)
+  }
+
   state
 }
 
@@ -55,4 +67,35 @@ test "a gift keeps its giver, purpose and date" {
   changed = each(gift_from("ann", none), gift_from("bo", some("roof")), later)
   expect rule_broken_by("tess", state => state.gifts.put("general", changed)) == rule
   expect rule_broken_by("tess", state => state.gifts.remove("general")) == rule
+}
+
+test "an expense keeps its purpose, and only its leaders change it" {
+  rule = "an expense keeps its purpose, and only its leaders change it"
+  expect rule_broken_by("lee", state => state.change_share("roof work", "general", 5)) == ""
+  expect rule_broken_by("lee", state => state.change_share("organ work", "general", 5)) == rule
+  expect rule_broken_by("ann", state => state.change_share("roof work", "general", 5)) == rule
+  expect rule_broken_by("tess", state => state.expenses.remove("roof work")) == rule
+  expect rule_broken_by("tess", state => {
+    _ = state.expenses.update("roof work", expense => { expense.purpose = "organ" })
+  }) == rule
+}
+
+test "an expense's shares add up to it" {
+  expect rule_broken_by("tess", state => {
+    state.change_share("roof work", "general", 5)
+    _ = state.expenses.update("roof work", expense => { expense.amount = each(4.99, 5.01) })
+  }) == "an expense's shares add up to it"
+}
+
+test "a gift's shares add up to what's spent of it" {
+  expect rule_broken_by("tess", state => {
+    state.change_share("roof work", "general", 5)
+    _ = state.gifts.update("general", gift => { gift.spent = each(4.99, 5.01) })
+  }) == "a gift's shares add up to what's spent of it"
+}
+
+test "a reserved gift pays only for its purpose" {
+  rule = "a reserved gift pays only for its purpose"
+  expect rule_broken_by("tess", state => state.change_share("roof work", "for roof", 5)) == ""
+  expect rule_broken_by("tess", state => state.change_share("organ work", "for roof", 5)) == rule
 }
