@@ -79,3 +79,22 @@ pub fn State.shares_of(self, _: Staff<Text>, expense: Str, wanted: Wanted) -> Pa
   page = rows.page(wanted.from, wanted.limit, (_, share) => (share, @gift(share.gift)))
   Page { items: page.items, next: page.next }
 }
+
+// ## Feeds
+
+// The caller's updates, newest first, each with its id and the expense that it's about.
+pub fn State.own_feed(
+  self,
+  caller: SignedIn<Text>,
+  wanted: Wanted,
+) -> Page<(Text, Update, Expense)> {
+  claim every item in result.items { @updates.row((caller.id, item.0)) == some(item.1) }
+
+  rows = @updates.all().under(caller.id).reversed()
+  page = rows.page(
+    wanted.from,
+    wanted.limit,
+    ((_, id), update) => (id, update, @expense(update.expense)),
+  )
+  Page { items: page.items, next: page.next }
+}

@@ -10,6 +10,7 @@ import server/members
 import server/saved_state
 import ./accounts
 import ./expenses
+import ./feed
 import ./gifts
 import ./people
 import ./purposes
@@ -21,6 +22,7 @@ fn add_routes(edit router: http.Router<Text>) {
   purposes.add_routes(edit router)
   gifts.add_routes(edit router)
   expenses.add_routes(edit router)
+  feed.add_routes(edit router)
   router.health("/healthz", () => true)
 }
 

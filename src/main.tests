@@ -82,6 +82,8 @@ fn shares_of(treasurer: TestClient, expense: Str) -> Text {
   column(treasurer.get("/expenses/{expense}/shares"), "amount")
 }
 
+fn feed_of(giver: Parishioner) -> Reply { giver.client.get("/my/feed") }
+
 // ## People
 
 test "someone joins with the treasurer's code, which works once and for a week" {
@@ -303,5 +305,33 @@ test "when two expenses want the same money at once, only one gets it" {
 
     expect statuses.has(201) and statuses.has(409)
     expect column(ann.client.get("/my/gifts"), "remaining") == "40.00"
+  })
+}
+
+// ## Feeds
+
+test "each giver who paid gets one update, with their share and what's left of their gifts" {
+  with_server(() => {
+    Parish { tess, ann, bo, lee, roof, .. } = set_up_parish()
+    _ = record_gift(tess, ann, 20, roof)
+    _ = record_gift(tess, bo, 30, roof)
+    expect tess.post("/gifts", `{"amount":3,"received_on":"2027-01-01"}`).status() == 201
+    _ = record_gift(tess, ann, 100)
+    _ = record_gift(tess, lee, 100)
+    _ = spend(lee.client, roof, 60.5, "The north side is dry")
+
+    feed = feed_of(ann)
+    expect feed.int_at("items.size") == 1 and feed.text_at("items.0.reason") == "posted"
+    expect feed.text_at("items.0.news") == "The north side is dry"
+    expect feed.text_at("items.0.purpose_name") == "Roof"
+    expect column(feed, "expense_amount") == "60.50" and column(feed, "share") == "27.50"
+    expect column(feed, "gifts.0.share") == "20.00" and column(feed, "gifts.0.remaining") == "0.00"
+    expect column(feed, "gifts.1.share") == "7.50" and column(feed, "gifts.1.remaining") == "92.50"
+    expect not feed.contains(bo.id) and not feed.contains(lee.id)
+    expect column(feed_of(bo), "share") == "30.00"
+    expect column(feed_of(lee), "share") == ""
+
+    _ = spend(lee.client, roof, 1)
+    expect column(feed_of(ann), "share") == "1.00 27.50"
   })
 }

@@ -5,9 +5,13 @@ part of state
 pub State is saved_state.Stored {
   keeps_members = true
 
+  fn add_to_change(before: State, edit after: State, edit tx: Tx) {
+    after.send_updates(before, edit tx)
+  }
+
   fn rules(before: State, after: State, edit tx: Tx) {
     // A new table won't compile until it's listed here.
-    State { purposes, leaders, gifts, expenses, shares } = after
+    State { purposes, leaders, gifts, expenses, shares, updates } = after
     is_treasurer = tx.role >= treasurer_role
 
     purposes_are_added =
@@ -74,5 +78,21 @@ pub State is saved_state.Stored {
     })
 
     tx.guard_rule("a reserved gift pays only for its purpose", purposes_are_kept)
+
+    givers_are_told = shares.all_changes(before.shares, ((expense, gift), _, _) => {
+      giver = gifts.get(gift)?.giver else return true
+      updates.count_by(it => it.giver_and_expense, (giver, expense))
+        > before.updates.count_by(it => it.giver_and_expense, (giver, expense))
+    })
+
+    tx.guard_rule("a giver whose share changes gets an update", givers_are_told)
+
+    feeds_are_private = updates.all_changes(before.updates, ((giver, _), was, now) => {
+      was is none
+        and now is some(update)
+        and update.gifts.all(line => gifts.get(line.gift)?.giver == some(giver))
+    })
+
+    tx.guard_rule("an update is only about its giver's gifts, and never changes", feeds_are_private)
   }
 }

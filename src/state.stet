@@ -1,8 +1,8 @@
-// The stored data. books.stet changes it, rules.stet checks every change, and access.stet says who
-// may see and do what.
+// The stored data. books.stet changes it, updates.stet tells the givers, rules.stet checks every
+// change, and access.stet says who may see and do what.
 //
-// The tables are private to these four files, so a route reaches them only through their functions.
-part access, books, rules
+// The tables are private to these five files, so a route reaches them only through their functions.
+part access, books, rules, updates
 
 import error
 import json { Json }
@@ -21,6 +21,9 @@ pub type State {
   gifts: store.Table<Text, Gift, store.InMemory, GiftIndexes> = store.Table(),
   expenses: store.Table<Text, Expense, store.InMemory, ExpenseIndexes> = store.Table(),
   shares: store.Table<(Text, Text), Share> = store.Table(),  // by expense and gift
+
+  // By giver and id.
+  updates: store.Table<(Text, Text), Update, store.InMemory, UpdateIndexes> = store.Table(),
 }
 
 pub State is store.Tables
@@ -102,3 +105,30 @@ fn State.expense(self, id: Str) -> Expense {
 // What one gift pays toward one expense. It repeats its key, because the rules that add shares up
 // are only given the row.
 pub data Share { expense: Text, gift: Text, amount: NewAmount }
+
+// ## Updates
+
+// Why a giver's share changed.
+pub type Reason = posted | corrected
+
+// One entry in a giver's feed, with the amounts as they were at the time. `share` is what all of
+// their gifts pay toward the expense, and `gifts` has those whose part in it changed.
+pub data Update {
+  at: Moment,
+  reason: Reason,
+  expense: Text,
+  expense_amount: Amount,
+  previous_share: Amount,
+  share: Amount,
+  gifts: List<GiftLine>,
+}
+
+pub data GiftLine { gift: Text, previous_share: Amount, share: Amount, remaining: Amount }
+
+data UpdateIndexes { giver_and_expense: store.Index<(Text, Text)> }
+
+UpdateIndexes is store.Indexes<(Text, Text), Update> {
+  fn add_keys(edit self, key: (Text, Text), update: Update) {
+    @giver_and_expense.add((key.0, update.expense))
+  }
+}

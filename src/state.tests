@@ -5,6 +5,18 @@ fn gift_from(giver: Str, purpose: Text?) -> Gift {
   Gift { giver, purpose, received_on: time.date(Moment.epoch()), amount: 100 }
 }
 
+fn update_about(gift: Str) -> Update {
+  Update {
+    at: Moment.epoch(),
+    reason: :corrected,
+    expense: "roof work",
+    expense_amount: 0,
+    previous_share: 5,
+    share: 0,
+    gifts: [GiftLine { gift, previous_share: 5, share: 0, remaining: 100 }],
+  }
+}
+
 fn sample() -> State {
   var state = State {}
   state.purposes.insert("roof", Purpose { name: "Roof" })
@@ -23,6 +35,7 @@ fn sample() -> State {
     state.expenses.insert("{purpose} work", expense)
   }
 
+  state.updates.insert(("bo", "1"), update_about("general"))
   state
 }
 
@@ -98,4 +111,23 @@ test "a reserved gift pays only for its purpose" {
   rule = "a reserved gift pays only for its purpose"
   expect rule_broken_by("tess", state => state.change_share("roof work", "for roof", 5)) == ""
   expect rule_broken_by("tess", state => state.change_share("organ work", "for roof", 5)) == rule
+}
+
+// `run_rules` sends the updates too, so the only way to break this rule is to take one away.
+test "a giver whose share changes gets an update" {
+  expect rule_broken_by("tess", state => {
+    state.change_share("roof work", "general", 5)
+    state.updates.remove(("bo", "1"))
+  }) == "a giver whose share changes gets an update"
+}
+
+test "an update is only about its giver's gifts, and never changes" {
+  rule = "an update is only about its giver's gifts, and never changes"
+  (to_ann, to_bo) = (update_about("for roof"), update_about("general"))
+  expect rule_broken_by("tess", state => state.updates.put(("ann", "2"), to_ann)) == ""
+  expect rule_broken_by("tess", state => state.updates.put(("ann", "2"), to_bo)) == rule
+  expect rule_broken_by("tess", state => state.updates.remove(("bo", "1"))) == rule
+
+  edited = Update { ..to_bo, share: 1 }
+  expect rule_broken_by("tess", state => state.updates.put(("bo", "1"), edited)) == rule
 }

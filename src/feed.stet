@@ -1,0 +1,40 @@
+// The route for a giver's feed. It names nobody, not even who posted the news, since they may be a
+// giver too.
+import json { Json }
+import server/http { Request, SignedIn }
+import server/verbs { Verbs }
+import ./money { Amount }
+import ./paging { Page, Wanted }
+import ./state { database, GiftLine, Reason }
+
+pub fn add_routes(edit router: http.Router<Text>) { router.read("GET /my/feed", list) }
+
+data UpdateReply is Json {
+  id: Text,
+  at: Moment,
+  reason: Reason,
+  expense: Text,
+  purpose_name: Text,
+  news: Text,
+  expense_amount: Amount,
+  previous_share: Amount,
+  share: Amount,
+  gifts: List<GiftLine>,
+}
+
+fn list(caller: SignedIn<Text>, request: Request, wanted: Wanted) -> Page<UpdateReply> {
+  database.read(request, state => {
+    state.own_feed(caller, wanted).map(((id, update, expense)) => UpdateReply {
+      id,
+      at: update.at,
+      reason: update.reason,
+      expense: update.expense,
+      purpose_name: state.purpose_name(expense.purpose),
+      news: expense.news,
+      expense_amount: update.expense_amount,
+      previous_share: update.previous_share,
+      share: update.share,
+      gifts: update.gifts,
+    })
+  })
+}
