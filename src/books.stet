@@ -79,6 +79,31 @@ pub fn State.post_expense(
   (id, @expense(id))
 }
 
+// A correction moves only the difference. So raising an expense lowers nobody's share, and lowering
+// it raises nobody's.
+pub fn State.correct_expense(edit self, tx: Tx, id: Str, amount: Amount) -> Expense {
+  expense = error.found(@expenses.get(id))
+  @require_leader(tx.user_id, tx.role, expense.purpose)
+  if amount < expense.amount {
+    @cut_down(id, amount)
+  } else {
+    extra = amount - expense.amount
+    if @pay_toward(id, extra) < extra { fail not_enough_money() }
+  }
+
+  @expense(id)
+}
+
+// Draws the lower amount from the expense's own shares, and gives the rest back. So general money
+// goes back before reserved money, and newer gifts before older ones.
+fn State.cut_down(edit self, expense_id: Str, amount: Amount) {
+  shares = @shares.all().under(expense_id).values()
+  offers = shares.map(share => offer_from(share.gift, @gift(share.gift), share.amount))
+  for portion in allocation.draw(amount, offers) {
+    @change_share(expense_id, portion.offer.gift, portion.taken - portion.offer.amount)
+  }
+}
+
 fn not_enough_money() -> error.Error {
   error.conflict("The gifts that may pay for this don't cover it.", code: "not_enough_money")
 }

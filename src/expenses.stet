@@ -2,13 +2,14 @@
 import json { Json }
 import server/http { Created, Reply, Request, Response, SignedIn, Staff }
 import server/verbs { Verbs }
-import ./money { Amount, NewAmount }
+import ./money { Amount, Correction, NewAmount }
 import ./paging { Page, Wanted }
 import ./state { database, Expense, News }
 
 pub fn add_routes(edit router: http.Router<Text>) {
   router.write("POST /purposes/:id/expenses", post)
   router.read("GET /purposes/:id/expenses", list)
+  router.write("PATCH /expenses/:id", correct)
   router.read("GET /expenses/:id/shares", list_shares)
 }
 
@@ -38,6 +39,12 @@ fn post(caller: SignedIn<Text>, request: Request, id: Str, new: NewExpense) -> R
 fn list(caller: SignedIn<Text>, request: Request, id: Str, wanted: Wanted) -> Page<ExpenseReply> {
   database.read(request, state => {
     state.expenses_for(caller, id, wanted).map(row => reply_for(row.0, row.1))
+  })
+}
+
+fn correct(caller: SignedIn<Text>, request: Request, id: Str, correction: Correction) -> Response {
+  database.write(request, caller, (state, tx) => {
+    http.json_of(200, reply_for(id, state.correct_expense(tx, id, correction.amount)))
   })
 }
 

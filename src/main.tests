@@ -54,6 +54,10 @@ fn spend(leader: TestClient, purpose: Str, amount: Money, news: Str = "New slate
   leader.post("/purposes/{purpose}/expenses", body.finish())
 }
 
+fn correct(client: TestClient, path: Str, amount: Money) -> Reply {
+  client.patch(path, json.object().put("amount", amount).finish())
+}
+
 // Lee leads the roof's committee, and the organ has no leader.
 data Parish {
   tess: TestClient,
@@ -333,5 +337,51 @@ test "each giver who paid gets one update, with their share and what's left of t
 
     _ = spend(lee.client, roof, 1)
     expect column(feed_of(ann), "share") == "1.00 27.50"
+  })
+}
+
+// ## Corrections
+
+test "lowering an expense gives back general money first, and tells only those whose share changed" {
+  with_server(() => {
+    Parish { tess, ann, bo, lee, roof, .. } = set_up_parish()
+    _ = record_gift(tess, bo, 50, on: "2027-01-01")
+    _ = record_gift(tess, lee, 50, on: "2027-01-02")
+    _ = record_gift(tess, ann, 50, roof)
+    expense = spend(lee.client, roof, 120).text_at("id")
+
+    expect correct(lee.client, "/expenses/{expense}", 90).json_at("amount") == "90.00"
+    expect shares_of(tess, expense) == "40.00 50.00"
+    expect column(feed_of(ann), "share") == "50.00"
+    expect column(feed_of(lee), "share") == "0.00 20.00"
+
+    feed = feed_of(bo)
+    expect feed.text_at("items.0.reason") == "corrected"
+    expect column(feed, "previous_share") == "50.00 0.00" and column(feed, "share") == "40.00 50.00"
+    expect column(feed, "gifts.0.remaining") == "10.00 0.00"
+
+    expect correct(lee.client, "/expenses/{expense}", 0).status() == 200
+    expect column(tess.get("/gifts"), "remaining") == "50.00 50.00 50.00"
+  })
+}
+
+test "raising an expense draws the difference, and the same amount again tells nobody" {
+  with_server(() => {
+    Parish { tess, ann, bo, lee, roof, .. } = set_up_parish()
+    _ = record_gift(tess, ann, 50)
+    expense = spend(lee.client, roof, 20).text_at("id")
+    _ = record_gift(tess, bo, 5, roof)
+
+    for _ in 0..2 {
+      expect correct(lee.client, "/expenses/{expense}", 24).status() == 200
+    }
+
+    expect column(feed_of(ann), "share") == "20.00" and column(feed_of(bo), "share") == "4.00"
+
+    expect correct(lee.client, "/expenses/{expense}", 55.01).status() == 409
+    expect correct(lee.client, "/expenses/{expense}", -1).status() == 400
+    expect correct(ann.client, "/expenses/{expense}", 1).status() == 403
+    expect correct(tess, "/expenses/nothing", 1).status() == 404
+    expect shares_of(tess, expense) == "20.00 4.00"
   })
 }
