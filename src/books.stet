@@ -55,6 +55,34 @@ pub fn State.record_gift(edit self, edit tx: Tx, new: NewGift) -> (Text, Gift) {
   (id, gift)
 }
 
+// If more of the gift has been spent than it now comes to, other gifts take over the difference.
+pub fn State.correct_gift(edit self, tx: Tx, id: Str, amount: Amount) -> Gift {
+  require_treasurer(tx)
+  if not @gifts.has(id) { fail error.not_found() }
+  if @gift(id).spent > amount { @relieve(id, amount) }
+
+  var gift = @gift(id)
+  if gift.spent > amount { fail not_enough_money() }
+  gift.amount = amount
+  @gifts.put(id, gift)
+  gift
+}
+
+// Moves a gift's shares to other gifts, latest expense first, until no more than `limit` of it is
+// spent. What no other gift can pay stays where it is.
+fn State.relieve(edit self, gift_id: Str, limit: Amount) {
+  for share in @shares.all_with_key(it => it.gift, gift_id).reversed().values() {
+    excess = @gift(gift_id).spent - limit
+    if excess <= 0 { return }
+
+    // Taking it all out first keeps the expense within an Amount's range.
+    wanted = min(excess, share.amount)
+    @change_share(share.expense, gift_id, -wanted)
+    moved = @pay_toward(share.expense, wanted, without: gift_id)
+    @change_share(share.expense, gift_id, wanted - moved)
+  }
+}
+
 // ## Expenses
 
 pub fn State.post_expense(
@@ -109,19 +137,20 @@ fn not_enough_money() -> error.Error {
 }
 
 // Adds `wanted` to an expense from the gifts that may pay for it, or all that they have if that's
-// less. Returns how much it added.
-fn State.pay_toward(edit self, expense_id: Str, wanted: Amount) -> Money {
-  portions = allocation.draw(wanted, @offers_for(@expense(expense_id).purpose, wanted))
+// less. Returns how much it added. The gift `without` is passed over.
+fn State.pay_toward(edit self, expense_id: Str, wanted: Amount, without: Text? = none) -> Money {
+  portions = allocation.draw(wanted, @offers_for(@expense(expense_id).purpose, wanted, without))
   for portion in portions { @change_share(expense_id, portion.offer.gift, portion.taken) }
   portions.sum(portion => portion.taken)
 }
 
 // Finds the gifts that are next in line to pay for a purpose, and stops once they cover `wanted`.
-fn State.offers_for(self, purpose: Str, wanted: Amount) -> List<Offer> {
+fn State.offers_for(self, purpose: Str, wanted: Amount, without: Text?) -> List<Offer> {
   var offers = List<Offer>(), found: Money = 0
   for fund in [purpose, general_fund] {
     for row in @gifts.all_by(it => it.unspent).under(fund) {
       if found >= wanted { return offers }
+      if without == some(row.key()) { continue }
       gift = row.value()
       offers.push(offer_from(row.key(), gift, gift.remaining()))
       found += gift.remaining()

@@ -3,12 +3,13 @@ import json { Json }
 import time
 import server/http { Created, Reply, Request, Response, SignedIn, Staff }
 import server/verbs { Verbs }
-import ./money { Amount }
+import ./money { Amount, Correction }
 import ./paging { Page, Wanted }
 import ./state { database, Gift, NewGift, State }
 
 pub fn add_routes(edit router: http.Router<Text>) {
   router.write("POST /gifts", record)
+  router.write("PATCH /gifts/:id", correct)
   router.read("GET /gifts", list_all)
   router.read("GET /my/gifts", list_own)
 }
@@ -43,6 +44,13 @@ fn record(treasurer: Staff<Text>, request: Request, new: NewGift) -> Response {
   database.write(request, treasurer, (state, tx) => {
     (id, gift) = state.record_gift(edit tx, new)
     Created(reply_for(state, id, gift)).respond()
+  })
+}
+
+fn correct(treasurer: Staff<Text>, request: Request, id: Str, correction: Correction) -> Response {
+  database.write(request, treasurer, (state, tx) => {
+    gift = state.correct_gift(tx, id, correction.amount)
+    http.json_of(200, reply_for(state, id, gift))
   })
 }
 

@@ -385,3 +385,51 @@ test "raising an expense draws the difference, and the same amount again tells n
     expect shares_of(tess, expense) == "20.00 4.00"
   })
 }
+
+test "when a spent gift is lowered, the next gifts take over, and both givers are told" {
+  with_server(() => {
+    Parish { tess, ann, bo, lee, roof, .. } = set_up_parish()
+    gift = record_gift(tess, ann, 100, roof)
+    _ = record_gift(tess, bo, 50)
+    first = spend(lee.client, roof, 40).text_at("id")
+    second = spend(lee.client, roof, 20).text_at("id")
+
+    expect correct(tess, "/gifts/{gift}", 60).json_at("remaining") == "0.00"
+    expect column(feed_of(ann), "share") == "20.00 40.00"
+
+    expect correct(tess, "/gifts/{gift}", 9.99).status() == 409
+    expect correct(ann.client, "/gifts/{gift}", 1000).status() == 403
+    expect correct(tess, "/gifts/nothing", 1).status() == 404
+
+    expect correct(tess, "/gifts/{gift}", 30).json_at("spent") == "30.00"
+    expect shares_of(tess, first) == "30.00 10.00" and shares_of(tess, second) == "20.00"
+    expect column(feed_of(ann), "share") == "0.00 30.00 20.00 40.00"
+    expect column(feed_of(bo), "share") == "20.00 10.00"
+    expect column(feed_of(bo), "reason") == `"reassigned" "reassigned"`
+  })
+}
+
+test "a lowered gift keeps the share that nothing else may pay, and gives up an earlier one" {
+  with_server(() => {
+    Parish { tess, ann, bo, roof, organ, .. } = set_up_parish()
+    gift = record_gift(tess, ann, 20)
+    (for_roof, for_organ) = (spend(tess, roof, 10), spend(tess, organ, 10))
+    _ = record_gift(tess, bo, 99, roof)
+
+    expect correct(tess, "/gifts/{gift}", 14).status() == 200
+    expect shares_of(tess, for_roof.text_at("id")) == "4.00 6.00"
+    expect shares_of(tess, for_organ.text_at("id")) == "10.00"
+    expect column(feed_of(ann), "share") == "4.00 10.00 10.00"
+  })
+}
+
+test "the largest gift can be canceled after it has paid for the largest expense" {
+  with_server(() => {
+    Parish { tess, ann, bo, roof, .. } = set_up_parish()
+    gift = record_gift(tess, ann, 1_000_000_000)
+    _ = record_gift(tess, bo, 1_000_000_000)
+    _ = spend(tess, roof, 1_000_000_000)
+    expect correct(tess, "/gifts/{gift}", 0).status() == 200
+    expect column(feed_of(bo), "share") == "1000000000.00"
+  })
+}

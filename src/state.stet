@@ -20,7 +20,9 @@ pub type State {
   leaders: store.Table<(Text, Text), Leader> = store.Table(),  // by purpose and person
   gifts: store.Table<Text, Gift, store.InMemory, GiftIndexes> = store.Table(),
   expenses: store.Table<Text, Expense, store.InMemory, ExpenseIndexes> = store.Table(),
-  shares: store.Table<(Text, Text), Share> = store.Table(),  // by expense and gift
+
+  // By expense and gift.
+  shares: store.Table<(Text, Text), Share, store.InMemory, ShareIndexes> = store.Table(),
 
   // By giver and id.
   updates: store.Table<(Text, Text), Update, store.InMemory, UpdateIndexes> = store.Table(),
@@ -106,10 +108,17 @@ fn State.expense(self, id: Str) -> Expense {
 // are only given the row.
 pub data Share { expense: Text, gift: Text, amount: NewAmount }
 
+data ShareIndexes { gift: store.Index<Text> }
+
+ShareIndexes is store.Indexes<(Text, Text), Share> {
+  fn add_keys(edit self, _key: (Text, Text), share: Share) { @gift.add(share.gift) }
+}
+
 // ## Updates
 
-// Why a giver's share changed.
-pub type Reason = posted | corrected
+// Why a giver's share changed. It's `reassigned` if the expense is the same, but a gift that paid
+// for it was lowered.
+pub type Reason = posted | corrected | reassigned
 
 // One entry in a giver's feed, with the amounts as they were at the time. `share` is what all of
 // their gifts pay toward the expense, and `gifts` has those whose part in it changed.

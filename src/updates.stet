@@ -10,7 +10,7 @@ fn State.send_updates(edit self, before: State, edit tx: Tx) {
       share = shares.get(giver) else 0
       update = Update {
         at: tx.now,
-        reason: if before.expenses.has(expense_id) { :corrected } else { :posted },
+        reason: reason_for(before.expenses.get(expense_id)?.amount, expense_amount),
         expense: expense_id,
         expense_amount,
         previous_share: share - lines.sum(line => line.share - line.previous_share),
@@ -23,22 +23,28 @@ fn State.send_updates(edit self, before: State, edit tx: Tx) {
   }
 }
 
-// A line for each share that has changed, by expense and then by giver.
-fn State.changed_shares(self, before: State) -> Map<Text, Map<Text, List<GiftLine>>> {
-  var changes = Map<Text, Map<Text, List<GiftLine>>>()
-  _ = @shares.all_changes(before.shares, ((expense_id, gift_id), was, now) => {
-    gift = @gift(gift_id)
-    giver = gift.giver else return true
-    line = GiftLine {
-      gift: gift_id,
-      previous_share: was?.amount else 0,
-      share: now?.amount else 0,
-      remaining: gift.remaining(),
-    }
+fn reason_for(previous_amount: Amount?, amount: Amount) -> Reason {
+  if previous_amount is none { return :posted }
+  if previous_amount == some(amount) { :reassigned } else { :corrected }
+}
 
-    changes.get_or_insert(expense_id, Map()).get_or_insert(giver, []).push(line)
+// A line for each share that has changed, by expense and then by giver. Expenses and lines are in
+// the order of their ids.
+fn State.changed_shares(self, before: State) -> Map<Text, Map<Text, List<GiftLine>>> {
+  var edits = List<((Text, Text), Amount, Amount)>()
+  _ = @shares.all_changes(before.shares, (key, was, now) => {
+    edits.push((key, was?.amount else 0, now?.amount else 0))
     true
   })
+
+  edits.sort()
+  var changes = Map<Text, Map<Text, List<GiftLine>>>()
+  for ((expense_id, gift_id), previous_share, share) in edits {
+    gift = @gift(gift_id)
+    giver = gift.giver else continue
+    line = GiftLine { gift: gift_id, previous_share, share, remaining: gift.remaining() }
+    changes.get_or_insert(expense_id, Map()).get_or_insert(giver, []).push(line)
+  }
 
   changes
 }
