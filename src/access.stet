@@ -98,3 +98,23 @@ pub fn State.own_feed(
   )
   Page { items: page.items, next: page.next }
 }
+
+// ## Totals
+
+// Every parishioner may see these. They leave out how many gifts there are, since a total of one
+// gift would be known to be somebody's amount.
+pub data FundTotals is Json { given: Money, remaining: Money }
+
+pub fn State.general_totals(self) -> FundTotals { @fund_totals(general_fund) }
+
+pub fn State.fund_totals(self, fund: Str) -> FundTotals {
+  FundTotals {
+    given: Money.units(@gifts.sum_by(it => it.given, fund)),
+    remaining: Money.units(@gifts.sum_by(it => it.remaining, fund)),
+  }
+}
+
+// This counts general money as well as reserved.
+pub fn State.spent_on(self, purpose: Str) -> Money {
+  Money.units(@expenses.sum_by(it => it.purpose, purpose))
+}

@@ -433,3 +433,25 @@ test "the largest gift can be canceled after it has paid for the largest expense
     expect column(feed_of(bo), "share") == "1000000000.00"
   })
 }
+
+// ## Totals
+
+test "a parishioner who gave nothing sees the totals, and they follow corrections" {
+  with_server(() => {
+    Parish { tess, ann, lee, roof, organ, .. } = set_up_parish()
+    _ = record_gift(tess, ann, 30, roof)
+    _ = record_gift(tess, ann, 7, organ)
+    gift = record_gift(tess, ann, 1000)
+    expense = spend(lee.client, roof, 500).text_at("id")
+    _ = correct(tess, "/expenses/{expense}", 50)
+    _ = correct(tess, "/gifts/{gift}", 100)
+
+    cy = joined(tess, "cy").client
+    purposes = cy.get("/purposes")
+    expect column(purposes, "spent") == "50.00 0.00"
+    expect column(purposes, "reserved.given") == "30.00 7.00"
+    expect column(purposes, "reserved.remaining") == "0.00 7.00"
+    expect cy.get("/general").body == `{"given":100.00,"remaining":80.00}`
+    expect anonymous().get("/general").status() == 401
+  })
+}

@@ -1,32 +1,42 @@
-// The routes for purposes, and for the leaders of their committees.
+// The routes for purposes, their totals and their committees' leaders.
 import json { Json }
 import server/http { Created, Reply, Request, Response, SignedIn, Staff }
 import server/verbs { Verbs }
+import ./money { Money }
 import ./paging { Page, Wanted }
-import ./state { database, Purpose, PurposeName }
+import ./state { database, FundTotals, Purpose, PurposeName, State }
 
 pub fn add_routes(edit router: http.Router<Text>) {
   router.write("POST /purposes", add)
   router.read("GET /purposes", list)
+  router.read("GET /general", show_general)
   router.read("GET /purposes/:id/leaders", list_leaders)
   router.write("PUT /purposes/:id/leaders/:person", appoint_leader)
   router.write("DELETE /purposes/:id/leaders/:person", dismiss_leader)
 }
 
 data NewPurpose is Json { name: PurposeName }
-data PurposeReply is Json { id: Text, name: Text }
+data PurposeReply is Json { id: Text, name: Text, spent: Money, reserved: FundTotals }
+
+fn reply_for(state: State, id: Str, name: Str) -> PurposeReply {
+  PurposeReply { id, name, spent: state.spent_on(id), reserved: state.fund_totals(id) }
+}
 
 fn add(treasurer: Staff<Text>, request: Request, new: NewPurpose) -> Response {
   database.write(request, treasurer, (state, tx) => {
     id = state.add_purpose(edit tx, Purpose { name: new.name })
-    Created(PurposeReply { id, name: new.name }).respond()
+    Created(reply_for(state, id, new.name)).respond()
   })
 }
 
 fn list(_: SignedIn<Text>, request: Request, wanted: Wanted) -> Page<PurposeReply> {
   database.read(request, state => {
-    state.list_purposes(wanted).map(((id, purpose)) => PurposeReply { id, name: purpose.name })
+    state.list_purposes(wanted).map(((id, purpose)) => reply_for(state, id, purpose.name))
   })
+}
+
+fn show_general(_: SignedIn<Text>, request: Request) -> FundTotals {
+  database.read(request, state => state.general_totals())
 }
 
 // ## Leaders

@@ -73,13 +73,23 @@ pub fn Gift.remaining(self) -> Amount { @amount - @spent }
 const general_fund = ""
 
 // `unspent` has the gifts that have money left, by fund, and in the order that they're to be spent.
-data GiftIndexes { giver: store.Index<Text>, unspent: store.Index<(Text, time.Date)> }
+// `given` and `remaining` keep each fund's totals, in cents.
+data GiftIndexes {
+  giver: store.Index<Text>,
+  unspent: store.Index<(Text, time.Date)>,
+  given: store.Index<Text>,
+  remaining: store.Index<Text>,
+}
 
 GiftIndexes is store.Indexes<Text, Gift> {
   fn add_keys(edit self, _id: Text, gift: Gift) {
     if gift.giver is some(giver) { @giver.add(giver) }
-    if gift.spent < gift.amount {
-      @unspent.add((gift.purpose else general_fund, gift.received_on))
+
+    fund = gift.purpose else general_fund
+    @given.add_amount(fund, gift.amount.units)
+    if gift.remaining() > 0 {
+      @unspent.add((fund, gift.received_on))
+      @remaining.add_amount(fund, gift.remaining().units)
     }
   }
 }
@@ -94,10 +104,13 @@ pub type News = Text
 
 pub data Expense { purpose: Text, news: News, amount: Amount, posted_by: Text, posted_at: Moment }
 
+// This also keeps each purpose's total, in cents.
 data ExpenseIndexes { purpose: store.Index<Text> }
 
 ExpenseIndexes is store.Indexes<Text, Expense> {
-  fn add_keys(edit self, _id: Text, expense: Expense) { @purpose.add(expense.purpose) }
+  fn add_keys(edit self, _id: Text, expense: Expense) {
+    @purpose.add_amount(expense.purpose, expense.amount.units)
+  }
 }
 
 fn State.expense(self, id: Str) -> Expense {
