@@ -4,13 +4,15 @@ import server/http { Created, Reply, Request, Response, SignedIn, Staff }
 import server/verbs { Verbs }
 import ./money { Amount, Correction, NewAmount }
 import ./paging { Page, Wanted }
-import ./state { database, Expense, News }
+import ./state { database, Expense, long_change, News }
 
 pub fn add_routes(edit router: http.Router<Text>) {
-  router.write("POST /purposes/:id/expenses", post)
   router.read("GET /purposes/:id/expenses", list)
-  router.write("PATCH /expenses/:id", correct)
   router.read("GET /expenses/:id/shares", list_shares)
+  router.with(long_change, group => {
+    group.write("POST /purposes/:id/expenses", post)
+    group.write("PATCH /expenses/:id", correct)
+  })
 }
 
 data ExpenseReply is Json {

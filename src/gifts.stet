@@ -5,11 +5,11 @@ import server/http { Created, Reply, Request, Response, SignedIn, Staff }
 import server/verbs { Verbs }
 import ./money { Amount, Correction }
 import ./paging { Page, Wanted }
-import ./state { database, Gift, NewGift, State }
+import ./state { database, Gift, long_change, NewGift, State }
 
 pub fn add_routes(edit router: http.Router<Text>) {
   router.write("POST /gifts", record)
-  router.write("PATCH /gifts/:id", correct)
+  router.with(long_change, group => group.write("PATCH /gifts/:id", correct))
   router.read("GET /gifts", list_all)
   router.read("GET /my/gifts", list_own)
 }

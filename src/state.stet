@@ -32,6 +32,10 @@ pub State is store.Tables
 
 pub const database = saved_state.Database<State>.new()
 
+// For the routes that move money. One roof may take years of weekly gifts, and all of its shares
+// are saved in one change.
+pub const long_change = http.Options { cpu: 20s }
+
 // ## Purposes
 
 pub type PurposeName = Text

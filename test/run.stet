@@ -3,11 +3,22 @@
 import exec
 import json { Json }
 import settings
+import tasks
 import web
+
+type Money = Decimal(2)
 
 data Login is Json { name: Text, password: Text }
 data Session is Json { token: Text }
 data Added is Json { id: Text }
+data NewPerson is Json { name: Text }
+data Invited is Json { id: Text, code: Text }
+data Join is Json { code: Text, password: Text }
+data NewGift is Json { giver: Text, amount: Money, received_on: Text }
+data Change is Json { news: Text? = none, amount: Money }
+data Update { news: Text, share: Money }
+data Feed is Json { items: List<Update> }
+data Totals is Json { remaining: Money }
 
 const password = "a long password"
 
@@ -16,7 +27,7 @@ fn start() -> exec.Child {
   program = settings.program("PROGRAM") else panic("PROGRAM isn't set")
   options = exec.Start {
     output: :pipe,
-    error: :inherit,
+    error: :discard,
     env: [
       exec.Variable { name: "TREASURER_NAME", value: "tess" },
       exec.Variable { name: "TREASURER_PASSWORD", value: password },
@@ -35,10 +46,56 @@ fn log_in(url: Url, name: Str) -> web.Client {
   web.Client { site: web.site(url), auth: web.bearer_from_secret(copy session.token, url) }
 }
 
+fn invite(tess: web.Client, name: Str) -> Invited {
+  tess.post_json<Invited>("/people", json.encode(NewPerson { name }))
+}
+
+fn record_gift(tess: web.Client, giver: Str, amount: Money) -> Text {
+  gift = NewGift { giver, amount, received_on: "2026-01-04" }
+  tess.post_json<Added>("/gifts", json.encode(gift)).id
+}
+
+// Sends a change that may take seconds, and returns the id of what it changed.
+fn change(tess: web.Client, method: Str, path: Url, body: Change) -> Text {
+  started = Clock.monotonic()
+  request = web.Request { method, body: :json(json.encode(body)), timeout: 30s }
+  id = json.decode<Added>(tess.request(path, request).body).id
+  Log.line("{method} of {body.amount} took {Clock.monotonic() - started}")
+  id
+}
+
+fn check(holds: Bool, what: Str) {
+  if not holds { panic("wrong: {what}") }
+}
+
 fn main() {
   url = settings.url("URL") else panic("URL isn't set")
-  server = start()
+  var server = start()
   tess = log_in(url, "tess")
-  _ = tess.post_json<Added>("/purposes", `{"name":"Roof"}`)
-  if exec.stop(server, :term, 10s) is not :exited(0) { panic("the server didn't stop cleanly") }
+  roof = tess.post_json<Added>("/purposes", `{"name":"Roof"}`).id
+  expenses: Url = "/purposes/{roof}/expenses"
+  givers = List.filled_by(500, i => invite(tess, "giver {i}"))
+  _ = tess.post_json<Added>("/join", json.encode(Join { code: givers[0].code, password }))
+
+  // One gift pays for 5,000 expenses, and is canceled once the small ones have come.
+  bequest = record_gift(tess, givers[1].id, 5_000)
+  _ = tasks.map_index(5_000, 64, _ => {
+    tess.post_json<Added>(expenses, json.encode(Change { news: "A slate", amount: 1 }))
+  })
+
+  // One expense takes 100,000 gifts, which is four years of weekly giving by 500 people.
+  _ = tasks.map_index(100_000, 64, i => record_gift(tess, givers[i % 500].id, 10))
+  news = "⛪".repeat(4_000)
+  expense = change(tess, "POST", expenses, Change { news, amount: 1_000_000 })
+
+  // It's really on the disk.
+  _ = exec.stop(server, :kill, 0s)
+  server = start()
+  feed = log_in(url, "giver 0").get_json<Feed>("/my/feed")
+  check(feed.items == [Update { news, share: 2_000 }], "the first giver's feed")
+
+  _ = change(tess, "PATCH", "/expenses/{expense}", Change { amount: 0 })
+  _ = change(tess, "PATCH", "/gifts/{bequest}", Change { amount: 0 })
+  check(tess.get_json<Totals>("/general").remaining == 995_000, "what remains")
+  check(exec.stop(server, :term, 10s) is :exited(0), "how the server stopped")
 }
