@@ -2,6 +2,7 @@
 import json
 import tasks
 import server/scenarios { Reply, TestClient, anonymous, as_user, day, kill, start, wait }
+import ./model { Books }
 import ./money { Money }
 
 with scenarios
@@ -453,5 +454,128 @@ test "a parishioner who gave nothing sees the totals, and they follow correction
     expect column(purposes, "reserved.remaining") == "0.00 7.00"
     expect cy.get("/general").body == `{"given":100.00,"remaining":80.00}`
     expect anonymous().get("/general").status() == 401
+  })
+}
+
+// ## Against the model
+
+// With so few values, steps often meet on the same giver, purpose, day or gift.
+type Two = Int where 0 <= it <= 1
+type Few = Int where 0 <= it <= 5
+type Cents = Int where 0 <= it <= 12
+
+type Step =
+  | give(giver: Two, purpose: Two?, day: Two, cents: Cents)
+  | post(purpose: Two, cents: Few)
+  | correct_expense(which: Few, cents: Cents)
+  | correct_gift(which: Few, cents: Few)
+
+// The model, and the server's ids for its gifts and expenses.
+data Trial {
+  tess: TestClient,
+  givers: List<Parishioner>,
+  purposes: List<Text>,
+  books: Books = Books {},
+  gifts: List<Text> = [],
+  expenses: List<Text> = [],
+  feeds: List<List<Text>> = [[], []],
+}
+
+// Takes the step on the server and in the model, which have to agree on whether it's refused.
+fn Trial.take_step(edit self, step: Step) {
+  var books = copy @books
+  (is_done, reply) = match step {
+    :give(giver, purpose, on, cents) => {
+      @books.gifts.push(model.Gift { giver, purpose, day: on, cents: cents + 1 })
+      (amount, purpose_id) = (Money.units(cents + 1), purpose.map(at => copy @purposes[at]))
+      @gifts.push(record_gift(@tess, @givers[giver], amount, purpose_id, "2027-01-1{on}"))
+      return
+    }
+    :post(purpose, cents) => {
+      books.expenses.push(model.Expense { purpose })
+      posted = spend(@tess, @purposes[purpose], Money.units(cents + 1))
+      if posted.status() == 201 { @expenses.push(posted.text_at("id")) }
+      (books.set_expense(books.expenses.size - 1, cents + 1), posted)
+    }
+    :correct_expense(which, cents) => {
+      if @expenses.is_empty() { return }
+      at = which % @expenses.size
+      (
+        books.set_expense(at, cents),
+        correct(@tess, "/expenses/{@expenses[at]}", Money.units(cents)),
+      )
+    }
+    :correct_gift(which, cents) => {
+      if @gifts.is_empty() { return }
+      at = which % @gifts.size
+      (books.set_gift(at, cents), correct(@tess, "/gifts/{@gifts[at]}", Money.units(cents)))
+    }
+  }
+
+  if not is_done {
+    expect reply.status() == 409
+    return
+  }
+
+  expect reply.status() == if step is :post(_, _) { 201 } else { 200 }
+  @add_expected_updates(books)
+  @books = books
+}
+
+fn Trial.add_expected_updates(edit self, after: Books) {
+  for giver in 0..2 {
+    for expense in 0..after.expenses.size {
+      var lines = "", previous_total = 0, total = 0
+      for gift in 0..after.gifts.size {
+        if after.gifts[gift].giver != giver { continue }
+        (previous, share) = (@books.share(expense, gift), after.share(expense, gift))
+        previous_total += previous
+        total += share
+        if previous != share {
+          lines.add(" {@gifts[gift]} {previous}>{share} {after.remaining(gift)}")
+        }
+      }
+
+      if lines.is_empty() { continue }
+      whole = after.expenses[expense].paid_by.size
+      @feeds[giver].push("{@expenses[expense]} {previous_total}>{total} of {whole}{lines}")
+    }
+  }
+}
+
+data SeenUpdate {
+  expense: Text,
+  expense_amount: Money,
+  previous_share: Money,
+  share: Money,
+  gifts: List<state.GiftLine>,
+}
+
+data SeenFeed is json.Json { items: List<SeenUpdate> }
+
+fn SeenUpdate.summary(self) -> Text {
+  lines = @gifts.map(line => {
+    " {line.gift} {line.previous_share.units}>{line.share.units} {line.remaining.units}"
+  })
+
+  "{@expense} {@previous_share.units}>{@share.units} of {@expense_amount.units}{lines.join("")}"
+}
+
+// The feeds record every change to every share, so they're all that has to be compared.
+test "the givers' feeds agree with a model that hands out a cent at a time" (steps: [Step; 40]) {
+  set_time_limit(5m)
+  with_server(() => {
+    tess = log_in("tess")
+    var trial = Trial {
+      tess,
+      givers: [joined(tess, "ann"), joined(tess, "bo")],
+      purposes: [add_purpose(tess, "Roof"), add_purpose(tess, "Organ")],
+    }
+
+    for step in steps { trial.take_step(step) }
+    for at, giver in trial.givers {
+      feed = json.decode<SeenFeed>(giver.client.get("/my/feed?limit=200").body)
+      expect feed.items.reversed().map(update => update.summary()) == trial.feeds[at]
+    }
   })
 }

@@ -1,0 +1,58 @@
+// A slow, plain version of the books, which hands out one cent at a time. It shares no code with
+// the server. Givers, purposes, gifts and expenses are all numbers.
+
+pub data Gift { giver: Int, purpose: Int?, day: Int, cents: Int }
+
+// `paid_by` has the gift that paid each cent.
+pub data Expense { purpose: Int, paid_by: List<Int> = [] }
+
+// A method that returns false was refused, and its books are to be thrown away.
+pub data Books { gifts: List<Gift> = [], expenses: List<Expense> = [] }
+
+pub fn Books.share(self, expense: Int, gift: Int) -> Int {
+  (@expenses.get(expense) else return 0).paid_by.count(payer => payer == gift)
+}
+
+pub fn Books.remaining(self, gift: Int) -> Int {
+  @gifts[gift].cents - @expenses.sum(expense => expense.paid_by.count(payer => payer == gift))
+}
+
+// The lower this is, the sooner the gift is spent.
+fn Books.turn(self, gift: Int) -> (Int, Int, Int) {
+  (if @gifts[gift].purpose is none { 1 } else { 0 }, @gifts[gift].day, gift)
+}
+
+fn Books.next_payer(self, purpose: Int) -> Int? {
+  suitable = List.filled_by(@gifts.size, gift => gift).filter(gift => {
+    @remaining(gift) > 0 and (@gifts[gift].purpose else purpose) == purpose
+  })
+
+  try suitable.min_by(gift => @turn(gift))
+}
+
+pub fn Books.set_expense(edit self, expense: Int, cents: Int) -> Bool {
+  while @expenses[expense].paid_by.size < cents {
+    payer = @next_payer(@expenses[expense].purpose) else return false
+    @expenses[expense].paid_by.push(payer)
+  }
+
+  while @expenses[expense].paid_by.size > cents {
+    last = @expenses[expense].paid_by.find_max_by(gift => @turn(gift)) else panic("it has a cent")
+    _ = @expenses[expense].paid_by.remove(last)
+  }
+
+  true
+}
+
+pub fn Books.set_gift(edit self, gift: Int, cents: Int) -> Bool {
+  @gifts[gift].cents = cents
+  for expense in reverse 0..@expenses.size {
+    while @remaining(gift) < 0 {
+      cent = @expenses[expense].paid_by.find(gift) else break
+      payer = @next_payer(@expenses[expense].purpose) else break
+      @expenses[expense].paid_by[cent] = payer
+    }
+  }
+
+  @remaining(gift) >= 0
+}
