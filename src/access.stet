@@ -16,6 +16,23 @@ fn State.require_leader(self, person: Str, role: Int, purpose: Str) {
   }
 }
 
+// ## Invitations
+
+pub fn State.note_invitation(edit self, tx: Tx, invitee: Str) {
+  require_treasurer(tx)
+  @inviters.put(invitee, tx.user_id)
+}
+
+// A former treasurer may have kept the codes that they made, so those no longer work.
+pub fn State.accept_invitation(edit self, tx: Tx) {
+  inviter = @inviters.get(tx.user_id) else panic("each invitation is noted")
+  if not (tx.members.get(inviter) is some(member) and member.role >= treasurer_role) {
+    fail error.forbidden("Ask the treasurer for a new code.", code: "bad_code")
+  }
+
+  @inviters.remove(tx.user_id)
+}
+
 // ## Purposes
 
 // Every parishioner may see these.

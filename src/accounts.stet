@@ -3,6 +3,7 @@ import server/account
 import server/http { Anyone, NoLimit, Request, Response, SignedIn }
 import server/members
 import server/password_reset
+import server/saved_state { Draft }
 import server/verbs { Verbs }
 import ./state { database }
 
@@ -20,7 +21,10 @@ pub fn add_routes(edit router: http.Router<Text>) {
 // The library limits the attempts at these two itself.
 fn join(_: Anyone<NoLimit>, request: Request) -> Response {
   (code, password) = (account.text_in(request, "code"), account.password_in(request))
-  password_reset.finish(request, code, password, database, (_, member) => member.to_response())
+  password_reset.finish(request, code, password, database, (Draft { state, tx }, member) => {
+    state.accept_invitation(tx)
+    member.to_response()
+  })
 }
 
 fn log_in(_: Anyone<NoLimit>, request: Request) -> Response {

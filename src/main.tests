@@ -160,6 +160,20 @@ test "the treasurer hands over to someone who has joined" {
   })
 }
 
+test "a code stops working once the treasurer who made it is dismissed" {
+  with_server(() => {
+    tess = log_in("tess")
+    ann = joined(tess, "ann")
+    expect tess.put("/treasurers/{ann.id}", "").status() == 204
+    invitation = invite(ann.client, "bo")
+    expect tess.delete("/treasurers/{ann.id}").status() == 204
+    expect join("bo", invitation).status() == 403
+    expect try_log_in("bo").status() == 401
+    expect join("bo", tess.post("/people/{invitation.text_at("id")}/invitation", "")).status()
+      == 200
+  })
+}
+
 test "when two treasurers dismiss each other at once, one is left" {
   with_server(() => {
     tess = Parishioner { id: try_log_in("tess").text_at("id"), client: log_in("tess") }

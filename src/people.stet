@@ -35,7 +35,7 @@ data NewPerson is Json { name: Text }
 
 fn add(treasurer: Staff<Text>, request: Request, new: NewPerson) -> Response {
   code = auth.new_token()
-  response = database.write(request, treasurer, (_, tx) => {
+  response = database.write(request, treasurer, (state, tx) => {
     // The library would invite the first of them again, and so merge two people who share a name.
     if tx.members.by_name(new.name) is not none {
       fail error.conflict("Someone already has that name.", code: "taken")
@@ -43,6 +43,7 @@ fn add(treasurer: Staff<Text>, request: Request, new: NewPerson) -> Response {
 
     permission = members.as_staff(treasurer)
     member = password_reset.invite_by_hand(edit tx, new.name, code, permission, database)
+    state.note_invitation(tx, member.id)
     http.json_of(201, person_of(member))
   })
 
@@ -52,11 +53,12 @@ fn add(treasurer: Staff<Text>, request: Request, new: NewPerson) -> Response {
 // This is for a lost code or a forgotten password. It ends the person's sessions and old code.
 fn invite_again(treasurer: Staff<Text>, request: Request, id: Str) -> Response {
   code = auth.new_token()
-  response = database.write(request, treasurer, (_, tx) => {
+  response = database.write(request, treasurer, (state, tx) => {
     name = error.found(tx.members.get(id)).name
     permission = members.as_staff(treasurer)
     members.set_password(edit tx, id, members.no_password(), permission, database)
     member = password_reset.invite_by_hand(edit tx, name, code, permission, database)
+    state.note_invitation(tx, member.id)
     http.json_of(201, person_of(member))
   })
 

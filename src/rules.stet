@@ -11,7 +11,7 @@ pub State is saved_state.Stored {
 
   fn rules(before: State, after: State, edit tx: Tx) {
     // A new table won't compile until it's listed here.
-    State { purposes, leaders, gifts, expenses, shares, updates } = after
+    State { inviters: _, purposes, leaders, gifts, expenses, shares, updates } = after
     is_treasurer = tx.role >= treasurer_role
 
     purposes_are_added =

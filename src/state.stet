@@ -16,6 +16,7 @@ import ./money { Amount, Money, NewAmount }
 import ./paging { Page, Wanted }
 
 pub type State {
+  inviters: store.Table<Text, Text> = store.Table(),  // who made each open invitation, by invitee
   purposes: store.Table<Text, Purpose, store.InMemory, PurposeIndexes> = store.Table(),
   leaders: store.Table<(Text, Text), Leader> = store.Table(),  // by purpose and person
   gifts: store.Table<Text, Gift, store.InMemory, GiftIndexes> = store.Table(),
