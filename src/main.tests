@@ -1,7 +1,10 @@
 // These tests run the real server on a simulated network, disk and clock.
 import json
 import tasks
+import server/access_test { Customer }
+import server/request_search
 import server/scenarios { Reply, TestClient, anonymous, as_user, day, kill, start, wait }
+import server/two_worlds
 import ./model { Books }
 import ./money { Money }
 
@@ -591,5 +594,123 @@ test "the givers' feeds agree with a model that hands out a cent at a time" (ste
       feed = json.decode<SeenFeed>(giver.client.get("/my/feed?limit=200").body)
       expect feed.items.reversed().map(update => update.summary()) == trial.feeds[at]
     }
+  })
+}
+
+// ## Failures
+
+// This runs many times, with a crash, a power loss, a full disk or a failed sync at each write.
+test "whatever fails, a retried gift or expense counts once, and its giver is told once" {
+  with_server(() => {
+    Parish { tess, ann, lee, roof, .. } = set_up_parish()
+    _ = record_gift(tess, ann, 100)
+    replies = simulate(() => tasks.map_index(3, i => send_keyed(tess, lee.client, roof, i)))
+
+    feed = feed_of(ann)
+    for reply in replies[1..] {
+      if reply.end is :status(201) { expect feed.contains(reply.text_at("id")) }
+    }
+
+    // A client that got no reply can't tell what was saved, so it tries again.
+    retries = tasks.map_index(3, i => send_keyed(tess, lee.client, roof, i))
+    expect retries.all(reply => reply.status() == 201)
+    expect column(feed_of(ann), "gifts.0.remaining") == "80.00 90.00"
+    expect tess.get("/general").body == `{"given":105.00,"remaining":85.00}`
+  })
+}
+
+// Request 0 is a gift, and the others are expenses.
+fn send_keyed(treasurer: TestClient, leader: TestClient, purpose: Str, i: Int) -> Reply {
+  if i > 0 {
+    return spend(leader.with_header("idempotency-key", "key-{i}"), purpose, 10)
+  }
+
+  gift = `{"amount":5,"received_on":"2027-03-01"}`
+  treasurer.with_header("idempotency-key", "key-0").post("/gifts", gift)
+}
+
+// ## Privacy
+
+// A customer is a giver who also leads a purpose, and whose gift has paid for some of its work.
+// Their gifts are all reserved, since general money would rightly bring them the other's news.
+fn set_up_customer(name: Str) -> Customer {
+  tess = log_in("tess")
+  (giver, purpose) = (joined(tess, name), add_purpose(tess, "Purpose {name.size}{name[..2]}"))
+  expect tess.put("/purposes/{purpose}/leaders/{giver.id}", "").status() == 204
+  gift = record_gift(tess, giver, 3, purpose)
+  _ = record_gift(tess, giver, 2, purpose)
+  expense = spend(giver.client, purpose, 2, "News from {name}").text_at("id")
+  expect correct(giver.client, "/expenses/{expense}", 3).status() == 200
+  expect correct(tess, "/gifts/{gift}", 2).status() == 200
+
+  password = "{name} password"
+  change = json.object().put("old_password", password).put("password", password).finish()
+  owner = as_user(name).with_login(giver.client.put("/my/password", change))
+  deputy = joined(tess, "{name} deputy")
+  seat = "/treasurers/{deputy.id}"
+  expect tess.put(seat, "").status() == 204
+  Customer {
+    people: [owner],
+    staff: [tess],
+    staff_only: [
+      "/people/*",
+      "/treasurers/*",
+      "/gifts/*",
+      "POST /purposes",
+      "/purposes/:id/leaders/*",
+      "/expenses/:id/shares",
+    ],
+    leavers: [(deputy.client, tess.new_request("DELETE", seat, ""))],
+  }
+}
+
+// This and the next two find each route by themselves, including any that's added later.
+test "each route keeps givers apart" {
+  set_time_limit(5m)
+  exceptions: List<access_test.Exception> = [
+    // These are the totals.
+    :shared_reply("GET /purposes"),
+    :shared_reply("GET /general"),
+
+    // A sitting treasurer's code works for whoever holds it. A scene above tries a former one's.
+    :shared_input("POST /join", "code"),
+    :outlives_removal("POST /join"),
+  ]
+  access_test.run(with_server, set_up_customer, exceptions)
+}
+
+test "no sequence of requests breaks a rule" (seed: request_search.Seed) {
+  request_search.run(with_server, seed, name => {
+    customer = set_up_customer(name)
+    expect customer.staff[0].post("/gifts", `{"amount":2,"received_on":"2027-01-01"}`).status()
+      == 201
+    customer
+  })
+}
+
+// The totals are the same in both worlds, and nothing else may differ.
+test "neither another giver nor the leader can tell who gave the rest, or in what amounts" {
+  two_worlds.run(with_server, worlds => {
+    Parish { tess, ann, bo, lee, roof, .. } = set_up_parish()
+    cy = joined(tess, "cy")
+    _ = record_gift(tess, bo, 20, roof)
+    _ = worlds.secretly_either(
+      owner: tess,
+      outsiders: [bo.client, lee.client, anonymous()],
+      () => {
+        _ = record_gift(tess, ann, 70, roof)
+        tess.get("/general")
+      },
+      () => {
+        _ = record_gift(tess, cy, 10, roof)
+        _ = record_gift(tess, cy, 60, roof)
+        tess.get("/general")
+      },
+    )
+
+    expense = spend(lee.client, roof, 50).text_at("id")
+    expect correct(lee.client, "/expenses/{expense}", 15).status() == 200
+    guess = `{"old_password":"ann password","password":"a better password"}`
+    for outsider in [bo.client, lee.client, anonymous()] { _ = outsider.put("/my/password", guess) }
   })
 }
