@@ -99,22 +99,23 @@ pub fn State.shares_of(self, _: Staff<Text>, expense: Str, wanted: Wanted) -> Pa
 
 // ## Feeds
 
-// The caller's updates, newest first, each with its id and the expense that it's about.
+// The caller's updates, newest first, each with its key.
 pub fn State.own_feed(
   self,
   caller: SignedIn<Text>,
   wanted: Wanted,
-) -> Page<(Text, Update, Expense)> {
-  claim every item in result.items { @updates.row((caller.id, item.0)) == some(item.1) }
+) -> Page<((Text, Text), Update)> {
+  claim every item in result.items {
+    item.0.0 == caller.id and @updates.row(item.0) is some(update) and identical(update, item.1)
+  }
 
   rows = @updates.all().under(caller.id).reversed()
-  page = rows.page(
-    wanted.from,
-    wanted.limit,
-    ((_, id), update) => (id, update, @expense(update.expense)),
-  )
+  page = rows.page(wanted.from, wanted.limit, (key, update) => (key, update))
   Page { items: page.items, next: page.next }
 }
+
+// Whoever was sent an update may read its news.
+pub fn State.expense_of(self, update: Update) -> Expense { @expense(update.expense) }
 
 // ## Totals
 

@@ -57,6 +57,13 @@ pub fn State.record_gift(edit self, edit tx: Tx, new: NewGift) -> (Text, Gift) {
 
 // If more of the gift has been spent than it now comes to, other gifts take over the difference.
 pub fn State.correct_gift(edit self, tx: Tx, id: Str, amount: Amount) -> Gift {
+  claim if succeeds { @gifts.row(id)?.amount == some(amount) }
+
+  // Work that's been paid for stays paid for.
+  claim every expense: Text {
+    @expense_amount(expense) == (old self).expense_amount(expense)
+  }
+
   require_treasurer(tx)
   if not @gifts.has(id) { fail error.not_found() }
   if @gift(id).spent > amount { @relieve(id, amount) }
@@ -71,15 +78,21 @@ pub fn State.correct_gift(edit self, tx: Tx, id: Str, amount: Amount) -> Gift {
 // Moves a gift's shares to other gifts, latest expense first, until no more than `limit` of it is
 // spent. What no other gift can pay stays where it is.
 fn State.relieve(edit self, gift_id: Str, limit: Amount) {
+  claim every id: Text { @expense_amount(id) == (old self).expense_amount(id) }
+  claim @keeps_terms_of(old self) and @keeps_purposes_since(old self)
+  claim @keeps_spending_since(old self)
+
   for share in @shares.all_with_key(it => it.gift, gift_id).reversed().values() {
+    invariant every id: Text { @expense_amount(id) == (old self).expense_amount(id) }
+    invariant @keeps_terms_of(old self) and @keeps_purposes_since(old self)
+    invariant @keeps_spending_since(old self)
+
     excess = @gift(gift_id).spent - limit
     if excess <= 0 { return }
 
-    // Taking it all out first keeps the expense within an Amount's range.
-    wanted = min(excess, share.amount)
-    @change_share(share.expense, gift_id, -wanted)
-    moved = @pay_toward(share.expense, wanted, without: gift_id)
-    @change_share(share.expense, gift_id, wanted - moved)
+    portions = @plan_payment(share.expense, min(excess, share.amount), without: gift_id)
+    @change_share(share.expense, gift_id, -portions.sum(portion => portion.taken))
+    @pay(share.expense, portions)
   }
 }
 
@@ -92,6 +105,8 @@ pub fn State.post_expense(
   news: News,
   amount: NewAmount,
 ) -> (Text, Expense) {
+  claim if succeeds { @expense_amount(result.0) == amount }
+
   if not @purposes.has(purpose) { fail error.not_found() }
   @require_leader(tx.user_id, tx.role, purpose)
   id = tx.new_id()
@@ -103,21 +118,18 @@ pub fn State.post_expense(
     posted_at: tx.now,
   })
 
-  if @pay_toward(id, amount) < amount { fail not_enough_money() }
+  @raise(id, amount)
   (id, @expense(id))
 }
 
 // A correction moves only the difference. So raising an expense lowers nobody's share, and lowering
 // it raises nobody's.
 pub fn State.correct_expense(edit self, tx: Tx, id: Str, amount: Amount) -> Expense {
+  claim if succeeds { @expense_amount(id) == amount }
+
   expense = error.found(@expenses.get(id))
   @require_leader(tx.user_id, tx.role, expense.purpose)
-  if amount < expense.amount {
-    @cut_down(id, amount)
-  } else {
-    extra = amount - expense.amount
-    if @pay_toward(id, extra) < extra { fail not_enough_money() }
-  }
+  if amount < expense.amount { @cut_down(id, amount) } else { @raise(id, amount - expense.amount) }
 
   @expense(id)
 }
@@ -125,9 +137,25 @@ pub fn State.correct_expense(edit self, tx: Tx, id: Str, amount: Amount) -> Expe
 // Draws the lower amount from the expense's own shares, and gives the rest back. So general money
 // goes back before reserved money, and newer gifts before older ones.
 fn State.cut_down(edit self, expense_id: Str, amount: Amount) {
+  require amount < @expense(expense_id).amount
+  claim @expense_amount(expense_id) == amount
+
   shares = @shares.all().under(expense_id).values()
   offers = shares.map(share => offer_from(share.gift, @gift(share.gift), share.amount))
-  for portion in allocation.draw(amount, offers) {
+  if offers.sum(offer => offer.amount) != @expense(expense_id).amount {
+    panic("an expense's shares add up to it")
+  }
+
+  portions = allocation.draw(amount, offers)
+  spec whole = @expense_amount(expense_id)
+  prove portions.map(each => each.offer).sum(offer => offer.amount) == whole
+  prove portions.sum(each => each.offer.amount) == whole
+  for done, portion in portions {
+    invariant @expense_amount(expense_id)
+      == whole
+        - portions[..done].sum(each => each.offer.amount)
+        + portions[..done].sum(each => each.taken)
+
     @change_share(expense_id, portion.offer.gift, portion.taken - portion.offer.amount)
   }
 }
@@ -136,19 +164,60 @@ fn not_enough_money() -> error.Error {
   error.conflict("The gifts that may pay for this don't cover it.", code: "not_enough_money")
 }
 
-// Adds `wanted` to an expense from the gifts that may pay for it, or all that they have if that's
-// less. Returns how much it added. The gift `without` is passed over.
-fn State.pay_toward(edit self, expense_id: Str, wanted: Amount, without: Text? = none) -> Money {
-  portions = allocation.draw(wanted, @offers_for(@expense(expense_id).purpose, wanted, without))
-  for portion in portions { @change_share(expense_id, portion.offer.gift, portion.taken) }
-  portions.sum(portion => portion.taken)
+fn State.raise(edit self, expense_id: Str, extra: Amount) {
+  claim if succeeds {
+    @expense_amount(expense_id) == (old self).expense_amount(expense_id) + extra
+  }
+
+  portions = @plan_payment(expense_id, extra)
+  if portions.sum(portion => portion.taken) < extra { fail not_enough_money() }
+  @pay(expense_id, portions)
+}
+
+fn State.pay(edit self, expense_id: Str, portions: [Portion]) {
+  proved require every portion in portions { @may_pay(portion.offer.gift, expense_id) }
+  claim @expense_amount(expense_id)
+    == (old self).expense_amount(expense_id) + portions.sum(each => each.taken)
+  claim @expenses.differs_only_at(old @expenses, expense_id)
+  claim @keeps_terms_of(old self) and @keeps_purposes_since(old self)
+  claim @keeps_spending_since(old self)
+
+  spec whole = @expense_amount(expense_id)
+  for done, portion in portions {
+    invariant @expense_amount(expense_id) == whole + portions[..done].sum(each => each.taken)
+    invariant @expenses.differs_only_at(old @expenses, expense_id)
+    invariant @keeps_terms_of(old self) and @keeps_purposes_since(old self)
+    invariant @keeps_spending_since(old self)
+
+    @change_share(expense_id, portion.offer.gift, portion.taken)
+  }
+}
+
+// Draws `wanted` from the gifts that may pay for an expense, or all that they have if that's less.
+// The gift `without` is passed over.
+fn State.plan_payment(
+  self,
+  expense_id: Str,
+  wanted: Amount,
+  without: Text? = none,
+) -> List<Portion> {
+  claim every portion in result { @may_pay(portion.offer.gift, expense_id) }
+  claim result.sum(portion => portion.taken) <= wanted
+
+  allocation.draw(wanted, @offers_for(@expense(expense_id).purpose, wanted, without))
 }
 
 // Finds the gifts that are next in line to pay for a purpose, and stops once they cover `wanted`.
 fn State.offers_for(self, purpose: Str, wanted: Amount, without: Text?) -> List<Offer> {
+  claim every offer in result { @suits(offer.gift, purpose) }
+
   var offers = List<Offer>(), found: Money = 0
   for fund in [purpose, general_fund] {
+    invariant every offer in offers { @suits(offer.gift, purpose) }
+
     for row in @gifts.all_by(it => it.unspent).under(fund) {
+      invariant every offer in offers { @suits(offer.gift, purpose) }
+
       if found >= wanted { return offers }
       if without == some(row.key()) { continue }
       gift = row.value()
@@ -175,10 +244,59 @@ fn State.change_share(edit self, expense_id: Str, gift_id: Str, change: Money) {
   @expenses.put(expense_id, expense)
 
   key = (expense_id, gift_id)
-  amount = (@shares.get(key)?.amount else 0) + change
+  amount = @share_amount(expense_id, gift_id) + change
   if amount == 0 {
     @shares.remove(key)
   } else {
     @shares.put(key, Share { expense: expense_id, gift: gift_id, amount })
+  }
+}
+
+// ## Terms for the proofs
+
+spec fn State.expense_amount(self, id: Str) -> Money { @expenses.row(id)?.amount else 0 }
+
+spec fn State.suits(self, gift_id: Str, purpose: Str) -> Bool {
+  @gifts.row(gift_id) is some(gift) and (gift.purpose is none or gift.purpose == some(purpose))
+}
+
+spec fn State.may_pay(self, gift_id: Str, expense_id: Str) -> Bool {
+  @expenses.row(expense_id) is some(expense) and @suits(gift_id, expense.purpose)
+}
+
+// No gift or expense has changed, but for what's spent.
+spec fn State.keeps_terms_of(self, before: State) -> Bool {
+  (every id: Text {
+    match (before.gifts.row(id), @gifts.row(id)) {
+      (some(was), some(now)) => was.giver == now.giver
+        and was.purpose == now.purpose
+        and was.received_on == now.received_on
+        and was.amount == now.amount
+      (was, now) => was is none and now is none
+    }
+  })
+    and every id: Text {
+      @expenses.row(id)?.purpose == before.expenses.row(id)?.purpose
+    }
+}
+
+// Each share that has changed is under its own key, and each that has grown suits its gift.
+spec fn State.keeps_purposes_since(self, before: State) -> Bool {
+  every key: (Text, Text) {
+    if @shares.row(key) is some(share) and before.shares.row(key) != some(share) {
+      key == (share.expense, share.gift)
+        and (share.amount <= (before.shares.row(key)?.amount else 0) or @may_pay(key.1, key.0))
+    }
+  }
+}
+
+// What's spent of each gift has changed by as much as its shares have.
+spec fn State.keeps_spending_since(self, before: State) -> Bool {
+  every id: Text {
+    @shares.sum_change(before.shares, share => if share.gift == id {
+      share.amount.units
+    } else {
+      0
+    }) == (@gifts.row(id)?.spent else 0).units - (before.gifts.row(id)?.spent else 0).units
   }
 }

@@ -5,7 +5,7 @@ import server/http { Request, SignedIn }
 import server/verbs { Verbs }
 import ./money { Amount }
 import ./paging { Page, Wanted }
-import ./state { database, GiftLine, Reason }
+import ./state { database, GiftLine, Reason, State, Update }
 
 pub fn add_routes(edit router: http.Router<Text>) { router.read("GET /my/feed", list) }
 
@@ -22,19 +22,24 @@ data UpdateReply is Json {
   gifts: List<GiftLine>,
 }
 
+fn reply_for(state: State, id: Str, update: Update) -> UpdateReply {
+  expense = state.expense_of(update)
+  UpdateReply {
+    id,
+    at: update.at,
+    reason: update.reason,
+    expense: update.expense,
+    purpose_name: state.purpose_name(expense.purpose),
+    news: expense.news,
+    expense_amount: update.expense_amount,
+    previous_share: update.previous_share,
+    share: update.share,
+    gifts: update.gifts,
+  }
+}
+
 fn list(caller: SignedIn<Text>, request: Request, wanted: Wanted) -> Page<UpdateReply> {
   database.read(request, state => {
-    state.own_feed(caller, wanted).map(((id, update, expense)) => UpdateReply {
-      id,
-      at: update.at,
-      reason: update.reason,
-      expense: update.expense,
-      purpose_name: state.purpose_name(expense.purpose),
-      news: expense.news,
-      expense_amount: update.expense_amount,
-      previous_share: update.previous_share,
-      share: update.share,
-      gifts: update.gifts,
-    })
+    state.own_feed(caller, wanted).map((((_, id), update)) => reply_for(state, id, update))
   })
 }

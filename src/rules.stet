@@ -17,16 +17,22 @@ pub State is saved_state.Stored {
     purposes_are_added =
       purposes.all_changes(before.purposes, (_, was, _) => { is_treasurer and was is none })
 
-    tx.guard_rule("only the treasurer adds a purpose, and it never changes", purposes_are_added)
+    kept_purposes_are_added =
+      tx.keeps_rule("only the treasurer adds a purpose, and it never changes", purposes_are_added)
+    proved require kept_purposes_are_added
 
     treasurer_appoints = leaders.all_changes(before.leaders, (_, _, _) => is_treasurer)
-    tx.guard_rule("only the treasurer appoints or dismisses a leader", treasurer_appoints)
+    kept_treasurer_appoints =
+      tx.keeps_rule("only the treasurer appoints or dismisses a leader", treasurer_appoints)
+    proved require kept_treasurer_appoints
 
     treasurer_records = gifts.all_changes(before.gifts, (_, was, now) => {
       is_treasurer or was?.amount == now?.amount
     })
 
-    tx.guard_rule("only the treasurer sets a gift's amount", treasurer_records)
+    kept_treasurer_records =
+      tx.keeps_rule("only the treasurer sets a gift's amount", treasurer_records)
+    proved require kept_treasurer_records
 
     gifts_keep_terms = gifts.all_changes(before.gifts, (_, was, now) => {
       first = was else return true
@@ -36,7 +42,9 @@ pub State is saved_state.Stored {
         and gift.received_on == first.received_on
     })
 
-    tx.guard_rule("a gift keeps its giver, purpose and date", gifts_keep_terms)
+    kept_gifts_keep_terms =
+      tx.keeps_rule("a gift keeps its giver, purpose and date", gifts_keep_terms)
+    proved require kept_gifts_keep_terms
 
     leaders_spend = expenses.all_changes(before.expenses, (_, was, now) => {
       now is some(expense)
@@ -44,7 +52,9 @@ pub State is saved_state.Stored {
         and (is_treasurer or before.leaders.has((expense.purpose, tx.user_id)))
     })
 
-    tx.guard_rule("an expense keeps its purpose, and only its leaders change it", leaders_spend)
+    kept_leaders_spend =
+      tx.keeps_rule("an expense keeps its purpose, and only its leaders change it", leaders_spend)
+    proved require kept_leaders_spend
 
     shares_add_up = shares.totals_match(
       before.shares,
@@ -55,7 +65,8 @@ pub State is saved_state.Stored {
       total: expense => expense.amount.units,
     )
 
-    tx.guard_rule("an expense's shares add up to it", shares_add_up)
+    kept_shares_add_up = tx.keeps_rule("an expense's shares add up to it", shares_add_up)
+    proved require kept_shares_add_up
 
     // Gift's own `where` keeps what's spent within its amount.
     spending_adds_up = shares.totals_match(
@@ -67,17 +78,23 @@ pub State is saved_state.Stored {
       total: gift => gift.spent.units,
     )
 
-    tx.guard_rule("a gift's shares add up to what's spent of it", spending_adds_up)
+    kept_spending_adds_up =
+      tx.keeps_rule("a gift's shares add up to what's spent of it", spending_adds_up)
+    proved require kept_spending_adds_up
 
-    purposes_are_kept = shares.all_changes(before.shares, (key, _, now) => {
+    // Gifts and expenses keep their purposes, so a share only has to be checked when it grows.
+    purposes_are_kept = shares.all_changes(before.shares, (key, was, now) => {
       share = now else return true
-      key == (share.expense, share.gift)
-        and gifts.get(share.gift) is some(gift)
+      if key != (share.expense, share.gift) { return false }
+      if share.amount <= (was?.amount else 0) { return true }
+      gifts.get(share.gift) is some(gift)
         and expenses.get(share.expense) is some(expense)
         and (gift.purpose is none or gift.purpose == some(expense.purpose))
     })
 
-    tx.guard_rule("a reserved gift pays only for its purpose", purposes_are_kept)
+    kept_purposes_are_kept =
+      tx.keeps_rule("a reserved gift pays only for its purpose", purposes_are_kept)
+    proved require kept_purposes_are_kept
 
     givers_are_told = shares.all_changes(before.shares, ((expense, gift), _, _) => {
       giver = gifts.get(gift)?.giver else return true

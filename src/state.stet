@@ -11,7 +11,7 @@ import unicode
 import server/http { SignedIn, Staff }
 import server/saved_state { Tx }
 import server/store
-import ./allocation { Offer }
+import ./allocation { Offer, Portion }
 import ./money { Amount, Money, NewAmount }
 import ./paging { Page, Wanted }
 
@@ -69,7 +69,7 @@ pub data Gift {
   received_on: time.Date,
   amount: Amount,
   spent: Amount = 0,
-} where spent <= amount
+} where spent <= amount, purpose != some(general_fund)
 
 pub fn Gift.remaining(self) -> Amount { @amount - @spent }
 
@@ -125,6 +125,12 @@ fn State.expense(self, id: Str) -> Expense {
 // What one gift pays toward one expense. It repeats its key, because the rules that add shares up
 // are only given the row.
 pub data Share { expense: Text, gift: Text, amount: NewAmount }
+
+fn State.share_amount(self, expense: Str, gift: Str) -> Amount {
+  share = @shares.get((expense, gift)) else return 0
+  if share.expense != expense or share.gift != gift { panic("a share is kept under its own key") }
+  share.amount
+}
 
 data ShareIndexes { gift: store.Index<Text> }
 
