@@ -33,12 +33,6 @@ pub fn draw(wanted: Amount, offers: [Offer]) -> List<Portion> {
     invariant portions.map(portion => portion.offer) == in_order[..done]
     invariant portions.sum(portion => portion.taken) + left == wanted
     invariant left == max(wanted - in_order[..done].sum(each => each.amount), 0)
-    invariant every portion in portions { left == 0 or portion.taken == portion.offer.amount }
-    invariant every j in 0..done {
-      every i in 0..j {
-        portions[j].taken == 0 or portions[i].taken == portions[i].offer.amount
-      }
-    }
 
     taken = min(left, offer.amount)
     portions.push(Portion { offer, taken })

@@ -216,8 +216,6 @@ fn State.offers_for(self, purpose: Str, wanted: Amount, without: Text?) -> List<
     invariant every offer in offers { @suits(offer.gift, purpose) }
 
     for row in @gifts.all_by(it => it.unspent).under(fund) {
-      invariant every offer in offers { @suits(offer.gift, purpose) }
-
       if found >= wanted { return offers }
       if without == some(row.key()) { continue }
       gift = row.value()
