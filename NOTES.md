@@ -4,10 +4,16 @@
 
 - **Should a correction reopen other expenses?** It doesn't. If lowering an expense frees an old or
   a reserved gift, that money goes to the next expense, and those already posted keep their shares.
-  The other reading would redo every later expense, and write to many givers about one typing slip.
+  The same goes for a gift that's recorded late. The other reading would redo every later expense,
+  and write to many givers about one typing slip.
 - **How much may the totals give away?** They're exact and up to date. So someone who watches them
-  can work out the size of a single gift, though never whose it is. To prevent that, they'd have to
-  be rounded or delayed.
+  can work out the size of a single gift, though the service never says whose it is. To prevent that,
+  they'd have to be rounded or delayed.
+- **May the parish overspend?** Not here. An expense that the suitable gifts don't cover gets 409
+  `not_enough_money`, and so does lowering a spent gift that no other can replace, as when a check
+  bounces. The treasurer first has to record the money that really paid, or lower the expense.
+- **Should the treasurer approve a leader's expense?** Nobody does, so a leader can use up the general
+  money as well as their own purpose's. The treasurer can correct it afterward.
 
 ## Rules that must always hold
 
@@ -18,3 +24,31 @@
 5. Whenever my share of an expense changes, I'm told.
 6. No other giver sees my name or my amounts.
 7. Only the treasurer records gifts, and only the treasurer or a purpose's leaders spend on it.
+
+## Other rules
+
+- A server is for one parish and one currency. A gift or an expense is from 0.01 to 1,000,000,000.
+- A gift's age is its `received_on`, which can't be in the future. On one day, the first recorded is
+  the oldest.
+- A gift with no giver, such as the plate or an opening balance, is spent like any other.
+- Every expense has a purpose. For running costs, add one such as "Heating".
+- Raising an expense draws the difference in the usual order. Lowering it gives back general money
+  before reserved, and newer gifts before older.
+- Lowering a gift below what's spent of it moves the difference to the next suitable gifts, from its
+  latest expense back. Both sides get a `reassigned` update.
+- Only amounts can be corrected. For a wrong giver, purpose or date, record the right gift and then
+  cancel the wrong one. For wrong news, cancel the expense and post it again.
+- A giver gets one update for an expense, however many of their gifts paid, and another each time
+  that one of those gifts' shares changes. A correction that changes none of them sends nothing.
+- An update keeps the amounts of its time, and `/my/gifts` has today's. Nothing is mailed.
+- News is up to 4,000 characters, and is shown as written, so a leader shouldn't name givers in it.
+  The feed doesn't say who posted it, and leaders don't see who paid.
+- An expense that needs far more than 100,000 gifts gets 413, and has to be posted in parts.
+- Purposes' names are unique, ignoring case, and so are people's.
+- People join only by invitation. A code works once, for a week, and only while whoever made it is a
+  treasurer. Gifts can be recorded, and updates are kept, before the giver joins.
+- A treasurer could use a code themselves, and so sign in as that person. A new invitation ends the
+  person's password and sessions.
+- A treasurer can't be dismissed by themselves, or invited again. If the only one is locked out, start
+  the server with a new `TREASURER_NAME`.
+- Nothing is ever deleted: not a person, a purpose, a gift or an expense.

@@ -1,4 +1,5 @@
 // What Your Gift Did: tells each giver which of the parish's work their gifts paid for.
+// NOTES.md lists what must always hold, and rules.stet enforces it on every change.
 
 import cores
 import settings
