@@ -3,7 +3,9 @@ import json
 import tasks
 import server/access_test { Customer }
 import server/request_search
-import server/scenarios { Reply, TestClient, anonymous, as_user, day, kill, start, wait }
+import server/scenarios {
+  Reply, TestClient, anonymous, as_user, day, kill, move_clock, power_loss, start, wait,
+}
 import server/two_worlds
 import ./model { Books }
 import ./money { Money }
@@ -486,6 +488,7 @@ type Step =
   | post(purpose: Two, cents: Few)
   | correct_expense(which: Few, cents: Cents)
   | correct_gift(which: Few, cents: Few)
+  | upset(Upset)
 
 // The model, and the server's ids for its gifts and expenses.
 data Trial {
@@ -527,6 +530,7 @@ fn Trial.take_step(edit self, step: Step) {
       at = which % @gifts.size
       (books.set_gift(at, cents), correct(@tess, "/gifts/{@gifts[at]}", Money.units(cents)))
     }
+    :upset(upset) => return upset.happen()
   }
 
   if not is_done {
@@ -579,7 +583,7 @@ fn SeenUpdate.summary(self) -> Text {
 }
 
 // The feeds record every change to every share, so they're all that has to be compared.
-test "the givers' feeds agree with a model that hands out a cent at a time" (steps: [Step; 40]) {
+test "the givers' feeds agree with a model that hands out a cent at a time" (steps: [Step; 50]) {
   set_time_limit(5m)
   with_server(() => {
     tess = log_in("tess")
@@ -627,6 +631,54 @@ fn send_keyed(treasurer: TestClient, leader: TestClient, purpose: Str, i: Int) -
 
   gift = `{"amount":5,"received_on":"2027-03-01"}`
   treasurer.with_header("idempotency-key", "key-0").post("/gifts", gift)
+}
+
+// Ages go by ids, which have to keep growing through each of these.
+type Upset = restart | clock_set_back | restart_with_clock_set_back
+
+fn Upset.happen(self) {
+  if self is not :clock_set_back { power_loss() }
+  if self is not :restart { move_clock(-1h) }
+  if self is not :clock_set_back { start([]) }
+}
+
+test "of one day's gifts the first recorded is spent first, despite restarts and the clock" {
+  upset = each(Upset.all)
+  with_server(() => {
+    Parish { tess, ann, roof, .. } = set_up_parish()
+    for amount in [Money(10), 20, 30] {
+      _ = record_gift(tess, ann, amount)
+      upset.happen()
+    }
+
+    expense = spend(tess, roof, 35).text_at("id")
+    expect column(tess.get("/gifts"), "amount") == "30.00 20.00 10.00"
+    expect shares_of(tess, expense) == "10.00 20.00 5.00"
+
+    upset.happen()
+    expect correct(tess, "/expenses/{expense}", 12).status() == 200
+    expect shares_of(tess, expense) == "10.00 2.00"
+    expect column(feed_of(ann), "share") == "12.00 35.00"
+  })
+}
+
+test "a lowered gift gives up its latest expense first, despite restarts and the clock" {
+  upset = each(Upset.all)
+  with_server(() => {
+    Parish { tess, ann, bo, roof, .. } = set_up_parish()
+    gift = record_gift(tess, ann, 30)
+    _ = record_gift(tess, bo, 30)
+    expenses = List.filled_by(3, _ => {
+      upset.happen()
+      spend(tess, roof, 10).text_at("id")
+    })
+
+    upset.happen()
+    expect correct(tess, "/gifts/{gift}", 16).status() == 200
+    expect expenses.map(expense => shares_of(tess, expense)) == ["10.00", "6.00 4.00", "10.00"]
+    expect column(feed_of(bo), "expense") == "\"{expenses[2]}\" \"{expenses[1]}\""
+    expect column(feed_of(ann), "share") == "0.00 6.00 10.00 10.00 10.00"
+  })
 }
 
 // ## Privacy
