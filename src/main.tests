@@ -539,11 +539,16 @@ fn Trial.take_step(edit self, step: Step) {
   }
 
   expect reply.status() == if step is :post(_, _) { 201 } else { 200 }
-  @add_expected_updates(books)
+  @add_expected_updates(books, reason: match step {
+    :post(_, _) => "posted"
+    :correct_expense(_, _) => "corrected"
+    else => "reassigned"
+  })
+
   @books = books
 }
 
-fn Trial.add_expected_updates(edit self, after: Books) {
+fn Trial.add_expected_updates(edit self, after: Books, reason: Str) {
   for giver in 0..2 {
     for expense in 0..after.expenses.size {
       var lines = "", previous_total = 0, total = 0
@@ -559,12 +564,13 @@ fn Trial.add_expected_updates(edit self, after: Books) {
 
       if lines.is_empty() { continue }
       whole = after.expenses[expense].paid_by.size
-      @feeds[giver].push("{@expenses[expense]} {previous_total}>{total} of {whole}{lines}")
+      @feeds[giver].push("{reason} {@expenses[expense]} {previous_total}>{total} of {whole}{lines}")
     }
   }
 }
 
 data SeenUpdate {
+  reason: Text,
   expense: Text,
   expense_amount: Money,
   previous_share: Money,
@@ -579,11 +585,42 @@ fn SeenUpdate.summary(self) -> Text {
     " {line.gift} {line.previous_share.units}>{line.share.units} {line.remaining.units}"
   })
 
-  "{@expense} {@previous_share.units}>{@share.units} of {@expense_amount.units}{lines.join("")}"
+  change = "{@previous_share.units}>{@share.units} of {@expense_amount.units}"
+  "{@reason} {@expense} {change}{lines.join("")}"
 }
 
-// The feeds record every change to every share, so they're all that has to be compared.
-test "the givers' feeds agree with a model that hands out a cent at a time" (steps: [Step; 50]) {
+// The model's totals for a purpose's reserved gifts, or for the general money, as JSON.
+fn Trial.fund_totals(self, purpose: Int?) -> Text {
+  var given = 0, remaining = 0
+  for at, gift in @books.gifts {
+    if gift.purpose != purpose { continue }
+    given += gift.cents
+    remaining += @books.remaining(at)
+  }
+
+  json.object().put("given", Money.units(given)).put("remaining", Money.units(remaining)).finish()
+}
+
+// The feeds record every change to every share, so it's enough to compare at the end.
+fn Trial.compare_view_of(self, giver: Int) {
+  client = @givers[giver].client
+  feed = json.decode<SeenFeed>(client.get("/my/feed?limit=200").body)
+  expect feed.items.reversed().map(update => update.summary()) == @feeds[giver]
+
+  own = List.filled_by(@gifts.size, at => at).filter(at => @books.gifts[at].giver == giver)
+  remainders = own.reversed().map(at => "{Money.units(@books.remaining(at))}")
+  expect column(client.get("/my/gifts"), "remaining") == remainders.join(" ")
+
+  expect client.get("/general").body == @fund_totals(none)
+  purposes = client.get("/purposes")
+  for at in 0..2 {
+    spent = @books.expenses.filter(each => each.purpose == at).sum(each => each.paid_by.size)
+    expect purposes.json_at("items.{at}.spent") == "{Money.units(spent)}"
+    expect purposes.json_at("items.{at}.reserved") == @fund_totals(at)
+  }
+}
+
+test "what the givers see agrees with a model that hands out a cent at a time" (steps: [Step; 50]) {
   set_time_limit(5m)
   with_server(() => {
     tess = log_in("tess")
@@ -594,10 +631,7 @@ test "the givers' feeds agree with a model that hands out a cent at a time" (ste
     }
 
     for step in steps { trial.take_step(step) }
-    for at, giver in trial.givers {
-      feed = json.decode<SeenFeed>(giver.client.get("/my/feed?limit=200").body)
-      expect feed.items.reversed().map(update => update.summary()) == trial.feeds[at]
-    }
+    for giver in 0..2 { trial.compare_view_of(giver) }
   })
 }
 
