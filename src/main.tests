@@ -774,6 +774,12 @@ test "no sequence of requests breaks a rule" (seed: request_search.Seed) {
   })
 }
 
+// `two_worlds` can't make up this request by itself.
+fn guess_password(outsiders: [TestClient]) {
+  guess = `{"old_password":"ann password","password":"a better password"}`
+  for outsider in outsiders { _ = outsider.put("/my/password", guess) }
+}
+
 // The totals are the same in both worlds, and nothing else may differ.
 test "neither another giver nor the leader can tell who gave the rest, or in what amounts" {
   two_worlds.run(with_server, worlds => {
@@ -796,7 +802,67 @@ test "neither another giver nor the leader can tell who gave the rest, or in wha
 
     expense = spend(lee.client, roof, 50).text_at("id")
     expect correct(lee.client, "/expenses/{expense}", 15).status() == 200
-    guess = `{"old_password":"ann password","password":"a better password"}`
-    for outsider in [bo.client, lee.client, anonymous()] { _ = outsider.put("/my/password", guess) }
+    guess_password([bo.client, lee.client, anonymous()])
+  })
+}
+
+// Who gives in the second world what Ann alone gives in the first.
+type Others = one_giver | two_givers | the_plate
+
+// Records an amount as two gifts.
+fn record_in_parts(treasurer: TestClient, givers: [Text], amount: Money, purpose: Text?, on: Str) {
+  for (giver, part) in [(givers.first(), Money(1)), (givers.last(), amount - 1)] {
+    body = json.object().put("giver", giver).put("amount", part).put("purpose", purpose)
+    expect treasurer.post("/gifts", body.put("received_on", on).finish()).status() == 201
+  }
+}
+
+// Bo's own shares tell him how much money was ahead of his, so that's the same in both worlds.
+test "nor can they tell from general money, a correction, a lowered gift or a refusal" {
+  set_time_limit(5m)
+  others = each(Others.all)
+  two_worlds.run(with_server, worlds => {
+    Parish { tess, ann, bo, lee, roof, organ } = set_up_parish()
+    (cy, di) = (invite(tess, "cy").text_at("id"), invite(tess, "di").text_at("id"))
+    givers: List<Text> = match others {
+      :one_giver => [cy]
+      :two_givers => [cy, di]
+      :the_plate => []
+    }
+
+    hidden: List<(Money, Text?, Text)> = [
+      (30, roof, "2027-01-01"),
+      (100, none, "2027-02-20"),
+      (40, none, "2027-01-01"),
+    ]
+    _ = worlds.secretly_either(
+      owner: tess,
+      outsiders: [bo.client, lee.client, anonymous()],
+      () => {
+        for (amount, purpose, on) in hidden { _ = record_gift(tess, ann, amount, purpose, on) }
+        tess.get("/general")
+      },
+      () => {
+        for (amount, purpose, on) in hidden { record_in_parts(tess, givers, amount, purpose, on) }
+        tess.get("/general")
+      },
+    )
+
+    // This is the general gift that's ahead of Bo's, or the larger part of it.
+    ahead = tess.get("/gifts?limit=1")
+    own = record_gift(tess, bo, 20)
+    expect spend(tess, organ, 5).status() == 201
+    expense = "/expenses/{spend(lee.client, roof, 100).text_at("id")}"
+    expect spend(lee.client, roof, 85.01).status() == 409
+    expect correct(lee.client, expense, 185.01).status() == 409
+    expect correct(lee.client, expense, 40).status() == 200
+
+    // It's lowered until 2.00 is ahead of Bo, who takes over part of both expenses.
+    lowered = json.decode<Money>(ahead.json_at("items.0.amount")) - 38
+    expect correct(tess, "/gifts/{ahead.text_at("items.0.id")}", lowered).status() == 200
+    expect correct(lee.client, expense, 60).status() == 200
+    expect correct(tess, "/gifts/{own}", 1).status() == 200
+    expect column(feed_of(bo), "share") == "0.00 1.00 17.00 10.00 3.00 0.00 20.00"
+    guess_password([bo.client, lee.client, anonymous()])
   })
 }

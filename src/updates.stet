@@ -3,7 +3,12 @@
 part of state
 
 fn State.send_updates(edit self, before: State, edit tx: Tx) {
-  for expense_id, lines_by_giver in @changed_shares(before) {
+  changes = @changed_shares(before)
+  if changes.is_empty() { return }
+
+  // Ids count up, so one for each update would show a giver how many others were told before them.
+  change_id = tx.new_id()
+  for expense_id, lines_by_giver in changes {
     expense_amount = @expense(expense_id).amount
     shares = @shares_by_giver(expense_id)
     for giver, lines in lines_by_giver {
@@ -18,7 +23,7 @@ fn State.send_updates(edit self, before: State, edit tx: Tx) {
         gifts: lines,
       }
 
-      @updates.insert((giver, tx.new_id()), update)
+      @updates.insert((giver, "{change_id}-{expense_id}"), update)
     }
   }
 }
