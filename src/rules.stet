@@ -11,7 +11,7 @@ pub State is saved_state.Stored {
 
   fn rules(before: State, after: State, edit tx: Tx) {
     // A new table won't compile until it's listed here.
-    State { inviters: _, purposes, leaders, gifts, expenses, shares, updates } = after
+    State { inviters: _, purposes, leaders, gifts, expenses, shares, updates: _ } = after
     is_treasurer = tx.role >= treasurer_role
 
     purposes_are_added =
@@ -96,20 +96,76 @@ pub State is saved_state.Stored {
       tx.keeps_rule("a reserved gift pays only for its purpose", purposes_are_kept)
     proved require kept_purposes_are_kept
 
-    givers_are_told = shares.all_changes(before.shares, ((expense, gift), _, _) => {
-      giver = gifts.get(gift)?.giver else return true
-      updates.count_by(it => it.giver_and_expense, (giver, expense))
-        > before.updates.count_by(it => it.giver_and_expense, (giver, expense))
-    })
-
-    tx.guard_rule("a giver whose share changes gets an update", givers_are_told)
-
-    feeds_are_private = updates.all_changes(before.updates, ((giver, _), was, now) => {
-      was is none
-        and now is some(update)
-        and update.gifts.all(line => gifts.get(line.gift)?.giver == some(giver))
-    })
-
-    tx.guard_rule("an update is only about its giver's gifts, and never changes", feeds_are_private)
+    guard_feeds(before, after, edit tx)
   }
+}
+
+// ## Feeds
+
+// This checks the work of updates.stet, so it shares no code with it.
+fn guard_feeds(before: State, after: State, edit tx: Tx) {
+  State { gifts, updates, .. } = after
+  feeds_are_private = updates.all_changes(before.updates, ((giver, _), was, now) => {
+    was is none
+      and now is some(update)
+      and update.gifts.all(line => gifts.get(line.gift)?.giver == some(giver))
+  })
+
+  tx.guard_rule("an update is only about its giver's gifts, and never changes", feeds_are_private)
+
+  updates_are_true = updates.all_changes(before.updates, ((giver, _), _, now) => {
+    update = now else return true
+    after.has_true_lines(before, update) and after.has_true_totals(before, giver, update)
+  })
+
+  tx.guard_rule("an update gives the true amounts of shares that changed", updates_are_true)
+
+  one_update_each = updates.all_changes(before.updates, ((giver, _), _, now) => {
+    update = now else return true
+    updates.count_by(it => it.giver_and_expense, (giver, update.expense))
+      == before.updates.count_by(it => it.giver_and_expense, (giver, update.expense)) + 1
+  })
+
+  tx.guard_rule("a change sends a giver one update for each expense", one_update_each)
+  tx.guard_rule("a giver whose share changes gets an update", after.tells_every_change(before))
+}
+
+fn State.tells_every_change(self, before: State) -> Bool {
+  var told = Set<(Text, Text)>()
+  _ = @updates.all_changes(before.updates, (_, _, now) => {
+    update = now else return true
+    for line in update.gifts { told.add((update.expense, line.gift)) }
+    true
+  })
+
+  @shares.all_changes(before.shares, (key, _, _) => {
+    told.has(key) or @gifts.get(key.1)?.giver is none
+  })
+}
+
+// It has a line, each is for a share that changed, and none comes twice.
+fn State.has_true_lines(self, before: State, update: Update) -> Bool {
+  lines = update.gifts
+  for i in 1..lines.size {
+    if lines[i - 1].gift >= lines[i].gift { return false }
+  }
+
+  not lines.is_empty() and lines.all(line => {
+    key = (update.expense, line.gift)
+    line.share != line.previous_share
+      and line.previous_share == (before.shares.get(key)?.amount else 0)
+      and line.share == (@shares.get(key)?.amount else 0)
+      and @gifts.get(line.gift) is some(gift)
+      and line.remaining == gift.amount - gift.spent
+  })
+}
+
+// Every change to a share is told, so an update goes on from the giver's last one for its expense.
+fn State.has_true_totals(self, before: State, giver: Str, update: Update) -> Bool {
+  earlier = before.updates.all_with_key(it => it.giver_and_expense, (giver, update.expense))
+  last_told = earlier.reversed().limit(1).values().first()?.share else 0
+  change = update.gifts.sum(line => line.share - line.previous_share)
+  update.previous_share == last_told
+    and update.share == last_told + change
+    and @expenses.get(update.expense)?.amount == some(update.expense_amount)
 }

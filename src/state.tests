@@ -113,21 +113,96 @@ test "a reserved gift pays only for its purpose" {
   expect rule_broken_by("tess", state => state.change_share("organ work", "for roof", 5)) == rule
 }
 
-// `run_rules` sends the updates too, so the only way to break this rule is to take one away.
-test "a giver whose share changes gets an update" {
-  expect rule_broken_by("tess", state => {
-    state.change_share("roof work", "general", 5)
-    state.updates.remove(("bo", "1"))
-  }) == "a giver whose share changes gets an update"
-}
-
 test "an update is only about its giver's gifts, and never changes" {
   rule = "an update is only about its giver's gifts, and never changes"
-  (to_ann, to_bo) = (update_about("for roof"), update_about("general"))
-  expect rule_broken_by("tess", state => state.updates.put(("ann", "2"), to_ann)) == ""
+  to_bo = update_about("general")
+  expect rule_broken_by("tess", state => state.change_share("roof work", "for roof", 5)) == ""
   expect rule_broken_by("tess", state => state.updates.put(("ann", "2"), to_bo)) == rule
   expect rule_broken_by("tess", state => state.updates.remove(("bo", "1"))) == rule
 
   edited = Update { ..to_bo, share: 1 }
   expect rule_broken_by("tess", state => state.updates.put(("bo", "1"), edited)) == rule
+}
+
+// `run_rules` would send the updates itself. So this sends them first, lets `tamper` edit the list
+// of those that Bo gets, and then runs the feeds' rules. Bo's share of the roof goes from 15 to 18,
+// and two of his three gifts change.
+fn rule_broken_by_sending(tamper: fn(edit List<Update>)) -> Text {
+  var tx = saved_state.fake_tx("tess", Moment.epoch(), treasurer_role)
+  var start = sample()
+  start.updates.remove(("bo", "1"))
+  for id in ["second", "third"] { start.gifts.insert(id, gift_from("bo", none)) }
+
+  var before = copy start
+  for id in ["general", "second", "third"] { before.change_share("roof work", id, 5) }
+  before.send_updates(start, edit tx)
+
+  var after = copy before
+  after.change_share("roof work", "general", 1)
+  after.change_share("roof work", "second", 2)
+
+  var told = copy after
+  told.send_updates(before, edit tx)
+  var sent = told.updates.all().reversed().limit(1).values()
+  tamper(edit sent)
+  for update in sent { after.updates.insert(("bo", tx.new_id()), update) }
+
+  guard_feeds(before, after, edit tx)
+  if tx.broken_rule is some(broken) { "{broken.text()}" } else { "" }
+}
+
+test "a giver whose share changes gets an update" {
+  rule = "a giver whose share changes gets an update"
+  expect rule_broken_by_sending(_ => {}) == ""
+  expect rule_broken_by_sending(sent => sent.clear()) == rule
+  expect rule_broken_by_sending(sent => {
+    sent[0].gifts.truncate(1)
+    sent[0].share = 16
+  }) == rule
+}
+
+test "a change sends a giver one update for each expense" {
+  expect rule_broken_by_sending(sent => sent.push(copy sent[0]))
+    == "a change sends a giver one update for each expense"
+}
+
+test "no amount in an update may be a cent out" {
+  rule = "an update gives the true amounts of shares that changed"
+  slip: Money = each(-0.01, 0.01)
+  expect rule_broken_by_sending(sent => { sent[0].share += slip }) == rule
+  expect rule_broken_by_sending(sent => { sent[0].previous_share += slip }) == rule
+  expect rule_broken_by_sending(sent => { sent[0].expense_amount += slip }) == rule
+  expect rule_broken_by_sending(sent => { sent[0].gifts[1].remaining += slip }) == rule
+
+  // In these, the update still agrees with itself.
+  expect rule_broken_by_sending(sent => {
+    sent[0].gifts[1].share += slip
+    sent[0].share += slip
+  }) == rule
+
+  expect rule_broken_by_sending(sent => {
+    sent[0].gifts[1].previous_share += slip
+    sent[0].share -= slip
+  }) == rule
+
+  expect rule_broken_by_sending(sent => {
+    sent[0].previous_share += slip
+    sent[0].share += slip
+  }) == rule
+}
+
+test "an update may not list a share that didn't change, list one twice, or list none" {
+  rule = "an update gives the true amounts of shares that changed"
+  to_ann = update_about("for roof")
+  expect rule_broken_by("tess", state => state.updates.put(("ann", "2"), to_ann)) == rule
+
+  unchanged = GiftLine { gift: "third", previous_share: 5, share: 5, remaining: 95 }
+  expect rule_broken_by_sending(sent => sent[0].gifts.push(unchanged)) == rule
+  expect rule_broken_by_sending(sent => {
+    sent[0].gifts.push(copy sent[0].gifts[1])
+    sent[0].share = 20
+  }) == rule
+
+  idle = Update { ..update_about("general"), expense: "organ work", previous_share: 0, gifts: [] }
+  expect rule_broken_by_sending(sent => sent.push(idle)) == rule
 }
