@@ -249,52 +249,3 @@ fn State.change_share(edit self, expense_id: Str, gift_id: Str, change: Money) {
     @shares.put(key, Share { expense: expense_id, gift: gift_id, amount })
   }
 }
-
-// ## Terms for the proofs
-
-spec fn State.expense_amount(self, id: Str) -> Money { @expenses.row(id)?.amount else 0 }
-
-spec fn State.suits(self, gift_id: Str, purpose: Str) -> Bool {
-  @gifts.row(gift_id) is some(gift) and (gift.purpose is none or gift.purpose == some(purpose))
-}
-
-spec fn State.may_pay(self, gift_id: Str, expense_id: Str) -> Bool {
-  @expenses.row(expense_id) is some(expense) and @suits(gift_id, expense.purpose)
-}
-
-// No gift or expense has changed, but for what's spent.
-spec fn State.keeps_terms_of(self, before: State) -> Bool {
-  (every id: Text {
-    match (before.gifts.row(id), @gifts.row(id)) {
-      (some(was), some(now)) => was.giver == now.giver
-        and was.purpose == now.purpose
-        and was.received_on == now.received_on
-        and was.amount == now.amount
-      (was, now) => was is none and now is none
-    }
-  })
-    and every id: Text {
-      @expenses.row(id)?.purpose == before.expenses.row(id)?.purpose
-    }
-}
-
-// Each share that has changed is under its own key, and each that has grown suits its gift.
-spec fn State.keeps_purposes_since(self, before: State) -> Bool {
-  every key: (Text, Text) {
-    if @shares.row(key) is some(share) and before.shares.row(key) != some(share) {
-      key == (share.expense, share.gift)
-        and (share.amount <= (before.shares.row(key)?.amount else 0) or @may_pay(key.1, key.0))
-    }
-  }
-}
-
-// What's spent of each gift has changed by as much as its shares have.
-spec fn State.keeps_spending_since(self, before: State) -> Bool {
-  every id: Text {
-    @shares.sum_change(before.shares, share => if share.gift == id {
-      share.amount.units
-    } else {
-      0
-    }) == (@gifts.row(id)?.spent else 0).units - (before.gifts.row(id)?.spent else 0).units
-  }
-}

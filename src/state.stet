@@ -1,8 +1,8 @@
 // The stored data. books.stet changes it, updates.stet tells the givers, rules.stet checks every
-// change, and access.stet says who may see and do what.
+// change, access.stet says who may see and do what, and terms.stet has the claims' terms.
 //
-// The tables are private to these five files, so a route reaches them only through their functions.
-part access, books, rules, updates
+// The tables are private to these files, so a route reaches them only through their functions.
+part access, books, rules, terms, updates
 
 import error
 import json { Json }
