@@ -207,24 +207,56 @@ fn State.plan_payment(
   allocation.draw(wanted, @offers_for(@expense(expense_id).purpose, wanted, without))
 }
 
-// Finds the gifts that are next in line to pay for a purpose, and stops once they cover `wanted`.
+// Finds the gifts that are next in line to pay for a purpose: enough to cover `wanted`, or else
+// all.
 fn State.offers_for(self, purpose: Str, wanted: Amount, without: Text?) -> List<Offer> {
-  claim every offer in result { @suits(offer.gift, purpose) }
+  claim every offer in result {
+    @is_whole_offer(offer) and @suits(offer.gift, purpose) and without != some(offer.gift)
+  }
 
-  var offers = List<Offer>(), found: Money = 0
-  for fund in [purpose, general_fund] {
-    invariant every offer in offers { @suits(offer.gift, purpose) }
-
-    for row in @gifts.all_by(it => it.unspent).under(fund) {
-      if found >= wanted { return offers }
-      if without == some(row.key()) { continue }
-      gift = row.value()
-      offers.push(offer_from(row.key(), gift, gift.remaining()))
-      found += gift.remaining()
+  claim every id: Text {
+    if @suits(id, purpose) and @left(id) > 0 and without != some(id) {
+      @is_found_or_not_needed(id, result, wanted)
     }
   }
 
-  offers
+  reserved = @offers_in(purpose, wanted, without)
+  rest = wanted - reserved.sum(offer => offer.amount)
+  if rest <= 0 { reserved } else { reserved + @offers_in(general_fund, rest, without) }
+}
+
+// The same within one fund. A proof knows an index's order from a list but not in a loop, so this
+// reads ever longer lists.
+fn State.offers_in(self, fund: Str, wanted: Money, without: Text?) -> List<Offer> {
+  claim every offer in result {
+    @is_whole_offer(offer) and @is_in_fund(offer.gift, fund) and without != some(offer.gift)
+  }
+
+  claim every id: Text {
+    if @is_in_fund(id, fund) and @left(id) > 0 and without != some(id) {
+      @is_found_or_not_needed(id, result, wanted)
+    }
+  }
+
+  var count: u32 = 2
+  loop {
+    oldest = @oldest_offers(fund, count)
+    offers = oldest.filter(offer => without != some(offer.gift))
+    if oldest.size < count or offers.sum(offer => offer.amount) >= wanted { return offers }
+    count *= 2
+  }
+}
+
+fn State.oldest_offers(self, fund: Str, count: u32) -> List<Offer> {
+  claim every offer in result { @is_whole_offer(offer) and @is_in_fund(offer.gift, fund) }
+  claim every id: Text {
+    if @is_in_fund(id, fund) and @left(id) > 0 and not has_gift(result, id) {
+      result.size >= count and every offer in result { @goes_before(offer.gift, id) }
+    }
+  }
+
+  rows = @gifts.all_by(it => it.unspent).under(fund).limit(count).to_list()
+  rows.map(((id, gift)) => offer_from(id, gift, gift.remaining()))
 }
 
 fn offer_from(id: Str, gift: Gift, amount: Amount) -> Offer {

@@ -78,22 +78,23 @@ pub fn Gift.remaining(self) -> Amount { @amount - @spent }
 const general_fund = ""
 
 // `unspent` has the gifts that have money left, by fund, and in the order that they're to be spent.
+// Its key ends with the id, since a proof doesn't know the order of rows that share a key.
 // `given` and `remaining` keep each fund's totals, in cents.
 data GiftIndexes {
   giver: store.Index<Text>,
-  unspent: store.Index<(Text, time.Date)>,
+  unspent: store.Index<(Text, time.Date, Text)>,
   given: store.Index<Text>,
   remaining: store.Index<Text>,
 }
 
 GiftIndexes is store.Indexes<Text, Gift> {
-  fn add_keys(edit self, _id: Text, gift: Gift) {
+  fn add_keys(edit self, id: Text, gift: Gift) {
     if gift.giver is some(giver) { @giver.add(giver) }
 
     fund = gift.purpose else general_fund
     @given.add_amount(fund, gift.amount.units)
     if gift.remaining() > 0 {
-      @unspent.add((fund, gift.received_on))
+      @unspent.add((fund, gift.received_on, id))
       @remaining.add_amount(fund, gift.remaining().units)
     }
   }

@@ -47,3 +47,43 @@ spec fn State.keeps_spending_since(self, before: State) -> Bool {
     }) == (@gifts.row(id)?.spent else 0).units - (before.gifts.row(id)?.spent else 0).units
   }
 }
+
+// ## The order of spending
+
+spec fn State.left(self, gift_id: Str) -> Money {
+  if @gifts.row(gift_id) is some(gift) { gift.amount - gift.spent } else { 0 }
+}
+
+// Reserved money goes before general money, and then the older gift, and then the lower id.
+spec fn State.goes_before(self, first_id: Str, second_id: Str) -> Bool {
+  first = @gifts.row(first_id) else return false
+  second = @gifts.row(second_id) else return false
+  if (first.purpose is none) != (second.purpose is none) { return second.purpose is none }
+  if first.received_on != second.received_on { return first.received_on < second.received_on }
+  first_id < second_id
+}
+
+spec fn State.is_in_fund(self, gift_id: Str, fund: Str) -> Bool {
+  @gifts.row(gift_id) is some(gift) and (gift.purpose else general_fund) == fund
+}
+
+spec fn State.is_true_to_gift(self, offer: Offer) -> Bool {
+  @gifts.row(offer.gift) is some(gift)
+    and offer.is_reserved == (gift.purpose is not none)
+    and offer.received_on == gift.received_on
+}
+
+spec fn State.is_whole_offer(self, offer: Offer) -> Bool {
+  @is_true_to_gift(offer) and offer.amount == @left(offer.gift)
+}
+
+spec fn has_gift(offers: [Offer], gift_id: Str) -> Bool {
+  any offer in offers { offer.gift == gift_id }
+}
+
+// A gift may be left out only if the offers are enough, and all go before it.
+spec fn State.is_found_or_not_needed(self, gift_id: Str, offers: [Offer], wanted: Money) -> Bool {
+  has_gift(offers, gift_id)
+    or (offers.sum(offer => offer.amount) >= wanted
+      and every offer in offers { @goes_before(offer.gift, gift_id) })
+}
