@@ -18,6 +18,11 @@ pub fn draw(wanted: Amount, offers: [Offer]) -> List<Portion> {
   claim is_permutation(result.map(portion => portion.offer), offers)
   claim every portion in result { portion.taken <= portion.offer.amount }
 
+  // If they come short, nothing is left.
+  claim if result.sum(portion => portion.taken) < wanted {
+    every portion in result { portion.taken == portion.offer.amount }
+  }
+
   // No gift is touched while one that should go first has anything left.
   claim every first in result {
     every later in result {

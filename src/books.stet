@@ -64,6 +64,8 @@ pub fn State.correct_gift(edit self, tx: Tx, id: Str, amount: Amount) -> Gift {
     @expense_amount(expense) == (old self).expense_amount(expense)
   }
 
+  claim if succeeds { @spends_in_order_since(old self) }
+
   require_treasurer(tx)
   if not @gifts.has(id) { fail error.not_found() }
   if @gift(id).spent > amount { @relieve(id, amount) }
@@ -81,11 +83,15 @@ fn State.relieve(edit self, gift_id: Str, limit: Amount) {
   claim every id: Text { @expense_amount(id) == (old self).expense_amount(id) }
   claim @keeps_terms_of(old self) and @keeps_purposes_since(old self)
   claim @keeps_spending_since(old self)
+  claim @passes_over_only(old self, gift_id)
+  claim @spent(gift_id) >= min(limit, (old self).spent(gift_id))
 
   for share in @shares.all_with_key(it => it.gift, gift_id).reversed().values() {
     invariant every id: Text { @expense_amount(id) == (old self).expense_amount(id) }
     invariant @keeps_terms_of(old self) and @keeps_purposes_since(old self)
     invariant @keeps_spending_since(old self)
+    invariant @passes_over_only(old self, gift_id)
+    invariant @spent(gift_id) >= min(limit, (old self).spent(gift_id))
 
     excess = @gift(gift_id).spent - limit
     if excess <= 0 { return }
@@ -139,6 +145,7 @@ pub fn State.correct_expense(edit self, tx: Tx, id: Str, amount: Amount) -> Expe
 fn State.cut_down(edit self, expense_id: Str, amount: Amount) {
   require amount < @expense(expense_id).amount
   claim @expense_amount(expense_id) == amount
+  claim @only_lowers_shares_of(expense_id, old self)
 
   shares = @shares.all().under(expense_id).values()
   offers = shares.map(share => offer_from(share.gift, @gift(share.gift), share.amount))
@@ -155,6 +162,7 @@ fn State.cut_down(edit self, expense_id: Str, amount: Amount) {
       == whole
         - portions[..done].sum(each => each.offer.amount)
         + portions[..done].sum(each => each.taken)
+    invariant @only_lowers_shares_of(expense_id, old self)
 
     @change_share(expense_id, portion.offer.gift, portion.taken - portion.offer.amount)
   }
@@ -169,6 +177,8 @@ fn State.raise(edit self, expense_id: Str, extra: Amount) {
     @expense_amount(expense_id) == (old self).expense_amount(expense_id) + extra
   }
 
+  claim @spends_in_order_since(old self)
+
   portions = @plan_payment(expense_id, extra)
   if portions.sum(portion => portion.taken) < extra { fail not_enough_money() }
   @pay(expense_id, portions)
@@ -181,6 +191,7 @@ fn State.pay(edit self, expense_id: Str, portions: [Portion]) {
   claim @expenses.differs_only_at(old @expenses, expense_id)
   claim @keeps_terms_of(old self) and @keeps_purposes_since(old self)
   claim @keeps_spending_since(old self)
+  claim @has_paid(old self, expense_id, portions)
 
   spec whole = @expense_amount(expense_id)
   for done, portion in portions {
@@ -188,6 +199,7 @@ fn State.pay(edit self, expense_id: Str, portions: [Portion]) {
     invariant @expenses.differs_only_at(old @expenses, expense_id)
     invariant @keeps_terms_of(old self) and @keeps_purposes_since(old self)
     invariant @keeps_spending_since(old self)
+    invariant @has_paid(old self, expense_id, portions[..done])
 
     @change_share(expense_id, portion.offer.gift, portion.taken)
   }
@@ -203,8 +215,29 @@ fn State.plan_payment(
 ) -> List<Portion> {
   claim every portion in result { @may_pay(portion.offer.gift, expense_id) }
   claim result.sum(portion => portion.taken) <= wanted
+  claim every portion in result { without != some(portion.offer.gift) }
 
-  allocation.draw(wanted, @offers_for(@expense(expense_id).purpose, wanted, without))
+  // A suitable gift is used up, unless enough is drawn from it and the gifts that go before it.
+  claim every id: Text {
+    if @may_pay(id, expense_id)
+        and @left(id) > 0
+        and without != some(id)
+        and not @uses_up(result, id) {
+      result.sum(portion => portion.taken) == wanted and every portion in result {
+        portion.taken == 0 or not @goes_before(id, portion.offer.gift)
+      }
+    }
+  }
+
+  offers = @offers_for(@expense(expense_id).purpose, wanted, without)
+  portions = allocation.draw(wanted, offers)
+  prove every portion in portions { offers.has(portion.offer) }
+  prove every offer in offers {
+    any portion in portions { portion.offer == offer }
+  }
+
+  prove every portion in portions { @is_whole_offer(portion.offer) }
+  portions
 }
 
 // Finds the gifts that are next in line to pay for a purpose: enough to cover `wanted`, or else

@@ -50,6 +50,12 @@ spec fn State.keeps_spending_since(self, before: State) -> Bool {
 
 // ## The order of spending
 
+spec fn State.share(self, expense_id: Str, gift_id: Str) -> Money {
+  @shares.row((expense_id, gift_id))?.amount else 0
+}
+
+spec fn State.spent(self, gift_id: Str) -> Money { @gifts.row(gift_id)?.spent else 0 }
+
 spec fn State.left(self, gift_id: Str) -> Money {
   if @gifts.row(gift_id) is some(gift) { gift.amount - gift.spent } else { 0 }
 }
@@ -86,4 +92,64 @@ spec fn State.is_found_or_not_needed(self, gift_id: Str, offers: [Offer], wanted
   has_gift(offers, gift_id)
     or (offers.sum(offer => offer.amount) >= wanted
       and every offer in offers { @goes_before(offer.gift, gift_id) })
+}
+
+// Where a share has grown, each suitable gift that goes before its own has nothing left.
+spec fn State.spends_in_order_since(self, before: State) -> Bool { @passes_over_only(before, none) }
+
+// The same, but for one gift.
+spec fn State.passes_over_only(self, before: State, without: Text?) -> Bool {
+  every expense: Text {
+    every payer: Text {
+      every other: Text {
+        if @share(expense, payer) > before.share(expense, payer)
+            and @may_pay(other, expense)
+            and @goes_before(other, payer) {
+          @left(other) == 0 or without == some(other)
+        }
+      }
+    }
+  }
+}
+
+spec fn State.uses_up(self, portions: [Portion], gift_id: Str) -> Bool {
+  any portion in portions {
+    portion.offer.gift == gift_id and portion.taken == @left(gift_id)
+  }
+}
+
+// The portions have been taken from their gifts, and no other share has changed.
+spec fn State.has_paid(self, before: State, expense_id: Str, portions: [Portion]) -> Bool {
+  (every portion in portions {
+    @left(portion.offer.gift) <= before.left(portion.offer.gift) - portion.taken
+  })
+    and (every gift: Text {
+      @spent(gift) == before.spent(gift)
+        or (@spent(gift) > before.spent(gift) and draws_on(portions, gift))
+    })
+    and every expense: Text {
+      every gift: Text {
+        if @share(expense, gift) != before.share(expense, gift) {
+          expense == expense_id
+            and draws_on(portions, gift)
+            and @share(expense, gift) > before.share(expense, gift)
+        }
+      }
+    }
+}
+
+spec fn draws_on(portions: [Portion], gift_id: Str) -> Bool {
+  any portion in portions { portion.offer.gift == gift_id and portion.taken > 0 }
+}
+
+// ## Corrections
+
+spec fn State.only_lowers_shares_of(self, expense_id: Str, before: State) -> Bool {
+  every expense: Text {
+    every gift: Text {
+      if @share(expense, gift) != before.share(expense, gift) {
+        expense == expense_id and @share(expense, gift) < before.share(expense, gift)
+      }
+    }
+  }
 }
