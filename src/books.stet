@@ -112,6 +112,18 @@ pub fn State.post_expense(
   amount: NewAmount,
 ) -> (Text, Expense) {
   claim if succeeds { @expense_amount(result.0) == amount }
+  claim if succeeds {
+    @expenses.row(result.0)?.purpose == some(purpose) and (old self).expenses.row(result.0) is none
+  }
+
+  claim if succeeds { @only_raises_shares_of(result.0, old self) }
+
+  // It's accepted whenever the money is there.
+  claim if (old self).purposes.row(purpose) is not none
+      and (old self).may_spend(old tx, purpose)
+      and amount.units <= (old self).cents_for(purpose) {
+    succeeds
+  }
 
   if not @purposes.has(purpose) { fail error.not_found() }
   @require_leader(tx.user_id, tx.role, purpose)
@@ -128,10 +140,24 @@ pub fn State.post_expense(
   (id, @expense(id))
 }
 
-// A correction moves only the difference. So raising an expense lowers nobody's share, and lowering
-// it raises nobody's.
 pub fn State.correct_expense(edit self, tx: Tx, id: Str, amount: Amount) -> Expense {
   claim if succeeds { @expense_amount(id) == amount }
+
+  // It moves only the difference. So raising an expense lowers nobody's share, lowering it raises
+  // nobody's, and other expenses keep theirs.
+  claim if amount >= (old self).expense_amount(id) { @only_raises_shares_of(id, old self) }
+  claim if amount <= (old self).expense_amount(id) { @only_lowers_shares_of(id, old self) }
+
+  // General money goes back before reserved money, and newer gifts before older ones.
+  claim @gives_back_in_order(id, old self)
+
+  // It's accepted whenever the money for the difference is there.
+  claim if (old self).expenses.row(id) is some(was)
+      and (old self).may_spend(tx, was.purpose)
+      and (amount <= was.amount
+        or (amount - was.amount).units <= (old self).cents_for(was.purpose)) {
+    succeeds
+  }
 
   expense = error.found(@expenses.get(id))
   @require_leader(tx.user_id, tx.role, expense.purpose)
@@ -140,15 +166,14 @@ pub fn State.correct_expense(edit self, tx: Tx, id: Str, amount: Amount) -> Expe
   @expense(id)
 }
 
-// Draws the lower amount from the expense's own shares, and gives the rest back. So general money
-// goes back before reserved money, and newer gifts before older ones.
+// Draws the lower amount from the expense's own shares, and gives the rest back.
 fn State.cut_down(edit self, expense_id: Str, amount: Amount) {
   require amount < @expense(expense_id).amount
   claim @expense_amount(expense_id) == amount
   claim @only_lowers_shares_of(expense_id, old self)
+  claim @gives_back_in_order(expense_id, old self)
 
-  shares = @shares.all().under(expense_id).values()
-  offers = shares.map(share => offer_from(share.gift, @gift(share.gift), share.amount))
+  offers = @shares_as_offers(expense_id)
   if offers.sum(offer => offer.amount) != @expense(expense_id).amount {
     panic("an expense's shares add up to it")
   }
@@ -157,15 +182,42 @@ fn State.cut_down(edit self, expense_id: Str, amount: Amount) {
   spec whole = @expense_amount(expense_id)
   prove portions.map(each => each.offer).sum(offer => offer.amount) == whole
   prove portions.sum(each => each.offer.amount) == whole
+  prove every portion in portions { offers.has(portion.offer) }
+  prove every offer in offers {
+    any portion in portions { portion.offer == offer }
+  }
+
+  prove every portion in portions {
+    @is_true_to_gift(portion.offer)
+      and portion.offer.amount == @share(expense_id, portion.offer.gift)
+  }
+
   for done, portion in portions {
     invariant @expense_amount(expense_id)
       == whole
         - portions[..done].sum(each => each.offer.amount)
         + portions[..done].sum(each => each.taken)
     invariant @only_lowers_shares_of(expense_id, old self)
+    invariant every each in portions[..done] { @share(expense_id, each.offer.gift) <= each.taken }
+    invariant every gift: Text {
+      if @share(expense_id, gift) < (old self).share(expense_id, gift) {
+        any each in portions { each.offer.gift == gift and each.taken < each.offer.amount }
+      }
+    }
 
     @change_share(expense_id, portion.offer.gift, portion.taken - portion.offer.amount)
   }
+}
+
+fn State.shares_as_offers(self, expense_id: Str) -> List<Offer> {
+  claim every offer in result {
+    @is_true_to_gift(offer) and offer.amount == @share(expense_id, offer.gift)
+  }
+
+  claim every gift: Text { @share(expense_id, gift) == 0 or has_gift(result, gift) }
+
+  shares = @shares.all().under(expense_id).to_list()
+  shares.map((((_, gift), share)) => offer_from(gift, @gift(gift), share.amount))
 }
 
 fn not_enough_money() -> error.Error {
@@ -178,9 +230,22 @@ fn State.raise(edit self, expense_id: Str, extra: Amount) {
   }
 
   claim @spends_in_order_since(old self)
+  claim @only_raises_shares_of(expense_id, old self)
+  claim if extra == 0 { succeeds and @only_lowers_shares_of(expense_id, old self) }
+  claim if (old self).expenses.row(expense_id) is some(expense)
+      and extra.units <= (old self).cents_for(expense.purpose) {
+    succeeds
+  }
 
   portions = @plan_payment(expense_id, extra)
-  if portions.sum(portion => portion.taken) < extra { fail not_enough_money() }
+  if portions.sum(portion => portion.taken) < extra {
+    proof if @expenses.row(expense_id) is some(expense) {
+      used_up_gifts_fit(@gifts.entries(), expense.purpose, portions)
+    }
+
+    fail not_enough_money()
+  }
+
   @pay(expense_id, portions)
 }
 

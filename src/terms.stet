@@ -153,3 +153,65 @@ spec fn State.only_lowers_shares_of(self, expense_id: Str, before: State) -> Boo
     }
   }
 }
+
+spec fn State.only_raises_shares_of(self, expense_id: Str, before: State) -> Bool {
+  before.only_lowers_shares_of(expense_id, self)
+}
+
+// Where a share has shrunk, no gift that goes after its own still pays for the expense.
+spec fn State.gives_back_in_order(self, expense_id: Str, before: State) -> Bool {
+  every repaid: Text {
+    every other: Text {
+      if @share(expense_id, repaid) < before.share(expense_id, repaid)
+          and before.goes_before(repaid, other) {
+        @share(expense_id, other) == 0
+      }
+    }
+  }
+}
+
+// ## Refusals
+
+spec fn State.may_spend(self, tx: Tx, purpose: Str) -> Bool {
+  tx.role >= treasurer_role or @leaders.row((purpose, tx.user_id)) is not none
+}
+
+// All that's left of the general gifts and of those that are reserved for this purpose.
+spec fn State.cents_for(self, purpose: Str) -> Int {
+  @gifts.entries().sum(row => usable_cents(row.1, purpose))
+}
+
+spec fn usable_cents(gift: Gift, purpose: Str) -> Int {
+  if gift.purpose is none or gift.purpose == some(purpose) {
+    gift.amount.units - gift.spent.units
+  } else {
+    0
+  }
+}
+
+// Portions that use up every suitable gift come to at least all that those gifts had.
+proof fn used_up_gifts_fit(rows: [(Text, Gift)], purpose: Str, portions: [Portion]) {
+  require every j in 0..rows.size {
+    every i in 0..j { rows[i].0 != rows[j].0 }
+  }
+
+  require every row in rows {
+    usable_cents(row.1, purpose) == 0 or any portion in portions {
+      portion.offer.gift == row.0 and portion.taken.units == usable_cents(row.1, purpose)
+    }
+  }
+
+  claim rows.sum(row => usable_cents(row.1, purpose))
+    <= portions.sum(portion => portion.taken).units
+  decreases rows.size
+
+  last = rows.last() else return
+  at = portions.find_where(
+    portion => portion.offer.gift == last.0 and portion.taken.units == usable_cents(last.1, purpose)
+  )
+  used_up_gifts_fit(
+    rows[..rows.size - 1],
+    purpose,
+    if at is some(used) { portions.without(used) } else { portions },
+  )
+}
