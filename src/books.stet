@@ -64,7 +64,15 @@ pub fn State.correct_gift(edit self, tx: Tx, id: Str, amount: Amount) -> Gift {
     @expense_amount(expense) == (old self).expense_amount(expense)
   }
 
+  // It moves no more than it has to, and from the latest expense back.
+  claim if succeeds { @spent(id) == min(amount, (old self).spent(id)) }
+  claim @only_relieves(id, old self) and @relieves_latest_first(id, old self)
   claim if succeeds { @spends_in_order_since(old self) }
+
+  // The treasurer is refused only if it's still overspent once no other gift can take any more.
+  claim if fails and tx.role >= treasurer_role and (old self).gifts.row(id) is not none {
+    @spent(id) > amount and every expense: Text { @has_nothing_to_move(expense, id) }
+  }
 
   require_treasurer(tx)
   if not @gifts.has(id) { fail error.not_found() }
@@ -85,21 +93,58 @@ fn State.relieve(edit self, gift_id: Str, limit: Amount) {
   claim @keeps_spending_since(old self)
   claim @passes_over_only(old self, gift_id)
   claim @spent(gift_id) >= min(limit, (old self).spent(gift_id))
+  claim @only_relieves(gift_id, old self) and @relieves_latest_first(gift_id, old self)
+  claim @spent(gift_id) <= limit or every expense: Text { @has_nothing_to_move(expense, gift_id) }
 
-  for share in @shares.all_with_key(it => it.gift, gift_id).reversed().values() {
+  expenses = @expenses_paid_by(gift_id)
+  for done, expense_id in expenses {
     invariant every id: Text { @expense_amount(id) == (old self).expense_amount(id) }
     invariant @keeps_terms_of(old self) and @keeps_purposes_since(old self)
     invariant @keeps_spending_since(old self)
     invariant @passes_over_only(old self, gift_id)
     invariant @spent(gift_id) >= min(limit, (old self).spent(gift_id))
+    invariant @only_relieves(gift_id, old self) and @relieves_latest_first(gift_id, old self)
+    invariant @spent(gift_id) <= limit
+      or every i in 0..done { @has_nothing_to_move(expenses[i], gift_id) }
 
     excess = @gift(gift_id).spent - limit
     if excess <= 0 { return }
 
-    portions = @plan_payment(share.expense, min(excess, share.amount), without: gift_id)
-    @change_share(share.expense, gift_id, -portions.sum(portion => portion.taken))
-    @pay(share.expense, portions)
+    @hand_over(expense_id, gift_id, min(excess, @share_amount(expense_id, gift_id)))
   }
+}
+
+// The latest is first.
+fn State.expenses_paid_by(self, gift_id: Str) -> List<Text> {
+  claim every expense: Text {
+    if @pays_for(expense, gift_id) { result.has(expense) }
+  }
+
+  claim every j in 0..result.size {
+    every i in 0..j { result[i] >= result[j] }
+  }
+
+  @shares.all_with_key(it => it.gift, gift_id).reversed().keys().map(key => key.0)
+}
+
+// Has other gifts take over `wanted` of one share, or all that they can if that's less.
+fn State.hand_over(edit self, expense_id: Str, gift_id: Str, wanted: Amount) {
+  claim every id: Text { @expense_amount(id) == (old self).expense_amount(id) }
+  claim @keeps_terms_of(old self) and @keeps_purposes_since(old self)
+  claim @keeps_spending_since(old self) and @passes_over_only(old self, gift_id)
+  claim @only_relieves(gift_id, old self)
+  claim every other: Text {
+    other == expense_id or @share(other, gift_id) == (old self).share(other, gift_id)
+  }
+
+  claim @spent(gift_id) >= (old self).spent(gift_id) - wanted
+  claim @has_nothing_to_move(expense_id, gift_id)
+    or (@spent(gift_id) == (old self).spent(gift_id) - wanted
+      and @share(expense_id, gift_id) == (old self).share(expense_id, gift_id) - wanted)
+
+  portions = @plan_payment(expense_id, wanted, without: gift_id)
+  @change_share(expense_id, gift_id, -portions.sum(portion => portion.taken))
+  @pay(expense_id, portions)
 }
 
 // ## Expenses

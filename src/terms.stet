@@ -170,6 +170,45 @@ spec fn State.gives_back_in_order(self, expense_id: Str, before: State) -> Bool 
   }
 }
 
+// This gift pays no more toward any expense than it did, and no other gift pays less.
+spec fn State.only_relieves(self, gift_id: Str, before: State) -> Bool {
+  (every expense: Text {
+    @share(expense, gift_id) <= before.share(expense, gift_id)
+      and (before.pays_for(expense, gift_id) or not @pays_for(expense, gift_id))
+  })
+    and (every other: Text { other == gift_id or @left(other) <= before.left(other) })
+    and every expense: Text {
+      every other: Text {
+        other == gift_id or @share(expense, other) >= before.share(expense, other)
+      }
+    }
+}
+
+// Where this gift's share has shrunk, no more of it could be moved from a later expense.
+spec fn State.relieves_latest_first(self, gift_id: Str, before: State) -> Bool {
+  every earlier: Text {
+    every later: Text {
+      if earlier < later and @share(earlier, gift_id) < before.share(earlier, gift_id) {
+        @has_nothing_to_move(later, gift_id)
+      }
+    }
+  }
+}
+
+// The gift has no share of this expense, or else no other suitable gift has anything left.
+spec fn State.has_nothing_to_move(self, expense_id: Str, gift_id: Str) -> Bool {
+  not @pays_for(expense_id, gift_id) or every other: Text {
+    if other != gift_id and @may_pay(other, expense_id) { @left(other) == 0 }
+  }
+}
+
+// `State.rules` keeps each share under its own key.
+spec fn State.pays_for(self, expense_id: Str, gift_id: Str) -> Bool {
+  @shares.row((expense_id, gift_id)) is some(share)
+    and share.expense == expense_id
+    and share.gift == gift_id
+}
+
 // ## Refusals
 
 spec fn State.may_spend(self, tx: Tx, purpose: Str) -> Bool {
