@@ -37,8 +37,7 @@ pub fn State.accept_invitation(edit self, tx: Tx) {
 
 // Every parishioner may see these.
 pub fn State.list_purposes(self, wanted: Wanted) -> Page<(Text, Purpose)> {
-  page = @purposes.all().page(wanted.from, wanted.limit, (id, purpose) => (id, purpose))
-  Page { items: page.items, next: page.next }
+  page_of(@purposes.all(), wanted)
 }
 
 pub fn State.leaders_of(
@@ -58,20 +57,26 @@ pub fn State.leaders_of(
 pub fn State.own_gifts(self, caller: SignedIn<Text>, wanted: Wanted) -> Page<(Text, Gift)> {
   claim every row in result.items { row.1.giver == some(caller.id) }
 
-  @gifts_from(caller.id, wanted)
+  page_of(@gifts_from(caller.id), wanted)
 }
 
 // Everyone's gifts, or else one giver's.
 pub fn State.all_gifts(self, _: Staff<Text>, giver: Text?, wanted: Wanted) -> Page<(Text, Gift)> {
-  if giver is some(person) { return @gifts_from(person, wanted) }
-  page = @gifts.all().reversed().page(wanted.from, wanted.limit, (id, gift) => (id, gift))
-  Page { items: page.items, next: page.next }
+  if giver is some(person) { return page_of(@gifts_from(person), wanted) }
+  page_of(@gifts.all().reversed(), wanted)
 }
 
-fn State.gifts_from(self, giver: Str, wanted: Wanted) -> Page<(Text, Gift)> {
-  rows = @gifts.all_with_key(it => it.giver, giver).reversed()
-  page = rows.page(wanted.from, wanted.limit, (id, gift) => (id, gift))
-  Page { items: page.items, next: page.next }
+// A walk over one giver's gifts, newest first.
+fn State.gifts_from(
+  self,
+  giver: Str,
+) -> store.Iter<Text, Gift, store.InMemory, store.ByIndex<Text>> {
+  from self
+  claim every id: Text {
+    result.plan.rows.has(id) == (@gifts.row(id)?.giver == some(giver))
+  }
+
+  @gifts.all_with_key(it => it.giver, giver).reversed()
 }
 
 // ## Expenses
@@ -84,9 +89,7 @@ pub fn State.expenses_for(
 ) -> Page<(Text, Expense)> {
   if not @purposes.has(purpose) { fail error.not_found() }
   @require_leader(caller.id, caller.role, purpose)
-  rows = @expenses.all_with_key(it => it.purpose, purpose).reversed()
-  page = rows.page(wanted.from, wanted.limit, (id, expense) => (id, expense))
-  Page { items: page.items, next: page.next }
+  page_of(@expenses.all_with_key(it => it.purpose, purpose).reversed(), wanted)
 }
 
 // Leaders are givers too, so not even they see who paid for an expense.
@@ -109,9 +112,16 @@ pub fn State.own_feed(
     item.0.0 == caller.id and @updates.row(item.0) is some(update) and identical(update, item.1)
   }
 
-  rows = @updates.all().under(caller.id).reversed()
-  page = rows.page(wanted.from, wanted.limit, (key, update) => (key, update))
-  Page { items: page.items, next: page.next }
+  page_of(@updates_to(caller.id), wanted)
+}
+
+fn State.updates_to(self, giver: Str) -> store.Iter<(Text, Text), Update> {
+  from self
+  claim every key: (Text, Text) {
+    result.plan.rows.has(key) == (key.0 == giver and @updates.row(key) is not none)
+  }
+
+  @updates.all().under(giver).reversed()
 }
 
 // Whoever was sent an update may read its news.

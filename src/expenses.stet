@@ -4,7 +4,7 @@ import server/http { Created, Reply, Request, Response, SignedIn, Staff }
 import server/verbs { Verbs }
 import ./money { Amount, Correction, NewAmount }
 import ./paging { Page, Wanted }
-import ./state { database, Expense, long_change, News }
+import ./state { State, database, Expense, long_change, News }
 
 pub fn add_routes(edit router: http.Router<Text>) {
   router.read("GET /purposes/:id/expenses", list)
@@ -15,7 +15,7 @@ pub fn add_routes(edit router: http.Router<Text>) {
   })
 }
 
-data ExpenseReply is Json {
+pub data ExpenseReply is Json {
   id: Text,
   purpose: Text,
   news: Text,
@@ -39,9 +39,17 @@ fn post(caller: SignedIn<Text>, request: Request, id: Str, new: NewExpense) -> R
 }
 
 fn list(caller: SignedIn<Text>, request: Request, id: Str, wanted: Wanted) -> Page<ExpenseReply> {
-  database.read(request, state => {
-    state.expenses_for(caller, id, wanted).map(row => reply_for(row.0, row.1))
-  })
+  database.read(request, state => page(state, caller, id, wanted))
+}
+
+// privacy.stet covers this, so keep any logic here and out of the handler.
+pub fn page(
+  state: State,
+  caller: SignedIn<Text>,
+  purpose: Str,
+  wanted: Wanted,
+) -> Page<ExpenseReply> {
+  state.expenses_for(caller, purpose, wanted).map(row => reply_for(row.0, row.1))
 }
 
 fn correct(caller: SignedIn<Text>, request: Request, id: Str, correction: Correction) -> Response {

@@ -9,7 +9,7 @@ import ./state { database, GiftLine, Reason, State, Update }
 
 pub fn add_routes(edit router: http.Router<Text>) { router.read("GET /my/feed", list) }
 
-data UpdateReply is Json {
+pub data UpdateReply is Json {
   id: Text,
   at: Moment,
   reason: Reason,
@@ -39,7 +39,10 @@ fn reply_for(state: State, id: Str, update: Update) -> UpdateReply {
 }
 
 fn list(caller: SignedIn<Text>, request: Request, wanted: Wanted) -> Page<UpdateReply> {
-  database.read(request, state => {
-    state.own_feed(caller, wanted).map((((_, id), update)) => reply_for(state, id, update))
-  })
+  database.read(request, state => page(state, caller, wanted))
+}
+
+// privacy.stet covers this, so keep any logic here and out of the handler.
+pub fn page(state: State, caller: SignedIn<Text>, wanted: Wanted) -> Page<UpdateReply> {
+  state.own_feed(caller, wanted).map((((_, id), update)) => reply_for(state, id, update))
 }

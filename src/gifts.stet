@@ -14,7 +14,7 @@ pub fn add_routes(edit router: http.Router<Text>) {
   router.read("GET /my/gifts", list_own)
 }
 
-data GiftReply {
+pub data GiftReply {
   id: Text,
   giver: Text?,
   purpose: Text?,
@@ -68,7 +68,10 @@ fn list_all(
 }
 
 fn list_own(caller: SignedIn<Text>, request: Request, wanted: Wanted) -> Page<GiftReply> {
-  database.read(request, state => {
-    state.own_gifts(caller, wanted).map(((id, gift)) => reply_for(state, id, gift))
-  })
+  database.read(request, state => own_page(state, caller, wanted))
+}
+
+// privacy.stet covers this, so keep any logic here and out of the handler.
+pub fn own_page(state: State, caller: SignedIn<Text>, wanted: Wanted) -> Page<GiftReply> {
+  state.own_gifts(caller, wanted).map(((id, gift)) => reply_for(state, id, gift))
 }

@@ -14,6 +14,7 @@ import ./expenses
 import ./feed
 import ./gifts
 import ./people
+import ./privacy
 import ./purposes
 import ./state { database, treasurer_role }
 

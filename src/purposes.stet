@@ -16,7 +16,7 @@ pub fn add_routes(edit router: http.Router<Text>) {
 }
 
 data NewPurpose is Json { name: PurposeName }
-data PurposeReply is Json { id: Text, name: Text, spent: Money, reserved: FundTotals }
+pub data PurposeReply is Json { id: Text, name: Text, spent: Money, reserved: FundTotals }
 
 fn reply_for(state: State, id: Str, name: Str) -> PurposeReply {
   PurposeReply { id, name, spent: state.spent_on(id), reserved: state.fund_totals(id) }
@@ -30,9 +30,12 @@ fn add(treasurer: Staff<Text>, request: Request, new: NewPurpose) -> Response {
 }
 
 fn list(_: SignedIn<Text>, request: Request, wanted: Wanted) -> Page<PurposeReply> {
-  database.read(request, state => {
-    state.list_purposes(wanted).map(((id, purpose)) => reply_for(state, id, purpose.name))
-  })
+  database.read(request, state => page(state, wanted))
+}
+
+// privacy.stet covers this, so keep any logic here and out of the handler.
+pub fn page(state: State, wanted: Wanted) -> Page<PurposeReply> {
+  state.list_purposes(wanted).map(((id, purpose)) => reply_for(state, id, purpose.name))
 }
 
 fn show_general(_: SignedIn<Text>, request: Request) -> FundTotals {

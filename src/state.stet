@@ -13,7 +13,7 @@ import server/saved_state { Tx }
 import server/store
 import ./allocation { Offer, Portion }
 import ./money { Amount, Money, NewAmount }
-import ./paging { Page, Wanted }
+import ./paging { Page, page_of, Wanted }
 
 pub type State {
   inviters: store.Table<Text, Text> = store.Table(),  // who made each open invitation, by invitee

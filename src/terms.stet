@@ -254,3 +254,26 @@ proof fn used_up_gifts_fit(rows: [(Text, Gift)], purpose: Str, portions: [Portio
     if at is some(used) { portions.without(used) } else { portions },
   )
 }
+
+// ## What a parishioner may know
+
+// The purposes, their leaders and expenses, and what each fund was given and has left.
+pub spec fn State.has_same_public_facts(self, other: State) -> Bool {
+  identical(@purposes, other.purposes)
+    and identical(@leaders, other.leaders)
+    and identical(@expenses, other.expenses)
+    and every fund: Text {
+      @gifts.sum_by(it => it.given, fund) == other.gifts.sum_by(it => it.given, fund)
+        and @gifts.sum_by(it => it.remaining, fund) == other.gifts.sum_by(it => it.remaining, fund)
+    }
+}
+
+// A proof can't tell which rows the store puts on a page. So these two compare the pages that it
+// makes from nothing but this person's rows.
+pub spec fn State.has_same_gifts_from(self, person: Str, other: State, wanted: Wanted) -> Bool {
+  identical(page_of(@gifts_from(person), wanted), page_of(other.gifts_from(person), wanted))
+}
+
+pub spec fn State.has_same_updates_to(self, person: Str, other: State, wanted: Wanted) -> Bool {
+  identical(page_of(@updates_to(person), wanted), page_of(other.updates_to(person), wanted))
+}
