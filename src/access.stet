@@ -11,9 +11,11 @@ fn require_treasurer(tx: Tx) {
 
 // The treasurer may do all that a leader may.
 fn State.require_leader(self, person: Str, role: Int, purpose: Str) {
-  if role < treasurer_role and not @leaders.has((purpose, person)) {
-    fail error.forbidden("Only this purpose's leaders may do that.", code: "not_a_leader")
-  }
+  if role < treasurer_role and not @leaders.has((purpose, person)) { fail not_a_leader() }
+}
+
+fn not_a_leader() -> error.Error {
+  error.forbidden("Only this purpose's leaders may do that.", code: "not_a_leader")
 }
 
 // ## Invitations

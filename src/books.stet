@@ -156,19 +156,20 @@ pub fn State.post_expense(
   news: News,
   amount: NewAmount,
 ) -> (Text, Expense) {
-  claim if succeeds { @expense_amount(result.0) == amount }
+  // It saves and returns a new expense, which is just what was asked for, and takes no other's
+  // shares.
   claim if succeeds {
-    @expenses.row(result.0)?.purpose == some(purpose) and (old self).expenses.row(result.0) is none
+    result.1
+        == Expense { purpose, news, amount, posted_by: (old tx).user_id, posted_at: (old tx).now }
+      and @expenses.row(result.0) == some(result.1)
+      and (old self).expenses.row(result.0) is none
   }
 
   claim if succeeds { @only_raises_shares_of(result.0, old self) }
 
-  // It's accepted whenever the money is there.
-  claim if (old self).purposes.row(purpose) is not none
-      and (old self).may_spend(old tx, purpose)
-      and amount.units <= (old self).cents_for(purpose) {
-    succeeds
-  }
+  // It's accepted whenever the money is there, and a refusal says no more than the totals do.
+  spec refusal = (old self).refusal_to_post(old tx, purpose, amount)
+  claim if fails problem { identical(refusal, some(problem)) } else { refusal is none }
 
   if not @purposes.has(purpose) { fail error.not_found() }
   @require_leader(tx.user_id, tx.role, purpose)
@@ -186,7 +187,11 @@ pub fn State.post_expense(
 }
 
 pub fn State.correct_expense(edit self, tx: Tx, id: Str, amount: Amount) -> Expense {
-  claim if succeeds { @expense_amount(id) == amount }
+  claim if succeeds {
+    (old self).expenses.row(id) is some(was)
+      and result == Expense { ..was, amount }
+      and @expenses.row(id) == some(result)
+  }
 
   // It moves only the difference. So raising an expense lowers nobody's share, lowering it raises
   // nobody's, and other expenses keep theirs.
@@ -197,12 +202,8 @@ pub fn State.correct_expense(edit self, tx: Tx, id: Str, amount: Amount) -> Expe
   claim @gives_back_in_order(id, old self)
 
   // It's accepted whenever the money for the difference is there.
-  claim if (old self).expenses.row(id) is some(was)
-      and (old self).may_spend(tx, was.purpose)
-      and (amount <= was.amount
-        or (amount - was.amount).units <= (old self).cents_for(was.purpose)) {
-    succeeds
-  }
+  spec refusal = (old self).refusal_to_correct(tx, id, amount)
+  claim if fails problem { identical(refusal, some(problem)) } else { refusal is none }
 
   expense = error.found(@expenses.get(id))
   @require_leader(tx.user_id, tx.role, expense.purpose)
@@ -215,7 +216,7 @@ pub fn State.correct_expense(edit self, tx: Tx, id: Str, amount: Amount) -> Expe
 fn State.cut_down(edit self, expense_id: Str, amount: Amount) {
   require amount < @expense(expense_id).amount
   claim @expense_amount(expense_id) == amount
-  claim @only_lowers_shares_of(expense_id, old self)
+  claim @keeps_terms_of(old self) and @only_lowers_shares_of(expense_id, old self)
   claim @gives_back_in_order(expense_id, old self)
 
   offers = @shares_as_offers(expense_id)
@@ -242,7 +243,7 @@ fn State.cut_down(edit self, expense_id: Str, amount: Amount) {
       == whole
         - portions[..done].sum(each => each.offer.amount)
         + portions[..done].sum(each => each.taken)
-    invariant @only_lowers_shares_of(expense_id, old self)
+    invariant @keeps_terms_of(old self) and @only_lowers_shares_of(expense_id, old self)
     invariant every each in portions[..done] { @share(expense_id, each.offer.gift) <= each.taken }
     invariant every gift: Text {
       if @share(expense_id, gift) < (old self).share(expense_id, gift) {
@@ -274,12 +275,11 @@ fn State.raise(edit self, expense_id: Str, extra: Amount) {
     @expense_amount(expense_id) == (old self).expense_amount(expense_id) + extra
   }
 
-  claim @spends_in_order_since(old self)
+  claim @keeps_terms_of(old self) and @spends_in_order_since(old self)
   claim @only_raises_shares_of(expense_id, old self)
   claim if extra == 0 { succeeds and @only_lowers_shares_of(expense_id, old self) }
-  claim if (old self).expenses.row(expense_id) is some(expense)
-      and extra.units <= (old self).cents_for(expense.purpose) {
-    succeeds
+  claim if (old self).expenses.row(expense_id) is some(expense) {
+    succeeds == (extra.units <= (old self).cents_for(expense.purpose))
   }
 
   portions = @plan_payment(expense_id, extra)
@@ -302,6 +302,7 @@ fn State.pay(edit self, expense_id: Str, portions: [Portion]) {
   claim @keeps_terms_of(old self) and @keeps_purposes_since(old self)
   claim @keeps_spending_since(old self)
   claim @has_paid(old self, expense_id, portions)
+  claim @ceiling_of(expense_id) == (old self).ceiling_of(expense_id)
 
   spec whole = @expense_amount(expense_id)
   for done, portion in portions {
@@ -310,6 +311,7 @@ fn State.pay(edit self, expense_id: Str, portions: [Portion]) {
     invariant @keeps_terms_of(old self) and @keeps_purposes_since(old self)
     invariant @keeps_spending_since(old self)
     invariant @has_paid(old self, expense_id, portions[..done])
+    invariant @ceiling_of(expense_id) == (old self).ceiling_of(expense_id)
 
     @change_share(expense_id, portion.offer.gift, portion.taken)
   }

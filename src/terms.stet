@@ -23,7 +23,10 @@ spec fn State.keeps_terms_of(self, before: State) -> Bool {
     }
   })
     and every id: Text {
-      @expenses.row(id)?.purpose == before.expenses.row(id)?.purpose
+      match (before.expenses.row(id), @expenses.row(id)) {
+        (some(was), some(now)) => now == Expense { ..was, amount: now.amount }
+        (was, now) => was is none and now is none
+      }
     }
 }
 
@@ -211,13 +214,35 @@ spec fn State.pays_for(self, expense_id: Str, gift_id: Str) -> Bool {
 
 // ## Refusals
 
-spec fn State.may_spend(self, tx: Tx, purpose: Str) -> Bool {
-  tx.role >= treasurer_role or @leaders.row((purpose, tx.user_id)) is not none
+spec fn State.refusal_to_post(self, tx: Tx, purpose: Str, amount: Amount) -> error.Error? {
+  if @purposes.row(purpose) is none { return error.not_found() }
+  @refusal_to_spend(tx, purpose, amount.units)
+}
+
+spec fn State.refusal_to_correct(self, tx: Tx, id: Str, amount: Amount) -> error.Error? {
+  expense = @expenses.row(id) else return error.not_found()
+  @refusal_to_spend(tx, expense.purpose, amount.units - expense.amount.units)
+}
+
+spec fn State.refusal_to_spend(self, tx: Tx, purpose: Str, cents: Int) -> error.Error? {
+  if tx.role < treasurer_role and @leaders.row((purpose, tx.user_id)) is none {
+    return not_a_leader()
+  }
+
+  if cents > 0 and cents > @cents_for(purpose) { not_enough_money() } else { none }
 }
 
 // All that's left of the general gifts and of those that are reserved for this purpose.
 spec fn State.cents_for(self, purpose: Str) -> Int {
+  claim result >= 0
+
   @gifts.entries().sum(row => usable_cents(row.1, purpose))
+}
+
+// The most that an expense could be raised to, in cents.
+spec fn State.ceiling_of(self, expense_id: Str) -> Int {
+  expense = @expenses.row(expense_id) else return 0
+  expense.amount.units + @cents_for(expense.purpose)
 }
 
 spec fn usable_cents(gift: Gift, purpose: Str) -> Int {
