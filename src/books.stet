@@ -34,6 +34,19 @@ pub fn State.dismiss_leader(edit self, tx: Tx, purpose: Str, person: Str) {
 pub data NewGift is Json { giver: Text?, purpose: Text?, received_on: time.Date, amount: NewAmount }
 
 pub fn State.record_gift(edit self, edit tx: Tx, new: NewGift) -> (Text, Gift) {
+  // It saves a new gift, which is just what was asked for.
+  claim if succeeds {
+    result.1 == Gift {
+      giver: new.giver,
+      purpose: new.purpose,
+      received_on: new.received_on,
+      amount: new.amount,
+      spent: 0,
+    }
+      and @gifts.row(result.0) == some(result.1)
+      and (old self).gifts.row(result.0) is none
+  }
+
   require_treasurer(tx)
   NewGift { giver, purpose, received_on, amount } = new
   if giver is some(person) and tx.members.get(person) is none {
