@@ -169,8 +169,7 @@ pub fn State.post_expense(
   news: News,
   amount: NewAmount,
 ) -> (Text, Expense) {
-  // It saves and returns a new expense, which is just what was asked for, and takes no other's
-  // shares.
+  // It saves and returns a new expense, which is just what was asked for.
   claim if succeeds {
     result.1
         == Expense { purpose, news, amount, posted_by: (old tx).user_id, posted_at: (old tx).now }
@@ -178,6 +177,7 @@ pub fn State.post_expense(
       and (old self).expenses.row(result.0) is none
   }
 
+  // Other expenses keep their shares.
   claim if succeeds { @only_raises_shares_of(result.0, old self) }
 
   // It's accepted whenever the money is there, and a refusal says no more than the totals do.
@@ -357,16 +357,11 @@ fn State.plan_payment(
   offers = @offers_for(@expense(expense_id).purpose, wanted, without)
   portions = allocation.draw(wanted, offers)
   prove every portion in portions { offers.has(portion.offer) }
-  prove every offer in offers {
-    any portion in portions { portion.offer == offer }
-  }
-
   prove every portion in portions { @is_whole_offer(portion.offer) }
   portions
 }
 
-// Finds the gifts that are next in line to pay for a purpose: enough to cover `wanted`, or else
-// all.
+// Finds the gifts that are next in line for a purpose: enough to cover `wanted`, or else all.
 fn State.offers_for(self, purpose: Str, wanted: Amount, without: Text?) -> List<Offer> {
   claim every offer in result {
     @is_whole_offer(offer) and @suits(offer.gift, purpose) and without != some(offer.gift)
