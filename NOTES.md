@@ -43,7 +43,7 @@
 - An update keeps the amounts of its time, and `/my/gifts` has today's. Nothing is mailed.
 - News is up to 4,000 characters, and is shown as written, so a leader shouldn't name givers in it.
   The feed doesn't say who posted it, and leaders don't see who paid.
-- An expense that needs far more than 100,000 gifts gets 413, and has to be posted in parts.
+- An expense that needs much more than 200,000 gifts gets 413, and has to be posted in parts.
 - Purposes' names are unique, ignoring case, and so are people's.
 - People join only by invitation. A code works once, for a week, and only while whoever made it is a
   treasurer. Gifts can be recorded, and updates are kept, before the giver joins.

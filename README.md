@@ -95,4 +95,4 @@ expense, and a retry won't count it twice.
   when the money isn't there. These are compared with a model that hands out one cent at a time.
 - That no reply shows a giver's name or amounts to another, apart from what the totals imply.
 - The totals, invitations, races, retries and crashes.
-- Size. One expense can draw on 100,000 gifts, which takes about two seconds.
+- Size. One expense can draw on 200,000 gifts, which takes about four seconds.

@@ -35,7 +35,7 @@ pub const database = saved_state.Database<State>.new()
 
 // For the routes that move money. One roof may take years of weekly gifts, and all of its shares
 // are saved in one change.
-pub const long_change = http.Options { cpu: 20s }
+pub const long_change = http.Options { cpu: 20s, memory: 384 << 20 }
 
 // ## Purposes
 

@@ -83,19 +83,19 @@ fn main() {
     tess.post_json<Added>(expenses, json.encode(Change { news: "A slate", amount: 1 }))
   })
 
-  // One expense takes 100,000 gifts, which is four years of weekly giving by 500 people.
-  _ = tasks.map_index(100_000, 64, i => record_gift(tess, givers[i % 500].id, 10))
+  // One expense takes 200,000 gifts, which is eight years of weekly giving by 500 people.
+  _ = tasks.map_index(200_000, 64, i => record_gift(tess, givers[i % 500].id, 10))
   news = "⛪".repeat(4_000)
-  expense = change(tess, "POST", expenses, Change { news, amount: 1_000_000 })
+  expense = change(tess, "POST", expenses, Change { news, amount: 2_000_000 })
 
   // It's really on the disk.
   _ = exec.stop(server, :kill, 0s)
   server = start()
   feed = log_in(url, "giver 0").get_json<Feed>("/my/feed")
-  check(feed.items == [Update { news, share: 2_000 }], "the first giver's feed")
+  check(feed.items == [Update { news, share: 4_000 }], "the first giver's feed")
 
   _ = change(tess, "PATCH", "/expenses/{expense}", Change { amount: 0 })
   _ = change(tess, "PATCH", "/gifts/{bequest}", Change { amount: 0 })
-  check(tess.get_json<Totals>("/general").remaining == 995_000, "what remains")
+  check(tess.get_json<Totals>("/general").remaining == 1_995_000, "what remains")
   check(exec.stop(server, :term, 10s) is :exited(0), "how the server stopped")
 }
