@@ -8,7 +8,8 @@
   and write to many givers about one typing slip.
 - **How much may the totals give away?** They're exact and up to date. So someone who watches them
   can work out the size of a single gift, though the service never says whose it is. To prevent that,
-  they'd have to be rounded or delayed.
+  they'd have to be rounded or delayed. Ids count up by one while the machine's clock is set back, so
+  the gaps between them can then show how many gifts were recorded, as watching the totals does.
 - **May the parish overspend?** Not here. An expense that the suitable gifts don't cover gets 409
   `not_enough_money`, and so does lowering a spent gift that no other can replace, as when a check
   bounces. The treasurer first has to record the money that really paid, or lower the expense.
@@ -21,7 +22,7 @@
 2. No cent of my gift is spent twice.
 3. What I reserved for a purpose is spent on nothing else.
 4. Reserved money is spent before general money, and older gifts before newer ones.
-5. Whenever my share of an expense changes, I'm told.
+5. Whenever my share of an expense changes, I'm told, with the true amounts.
 6. No other giver sees my name or my amounts.
 7. Only the treasurer records gifts, and only the treasurer or a purpose's leaders spend on it.
 
@@ -41,6 +42,8 @@
 - A giver gets one update for an expense, however many of their gifts paid, and another each time
   that one of those gifts' shares changes. A correction that changes none of them sends nothing.
 - An update keeps the amounts of its time, and `/my/gifts` has today's. Nothing is mailed.
+- An update's `id` is unique within its giver's feed. Those told of the same change to an expense get
+  the same one, so that it doesn't show how many they are.
 - News is up to 4,000 characters, and is shown as written, so a leader shouldn't name givers in it.
   The feed doesn't say who posted it, and leaders don't see who paid.
 - An expense that needs much more than 200,000 gifts gets 413, and has to be posted in parts.

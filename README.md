@@ -71,28 +71,55 @@ expense, and a retry won't count it twice.
 
 ## What's proved, and what isn't
 
-**Proved for every route,** trusting the library's store and sign-in:
+The proofs trust the library's store and sign-in. They don't rule out a request that panics or runs
+out of time or memory, which saves nothing.
+
+**Proved for every route:**
 - An expense's shares add up to it, to the cent.
 - What's spent of a gift is the sum of its shares.
 - A reserved gift pays only for its purpose. No gift changes its giver, purpose or date.
+- When a gift's share grows, every suitable gift that goes before it has been used up. Reserved
+  money goes before general, then the earlier date, then the lower id.
 - Only a treasurer sets a gift's amount, adds a purpose or appoints a leader. Only a treasurer or one
   of its purpose's leaders changes an expense.
 
-**Proved of one function:**
-- Of the gifts that were found for an expense, reserved ones are used up before general ones, and
-  older before newer. Finding the right gifts is only tested.
-- Posting or correcting an expense, if it succeeds, leaves it at exactly the amount given.
-- Correcting a gift changes no expense's amount.
-- The lookups behind `/my/gifts` and `/my/feed` return only the caller's own rows.
+**Proved of the function behind a route:**
+- A gift or an expense is saved just as it was given, and a correction leaves exactly the new amount.
+- A leader's or a treasurer's expense, or its correction, is refused for lack of money exactly when
+  the suitable gifts have too little left. Otherwise it's accepted, if the purpose or expense exists.
+- Posting or correcting an expense leaves other expenses' shares alone. Raising one lowers no share,
+  and lowering one raises none. General money goes back before reserved, and newer before older.
+- Correcting a gift changes no expense's amount, and lowers no other gift's share. It moves only what
+  the gift no longer covers, from the expense with the highest id back. The treasurer is refused only
+  if the gift is still overspent once no other can take any more.
+
+**Proved about privacy,** also of those functions:
+- `/my/feed` and `/my/gifts` depend only on the purposes, leaders, expenses and totals, and on one
+  page that the store makes from the caller's own rows. The store is trusted to make that page and
+  its cursor from those rows alone.
+- `/purposes`, `/general` and a purpose's list of expenses, with its refusals, depend only on the
+  purposes, leaders, expenses and totals.
+- Whoever posts or corrects an expense gets back that expense, or one of three fixed refusals. All
+  that the gifts decide is whether there's enough money in total.
+
+These don't cover timing, or what a change writes into a giver's own rows, such as an id. A giver's
+own share shows how much money was ahead of theirs, though not whose.
 
 **Checked on every change,** which saves nothing if it fails:
 - No more is spent of a gift than was given.
-- Each giver whose share changed gets an update.
+- Each giver whose share changed gets one update for that expense, and nobody else gets one.
+- It lists just the gifts whose shares changed, and every amount in it is right.
 - An update lists only its own giver's gifts, and is never edited.
 
 **Only tested:**
-- The amounts in updates, who gets money back in a correction, and that an expense is refused only
-  when the money isn't there. These are compared with a model that hands out one cent at a time.
-- That no reply shows a giver's name or amounts to another, apart from what the totals imply.
-- The totals, invitations, races, retries and crashes.
+- That each route passes on its caller and inputs, and sends what its function returned, and that
+  the treasurer's lists are closed to others.
+- That ids grow, even across a power cut or with the clock set back. "First recorded" and "latest
+  expense" rest on that.
+- The totals and each update's reason. These, the feeds and what remains of each gift are compared
+  with a model that hands out one cent at a time.
+- That a giver, a leader and a stranger are sent the same bytes whoever gave the rest, and however
+  it was split. The stories have general money, corrections, lowered gifts and refusals.
+- That the feed doesn't say who posted the news.
+- Invitations, appointing treasurers, races, retries and crashes.
 - Size. One expense can draw on 200,000 gifts, which takes about four seconds.
