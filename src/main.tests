@@ -179,6 +179,32 @@ test "a code stops working once the treasurer who made it is dismissed" {
   })
 }
 
+test "a code from a stolen account stays dead once its treasurer has been let back in" {
+  with_server(() => {
+    tess = log_in("tess")
+    ann = joined(tess, "ann")
+    expect tess.put("/treasurers/{ann.id}", "").status() == 204
+    stolen = invite(ann.client, "bo")
+
+    expect tess.delete("/treasurers/{ann.id}").status() == 204
+    expect join("ann", tess.post("/people/{ann.id}/invitation", "")).status() == 200
+    expect tess.put("/treasurers/{ann.id}", "").status() == 204
+    expect join("thief", stolen).status() == 403
+  })
+}
+
+test "a code from a stolen session ends with it, when the treasurer changes their password" {
+  with_server(() => {
+    (tess, thief) = (log_in("tess"), log_in("tess"))
+    stolen = invite(thief, "bo")
+
+    change = `{"old_password":"tess password","password":"a better password"}`
+    expect tess.put("/my/password", change).status() == 200
+    expect thief.get("/people").status() == 401
+    expect join("thief", stolen).status() == 403
+  })
+}
+
 test "when two treasurers dismiss each other at once, one is left" {
   with_server(() => {
     tess = Parishioner { id: try_log_in("tess").text_at("id"), client: log_in("tess") }
