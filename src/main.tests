@@ -661,6 +661,88 @@ test "what the givers see agrees with a model that hands out a cent at a time" (
   })
 }
 
+// ## How long a code lasts
+
+// Two deputies invite two guests, while Tess appoints and dismisses the deputies.
+type OfficeStep =
+  | make_code(deputy: Two, guest: Two)
+  | use_code(which: Few)
+  | appoint(deputy: Two)
+  | dismiss(deputy: Two)
+  | change_password(deputy: Two)
+  | reset_password(deputy: Two)
+  | upset(Upset)
+
+data Code { deputy: Int, guest: Int, invitation: Reply, should_work: Bool = true }
+
+data Office {
+  tess: TestClient,
+  deputies: List<Parishioner>,
+  guests: List<Text>,
+  codes: List<Code> = [],
+}
+
+fn Office.end_codes(edit self, is_ended: fn(Code) -> Bool) {
+  for edit code in @codes {
+    if is_ended(code) { code.should_work = false }
+  }
+}
+
+fn Office.use_code(edit self, at: Int) {
+  expect join("guest", @codes[at].invitation).status()
+    == if @codes[at].should_work { 200 } else { 403 }
+  @codes[at].should_work = false
+}
+
+fn Office.take_step(edit self, step: OfficeStep) {
+  match step {
+    :make_code(deputy, guest) => {
+      invitation = @deputies[deputy].client.post("/people/{@guests[guest]}/invitation", "")
+      if invitation.status() == 403 { return }
+      @end_codes(code => code.guest == guest)
+      @codes.push(Code { deputy, guest, invitation })
+    }
+    :use_code(which) => if not @codes.is_empty() { @use_code(which % @codes.size) }
+    :appoint(at) => expect @tess.put("/treasurers/{@deputies[at].id}", "").status() == 204
+    :dismiss(at) => expect @tess.delete("/treasurers/{@deputies[at].id}").status() == 204
+    :change_password(at) => {
+      password = "deputy {at} password"
+      change = json.object().put("old_password", password).put("password", password).finish()
+      expect @deputies[at].client.put("/my/password", change).status() == 200
+    }
+    :reset_password(at) => {
+      invitation = @tess.post("/people/{@deputies[at].id}/invitation", "")
+      if invitation.status() != 403 { expect join("deputy {at}", invitation).status() == 200 }
+    }
+    :upset(upset) => upset.happen()
+  }
+
+  // This doesn't know which steps shut someone out. It asks the server.
+  for deputy in 0..2 {
+    status = @deputies[deputy].client.get("/people").status()
+    if status != 200 { @end_codes(code => code.deputy == deputy) }
+    if status == 401 { @deputies[deputy].client = log_in("deputy {deputy}") }
+  }
+}
+
+test "a code works until it's used or replaced, or its maker is shut out" (
+  steps: [OfficeStep; 20],
+) {
+  set_time_limit(5m)
+  with_server(() => {
+    tess = log_in("tess")
+    var office = Office {
+      tess,
+      deputies: List.filled_by(2, i => joined(tess, "deputy {i}")),
+      guests: List.filled_by(2, i => invite(tess, "guest {i}").text_at("id")),
+    }
+
+    for deputy in 0..2 { office.take_step(:appoint(deputy)) }
+    for step in steps { office.take_step(step) }
+    for at in 0..office.codes.size { office.use_code(at) }
+  })
+}
+
 // ## Failures
 
 // This runs many times, with a crash, a power loss, a full disk or a failed sync at each write.
