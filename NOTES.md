@@ -48,8 +48,9 @@
   The feed doesn't say who posted it, and leaders don't see who paid.
 - An expense that needs much more than 200,000 gifts gets 413, and has to be posted in parts.
 - Purposes' names are unique, ignoring case, and so are people's.
-- People join only by invitation. A code works once, for a week, and only while whoever made it is a
-  treasurer. Gifts can be recorded, and updates are kept, before the giver joins.
+- People join only by invitation. A code works once, for a week. It ends for good if the treasurer
+  who made it is dismissed or changes their password, since a thief may have made it in their name.
+- Gifts can be recorded, and updates are kept, before the giver joins.
 - A treasurer could use a code themselves, and so sign in as that person. A new invitation ends the
   person's password and sessions.
 - A treasurer can't be dismissed by themselves, or invited again. If the only one is locked out, start

@@ -25,10 +25,19 @@ pub fn State.note_invitation(edit self, tx: Tx, invitee: Str) {
   @inviters.put(invitee, tx.user_id)
 }
 
-// A former treasurer may have kept the codes that they made, so those no longer work.
+// Call this whenever a treasurer is shut out, since whoever used their account may have kept codes.
+pub fn State.end_invitations_from(edit self, person: Str) {
+  for (invitee, inviter) in @inviters.all().to_list() {
+    if inviter == person { @inviters.remove(invitee) }
+  }
+}
+
+// The library has checked the code, but doesn't know who made it.
 pub fn State.accept_invitation(edit self, tx: Tx) {
-  inviter = @inviters.get(tx.user_id) else panic("each invitation is noted")
-  if not (tx.members.get(inviter) is some(member) and member.role >= treasurer_role) {
+  is_open = @inviters.get(tx.user_id) is some(inviter)
+    and tx.members.get(inviter) is some(member)
+    and member.role >= treasurer_role
+  if not is_open {
     fail error.forbidden("Ask the treasurer for a new code.", code: "bad_code")
   }
 

@@ -38,5 +38,8 @@ fn log_out(caller: SignedIn<Text>, request: Request) -> Response {
 fn change_password(caller: SignedIn<Text>, request: Request) -> Response {
   current = account.password_in(request, "old_password")
   new = account.password_in(request)
-  members.new_password(request, caller, current, new, database, (_, member) => member.to_response())
+  members.new_password(request, caller, current, new, database, (Draft { state, .. }, member) => {
+    state.end_invitations_from(member.id)
+    member.to_response()
+  })
 }

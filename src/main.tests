@@ -205,6 +205,19 @@ test "a code from a stolen session ends with it, when the treasurer changes thei
   })
 }
 
+test "nor can a thief make a code that lasts just as the password is changed" {
+  with_server(() => {
+    (tess, thief) = (log_in("tess"), log_in("tess"))
+    change = `{"old_password":"tess password","password":"a better password"}`
+    replies = simulate(only: [], () => tasks.map_index(2, i => {
+      if i == 0 { tess.put("/my/password", change) } else { invite(thief, "bo") }
+    }))
+
+    expect replies[0].status() == 200
+    expect replies[1].status() is 401 | 403 or join("thief", replies[1]).status() == 403
+  })
+}
+
 test "when two treasurers dismiss each other at once, one is left" {
   with_server(() => {
     tess = Parishioner { id: try_log_in("tess").text_at("id"), client: log_in("tess") }

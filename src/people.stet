@@ -77,7 +77,10 @@ fn appoint_treasurer(treasurer: Staff<Text>, request: Request, id: Str) -> Respo
 }
 
 fn dismiss_treasurer(treasurer: Staff<Text>, request: Request, id: Str) -> Response {
-  database.write(request, treasurer, (_, tx) => set_role_of_another(edit tx, id, 0))
+  database.write(request, treasurer, (state, tx) => {
+    state.end_invitations_from(id)
+    set_role_of_another(edit tx, id, 0)
+  })
 }
 
 // Nobody sets their own role, so the parish always has a treasurer.
