@@ -77,15 +77,16 @@ fn main() {
   givers = List.filled_by(500, i => invite(tess, "giver {i}"))
   _ = tess.post_json<Added>("/join", json.encode(Join { code: givers[0].code, password }))
 
-  // One gift pays for 5,000 expenses, and is canceled once the small ones have come.
+  // One gift pays for 5,000 expenses with the longest news, and is canceled once the small gifts
+  // have come.
+  news = "🔔".repeat(4_000)
   bequest = record_gift(tess, givers[1].id, 5_000)
   _ = tasks.map_index(5_000, 64, _ => {
-    tess.post_json<Added>(expenses, json.encode(Change { news: "A slate", amount: 1 }))
+    tess.post_json<Added>(expenses, json.encode(Change { news, amount: 1 }))
   })
 
   // One expense takes 200,000 gifts, which is eight years of weekly giving by 500 people.
   _ = tasks.map_index(200_000, 64, i => record_gift(tess, givers[i % 500].id, 10))
-  news = "⛪".repeat(4_000)
   expense = change(tess, "POST", expenses, Change { news, amount: 2_000_000 })
 
   // It's really on the disk.
