@@ -72,10 +72,9 @@ pub fn State.record_gift(edit self, edit tx: Tx, new: NewGift) -> (Text, Gift) {
 pub fn State.correct_gift(edit self, tx: Tx, id: Str, amount: Amount) -> Gift {
   claim if succeeds { @gifts.row(id)?.amount == some(amount) }
 
-  // Work that's been paid for stays paid for.
-  claim every expense: Text {
-    @expense_amount(expense) == (old self).expense_amount(expense)
-  }
+  // Work that's been paid for stays paid for. No expense is even written back as it was, since a
+  // change can write only so much, and a gift may have paid for thousands with long news.
+  claim identical(@expenses, old @expenses)
 
   // It moves no more than it has to, and from the latest expense back.
   claim if succeeds { @spent(id) == min(amount, (old self).spent(id)) }
