@@ -46,7 +46,8 @@
   the same one, so that it doesn't show how many they are.
 - News is up to 4,000 characters, and is shown as written, so a leader shouldn't name givers in it.
   The feed doesn't say who posted it, and leaders don't see who paid.
-- An expense that needs much more than 200,000 gifts gets 413, and has to be posted in parts.
+- An expense or a correction that changes much more than 200,000 shares gets 413, and has to be made
+  in parts. Other writes, logins included, wait for a large one.
 - Purposes' names are unique, ignoring case, and so are people's.
 - People join only by invitation. A code works once, for a week. It ends for good if the treasurer
   who made it is dismissed or changes their password, since a thief may have made it in their name.

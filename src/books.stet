@@ -76,6 +76,11 @@ pub fn State.correct_gift(edit self, tx: Tx, id: Str, amount: Amount) -> Gift {
   // change can write only so much, and a gift may have paid for thousands with long news.
   claim identical(@expenses, old @expenses)
 
+  // The shares still add up, for each expense and for each gift.
+  claim if succeeds {
+    @keeps_amounts_since(old self) and @keeps_spending_since(old self)
+  }
+
   // It moves no more than it has to, and from the latest expense back.
   claim if succeeds { @spent(id) == min(amount, (old self).spent(id)) }
   claim @only_relieves(id, old self) and @relieves_latest_first(id, old self)
@@ -100,7 +105,7 @@ pub fn State.correct_gift(edit self, tx: Tx, id: Str, amount: Amount) -> Gift {
 // Moves a gift's shares to other gifts, latest expense first, until no more than `limit` of it is
 // spent. What no other gift can pay stays where it is.
 fn State.relieve(edit self, gift_id: Str, limit: Amount) {
-  claim every id: Text { @expense_amount(id) == (old self).expense_amount(id) }
+  claim identical(@expenses, old @expenses) and @keeps_amounts_since(old self)
   claim @keeps_terms_of(old self) and @keeps_purposes_since(old self)
   claim @keeps_spending_since(old self)
   claim @passes_over_only(old self, gift_id)
@@ -110,7 +115,7 @@ fn State.relieve(edit self, gift_id: Str, limit: Amount) {
 
   expenses = @expenses_paid_by(gift_id)
   for done, expense_id in expenses {
-    invariant every id: Text { @expense_amount(id) == (old self).expense_amount(id) }
+    invariant identical(@expenses, old @expenses) and @keeps_amounts_since(old self)
     invariant @keeps_terms_of(old self) and @keeps_purposes_since(old self)
     invariant @keeps_spending_since(old self)
     invariant @passes_over_only(old self, gift_id)
@@ -141,7 +146,7 @@ fn State.expenses_paid_by(self, gift_id: Str) -> List<Text> {
 
 // Has other gifts take over `wanted` of one share, or all that they can if that's less.
 fn State.hand_over(edit self, expense_id: Str, gift_id: Str, wanted: Amount) {
-  claim every id: Text { @expense_amount(id) == (old self).expense_amount(id) }
+  claim identical(@expenses, old @expenses) and @keeps_amounts_since(old self)
   claim @keeps_terms_of(old self) and @keeps_purposes_since(old self)
   claim @keeps_spending_since(old self) and @passes_over_only(old self, gift_id)
   claim @only_relieves(gift_id, old self)
@@ -176,6 +181,11 @@ pub fn State.post_expense(
       and (old self).expenses.row(result.0) is none
   }
 
+  // The shares still add up, for each expense and for each gift.
+  claim if succeeds {
+    @keeps_amounts_since(old self) and @keeps_spending_since(old self)
+  }
+
   // Other expenses keep their shares.
   claim if succeeds { @only_raises_shares_of(result.0, old self) }
 
@@ -205,6 +215,11 @@ pub fn State.correct_expense(edit self, tx: Tx, id: Str, amount: Amount) -> Expe
       and @expenses.row(id) == some(result)
   }
 
+  // The shares still add up, for each expense and for each gift.
+  claim if succeeds {
+    @keeps_amounts_since(old self) and @keeps_spending_since(old self)
+  }
+
   // It moves only the difference. So raising an expense lowers nobody's share, lowering it raises
   // nobody's, and other expenses keep theirs.
   claim if amount >= (old self).expense_amount(id) { @only_raises_shares_of(id, old self) }
@@ -228,6 +243,7 @@ pub fn State.correct_expense(edit self, tx: Tx, id: Str, amount: Amount) -> Expe
 fn State.cut_down(edit self, expense_id: Str, amount: Amount) {
   require amount < @expense(expense_id).amount
   claim @expense_amount(expense_id) == amount
+  claim @keeps_amounts_since(old self) and @keeps_spending_since(old self)
   claim @keeps_terms_of(old self) and @only_lowers_shares_of(expense_id, old self)
   claim @gives_back_in_order(expense_id, old self)
 
@@ -251,10 +267,12 @@ fn State.cut_down(edit self, expense_id: Str, amount: Amount) {
   }
 
   for done, portion in portions {
-    invariant @expense_amount(expense_id)
-      == whole
-        - portions[..done].sum(each => each.offer.amount)
-        + portions[..done].sum(each => each.taken)
+    invariant @adds_to_shares(
+      old self,
+      expense_id,
+      portions[..done].sum(each => each.taken) - portions[..done].sum(each => each.offer.amount),
+    )
+    invariant @keeps_spending_since(old self)
     invariant @keeps_terms_of(old self) and @only_lowers_shares_of(expense_id, old self)
     invariant every each in portions[..done] { @share(expense_id, each.offer.gift) <= each.taken }
     invariant every gift: Text {
@@ -265,6 +283,8 @@ fn State.cut_down(edit self, expense_id: Str, amount: Amount) {
 
     @change_share(expense_id, portion.offer.gift, portion.taken - portion.offer.amount)
   }
+
+  @set_amount(expense_id, amount)
 }
 
 fn State.shares_as_offers(self, expense_id: Str) -> List<Offer> {
@@ -285,6 +305,8 @@ fn not_enough_money() -> error.Error {
 fn State.raise(edit self, expense_id: Str, extra: Amount) {
   claim if succeeds {
     @expense_amount(expense_id) == (old self).expense_amount(expense_id) + extra
+      and @keeps_amounts_since(old self)
+      and @keeps_spending_since(old self)
   }
 
   claim @keeps_terms_of(old self) and @spends_in_order_since(old self)
@@ -304,26 +326,29 @@ fn State.raise(edit self, expense_id: Str, extra: Amount) {
   }
 
   @pay(expense_id, portions)
+  @set_amount(expense_id, @expense(expense_id).amount + extra)
+}
+
+fn State.set_amount(edit self, expense_id: Str, amount: Amount) {
+  @expenses.put(expense_id, Expense { ..@expense(expense_id), amount })
 }
 
 fn State.pay(edit self, expense_id: Str, portions: [Portion]) {
   proved require every portion in portions { @may_pay(portion.offer.gift, expense_id) }
-  claim @expense_amount(expense_id)
-    == (old self).expense_amount(expense_id) + portions.sum(each => each.taken)
-  claim @expenses.differs_only_at(old @expenses, expense_id)
+  claim @adds_to_shares(old self, expense_id, portions.sum(each => each.taken))
   claim @keeps_terms_of(old self) and @keeps_purposes_since(old self)
   claim @keeps_spending_since(old self)
   claim @has_paid(old self, expense_id, portions)
-  claim @ceiling_of(expense_id) == (old self).ceiling_of(expense_id)
+  claim @cents_for_expense(expense_id)
+    == (old self).cents_for_expense(expense_id) - portions.sum(each => each.taken).units
 
-  spec whole = @expense_amount(expense_id)
   for done, portion in portions {
-    invariant @expense_amount(expense_id) == whole + portions[..done].sum(each => each.taken)
-    invariant @expenses.differs_only_at(old @expenses, expense_id)
+    invariant @adds_to_shares(old self, expense_id, portions[..done].sum(each => each.taken))
     invariant @keeps_terms_of(old self) and @keeps_purposes_since(old self)
     invariant @keeps_spending_since(old self)
     invariant @has_paid(old self, expense_id, portions[..done])
-    invariant @ceiling_of(expense_id) == (old self).ceiling_of(expense_id)
+    invariant @cents_for_expense(expense_id)
+      == (old self).cents_for_expense(expense_id) - portions[..done].sum(each => each.taken).units
 
     @change_share(expense_id, portion.offer.gift, portion.taken)
   }
@@ -415,15 +440,13 @@ fn offer_from(id: Str, gift: Gift, amount: Amount) -> Offer {
   Offer { gift: id, is_reserved: gift.purpose is not none, received_on: gift.received_on, amount }
 }
 
-// This is the only place where money moves. A share, its gift's spending and its expense's amount
-// change together, so they always agree.
+// This is the only place where money moves. A share and its gift's spending change together, so
+// they always agree. The caller sets the expense's amount, if that changes.
 fn State.change_share(edit self, expense_id: Str, gift_id: Str, change: Money) {
   if change == 0 { return }
-  var gift = @gift(gift_id), expense = @expense(expense_id)
+  var gift = @gift(gift_id)
   gift.spent += change
-  expense.amount += change
   @gifts.put(gift_id, gift)
-  @expenses.put(expense_id, expense)
 
   key = (expense_id, gift_id)
   amount = @share_amount(expense_id, gift_id) + change

@@ -56,28 +56,12 @@ pub State is saved_state.Stored {
       tx.keeps_rule("an expense keeps its purpose, and only its leaders change it", leaders_spend)
     proved require kept_leaders_spend
 
-    shares_add_up = shares.totals_match(
-      before.shares,
-      key: share => share.expense,
-      amount: share => share.amount.units,
-      totals: expenses,
-      totals_before: before.expenses,
-      total: expense => expense.amount.units,
-    )
-
+    shares_add_up = after.shares_match_expenses(before)
     kept_shares_add_up = tx.keeps_rule("an expense's shares add up to it", shares_add_up)
     proved require kept_shares_add_up
 
     // Gift's own `where` keeps what's spent within its amount.
-    spending_adds_up = shares.totals_match(
-      before.shares,
-      key: share => share.gift,
-      amount: share => share.amount.units,
-      totals: gifts,
-      totals_before: before.gifts,
-      total: gift => gift.spent.units,
-    )
-
+    spending_adds_up = after.shares_match_gifts(before)
     kept_spending_adds_up =
       tx.keeps_rule("a gift's shares add up to what's spent of it", spending_adds_up)
     proved require kept_spending_adds_up
@@ -103,6 +87,35 @@ pub State is saved_state.Stored {
 
     guard_feeds(before, after, edit tx)
   }
+}
+
+// ## Totals
+
+// The claims on these two let a route's proof use what books.stet claims.
+fn State.shares_match_expenses(self, before: State) -> Bool {
+  claim if @keeps_amounts_since(before) { result }
+
+  @shares.totals_match(
+    before.shares,
+    key: share => share.expense,
+    amount: share => share.amount.units,
+    totals: @expenses,
+    totals_before: before.expenses,
+    total: expense => expense.amount.units,
+  )
+}
+
+fn State.shares_match_gifts(self, before: State) -> Bool {
+  claim if @keeps_spending_since(before) { result }
+
+  @shares.totals_match(
+    before.shares,
+    key: share => share.gift,
+    amount: share => share.amount.units,
+    totals: @gifts,
+    totals_before: before.gifts,
+    total: gift => gift.spent.units,
+  )
 }
 
 // ## Feeds

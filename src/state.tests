@@ -39,6 +39,12 @@ fn sample() -> State {
   state
 }
 
+// Raises an expense, and has this gift pay the difference.
+fn State.add_share(edit self, expense: Str, gift: Str, extra: Amount) {
+  @change_share(expense, gift, extra)
+  @set_amount(expense, @expense(expense).amount + extra)
+}
+
 // Returns the rule that `user_id` breaks by making this edit to the sample, or "" if there's none.
 // Tess is the treasurer.
 fn rule_broken_by(user_id: Str, make_edit: fn(edit State)) -> Text {
@@ -84,9 +90,9 @@ test "a gift keeps its giver, purpose and date" {
 
 test "an expense keeps its purpose, and only its leaders change it" {
   rule = "an expense keeps its purpose, and only its leaders change it"
-  expect rule_broken_by("lee", state => state.change_share("roof work", "general", 5)) == ""
-  expect rule_broken_by("lee", state => state.change_share("organ work", "general", 5)) == rule
-  expect rule_broken_by("ann", state => state.change_share("roof work", "general", 5)) == rule
+  expect rule_broken_by("lee", state => state.add_share("roof work", "general", 5)) == ""
+  expect rule_broken_by("lee", state => state.add_share("organ work", "general", 5)) == rule
+  expect rule_broken_by("ann", state => state.add_share("roof work", "general", 5)) == rule
   expect rule_broken_by("tess", state => state.expenses.remove("roof work")) == rule
   expect rule_broken_by("tess", state => {
     _ = state.expenses.update("roof work", expense => { expense.purpose = "organ" })
@@ -95,28 +101,28 @@ test "an expense keeps its purpose, and only its leaders change it" {
 
 test "an expense's shares add up to it" {
   expect rule_broken_by("tess", state => {
-    state.change_share("roof work", "general", 5)
+    state.add_share("roof work", "general", 5)
     _ = state.expenses.update("roof work", expense => { expense.amount = each(4.99, 5.01) })
   }) == "an expense's shares add up to it"
 }
 
 test "a gift's shares add up to what's spent of it" {
   expect rule_broken_by("tess", state => {
-    state.change_share("roof work", "general", 5)
+    state.add_share("roof work", "general", 5)
     _ = state.gifts.update("general", gift => { gift.spent = each(4.99, 5.01) })
   }) == "a gift's shares add up to what's spent of it"
 }
 
 test "a reserved gift pays only for its purpose" {
   rule = "a reserved gift pays only for its purpose"
-  expect rule_broken_by("tess", state => state.change_share("roof work", "for roof", 5)) == ""
-  expect rule_broken_by("tess", state => state.change_share("organ work", "for roof", 5)) == rule
+  expect rule_broken_by("tess", state => state.add_share("roof work", "for roof", 5)) == ""
+  expect rule_broken_by("tess", state => state.add_share("organ work", "for roof", 5)) == rule
 }
 
 test "an update is only about its giver's gifts, and never changes" {
   rule = "an update is only about its giver's gifts, and never changes"
   to_bo = update_about("general")
-  expect rule_broken_by("tess", state => state.change_share("roof work", "for roof", 5)) == ""
+  expect rule_broken_by("tess", state => state.add_share("roof work", "for roof", 5)) == ""
   expect rule_broken_by("tess", state => state.updates.put(("ann", "2"), to_bo)) == rule
   expect rule_broken_by("tess", state => state.updates.remove(("bo", "1"))) == rule
 
@@ -134,12 +140,12 @@ fn rule_broken_by_sending(tamper: fn(edit List<Update>)) -> Text {
   for id in ["second", "third"] { start.gifts.insert(id, gift_from("bo", none)) }
 
   var before = copy start
-  for id in ["general", "second", "third"] { before.change_share("roof work", id, 5) }
+  for id in ["general", "second", "third"] { before.add_share("roof work", id, 5) }
   before.send_updates(start, edit tx)
 
   var after = copy before
-  after.change_share("roof work", "general", 1)
-  after.change_share("roof work", "second", 2)
+  after.add_share("roof work", "general", 1)
+  after.add_share("roof work", "second", 2)
 
   var told = copy after
   told.send_updates(before, edit tx)

@@ -51,6 +51,28 @@ spec fn State.keeps_spending_since(self, before: State) -> Bool {
   }
 }
 
+// Each expense's amount has changed by as much as its shares have.
+spec fn State.keeps_amounts_since(self, before: State) -> Bool {
+  every id: Text {
+    @cents_added_to(id, before) == @expense_amount(id).units - before.expense_amount(id).units
+  }
+}
+
+// This expense's shares have grown by `change` in all, and any other's come to what they did.
+spec fn State.adds_to_shares(self, before: State, expense_id: Str, change: Money) -> Bool {
+  every id: Text {
+    @cents_added_to(id, before) == if id == expense_id { change.units } else { 0 }
+  }
+}
+
+spec fn State.cents_added_to(self, expense_id: Str, before: State) -> Int? {
+  @shares.sum_change(before.shares, share => if share.expense == expense_id {
+    share.amount.units
+  } else {
+    0
+  })
+}
+
 // ## The order of spending
 
 spec fn State.share(self, expense_id: Str, gift_id: Str) -> Money {
@@ -132,7 +154,7 @@ spec fn State.has_paid(self, before: State, expense_id: Str, portions: [Portion]
     })
     and every expense: Text {
       every gift: Text {
-        if @share(expense, gift) != before.share(expense, gift) {
+        if @shares.row((expense, gift)) != before.shares.row((expense, gift)) {
           expense == expense_id
             and draws_on(portions, gift)
             and @share(expense, gift) > before.share(expense, gift)
@@ -239,10 +261,9 @@ spec fn State.cents_for(self, purpose: Str) -> Int {
   @gifts.entries().sum(row => usable_cents(row.1, purpose))
 }
 
-// The most that an expense could be raised to, in cents.
-spec fn State.ceiling_of(self, expense_id: Str) -> Int {
+spec fn State.cents_for_expense(self, expense_id: Str) -> Int {
   expense = @expenses.row(expense_id) else return 0
-  expense.amount.units + @cents_for(expense.purpose)
+  @cents_for(expense.purpose)
 }
 
 spec fn usable_cents(gift: Gift, purpose: Str) -> Int {
