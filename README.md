@@ -81,7 +81,7 @@ out of time or memory, which saves nothing.
 - When a gift's share grows, every suitable gift that goes before it has been used up. Reserved
   money goes before general, then the earlier date, then the lower id.
 - Only a treasurer sets a gift's amount, adds a purpose or appoints a leader. Only a treasurer or one
-  of its purpose's leaders changes an expense.
+  of its purpose's leaders changes an expense, or who pays for it.
 
 **Proved of the function behind a route:**
 - A gift or an expense is saved just as it was given, and a correction leaves exactly the new amount.

@@ -56,6 +56,17 @@ pub State is saved_state.Stored {
       tx.keeps_rule("an expense keeps its purpose, and only its leaders change it", leaders_spend)
     proved require kept_leaders_spend
 
+    // Shares can move from one gift to another while their expense stays as it was.
+    leaders_assign = shares.all_changes(before.shares, (key, _, _) => {
+      is_treasurer
+        or (expenses.get(key.0) is some(expense)
+          and before.leaders.has((expense.purpose, tx.user_id)))
+    })
+
+    kept_leaders_assign =
+      tx.keeps_rule("only an expense's leaders change who pays for it", leaders_assign)
+    proved require kept_leaders_assign
+
     shares_add_up = after.shares_match_expenses(before)
     kept_shares_add_up = tx.keeps_rule("an expense's shares add up to it", shares_add_up)
     proved require kept_shares_add_up

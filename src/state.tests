@@ -48,7 +48,10 @@ fn State.add_share(edit self, expense: Str, gift: Str, extra: Amount) {
 // Returns the rule that `user_id` breaks by making this edit to the sample, or "" if there's none.
 // Tess is the treasurer.
 fn rule_broken_by(user_id: Str, make_edit: fn(edit State)) -> Text {
-  before = sample()
+  rule_broken_from(sample(), user_id, make_edit)
+}
+
+fn rule_broken_from(before: State, user_id: Str, make_edit: fn(edit State)) -> Text {
   role = if user_id == "tess" { treasurer_role } else { 0 }
   var after = copy before, tx = saved_state.fake_tx(user_id, Moment.epoch(), role)
   make_edit(edit after)
@@ -97,6 +100,26 @@ test "an expense keeps its purpose, and only its leaders change it" {
   expect rule_broken_by("tess", state => {
     _ = state.expenses.update("roof work", expense => { expense.purpose = "organ" })
   }) == rule
+}
+
+// Returns the rule that `user_id` breaks by having another gift pay for this expense.
+fn rule_broken_by_swapping(user_id: Str, expense: Str) -> Text {
+  var before = sample()
+  before.gifts.insert("plate", Gift { ..gift_from("", none), giver: none })
+  before.gifts.insert("box", Gift { ..gift_from("", none), giver: none })
+  before.add_share(expense, "plate", 5)
+  rule_broken_from(before, user_id, state => {
+    state.change_share(expense, "plate", -5)
+    state.change_share(expense, "box", 5)
+  })
+}
+
+test "only an expense's leaders change who pays for it" {
+  rule = "only an expense's leaders change who pays for it"
+  expect rule_broken_by_swapping("tess", "organ work") == ""
+  expect rule_broken_by_swapping("lee", "roof work") == ""
+  expect rule_broken_by_swapping("lee", "organ work") == rule
+  expect rule_broken_by_swapping("ann", "roof work") == rule
 }
 
 test "an expense's shares add up to it" {
