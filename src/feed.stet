@@ -42,7 +42,9 @@ fn list(caller: SignedIn<Text>, request: Request, wanted: Wanted) -> Page<Update
   database.read(request, state => page(state, caller, wanted))
 }
 
-// privacy.stet covers this, so keep any logic here and out of the handler.
-pub fn page(state: State, caller: SignedIn<Text>, wanted: Wanted) -> Page<UpdateReply> {
+// privacy.stet covers this, so keep any logic here and out of the handler. It doesn't cover a
+// refusal, which is why this can't fail.
+pub fn page(state: State, caller: SignedIn<Text>, wanted: Wanted) -> Page<UpdateReply>
+    fails nothing {
   state.own_feed(caller, wanted).map((((_, id), update)) => reply_for(state, id, update))
 }

@@ -71,7 +71,9 @@ fn list_own(caller: SignedIn<Text>, request: Request, wanted: Wanted) -> Page<Gi
   database.read(request, state => own_page(state, caller, wanted))
 }
 
-// privacy.stet covers this, so keep any logic here and out of the handler.
-pub fn own_page(state: State, caller: SignedIn<Text>, wanted: Wanted) -> Page<GiftReply> {
+// privacy.stet covers this, so keep any logic here and out of the handler. It doesn't cover a
+// refusal, which is why this can't fail.
+pub fn own_page(state: State, caller: SignedIn<Text>, wanted: Wanted) -> Page<GiftReply>
+    fails nothing {
   state.own_gifts(caller, wanted).map(((id, gift)) => reply_for(state, id, gift))
 }
