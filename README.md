@@ -85,6 +85,7 @@ out of time or memory, which saves nothing.
 
 **Proved of the function behind a route:**
 - A gift or an expense is saved just as it was given, and a correction leaves exactly the new amount.
+  None of those changes another gift's amount.
 - A leader's or a treasurer's expense, or its correction, is refused for lack of money exactly when
   the suitable gifts have too little left. Otherwise it's accepted, if the purpose or expense exists.
 - Posting or correcting an expense leaves other expenses' shares alone. Raising one lowers no share,

@@ -45,6 +45,7 @@ pub fn State.record_gift(edit self, edit tx: Tx, new: NewGift) -> (Text, Gift) {
     }
       and @gifts.row(result.0) == some(result.1)
       and (old self).gifts.row(result.0) is none
+      and @keeps_gifts_but(result.0, old self)
   }
 
   require_treasurer(tx)
@@ -70,7 +71,9 @@ pub fn State.record_gift(edit self, edit tx: Tx, new: NewGift) -> (Text, Gift) {
 
 // If more of the gift has been spent than it now comes to, other gifts take over the difference.
 pub fn State.correct_gift(edit self, tx: Tx, id: Str, amount: Amount) -> Gift {
-  claim if succeeds { @gifts.row(id)?.amount == some(amount) }
+  claim if succeeds {
+    @gifts.row(id)?.amount == some(amount) and @keeps_gifts_but(id, old self)
+  }
 
   // Work that's been paid for stays paid for. No expense is even written back as it was, since a
   // change can write only so much, and a gift may have paid for thousands with long news.
@@ -179,6 +182,7 @@ pub fn State.post_expense(
         == Expense { purpose, news, amount, posted_by: (old tx).user_id, posted_at: (old tx).now }
       and @expenses.row(result.0) == some(result.1)
       and (old self).expenses.row(result.0) is none
+      and @keeps_gifts_but(none, old self)
   }
 
   // The shares still add up, for each expense and for each gift.
@@ -213,6 +217,7 @@ pub fn State.correct_expense(edit self, tx: Tx, id: Str, amount: Amount) -> Expe
     (old self).expenses.row(id) is some(was)
       and result == Expense { ..was, amount }
       and @expenses.row(id) == some(result)
+      and @keeps_gifts_but(none, old self)
   }
 
   // The shares still add up, for each expense and for each gift.

@@ -30,6 +30,13 @@ spec fn State.keeps_terms_of(self, before: State) -> Bool {
     }
 }
 
+// No gift has come, gone or changed its amount, but for this one.
+spec fn State.keeps_gifts_but(self, changed: Text?, before: State) -> Bool {
+  every id: Text {
+    changed == some(id) or @gifts.row(id)?.amount == before.gifts.row(id)?.amount
+  }
+}
+
 // Each share that has changed is under its own key, and each that has grown suits its gift.
 spec fn State.keeps_purposes_since(self, before: State) -> Bool {
   every key: (Text, Text) {
