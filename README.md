@@ -67,7 +67,7 @@ curl -s $api/my/feed --oauth2-bearer $(log_in ann)
 The treasurer may also do all that a leader may. Bodies are JSON, and an amount is a number with up
 to two decimal places. A list is `{"items": […], "next": …}`, and takes `?limit=` (up to 200) and
 `?from=`, which is the previous page's `next`. Send an `idempotency-key` header with a gift or an
-expense, and a retry won't count it twice.
+expense, and a retry within a day won't count it twice. A later one will.
 
 ## What's proved, and what isn't
 

@@ -778,6 +778,18 @@ test "whatever fails, a retried gift or expense counts once, and its giver is to
   })
 }
 
+test "a retry is recognized for a day, even after a power cut" {
+  with_server(() => {
+    Parish { tess, lee, roof, .. } = set_up_parish()
+    first = send_keyed(tess, lee.client, roof, 0)
+    wait(23h + 59m)
+    power_loss()
+    start([])
+    expect send_keyed(tess, lee.client, roof, 0).body == first.body
+    expect tess.get("/general").body == `{"given":5.00,"remaining":5.00}`
+  })
+}
+
 // Request 0 is a gift, and the others are expenses.
 fn send_keyed(treasurer: TestClient, leader: TestClient, purpose: Str, i: Int) -> Reply {
   if i > 0 {
