@@ -6,15 +6,28 @@
   a reserved gift, that money goes to the next expense, and those already posted keep their shares.
   The same goes for a gift that's recorded late. The other reading would redo every later expense,
   and write to many givers about one typing slip.
+- **Should a gift that's recorded again keep its place?** That's how a wrong giver is put right. But
+  the new gift goes behind the others of its day, so one of those may take over the work, and the
+  true giver never hears of it. The alternative is to let the treasurer change a gift's giver.
+- **Should news ever be withdrawn?** It can't be. If a leader names a giver and their amount, it stays
+  in the feeds for good, and canceling the expense shows it once more. The alternative is to let
+  the treasurer edit it.
 - **How much may the totals give away?** They're exact and up to date. So someone who watches them
-  can work out the size of a single gift, though the service never says whose it is. To prevent that,
-  they'd have to be rounded or delayed. Ids count up by one while the machine's clock is set back, so
-  the gaps between them can then show how many gifts were recorded, as watching the totals does.
+  can work out the size of a single gift, and a purpose with only one gift shows it outright. The
+  service never says whose it is. To prevent that, they'd have to be rounded or delayed. Ids count up
+  by one while the machine's clock is set back, so the gaps between them can then show how many gifts
+  were recorded, as watching the totals does.
 - **May the parish overspend?** Not here. An expense that the suitable gifts don't cover gets 409
   `not_enough_money`, and so does lowering a spent gift that no other can replace, as when a check
-  bounces. The treasurer first has to record the money that really paid, or lower the expense.
+  bounces. The treasurer first has to record the money that really paid, or lower the expense. That's
+  so even if the parish has enough, but only by moving other gifts between expenses.
 - **Should the treasurer approve a leader's expense?** Nobody does, so a leader can use up the general
-  money as well as their own purpose's. The treasurer can correct it afterward.
+  money as well as their own purpose's. The treasurer can correct it afterward. Nor are corrections
+  limited, though each adds to its givers' feeds for good, and so to the server's memory.
+- **May a leader be appointed before they've joined?** They may, unlike a treasurer, and they stay
+  a leader when they're invited again. So whoever finds their code can spend.
+- **Should a treasurer's new password end their codes?** It does, in case the old one was stolen. So
+  after a routine change, those who haven't joined yet need new codes.
 
 ## Rules that must always hold
 
@@ -29,8 +42,8 @@
 ## Other rules
 
 - A server is for one parish and one currency. A gift or an expense is from 0.01 to 1,000,000,000.
-- A gift's age is its `received_on`, which can't be in the future. On one day, the first recorded is
-  the oldest.
+- A gift's age is its `received_on`, which may be any day that has begun somewhere on Earth. On one
+  day, the first recorded is the oldest.
 - A gift with no giver, such as the plate or an opening balance, is spent like any other.
 - Every expense has a purpose. For running costs, add one such as "Heating".
 - Raising an expense draws the difference in the usual order. Lowering it gives back general money

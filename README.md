@@ -66,8 +66,9 @@ curl -s $api/my/feed --oauth2-bearer $(log_in ann)
 
 The treasurer may also do all that a leader may. Bodies are JSON, and an amount is a number with up
 to two decimal places. A list is `{"items": […], "next": …}`, and takes `?limit=` (up to 200) and
-`?from=`, which is the previous page's `next`. Send an `idempotency-key` header with a gift or an
-expense, and a retry within a day won't count it twice. A later one will.
+`?from=`, which is the previous page's `next`. A page of large items may be short. Send an
+`idempotency-key` header with a gift or an expense, and a retry within a day won't count it twice. A
+later one will.
 
 ## What's proved, and what isn't
 
@@ -122,5 +123,7 @@ own share shows how much money was ahead of theirs, though not whose.
 - That a giver, a leader and a stranger are sent the same bytes whoever gave the rest, and however
   it was split. The stories have general money, corrections, lowered gifts and refusals.
 - That the feed doesn't say who posted the news.
-- Invitations, appointing treasurers, races, retries and crashes.
-- Size. One expense can draw on 200,000 gifts, which takes about four seconds.
+- That a code works until it's used or replaced, or the treasurer who made it is shut out.
+- Appointing treasurers, races, retries and crashes.
+- Size. One expense can draw on 200,000 gifts, which takes four to eight seconds, and a gift can be
+  canceled after paying for 5,000 expenses with the longest news.
