@@ -2,32 +2,12 @@
 
 ## Open questions
 
-- **Should a correction reopen other expenses?** It doesn't. If lowering an expense frees an old or
-  a reserved gift, that money goes to the next expense, and those already posted keep their shares.
-  The same goes for a gift that's recorded late. The other reading would redo every later expense,
-  and write to many givers about one typing slip.
 - **Should a gift that's recorded again keep its place?** That's how a wrong giver is put right. But
   the new gift goes behind the others of its day, so one of those may take over the work, and the
   true giver never hears of it. The alternative is to let the treasurer change a gift's giver.
 - **Should news ever be withdrawn?** It can't be. If a leader names a giver and their amount, it stays
   in the feeds for good, and canceling the expense shows it once more. The alternative is to let
   the treasurer edit it.
-- **How much may the totals give away?** They're exact and up to date. So someone who watches them
-  can work out the size of a single gift, and a purpose with only one gift shows it outright. The
-  service never says whose it is. To prevent that, they'd have to be rounded or delayed. Ids count up
-  by one while the machine's clock is set back, so the gaps between them can then show how many gifts
-  were recorded, as watching the totals does.
-- **May the parish overspend?** Not here. An expense that the suitable gifts don't cover gets 409
-  `not_enough_money`, and so does lowering a spent gift that no other can replace, as when a check
-  bounces. The treasurer first has to record the money that really paid, or lower the expense. That's
-  so even if the parish has enough, but only by moving other gifts between expenses.
-- **Should the treasurer approve a leader's expense?** Nobody does, so a leader can use up the general
-  money as well as their own purpose's. The treasurer can correct it afterward. Nor are corrections
-  limited, though each adds to its givers' feeds for good, and so to the server's memory.
-- **May a leader be appointed before they've joined?** They may, unlike a treasurer, and they stay
-  a leader when they're invited again. So whoever finds their code can spend.
-- **Should a treasurer's new password end their codes?** It does, in case the old one was stolen. So
-  after a routine change, those who haven't joined yet need new codes.
 
 ## Rules that must always hold
 
@@ -46,8 +26,18 @@
   day, the first recorded is the oldest.
 - A gift with no giver, such as the plate or an opening balance, is spent like any other.
 - Every expense has a purpose. For running costs, add one such as "Heating".
+- The parish can't overspend. An expense that the suitable gifts don't cover gets 409
+  `not_enough_money`, and so does lowering a spent gift that no other can replace, as when a check
+  bounces. The treasurer first has to record the money that really paid, or lower the expense. That's
+  so even if the parish has enough, but only by moving other gifts between expenses.
+- A leader's expense needs no approval, and may use up the general money. There's no quota of
+  corrections.
+- A leader may be appointed before they've joined, unlike a treasurer, and stays one when they're
+  invited again.
 - Raising an expense draws the difference in the usual order. Lowering it gives back general money
   before reserved, and newer gifts before older.
+- A correction doesn't reopen other expenses. Money that it frees goes to the next expense, and those
+  already posted keep their shares. The same goes for a gift that's recorded late.
 - Lowering a gift below what's spent of it moves the difference to the next suitable gifts, from its
   latest expense back. Both sides get a `reassigned` update.
 - Only amounts can be corrected. For a wrong giver, purpose or date, record the right gift and then
@@ -57,6 +47,9 @@
 - An update keeps the amounts of its time, and `/my/gifts` has today's. Nothing is mailed.
 - An update's `id` is unique within its giver's feed. Those told of the same change to an expense get
   the same one, so that it doesn't show how many they are.
+- Totals are exact and current, never rounded or delayed.
+- Ids count up by one while the machine's clock is set back, so the gaps between them can then show
+  how many gifts were recorded.
 - News is up to 4,000 characters, and is shown as written, so a leader shouldn't name givers in it.
   The feed doesn't say who posted it, and leaders don't see who paid.
 - An expense or a correction that changes much more than 200,000 shares gets 413, and has to be made
@@ -64,6 +57,7 @@
 - Purposes' names are unique, ignoring case, and so are people's.
 - People join only by invitation. A code works once, for a week. It ends for good if the treasurer
   who made it is dismissed or changes their password, since a thief may have made it in their name.
+  So after a routine change, those who haven't joined yet need new codes.
 - Gifts can be recorded, and updates are kept, before the giver joins.
 - A treasurer could use a code themselves, and so sign in as that person. A new invitation ends the
   person's password and sessions.

@@ -7,6 +7,9 @@ amount spent. The service assigns each expense to the oldest suitable gifts, res
 and puts an update in the feed of everyone who paid. Other parishioners see only totals. NOTES.md has
 the finer rules, and the open questions.
 
+**The totals can reveal a gift's size, though never whose it is.** They're exact and current, so
+someone who watches them sees each gift arrive, and a purpose with only one gift shows it outright.
+
 ## Running it
 
     stet build
