@@ -64,6 +64,12 @@ fn correct(client: TestClient, path: Str, amount: Money) -> Reply {
   client.patch(path, json.object().put("amount", amount).finish())
 }
 
+fn reword(client: TestClient, expense: Str, news: Str, amount: Money? = none) -> Reply {
+  var body = json.object().put("news", news)
+  if amount is some(corrected) { body = body.put("amount", corrected) }
+  client.patch("/expenses/{expense}", body.finish())
+}
+
 // Lee leads the roof's committee, and the organ has no leader.
 data Parish {
   tess: TestClient,
@@ -490,6 +496,61 @@ test "the largest gift can be canceled after it has paid for the largest expense
     _ = spend(tess, roof, 1_000_000_000)
     expect correct(tess, "/gifts/{gift}", 0).status() == 200
     expect column(feed_of(bo), "share") == "1000000000.00"
+  })
+}
+
+// ## Rewording news
+
+test "news that names a giver can be reworded everywhere, even once its expense is canceled" {
+  with_server(() => {
+    Parish { tess, ann, bo, lee, roof, .. } = set_up_parish()
+    _ = record_gift(tess, ann, 100, roof, on: "2027-01-03")
+    _ = record_gift(tess, bo, 50, roof, on: "2027-01-03")
+    expense = spend(lee.client, roof, 120, "Slates, thanks to Ann's 100").text_at("id")
+    expect correct(lee.client, "/expenses/{expense}", 0).status() == 200
+
+    reworded = reword(lee.client, expense, "New slates")
+    expect reworded.status() == 200 and reworded.json_at("amount") == "0.00"
+    expect reworded.text_at("news") == "New slates"
+    expect reword(bo.client, expense, "Bo's slates").status() == 403
+
+    for restarts in [false, true] {
+      if restarts { Upset.restart.happen() }
+      expect column(feed_of(ann), "share") == "0.00 100.00"
+      expect column(feed_of(bo), "share") == "0.00 20.00"
+      expect column(feed_of(ann), "news") == `"New slates" "New slates"`
+      expect column(feed_of(bo), "news") == `"New slates" "New slates"`
+      expect column(lee.client.get("/purposes/{roof}/expenses"), "news") == `"New slates"`
+    }
+  })
+}
+
+test "news and an amount are corrected together, or not at all" {
+  with_server(() => {
+    Parish { tess, ann, lee, roof, .. } = set_up_parish()
+    _ = record_gift(tess, ann, 100, roof)
+    expense = spend(lee.client, roof, 60, "Slates").text_at("id")
+
+    refusal = reword(lee.client, expense, "Gutters", 100.01)
+    expect refusal.status() == 409 and refusal.text_at("error") == "not_enough_money"
+    for news in ["", " ", "a".repeat(4_001)] {
+      expect reword(lee.client, expense, news, 70).status() == 400
+    }
+
+    for body in [`{}`, `{"news":null,"amount":70}`, `{"news":"Gutters","amount":-1}`] {
+      expect lee.client.patch("/expenses/{expense}", body).status() == 400
+    }
+
+    expect reword(tess, "nothing", "Gutters").status() == 404
+    listed = lee.client.get("/purposes/{roof}/expenses")
+    expect column(listed, "amount") == "60.00" and column(listed, "news") == `"Slates"`
+
+    expect reword(lee.client, expense, "Gutters", 70).status() == 200
+    feed = feed_of(ann)
+    expect column(feed, "reason") == `"corrected" "posted"`
+    expect column(feed, "previous_share") == "60.00 0.00" and column(feed, "share") == "70.00 60.00"
+    expect column(feed, "news") == `"Gutters" "Gutters"`
+    expect correct(lee.client, "/expenses/{expense}", 65).text_at("news") == "Gutters"
   })
 }
 
