@@ -587,6 +587,7 @@ type Step =
   | give(giver: Two, purpose: Two?, day: Two, cents: Cents)
   | post(purpose: Two, cents: Few)
   | correct_expense(which: Few, cents: Cents)
+  | reword(which: Few, wording: Few, cents: Cents?)
   | correct_gift(which: Few, cents: Few)
   | upset(Upset)
 
@@ -612,8 +613,8 @@ fn Trial.take_step(edit self, step: Step) {
       return
     }
     :post(purpose, cents) => {
-      books.expenses.push(model.Expense { purpose })
-      posted = spend(@tess, @purposes[purpose], Money.units(cents + 1))
+      books.expenses.push(model.Expense { purpose, news: "As posted" })
+      posted = spend(@tess, @purposes[purpose], Money.units(cents + 1), "As posted")
       if posted.status() == 201 { @expenses.push(posted.text_at("id")) }
       (books.set_expense(books.expenses.size - 1, cents + 1), posted)
     }
@@ -623,6 +624,15 @@ fn Trial.take_step(edit self, step: Step) {
       (
         books.set_expense(at, cents),
         correct(@tess, "/expenses/{@expenses[at]}", Money.units(cents)),
+      )
+    }
+    :reword(which, wording, cents) => {
+      if @expenses.is_empty() { return }
+      (at, news) = (which % @expenses.size, "Wording {wording}")
+      books.expenses[at].news = news
+      (
+        if cents is some(corrected) { books.set_expense(at, corrected) } else { true },
+        reword(@tess, @expenses[at], news, cents.map(corrected => Money.units(corrected))),
       )
     }
     :correct_gift(which, cents) => {
@@ -641,7 +651,7 @@ fn Trial.take_step(edit self, step: Step) {
   expect reply.status() == if step is :post(_, _) { 201 } else { 200 }
   @add_expected_updates(books, reason: match step {
     :post(_, _) => "posted"
-    :correct_expense(_, _) => "corrected"
+    :correct_expense(_, _) | :reword(_, _, _) => "corrected"
     else => "reassigned"
   })
 
@@ -672,6 +682,7 @@ fn Trial.add_expected_updates(edit self, after: Books, reason: Str) {
 data SeenUpdate {
   reason: Text,
   expense: Text,
+  news: Text,
   expense_amount: Money,
   previous_share: Money,
   share: Money,
@@ -706,6 +717,9 @@ fn Trial.compare_view_of(self, giver: Int) {
   client = @givers[giver].client
   feed = json.decode<SeenFeed>(client.get("/my/feed?limit=200").body)
   expect feed.items.reversed().map(update => update.summary()) == @feeds[giver]
+  for at, expense in @books.expenses {
+    expect feed.items.all(update => update.expense != @expenses[at] or update.news == expense.news)
+  }
 
   own = List.filled_by(@gifts.size, at => at).filter(at => @books.gifts[at].giver == giver)
   remainders = own.reversed().map(at => "{Money.units(@books.remaining(at))}")
@@ -720,7 +734,13 @@ fn Trial.compare_view_of(self, giver: Int) {
   }
 }
 
-test "what the givers see agrees with a model that hands out a cent at a time" (steps: [Step; 50]) {
+fn Trial.compare_news_of(self, purpose: Int) {
+  expenses = @books.expenses.filter(expense => expense.purpose == purpose).reversed()
+  expect column(@tess.get("/purposes/{@purposes[purpose]}/expenses?limit=200"), "news")
+    == expenses.map(expense => json.quote(expense.news)).join(" ")
+}
+
+test "what the givers see agrees with a model that hands out a cent at a time" (steps: [Step; 60]) {
   set_time_limit(5m)
   with_server(() => {
     tess = log_in("tess")
@@ -732,6 +752,7 @@ test "what the givers see agrees with a model that hands out a cent at a time" (
 
     for step in steps { trial.take_step(step) }
     for giver in 0..2 { trial.compare_view_of(giver) }
+    for purpose in 0..2 { trial.compare_news_of(purpose) }
   })
 }
 

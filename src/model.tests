@@ -4,7 +4,7 @@
 pub data Gift { giver: Int, purpose: Int?, day: Int, cents: Int }
 
 // `paid_by` has the gift that paid each cent.
-pub data Expense { purpose: Int, paid_by: List<Int> = [] }
+pub data Expense { purpose: Int, news: Text, paid_by: List<Int> = [] }
 
 // A method that returns false was refused, and its books are to be thrown away.
 pub data Books { gifts: List<Gift> = [], expenses: List<Expense> = [] }
