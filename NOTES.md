@@ -5,9 +5,6 @@
 - **Should a gift that's recorded again keep its place?** That's how a wrong giver is put right. But
   the new gift goes behind the others of its day, so one of those may take over the work, and the
   true giver never hears of it. The alternative is to let the treasurer change a gift's giver.
-- **Should news ever be withdrawn?** It can't be. If a leader names a giver and their amount, it stays
-  in the feeds for good, and canceling the expense shows it once more. The alternative is to let
-  the treasurer edit it.
 
 ## Rules that must always hold
 
@@ -18,6 +15,7 @@
 5. Whenever my share of an expense changes, I'm told, with the true amounts.
 6. No other giver sees my name or my amounts.
 7. Only the treasurer records gifts, and only the treasurer or a purpose's leaders spend on it.
+8. Changing the news moves no cent between gifts, expenses or totals.
 
 ## Other rules
 
@@ -40,8 +38,12 @@
   already posted keep their shares. The same goes for a gift that's recorded late.
 - Lowering a gift below what's spent of it moves the difference to the next suitable gifts, from its
   latest expense back. Both sides get a `reassigned` update.
-- Only amounts can be corrected. For a wrong giver, purpose or date, record the right gift and then
-  cancel the wrong one. For wrong news, cancel the expense and post it again.
+- Of a gift, only the amount can be corrected. For a wrong giver, purpose or date, record the right
+  gift and then cancel the wrong one.
+- Whoever may correct an expense may reword its news, even once it's canceled. Every feed and list
+  then shows only the new wording, in earlier updates too. New wording alone sends no update.
+- An expense's correction with neither `news` nor `amount`, or with a null for either, gets 400. If
+  one part is refused, neither is saved.
 - A giver gets one update for an expense, however many of their gifts paid, and another each time
   that one of those gifts' shares changes. A correction that changes none of them sends nothing.
 - An update keeps the amounts of its time, and `/my/gifts` has today's. Nothing is mailed.

@@ -54,7 +54,7 @@ curl -s $api/my/feed --oauth2-bearer $(log_in ann)
 | | `POST /logout` | | Ends the session |
 | A purpose's leaders | `POST /purposes/:id/expenses` | `news`, `amount` | Posts an expense |
 | | `GET /purposes/:id/expenses` | | Lists them |
-| | `PATCH /expenses/:id` | `amount` | Corrects one. 0 cancels it |
+| | `PATCH /expenses/:id` | `news`, `amount` or both | Corrects one. An amount of 0 cancels it |
 | Treasurer | `POST /gifts` | `amount`, `received_on`, and optionally `giver`, `purpose` | Records a gift |
 | | `PATCH /gifts/:id` | `amount` | Corrects one. 0 cancels it |
 | | `GET /gifts` | | All gifts, or with `?giver=ID` one person's |

@@ -207,12 +207,26 @@ pub fn State.post_expense(
   (id, @expense(id))
 }
 
-pub fn State.correct_expense(edit self, tx: Tx, id: Str, amount: Amount) -> Expense {
+// What's left out stays as it is. A null is refused, since it may be meant to erase the news.
+pub data ExpenseCorrection { news: News?, amount: Amount? }
+  where news is not none or amount is not none, "needs news, an amount or both"
+
+ExpenseCorrection is Json { null_is_none = false }
+
+pub fn State.correct_expense(edit self, tx: Tx, id: Str, correction: ExpenseCorrection) -> Expense {
+  spec amount = correction.amount else (old self).expense_amount(id)
   claim if succeeds {
     (old self).expenses.row(id) is some(was)
-      and result == Expense { ..was, amount }
+      and result == Expense { ..was, news: correction.news else was.news, amount }
       and @expenses.row(id) == some(result)
       and @keeps_gifts_but(none, old self)
+  }
+
+  // New wording alone moves no money.
+  claim if correction.amount is none {
+    identical(@shares, old @shares)
+      and identical(@gifts, old @gifts)
+      and @expenses.differs_only_at(old @expenses, id)
   }
 
   // The shares still add up, for each expense and for each gift.
@@ -234,8 +248,11 @@ pub fn State.correct_expense(edit self, tx: Tx, id: Str, amount: Amount) -> Expe
 
   expense = error.found(@expenses.get(id))
   @require_leader(tx.user_id, tx.role, expense.purpose)
-  if amount < expense.amount { @cut_down(id, amount) } else { @raise(id, amount - expense.amount) }
+  if correction.amount is some(new) {
+    if new < expense.amount { @cut_down(id, new) } else { @raise(id, new - expense.amount) }
+  }
 
+  if correction.news is some(news) { @expenses.put(id, Expense { ..@expense(id), news }) }
   @expense(id)
 }
 

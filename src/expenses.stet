@@ -2,9 +2,9 @@
 import json { Json }
 import server/http { Created, Reply, Request, Response, SignedIn, Staff }
 import server/verbs { Verbs }
-import ./money { Amount, Correction, NewAmount }
+import ./money { Amount, NewAmount }
 import ./paging { Page, Wanted }
-import ./state { State, database, Expense, long_change, News }
+import ./state { State, database, Expense, ExpenseCorrection, long_change, News }
 
 pub fn add_routes(edit router: http.Router<Text>) {
   router.read("GET /purposes/:id/expenses", list)
@@ -52,9 +52,14 @@ pub fn page(
   state.expenses_for(caller, purpose, wanted).map(row => reply_for(row.0, row.1))
 }
 
-fn correct(caller: SignedIn<Text>, request: Request, id: Str, correction: Correction) -> Response {
+fn correct(
+  caller: SignedIn<Text>,
+  request: Request,
+  id: Str,
+  correction: ExpenseCorrection,
+) -> Response {
   database.write(request, caller, (state, tx) => {
-    http.json_of(200, reply_for(id, state.correct_expense(tx, id, correction.amount)))
+    http.json_of(200, reply_for(id, state.correct_expense(tx, id, correction)))
   })
 }
 

@@ -3,7 +3,7 @@ import json { Json }
 import time
 import server/http { Created, Reply, Request, Response, SignedIn, Staff }
 import server/verbs { Verbs }
-import ./money { Amount, Correction }
+import ./money { Amount }
 import ./paging { Page, Wanted }
 import ./state { database, Gift, long_change, NewGift, State }
 
@@ -46,6 +46,8 @@ fn record(treasurer: Staff<Text>, request: Request, new: NewGift) -> Response {
     Created(reply_for(state, id, gift)).respond()
   })
 }
+
+data Correction is Json { amount: Amount }
 
 fn correct(treasurer: Staff<Text>, request: Request, id: Str, correction: Correction) -> Response {
   database.write(request, treasurer, (state, tx) => {

@@ -723,7 +723,7 @@ fn Trial.compare_view_of(self, giver: Int) {
 
   own = List.filled_by(@gifts.size, at => at).filter(at => @books.gifts[at].giver == giver)
   remainders = own.reversed().map(at => "{Money.units(@books.remaining(at))}")
-  expect column(client.get("/my/gifts"), "remaining") == remainders.join(" ")
+  expect column(client.get("/my/gifts?limit=200"), "remaining") == remainders.join(" ")
 
   expect client.get("/general").body == @fund_totals(none)
   purposes = client.get("/purposes")

@@ -1,5 +1,3 @@
-import json { Json }
-
 // Money is exact, to the cent.
 pub type Money = Decimal(2)
 
@@ -8,6 +6,3 @@ pub type Amount = Money where 0 <= it <= 1_000_000_000
 
 // A new gift or expense isn't for nothing, though a correction may cancel one.
 pub type NewAmount = Amount where it > 0
-
-// The body of a request that corrects an amount.
-pub data Correction is Json { amount: Amount }
