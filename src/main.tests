@@ -563,7 +563,7 @@ test "news and an amount are corrected together, or not at all" {
 
 // Each update's reason and amounts, oldest first. Its gifts' lines are in parentheses.
 fn told_to(giver: Parishioner) -> List<Text> {
-  json.decode<SeenFeed>(feed_of(giver).body).items.reversed().map(update => {
+  whole_feed_of(giver).map(update => {
     lines = update.gifts.map(line => "({line.previous_share}>{line.share}, {line.remaining} left)")
     "{update.reason} {update.previous_share}>{update.share} {lines.join(" ")}"
   })
@@ -710,6 +710,7 @@ type Step =
   | correct_expense(which: Few, cents: Cents)
   | reword(which: Few, wording: Few, cents: Cents?)
   | correct_gift(which: Few, cents: Few)
+  | set_giver(which: Few, giver: Two?)
   | upset(Upset)
 
 // The model, and the server's ids for its gifts and expenses.
@@ -761,6 +762,12 @@ fn Trial.take_step(edit self, step: Step) {
       at = which % @gifts.size
       (books.set_gift(at, cents), correct(@tess, "/gifts/{@gifts[at]}", Money.units(cents)))
     }
+    :set_giver(which, giver) => {
+      if @gifts.is_empty() { return }
+      at = which % @gifts.size
+      books.gifts[at].giver = giver
+      (true, set_giver(@tess, @gifts[at], giver.map(person => copy @givers[person].id)))
+    }
     :upset(upset) => return upset.happen()
   }
 
@@ -773,6 +780,7 @@ fn Trial.take_step(edit self, step: Step) {
   @add_expected_updates(books, reason: match step {
     :post(_, _) => "posted"
     :correct_expense(_, _) | :reword(_, _, _) => "corrected"
+    :set_giver(_, _) => "giver_corrected"
     else => "reassigned"
   })
 
@@ -784,12 +792,13 @@ fn Trial.add_expected_updates(edit self, after: Books, reason: Str) {
     for expense in 0..after.expenses.size {
       var lines = "", previous_total = 0, total = 0
       for gift in 0..after.gifts.size {
-        if after.gifts[gift].giver != giver { continue }
-        (previous, share) = (@books.share(expense, gift), after.share(expense, gift))
+        previous = @books.share_of(giver, expense, gift)
+        share = after.share_of(giver, expense, gift)
         previous_total += previous
         total += share
         if previous != share {
-          lines.add(" {@gifts[gift]} {previous}>{share} {after.remaining(gift)}")
+          remaining = if after.gifts[gift].giver == some(giver) { after.remaining(gift) } else { 0 }
+          lines.add(" {@gifts[gift]} {previous}>{share} {remaining}")
         }
       }
 
@@ -810,7 +819,17 @@ data SeenUpdate {
   gifts: List<state.GiftLine>,
 }
 
-data SeenFeed is json.Json { items: List<SeenUpdate> }
+data SeenFeed is json.Json { items: List<SeenUpdate>, next: Text? }
+
+// Every page of it, oldest first.
+fn whole_feed_of(giver: Parishioner) -> List<SeenUpdate> {
+  var updates = List<SeenUpdate>(), cursor = ""
+  loop {
+    page = json.decode<SeenFeed>(giver.client.get("/my/feed?from={cursor}").body)
+    updates.extend(page.items)
+    cursor = page.next else return updates.reversed()
+  }
+}
 
 fn SeenUpdate.summary(self) -> Text {
   lines = @gifts.map(line => {
@@ -836,15 +855,21 @@ fn Trial.fund_totals(self, purpose: Int?) -> Text {
 // The feeds record every change to every share, so it's enough to compare at the end.
 fn Trial.compare_view_of(self, giver: Int) {
   client = @givers[giver].client
-  feed = json.decode<SeenFeed>(client.get("/my/feed?limit=200").body)
-  expect feed.items.reversed().map(update => update.summary()) == @feeds[giver]
-  for at, expense in @books.expenses {
-    expect feed.items.all(update => update.expense != @expenses[at] or update.news == expense.news)
-  }
-
-  own = List.filled_by(@gifts.size, at => at).filter(at => @books.gifts[at].giver == giver)
+  own = List.filled_by(@gifts.size, at => at).filter(at => @books.gifts[at].giver == some(giver))
+  listed = client.get("/my/gifts?limit=200")
+  expect column(listed, "id") == own.reversed().map(at => json.quote(@gifts[at])).join(" ")
   remainders = own.reversed().map(at => "{Money.units(@books.remaining(at))}")
-  expect column(client.get("/my/gifts?limit=200"), "remaining") == remainders.join(" ")
+  expect column(listed, "remaining") == remainders.join(" ")
+
+  feed = whole_feed_of(@givers[giver])
+  expect feed.map(update => update.summary()) == @feeds[giver]
+  for at, expense in @books.expenses {
+    updates = feed.filter(update => update.expense == @expenses[at])
+    expect updates.all(update => update.news == expense.news)
+
+    // Whichever updates were due, the latest gives what their gifts now pay.
+    expect (updates.last()?.share else 0).units == own.sum(gift => @books.share(at, gift))
+  }
 
   expect client.get("/general").body == @fund_totals(none)
   purposes = client.get("/purposes")
@@ -861,7 +886,7 @@ fn Trial.compare_news_of(self, purpose: Int) {
     == expenses.map(expense => json.quote(expense.news)).join(" ")
 }
 
-test "what the givers see agrees with a model that hands out a cent at a time" (steps: [Step; 60]) {
+test "what the givers see agrees with a model that hands out a cent at a time" (steps: [Step; 70]) {
   set_time_limit(5m)
   with_server(() => {
     tess = log_in("tess")
@@ -978,6 +1003,28 @@ test "whatever fails, a retried gift or expense counts once, and its giver is to
     expect retries.all(reply => reply.status() == 201)
     expect column(feed_of(ann), "gifts.0.remaining") == "80.00 90.00"
     expect tess.get("/general").body == `{"given":105.00,"remaining":85.00}`
+  })
+}
+
+test "whatever fails, a gift that's moved twice as it's spent ends with one giver, who is told" {
+  with_server(() => {
+    Parish { tess, ann, bo, lee, roof, .. } = set_up_parish()
+    gift = record_gift(tess, ann, 100)
+    expense = spend(lee.client, roof, 60).text_at("id")
+    replies = simulate(() => tasks.map_index(3, i => match i {
+      0 => set_giver(tess, gift, bo.id)
+      1 => set_giver(tess, gift, lee.id)
+      else => reword(lee.client, expense, "Gutters", 70)
+    }))
+
+    gifts = tess.get("/gifts")
+    owner = gifts.text_at("items.0.giver")
+    expect replies.all(reply => reply.end is not :status(400..=499))
+    if replies[..2].any(reply => reply.end is :status(200)) { expect owner != ann.id }
+    for giver in [ann, bo, lee] {
+      due = if giver.id == owner { column(gifts, "spent") } else { "0.00" }
+      expect "{whole_feed_of(giver).last()?.share else 0}" == due
+    }
   })
 }
 
@@ -1200,5 +1247,30 @@ test "nor can they tell from general money, a correction, a lowered gift or a re
     expect correct(tess, "/gifts/{own}", 1).status() == 200
     expect column(feed_of(bo), "share") == "0.00 1.00 17.00 10.00 3.00 0.00 20.00"
     guess_password([bo.client, lee.client, anonymous()])
+  })
+}
+
+// The other side is Ann, who has a share of her own, or else someone with no other gift, or nobody.
+test "a giver can't tell whom a gift went to or came from, or what else they gave" {
+  set_time_limit(5m)
+  is_anonymous = each(false, true)
+  two_worlds.run(with_server, worlds => {
+    Parish { tess, ann, bo, roof, .. } = set_up_parish()
+    cy = invite(tess, "cy").text_at("id")
+    _ = record_gift(tess, ann, 30)
+    _ = record_gift(tess, bo, 20)
+    gift = record_gift(tess, bo, 70)
+    expect spend(tess, roof, 90).status() == 201
+    moved = worlds.secretly_either(
+      owner: tess,
+      outsiders: [bo.client],
+      () => set_giver(tess, gift, ann.id),
+      () => set_giver(tess, gift, if is_anonymous { none } else { cy }),
+    )
+
+    expect moved.status() == 200
+    expect set_giver(tess, gift, bo.id).status() == 200
+    expect column(feed_of(bo), "share") == "60.00 20.00 60.00"
+    guess_password([bo.client])
   })
 }

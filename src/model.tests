@@ -1,7 +1,7 @@
 // A slow, plain version of the books, which hands out one cent at a time. It shares no code with
 // the server. Givers, purposes, gifts and expenses are all numbers.
 
-pub data Gift { giver: Int, purpose: Int?, day: Int, cents: Int }
+pub data Gift { giver: Int?, purpose: Int?, day: Int, cents: Int }
 
 // `paid_by` has the gift that paid each cent.
 pub data Expense { purpose: Int, news: Text, paid_by: List<Int> = [] }
@@ -11,6 +11,11 @@ pub data Books { gifts: List<Gift> = [], expenses: List<Expense> = [] }
 
 pub fn Books.share(self, expense: Int, gift: Int) -> Int {
   (@expenses.get(expense) else return 0).paid_by.count(payer => payer == gift)
+}
+
+// What this person pays toward an expense by this gift, which is nothing unless it's theirs.
+pub fn Books.share_of(self, giver: Int, expense: Int, gift: Int) -> Int {
+  if @gifts[gift].giver == some(giver) { @share(expense, gift) } else { 0 }
 }
 
 pub fn Books.remaining(self, gift: Int) -> Int {
