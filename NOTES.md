@@ -2,9 +2,7 @@
 
 ## Open questions
 
-- **Should a gift that's recorded again keep its place?** That's how a wrong giver is put right. But
-  the new gift goes behind the others of its day, so one of those may take over the work, and the
-  true giver never hears of it. The alternative is to let the treasurer change a gift's giver.
+None.
 
 ## Rules that must always hold
 
@@ -15,7 +13,9 @@
 5. Whenever my share of an expense changes, I'm told, with the true amounts.
 6. No other giver sees my name or my amounts.
 7. Only the treasurer records gifts, and only the treasurer or a purpose's leaders spend on it.
-8. Changing the news moves no cent between gifts, expenses or totals.
+8. Changing a giver or the news moves no cent between gifts, expenses or totals.
+9. My latest update for an expense always gives what my gifts now pay toward it.
+10. When a gift changes hands, neither giver learns the other's name or anything of their other gifts.
 
 ## Other rules
 
@@ -38,8 +38,15 @@
   already posted keep their shares. The same goes for a gift that's recorded late.
 - Lowering a gift below what's spent of it moves the difference to the next suitable gifts, from its
   latest expense back. Both sides get a `reassigned` update.
-- Of a gift, only the amount can be corrected. For a wrong giver, purpose or date, record the right
-  gift and then cancel the wrong one.
+- A gift's amount and giver can be corrected. For a wrong purpose or date, record the right gift and
+  then cancel the wrong one.
+- A gift that changes hands keeps its id, amount, purpose, date, shares and place in the order of
+  spending. An unknown gift or person gets 404.
+- For each expense that it now pays toward, its former giver and its new one each get one
+  `giver_corrected` update, which lists only that gift. For the former, its share falls to 0 and 0
+  remains. For the new one, it rises from 0, with what really remains. Naming the giver that it
+  already has, or moving an unspent gift, sends nothing.
+- Earlier updates stay with whoever got them, and the former giver hears no more of the gift.
 - Whoever may correct an expense may reword its news, even once it's canceled. Every feed and list
   then shows only the new wording, in earlier updates too. New wording alone sends no update.
 - An expense's correction with neither `news` nor `amount`, or with a null for either, gets 400. If

@@ -57,6 +57,8 @@ curl -s $api/my/feed --oauth2-bearer $(log_in ann)
 | | `PATCH /expenses/:id` | `news`, `amount` or both | Corrects one. An amount of 0 cancels it |
 | Treasurer | `POST /gifts` | `amount`, `received_on`, and optionally `giver`, `purpose` | Records a gift |
 | | `PATCH /gifts/:id` | `amount` | Corrects one. 0 cancels it |
+| | `PUT /gifts/:id/giver/:person` | | Changes its giver, and keeps what it paid for |
+| | `DELETE /gifts/:id/giver` | | Leaves it with no giver |
 | | `GET /gifts` | | All gifts, or with `?giver=ID` one person's |
 | | `GET /expenses/:id/shares` | | Which gifts paid for an expense |
 | | `POST /purposes` | `name` | Adds a purpose |

@@ -69,6 +69,25 @@ pub fn State.record_gift(edit self, edit tx: Tx, new: NewGift) -> (Text, Gift) {
   (id, gift)
 }
 
+pub fn State.set_giver(edit self, tx: Tx, id: Str, giver: Text?) -> Gift {
+  claim if succeeds {
+    (old self).gifts.row(id) is some(was)
+      and result == Gift { ..was, giver }
+      and @gifts.row(id) == some(result)
+  }
+
+  // Nothing else changes, so the gift keeps its shares and its place in the order of spending.
+  claim @gifts.differs_only_at(old @gifts, id)
+  claim identical(self, State { ..old self, gifts: @gifts })
+
+  require_treasurer(tx)
+  if giver is some(person) and tx.members.get(person) is none { fail error.not_found() }
+
+  gift = Gift { ..error.found(@gifts.get(id)), giver }
+  @gifts.put(id, gift)
+  gift
+}
+
 // If more of the gift has been spent than it now comes to, other gifts take over the difference.
 pub fn State.correct_gift(edit self, tx: Tx, id: Str, amount: Amount) -> Gift {
   claim if succeeds {

@@ -9,9 +9,13 @@ import ./state { database, Gift, long_change, NewGift, State }
 
 pub fn add_routes(edit router: http.Router<Text>) {
   router.write("POST /gifts", record)
-  router.with(long_change, group => group.write("PATCH /gifts/:id", correct))
   router.read("GET /gifts", list_all)
   router.read("GET /my/gifts", list_own)
+  router.with(long_change, group => {
+    group.write("PATCH /gifts/:id", correct)
+    group.write("PUT /gifts/:id/giver/:person", change_giver)
+    group.write("DELETE /gifts/:id/giver", remove_giver)
+  })
 }
 
 pub data GiftReply {
@@ -52,6 +56,20 @@ data Correction is Json { amount: Amount }
 fn correct(treasurer: Staff<Text>, request: Request, id: Str, correction: Correction) -> Response {
   database.write(request, treasurer, (state, tx) => {
     gift = state.correct_gift(tx, id, correction.amount)
+    http.json_of(200, reply_for(state, id, gift))
+  })
+}
+
+fn change_giver(treasurer: Staff<Text>, request: Request, id: Str, person: Str) -> Response {
+  database.write(request, treasurer, (state, tx) => {
+    gift = state.set_giver(tx, id, person)
+    http.json_of(200, reply_for(state, id, gift))
+  })
+}
+
+fn remove_giver(treasurer: Staff<Text>, request: Request, id: Str) -> Response {
+  database.write(request, treasurer, (state, tx) => {
+    gift = state.set_giver(tx, id, none)
     http.json_of(200, reply_for(state, id, gift))
   })
 }

@@ -1260,7 +1260,7 @@ test "a giver can't tell whom a gift went to or came from, or what else they gav
     _ = record_gift(tess, ann, 30)
     _ = record_gift(tess, bo, 20)
     gift = record_gift(tess, bo, 70)
-    expect spend(tess, roof, 90).status() == 201
+    expense = spend(tess, roof, 90).text_at("id")
     moved = worlds.secretly_either(
       owner: tess,
       outsiders: [bo.client],
@@ -1268,9 +1268,11 @@ test "a giver can't tell whom a gift went to or came from, or what else they gav
       () => set_giver(tess, gift, if is_anonymous { none } else { cy }),
     )
 
-    expect moved.status() == 200
+    // The treasurer has to see a difference, so she looks before the gift comes back.
+    expect moved.status() == 200 and tess.get("/gifts").status() == 200
     expect set_giver(tess, gift, bo.id).status() == 200
     expect column(feed_of(bo), "share") == "60.00 20.00 60.00"
+    expect reword(bo.client, expense, "Gutters").status() == 403
     guess_password([bo.client])
   })
 }

@@ -27,24 +27,27 @@ pub State is saved_state.Stored {
     proved require kept_treasurer_appoints
 
     treasurer_records = gifts.all_changes(before.gifts, (_, was, now) => {
-      is_treasurer or was?.amount == now?.amount
+      is_treasurer or (was?.amount == now?.amount and was?.giver == now?.giver)
     })
 
     kept_treasurer_records =
-      tx.keeps_rule("only the treasurer sets a gift's amount", treasurer_records)
+      tx.keeps_rule("only the treasurer sets a gift's amount or giver", treasurer_records)
     proved require kept_treasurer_records
 
     gifts_keep_terms = gifts.all_changes(before.gifts, (_, was, now) => {
       first = was else return true
-      now is some(gift)
-        and gift.giver == first.giver
-        and gift.purpose == first.purpose
-        and gift.received_on == first.received_on
+      now is some(gift) and gift.purpose == first.purpose and gift.received_on == first.received_on
     })
 
-    kept_gifts_keep_terms =
-      tx.keeps_rule("a gift keeps its giver, purpose and date", gifts_keep_terms)
+    kept_gifts_keep_terms = tx.keeps_rule("a gift keeps its purpose and date", gifts_keep_terms)
     proved require kept_gifts_keep_terms
+
+    gifts_keep_givers =
+      gifts.all_changes(before.gifts, (_, was, now) => { was is none or was?.giver == now?.giver })
+
+    money_stays = gifts_keep_givers or after.has_same_money_as(before)
+    kept_money_stays = tx.keeps_rule("a change of giver moves no money", money_stays)
+    proved require kept_money_stays
 
     leaders_spend = expenses.all_changes(before.expenses, (_, was, now) => {
       now is some(expense)
@@ -102,6 +105,14 @@ pub State is saved_state.Stored {
 
 // ## Totals
 
+fn State.has_same_money_as(self, before: State) -> Bool {
+  @shares.all_changes(before.shares, (_, _, _) => false)
+    and @expenses.all_changes(before.expenses, (_, was, now) => was?.amount == now?.amount)
+    and @gifts.all_changes(before.gifts, (_, was, now) => {
+      was?.amount == now?.amount and was?.spent == now?.spent
+    })
+}
+
 // The claims on these two let a route's proof use what books.stet claims.
 fn State.shares_match_expenses(self, before: State) -> Bool {
   claim if @keeps_amounts_since(before) { result }
@@ -133,18 +144,20 @@ fn State.shares_match_gifts(self, before: State) -> Bool {
 
 // This checks the work of updates.stet, so it shares no code with it.
 fn guard_feeds(before: State, after: State, edit tx: Tx) {
-  State { gifts, updates, .. } = after
+  updates = after.updates
   feeds_are_private = updates.all_changes(before.updates, ((giver, _), was, now) => {
     was is none
       and now is some(update)
-      and update.gifts.all(line => gifts.get(line.gift)?.giver == some(giver))
+      and update.gifts.all(
+        line => after.is_from(giver, line.gift) or before.is_from(giver, line.gift)
+      )
   })
 
   tx.guard_rule("an update is only about its giver's gifts, and never changes", feeds_are_private)
 
   updates_are_true = updates.all_changes(before.updates, ((giver, _), _, now) => {
     update = now else return true
-    after.has_true_lines(before, update) and after.has_true_totals(before, giver, update)
+    after.has_true_lines(before, giver, update) and after.has_true_totals(before, giver, update)
   })
 
   tx.guard_rule("an update gives the true amounts of shares that changed", updates_are_true)
@@ -159,21 +172,34 @@ fn guard_feeds(before: State, after: State, edit tx: Tx) {
   tx.guard_rule("a giver whose share changes gets an update", after.tells_every_change(before))
 }
 
+fn State.is_from(self, giver: Str, gift_id: Str) -> Bool {
+  @gifts.read(gift_id, gift => gift.giver == some(giver)) == some(true)
+}
+
+// The other rules give a person no more than one line for a share, and only if it is or was theirs.
+// So it's enough to count the lines.
 fn State.tells_every_change(self, before: State) -> Bool {
-  var told = Set<(Text, Text)>()
+  var told = Map<(Text, Text), Int>()
   _ = @updates.all_changes(before.updates, (_, _, now) => {
     update = now else return true
-    for line in update.gifts { told.add((update.expense, line.gift)) }
+    for line in update.gifts { told.increment((update.expense, line.gift)) }
     true
   })
 
-  @shares.all_changes(before.shares, (key, _, _) => {
+  tells_of_shares = @shares.all_changes(before.shares, (key, _, _) => {
     told.has(key) or @gifts.get(key.1)?.giver is none
+  })
+
+  tells_of_shares and @gifts.all_changes(before.gifts, (id, was, now) => {
+    if was is none or was?.giver == now?.giver { return true }
+    sides = [was?.giver, now?.giver].count(giver => giver is not none)
+    @shares.all_with_key(it => it.gift, id).keys().all(key => told.get(key) == some(sides))
   })
 }
 
-// It has a line, each is for a share that changed, and none comes twice.
-fn State.has_true_lines(self, before: State, update: Update) -> Bool {
+// It has a line, each is for a share that changed, and none comes twice. While a gift isn't this
+// giver's, they have no share by it, and nothing remains of it for them.
+fn State.has_true_lines(self, before: State, giver: Str, update: Update) -> Bool {
   lines = update.gifts
   for i in 1..lines.size {
     if lines[i - 1].gift >= lines[i].gift { return false }
@@ -181,11 +207,21 @@ fn State.has_true_lines(self, before: State, update: Update) -> Bool {
 
   not lines.is_empty() and lines.all(line => {
     key = (update.expense, line.gift)
+    gift = @gifts.get(line.gift) else return false
+    previous = if before.is_from(giver, line.gift) {
+      before.shares.get(key)?.amount else 0
+    } else {
+      0
+    }
+
     line.share != line.previous_share
-      and line.previous_share == (before.shares.get(key)?.amount else 0)
-      and line.share == (@shares.get(key)?.amount else 0)
-      and @gifts.get(line.gift) is some(gift)
-      and line.remaining == gift.amount - gift.spent
+      and line.previous_share == previous
+      and if gift.giver == some(giver) {
+        line.share == (@shares.get(key)?.amount else 0)
+          and line.remaining == gift.amount - gift.spent
+      } else {
+        line.share == 0 and line.remaining == 0
+      }
   })
 }
 

@@ -33,7 +33,7 @@ pub State is store.Tables
 
 pub const database = saved_state.Database<State>.new()
 
-// For the routes that move money. One roof may take years of weekly gifts, and all of its shares
+// For the routes that send updates. One roof may take years of weekly gifts, and all of its shares
 // are saved in one change.
 pub const long_change = http.Options { cpu: 20s, memory: 384 << 20 }
 
@@ -142,8 +142,8 @@ ShareIndexes is store.Indexes<(Text, Text), Share> {
 // ## Updates
 
 // Why a giver's share changed. It's `reassigned` if the expense is the same, but a gift that paid
-// for it was lowered.
-pub type Reason = posted | corrected | reassigned
+// for it was lowered, and `giver_corrected` if such a gift changed hands.
+pub type Reason = posted | corrected | reassigned | giver_corrected
 
 // One entry in a giver's feed, with the amounts as they were at the time. `share` is what all of
 // their gifts pay toward the expense, and `gifts` has those whose part in it changed.
@@ -157,6 +157,7 @@ pub data Update {
   gifts: List<GiftLine>,
 }
 
+// For someone who has just lost the gift to another giver, `share` and `remaining` are 0.
 pub data GiftLine { gift: Text, previous_share: Amount, share: Amount, remaining: Amount }
 
 data UpdateIndexes { giver_and_expense: store.Index<(Text, Text)> }

@@ -76,19 +76,35 @@ test "only the treasurer appoints or dismisses a leader" {
   expect rule_broken_by("ann", state => state.leaders.remove(("roof", "lee"))) == rule
 }
 
-test "only the treasurer sets a gift's amount" {
-  rule = "only the treasurer sets a gift's amount"
-  (id, gift) = (each("general", "new"), Gift { ..gift_from("bo", none), amount: 5 })
+test "only the treasurer sets a gift's amount or giver" {
+  rule = "only the treasurer sets a gift's amount or giver"
+  id = each("general", "new")
+  gift = each(
+    Gift { ..gift_from("bo", none), amount: 5 },
+    Gift { ..gift_from("bo", none), giver: none },
+    gift_from("ann", none),
+  )
   expect rule_broken_by("tess", state => state.gifts.put(id, gift)) == ""
   expect rule_broken_by("bo", state => state.gifts.put(id, gift)) == rule
 }
 
-test "a gift keeps its giver, purpose and date" {
-  rule = "a gift keeps its giver, purpose and date"
+test "a gift keeps its purpose and date" {
+  rule = "a gift keeps its purpose and date"
   later = Gift { ..gift_from("bo", none), received_on: time.date(Moment.epoch() + 24h) }
-  changed = each(gift_from("ann", none), gift_from("bo", some("roof")), later)
+  changed = each(gift_from("bo", some("roof")), later)
   expect rule_broken_by("tess", state => state.gifts.put("general", changed)) == rule
   expect rule_broken_by("tess", state => state.gifts.remove("general")) == rule
+}
+
+test "a change of giver moves no money" {
+  rule = "a change of giver moves no money"
+  from_ann = gift_from("ann", none)
+  expect rule_broken_by("tess", state => state.gifts.put("general", Gift { ..from_ann, amount: 5 }))
+    == rule
+  expect rule_broken_by("tess", state => {
+    state.gifts.put("general", from_ann)
+    state.add_share("roof work", each("general", "for roof"), 5)
+  }) == rule
 }
 
 test "an expense keeps its purpose, and only its leaders change it" {
@@ -154,9 +170,13 @@ test "an update is only about its giver's gifts, and never changes" {
 }
 
 // `run_rules` would send the updates itself. So this sends them first, lets `tamper` edit the list
-// of those that Bo gets, and then runs the feeds' rules. Bo's share of the roof goes from 15 to 18,
-// and two of his three gifts change.
-fn rule_broken_by_sending(tamper: fn(edit List<Update>)) -> Text {
+// of those that `giver` gets, and then runs the feeds' rules. Before the edit, each of Bo's three
+// gifts pays 5 toward the roof.
+fn rule_broken_by_telling(
+  giver: Str,
+  make_edit: fn(edit State),
+  tamper: fn(edit List<Update>),
+) -> Text {
   var tx = saved_state.fake_tx("tess", Moment.epoch(), treasurer_role)
   var start = sample()
   start.updates.remove(("bo", "1"))
@@ -167,17 +187,59 @@ fn rule_broken_by_sending(tamper: fn(edit List<Update>)) -> Text {
   before.send_updates(start, edit tx)
 
   var after = copy before
-  after.add_share("roof work", "general", 1)
-  after.add_share("roof work", "second", 2)
+  make_edit(edit after)
+  after.send_updates(before, edit tx)
 
-  var told = copy after
-  told.send_updates(before, edit tx)
-  var sent = told.updates.all().reversed().limit(1).values()
+  var sent = List<Update>()
+  for (key, update) in after.updates.all().under(giver).to_list() {
+    if before.updates.has(key) { continue }
+    after.updates.remove(key)
+    sent.push(update)
+  }
+
   tamper(edit sent)
-  for update in sent { after.updates.insert(("bo", tx.new_id()), update) }
+  for update in sent { after.updates.insert((giver, tx.new_id()), update) }
 
   guard_feeds(before, after, edit tx)
   if tx.broken_rule is some(broken) { "{broken.text()}" } else { "" }
+}
+
+// Bo's share goes from 15 to 18, and two of his gifts change.
+fn rule_broken_by_sending(tamper: fn(edit List<Update>)) -> Text {
+  rule_broken_by_telling("bo", state => {
+    state.add_share("roof work", "general", 1)
+    state.add_share("roof work", "second", 2)
+  }, tamper)
+}
+
+// One of Bo's gifts becomes Ann's.
+fn rule_broken_by_moving(giver: Str, tamper: fn(edit List<Update>)) -> Text {
+  rule_broken_by_telling(
+    giver,
+    state => state.gifts.put("second", Gift { ..state.gift("second"), giver: "ann" }),
+    tamper,
+  )
+}
+
+test "when a gift changes hands both sides are told, and each only of their own part" {
+  giver = each("ann", "bo")
+  expect rule_broken_by_moving(giver, _ => {}) == ""
+  expect rule_broken_by_moving(giver, sent => sent.clear())
+    == "a giver whose share changes gets an update"
+
+  // Each is sent what the other should have been.
+  rule = "an update gives the true amounts of shares that changed"
+  expect rule_broken_by_moving(giver, sent => {
+    sent[0].gifts[0].remaining = 95 - sent[0].gifts[0].remaining
+  }) == rule
+
+  expect rule_broken_by_moving(giver, sent => { sent[0].share = 15 - sent[0].share }) == rule
+}
+
+test "nobody else hears of it, and its new giver hears nothing of the former's other gifts" {
+  rule = "an update is only about its giver's gifts, and never changes"
+  expect rule_broken_by_moving("lee", sent => sent.push(update_about("second"))) == rule
+  expect rule_broken_by_moving("ann", sent => { sent[0].gifts[0].gift = "third" }) == rule
 }
 
 test "a giver whose share changes gets an update" {

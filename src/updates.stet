@@ -1,21 +1,27 @@
-// Writes the givers' feeds. It works from what a change did to the shares, and runs as part of
-// every change, so no route can forget to tell a giver.
+// Writes the givers' feeds. It works from what a change did to the shares and their givers, and
+// runs as part of every change, so no route can forget to tell a giver.
 part of state
 
+// What's to be told, by expense and then by giver.
+type Lines = Map<Text, Map<Text, List<GiftLine>>>
+
 fn State.send_updates(edit self, before: State, edit tx: Tx) {
-  changes = @changed_shares(before)
+  // `State.rules` doesn't let one change alter both shares and givers.
+  keeps_shares = @shares.all_changes(before.shares, (_, _, _) => false)
+  changes = if keeps_shares { @changed_givers(before) } else { @changed_shares(before) }
   if changes.is_empty() { return }
 
   // Ids count up, so one for each update would show a giver how many others were told before them.
   change_id = tx.new_id()
   for expense_id, lines_by_giver in changes {
     expense_amount = @expense(expense_id).amount
+    reason = reason_for(keeps_shares, before.expenses.get(expense_id)?.amount, expense_amount)
     shares = @shares_by_giver(expense_id)
     for giver, lines in lines_by_giver {
       share = shares.get(giver) else 0
       update = Update {
         at: tx.now,
-        reason: reason_for(before.expenses.get(expense_id)?.amount, expense_amount),
+        reason,
         expense: expense_id,
         expense_amount,
         previous_share: share - lines.sum(line => line.share - line.previous_share),
@@ -28,14 +34,15 @@ fn State.send_updates(edit self, before: State, edit tx: Tx) {
   }
 }
 
-fn reason_for(previous_amount: Amount?, amount: Amount) -> Reason {
+fn reason_for(keeps_shares: Bool, previous_amount: Amount?, amount: Amount) -> Reason {
+  if keeps_shares { return :giver_corrected }
   if previous_amount is none { return :posted }
   if previous_amount == some(amount) { :reassigned } else { :corrected }
 }
 
 // A line for each share that has changed, by expense and then by giver. Expenses and lines are in
 // the order of their ids.
-fn State.changed_shares(self, before: State) -> Map<Text, Map<Text, List<GiftLine>>> {
+fn State.changed_shares(self, before: State) -> Lines {
   var edits = List<((Text, Text), Amount, Amount)>()
   _ = @shares.all_changes(before.shares, (key, was, now) => {
     edits.push((key, was?.amount else 0, now?.amount else 0))
@@ -43,12 +50,47 @@ fn State.changed_shares(self, before: State) -> Map<Text, Map<Text, List<GiftLin
   })
 
   edits.sort()
-  var changes = Map<Text, Map<Text, List<GiftLine>>>()
+  var changes = Lines()
   for ((expense_id, gift_id), previous_share, share) in edits {
     gift = @gift(gift_id)
     giver = gift.giver else continue
     line = GiftLine { gift: gift_id, previous_share, share, remaining: gift.remaining() }
     changes.get_or_insert(expense_id, Map()).get_or_insert(giver, []).push(line)
+  }
+
+  changes
+}
+
+// For each share of a gift that has changed hands, a line for its former giver and one for its new
+// one. Lines are in the order of their gifts' ids.
+fn State.changed_givers(self, before: State) -> Lines {
+  var moved = List<Text>()
+  _ = @gifts.all_changes(before.gifts, (id, was, now) => {
+    if was is some(first) and now is some(gift) and gift.giver != first.giver { moved.push(id) }
+    true
+  })
+
+  var changes = Lines()
+  for id in moved.sorted() {
+    (was, now) = (before.gift(id), @gift(id))
+    for share in @shares.all_with_key(it => it.gift, id).values() {
+      edit lines = changes.get_or_insert(share.expense, Map())
+      if was.giver is some(giver) {
+        lost = GiftLine { gift: id, previous_share: share.amount, share: 0, remaining: 0 }
+        lines.get_or_insert(giver, []).push(lost)
+      }
+
+      if now.giver is some(giver) {
+        gained = GiftLine {
+          gift: id,
+          previous_share: 0,
+          share: share.amount,
+          remaining: now.remaining(),
+        }
+
+        lines.get_or_insert(giver, []).push(gained)
+      }
+    }
   }
 
   changes
