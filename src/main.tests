@@ -321,6 +321,19 @@ test "a gift that can't be right is refused" {
   })
 }
 
+test "a gift dated before 1900 is refused" {
+  with_server(() => {
+    tess = log_in("tess")
+    for on in ["0027-01-03", "1899-12-31"] {
+      refusal = tess.post("/gifts", json.object().put("amount", 1).put("received_on", on).finish())
+      expect refusal.status() == 400 and refusal.text_at("error") == "early_date"
+    }
+
+    expect tess.post("/gifts", `{"amount":1,"received_on":"1900-01-01"}`).status() == 201
+    expect column(tess.get("/gifts"), "received_on") == `"1900-01-01"`
+  })
+}
+
 // ## Expenses
 
 test "an expense takes reserved money first, then general money, and the oldest of each first" {
