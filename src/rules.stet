@@ -34,6 +34,15 @@ pub State is saved_state.Stored {
       tx.keeps_rule("only the treasurer sets a gift's amount or giver", treasurer_records)
     proved require kept_treasurer_records
 
+    // Gifts that were saved before this rule may be older.
+    dates_are_likely = gifts.all_changes(before.gifts, (_, was, now) => {
+      gift = now else return true
+      was is not none or gift.received_on.year >= 1900
+    })
+
+    kept_dates_are_likely = tx.keeps_rule("a new gift is dated 1900 or later", dates_are_likely)
+    proved require kept_dates_are_likely
+
     gifts_keep_terms = gifts.all_changes(before.gifts, (_, was, now) => {
       first = was else return true
       now is some(gift) and gift.purpose == first.purpose and gift.received_on == first.received_on

@@ -88,6 +88,16 @@ test "only the treasurer sets a gift's amount or giver" {
   expect rule_broken_by("bo", state => state.gifts.put(id, gift)) == rule
 }
 
+fn gift_in(year: time.Year) -> Gift {
+  Gift { ..gift_from("bo", none), received_on: time.Date { year, month: 1, day: 3 } }
+}
+
+test "a new gift is dated 1900 or later" {
+  expect rule_broken_by("tess", state => state.gifts.put("new", gift_in(1900))) == ""
+  expect rule_broken_by("tess", state => state.gifts.put("new", gift_in(each(27, 1899))))
+    == "a new gift is dated 1900 or later"
+}
+
 test "a gift keeps its purpose and date" {
   rule = "a gift keeps its purpose and date"
   later = Gift { ..gift_from("bo", none), received_on: time.date(Moment.epoch() + 24h) }
