@@ -20,8 +20,9 @@ None.
 ## Other rules
 
 - A server is for one parish and one currency. A gift or an expense is from 0.01 to 1,000,000,000.
-- A gift's age is its `received_on`, which may be any day that has begun somewhere on Earth. On one
-  day, the first recorded is the oldest.
+- A gift's age is its `received_on`, which has to have begun somewhere on Earth. On one day,
+  the first recorded is the oldest.
+- A new gift can't be dated before 1900. One that's already saved keeps its date, and still works.
 - A gift with no giver, such as the plate or an opening balance, is spent like any other.
 - Every expense has a purpose. For running costs, add one such as "Heating".
 - The parish can't overspend. An expense that the suitable gifts don't cover gets 409

@@ -75,6 +75,8 @@ to two decimal places. A list is `{"items": […], "next": …}`, and takes `?li
 `idempotency-key` header with a gift or an expense, and a retry within a day won't count it twice. A
 later one will.
 
+A new gift's `received_on` is from 1900-01-01 to today. An earlier one gets 400 `early_date`.
+
 ## What's proved, and what isn't
 
 The proofs trust the library's store and sign-in. They don't rule out a request that panics or runs

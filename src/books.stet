@@ -58,6 +58,11 @@ pub fn State.record_gift(edit self, edit tx: Tx, new: NewGift) -> (Text, Gift) {
     fail error.bad_request("There's no such purpose.", code: "unknown_purpose")
   }
 
+  // A mistyped year would put the gift ahead of all the others.
+  if received_on.year < 1900 {
+    fail error.bad_request("A gift can't be dated before 1900.", code: "early_date")
+  }
+
   // The parish's time zone isn't known, and the earliest one is 14 hours ahead of UTC.
   if received_on > time.date(tx.now + 14h) {
     fail error.bad_request("That day hasn't come yet.", code: "future_date")

@@ -1,21 +1,23 @@
 // These tests run the real server on a simulated network, disk and clock.
 import json
 import tasks
+import time
 import server/access_test { Customer }
 import server/request_search
+import server/rules
 import server/scenarios {
   Reply, TestClient, anonymous, as_user, day, kill, move_clock, power_loss, start, wait,
 }
+import server/store
 import server/two_worlds
 import ./model { Books }
 import ./money { Money }
 
 with scenarios
 
-fn with_server(scene: fn()) {
-  settings: List<Text> = ["TREASURER_NAME=tess", "TREASURER_PASSWORD=tess password"]
-  scenarios.run(main, settings: settings, scene)
-}
+const first_treasurer: List<Text> = ["TREASURER_NAME=tess", "TREASURER_PASSWORD=tess password"]
+
+fn with_server(scene: fn()) { scenarios.run(main, settings: first_treasurer, scene) }
 
 fn try_log_in(name: Str) -> Reply {
   body = json.object().put("name", name).put("password", "{name} password")
@@ -1108,6 +1110,50 @@ test "a lowered gift gives up its latest expense first, despite restarts and the
     expect expenses.map(expense => shares_of(tess, expense)) == ["10.00", "6.00 4.00", "10.00"]
     expect column(feed_of(bo), "expense") == "\"{expenses[2]}\" \"{expenses[1]}\""
     expect column(feed_of(ann), "share") == "0.00 6.00 10.00 10.00 10.00"
+  })
+}
+
+// ## Earlier data
+
+// This stands in for an earlier release, and saves rows that would be refused today.
+type EarlierState { gifts: store.Table<Text, state.Gift> = store.Table() }
+
+EarlierState is store.Tables
+
+EarlierState is saved_state.Stored {
+  keeps_members = true
+
+  fn rules(_before: EarlierState, _after: EarlierState, edit _tx: saved_state.Tx) {}
+}
+
+fn save_earlier_data() {
+  earlier = saved_state.Database<EarlierState>.new()
+  with saved_state.Store = earlier.open() {
+    earlier.change(rules.no_caller(), (saved, _) => {
+      received_on = time.Date { year: 27, month: 1, day: 3 }
+      saved.gifts.insert("early", state.Gift {
+        giver: none,
+        purpose: none,
+        received_on,
+        amount: 100,
+      })
+    })
+  }
+}
+
+fn main_on_earlier_data() -> u8 {
+  save_earlier_data() catch _ { panic("the earlier data couldn't be saved") }
+  main()
+}
+
+test "a gift that was saved with a mistyped year is still listed, spent and corrected" {
+  scenarios.run(main_on_earlier_data, settings: first_treasurer, () => {
+    Parish { tess, ann, organ, .. } = set_up_parish()
+    expect column(tess.get("/gifts"), "received_on") == `"0027-01-03"`
+    expect spend(tess, organ, 60).status() == 201
+    expect correct(tess, "/gifts/early", 90).status() == 200
+    expect set_giver(tess, "early", ann.id).status() == 200
+    expect told_to(ann) == ["giver_corrected 0.00>60.00 (0.00>60.00, 30.00 left)"]
   })
 }
 
