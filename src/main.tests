@@ -259,6 +259,22 @@ test "the treasurer adds a purpose, whose name is still taken after a crash" {
   })
 }
 
+test "a purpose's name is refused for the invisible characters that a person's is" {
+  with_server(() => {
+    tess = log_in("tess")
+    _ = add_purpose(tess, "Roof")
+    for name in ["Roof\u{200b}", "\u{200b}", "\u{3164}", "\u{202e}fooR", "Ro\nof", "Organ\n"] {
+      expect invite(tess, name).status() == 400
+      expect tess.post("/purposes", json.object().put("name", name).finish()).status() == 400
+    }
+
+    // A person's name has other limits, which don't apply here.
+    for name in ["St. Mary’s café", "Bells 🔔", " Heat/light ", "🔔".repeat(80)] {
+      expect tess.post("/purposes", json.object().put("name", name).finish()).status() == 201
+    }
+  })
+}
+
 test "the treasurer appoints and dismisses a purpose's leaders" {
   with_server(() => {
     tess = log_in("tess")
