@@ -65,6 +65,9 @@ None.
 - An expense or a correction that changes much more than 200,000 shares gets 413, and has to be made
   in parts. Other writes, logins included, wait for a large one.
 - Purposes' names are unique, ignoring case, and so are people's.
+- A new purpose's name gets 400 for the invisible and control characters that a person's does. Those
+  include a no-break space, and the selector or joiner in some emoji. Unlike a person's, it may begin
+  or end with a plain space. Names that are already saved stay, and still work.
 - People join only by invitation. A code works once, for a week. It ends for good if the treasurer
   who made it is dismissed or changes their password, since a thief may have made it in their name.
   So after a routine change, those who haven't joined yet need new codes.

@@ -4,9 +4,9 @@ part of state
 // ## Purposes
 
 // Returns the new purpose's id.
-pub fn State.add_purpose(edit self, edit tx: Tx, purpose: Purpose) -> Text {
+pub fn State.add_purpose(edit self, edit tx: Tx, name: NewPurposeName) -> Text {
   require_treasurer(tx)
-  id = tx.new_id()
+  (id, purpose) = (tx.new_id(), Purpose { name })
   if @purposes.has_conflict(id, purpose) {
     fail error.conflict("There's already a purpose with that name.", code: "taken")
   }

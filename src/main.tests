@@ -1132,7 +1132,10 @@ test "a lowered gift gives up its latest expense first, despite restarts and the
 // ## Earlier data
 
 // This stands in for an earlier release, and saves rows that would be refused today.
-type EarlierState { gifts: store.Table<Text, state.Gift> = store.Table() }
+type EarlierState {
+  purposes: store.Table<Text, state.Purpose> = store.Table(),
+  gifts: store.Table<Text, state.Gift> = store.Table(),
+}
 
 EarlierState is store.Tables
 
@@ -1146,6 +1149,7 @@ fn save_earlier_data() {
   earlier = saved_state.Database<EarlierState>.new()
   with saved_state.Store = earlier.open() {
     earlier.change(rules.no_caller(), (saved, _) => {
+      saved.purposes.insert("unseen", state.Purpose { name: "Roof\u{200b}" })
       received_on = time.Date { year: 27, month: 1, day: 3 }
       saved.gifts.insert("early", state.Gift {
         giver: none,
@@ -1170,6 +1174,15 @@ test "a gift that was saved with a mistyped year is still listed, spent and corr
     expect correct(tess, "/gifts/early", 90).status() == 200
     expect set_giver(tess, "early", ann.id).status() == 200
     expect told_to(ann) == ["giver_corrected 0.00>60.00 (0.00>60.00, 30.00 left)"]
+  })
+}
+
+test "a purpose that was saved with an invisible character still takes gifts and expenses" {
+  scenarios.run(main_on_earlier_data, settings: first_treasurer, () => {
+    Parish { tess, ann, .. } = set_up_parish()
+    _ = record_gift(tess, ann, 10, "unseen")
+    expect spend(tess, "unseen", 5).status() == 201
+    expect feed_of(ann).text_at("items.0.purpose_name") == "Roof\u{200b}"
   })
 }
 

@@ -4,7 +4,7 @@ import server/http { Created, Reply, Request, Response, SignedIn, Staff }
 import server/verbs { Verbs }
 import ./money { Money }
 import ./paging { Page, Wanted }
-import ./state { database, FundTotals, Purpose, PurposeName, State }
+import ./state { database, FundTotals, NewPurposeName, State }
 
 pub fn add_routes(edit router: http.Router<Text>) {
   router.write("POST /purposes", add)
@@ -15,7 +15,7 @@ pub fn add_routes(edit router: http.Router<Text>) {
   router.write("DELETE /purposes/:id/leaders/:person", dismiss_leader)
 }
 
-data NewPurpose is Json { name: PurposeName }
+data NewPurpose is Json { name: NewPurposeName }
 pub data PurposeReply is Json { id: Text, name: Text, spent: Money, reserved: FundTotals }
 
 fn reply_for(state: State, id: Str, name: Str) -> PurposeReply {
@@ -24,7 +24,7 @@ fn reply_for(state: State, id: Str, name: Str) -> PurposeReply {
 
 fn add(treasurer: Staff<Text>, request: Request, new: NewPurpose) -> Response {
   database.write(request, treasurer, (state, tx) => {
-    id = state.add_purpose(edit tx, Purpose { name: new.name })
+    id = state.add_purpose(edit tx, new.name)
     Created(reply_for(state, id, new.name)).respond()
   })
 }

@@ -8,6 +8,7 @@ import error
 import json { Json }
 import time
 import unicode
+import server/account
 import server/http { SignedIn, Staff }
 import server/saved_state { Tx }
 import server/store
@@ -41,6 +42,11 @@ pub const long_change = http.Options { cpu: 20s, memory: 384 << 20 }
 
 pub type PurposeName = Text
   where not unicode.trim(it).is_empty() and it.char_count() <= 80, "must have 1 to 80 characters"
+
+// Names that are already saved needn't meet this. Spaces at either end are allowed, since they
+// don't make a name differ from another.
+pub type NewPurposeName = PurposeName
+  where account.is_visible_name(it.trim_chars(" ")), "can't have invisible or control characters"
 
 // Something that the parish spends money on, such as the roof.
 pub data Purpose { name: PurposeName }
