@@ -77,8 +77,8 @@ fn main() {
   givers = List.filled_by(500, i => invite(tess, "giver {i}"))
   _ = tess.post_json<Added>("/join", json.encode(Join { code: givers[0].code, password }))
 
-  // One gift pays for 5,000 expenses with the longest news, and is canceled once the small gifts
-  // have come.
+  // One gift pays for 5,000 expenses with the longest news. Once the small gifts have come, it
+  // changes hands and is then canceled.
   news = "🔔".repeat(4_000)
   bequest = record_gift(tess, givers[1].id, 5_000)
   _ = tasks.map_index(5_000, 64, _ => {
@@ -94,6 +94,14 @@ fn main() {
   server = start()
   feed = log_in(url, "giver 0").get_json<Feed>("/my/feed")
   check(feed.items == [Update { news, share: 4_000 }], "the first giver's feed")
+
+  _ = tess.request("/gifts/{bequest}/giver/{givers[0].id}", web.Request {
+    method: "PUT",
+    timeout: 30s,
+  })
+
+  latest = log_in(url, "giver 0").get_json<Feed>("/my/feed?limit=1")
+  check(latest.items == [Update { news, share: 1 }], "the new giver's feed")
 
   _ = change(tess, "PATCH", "/expenses/{expense}", Change { amount: 0 })
   _ = change(tess, "PATCH", "/gifts/{bequest}", Change { amount: 0 })
