@@ -52,6 +52,7 @@ None.
   then shows only the new wording, in earlier updates too. New wording alone sends no update.
 - An expense's correction with neither `news` nor `amount`, or with a null for either, gets 400. If
   one part is refused, neither is saved.
+- A retry under the same `idempotency-key` gets its sender's first reply, with the news of that time.
 - A giver gets one update for an expense, however many of their gifts paid, and another each time
   that one of those gifts' shares changes. A correction that changes none of them sends nothing.
 - An update keeps the amounts of its time, and `/my/gifts` has today's. Nothing is mailed.
@@ -64,6 +65,8 @@ None.
   The feed doesn't say who posted it, and leaders don't see who paid.
 - An expense or a correction that changes much more than 200,000 shares gets 413, and has to be made
   in parts. Other writes, logins included, wait for a large one.
+- Moving a gift that pays for much more than 150,000 expenses gets 413. Removing its giver first
+  halves the work.
 - Purposes' names are unique, ignoring case, and so are people's.
 - A new purpose's name gets 400 for the invisible and control characters that a person's does. Those
   include a no-break space, and the selector or joiner in some emoji. Unlike a person's, it may begin

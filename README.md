@@ -5,7 +5,7 @@ An HTTP service that tells each giver which of the parish's work their gifts pai
 The treasurer records gifts, some reserved for a purpose. A purpose's leaders post news with the
 amount spent. The service assigns each expense to the oldest suitable gifts, reserved money first,
 and puts an update in the feed of everyone who paid. Other parishioners see only totals. NOTES.md has
-the finer rules, and the open questions.
+the finer rules.
 
 **The totals can reveal a gift's size, though never whose it is.** They're exact and current, so
 someone who watches them sees each gift arrive, and a purpose with only one gift shows it outright.
@@ -85,15 +85,19 @@ out of time or memory, which saves nothing.
 **Proved for every route:**
 - An expense's shares add up to it, to the cent.
 - What's spent of a gift is the sum of its shares.
-- A reserved gift pays only for its purpose. No gift changes its giver, purpose or date.
+- A reserved gift pays only for its purpose. No gift changes its purpose or date, and a new one is
+  dated 1900 or later.
+- A change of giver alters no share, no gift's or expense's amount, and nothing that's spent.
 - When a gift's share grows, every suitable gift that goes before it has been used up. Reserved
   money goes before general, then the earlier date, then the lower id.
-- Only a treasurer sets a gift's amount, adds a purpose or appoints a leader. Only a treasurer or one
-  of its purpose's leaders changes an expense, or who pays for it.
+- Only a treasurer sets a gift's amount or giver, adds a purpose or appoints a leader. Only a
+  treasurer or one of its purpose's leaders changes an expense, or who pays for it.
 
 **Proved of the function behind a route:**
-- A gift or an expense is saved just as it was given, and a correction leaves exactly the new amount.
-  None of those changes another gift's amount.
+- A gift or an expense is saved just as it was given, and a correction leaves exactly the new amount,
+  news or giver. None of those changes another gift's amount.
+- Changing a giver changes nothing else in the books. Changing only the news touches no gift, share or
+  amount, and no other expense.
 - A leader's or a treasurer's expense, or its correction, is refused for lack of money exactly when
   the suitable gifts have too little left. Otherwise it's accepted, if the purpose or expense exists.
 - Posting or correcting an expense leaves other expenses' shares alone. Raising one lowers no share,
@@ -116,9 +120,12 @@ own share shows how much money was ahead of theirs, though not whose.
 
 **Checked on every change,** which saves nothing if it fails:
 - No more is spent of a gift than was given.
-- Each giver whose share changed gets one update for that expense, and nobody else gets one.
-- It lists just the gifts whose shares changed, and every amount in it is right.
-- An update lists only its own giver's gifts, and is never edited.
+- Each giver whose share changed gets one update for that expense, and nobody else gets one. That
+  includes both sides when a gift changes hands.
+- It lists just the gifts whose shares changed for them, and every amount in it is right. It goes on
+  from their last update, so the latest gives what their gifts now pay.
+- An update lists only its own giver's gifts, and is never edited. A gift that they've just lost shows
+  0 as its share and as what remains.
 
 **Only tested:**
 - That each route passes on its caller and inputs, and sends what its function returned, and that
@@ -129,8 +136,13 @@ own share shows how much money was ahead of theirs, though not whose.
   with a model that hands out one cent at a time.
 - That a giver, a leader and a stranger are sent the same bytes whoever gave the rest, and however
   it was split. The stories have general money, corrections, lowered gifts and refusals.
+- That a giver is sent the same bytes whoever a gift went to or came from, and whatever else they gave.
+- That every feed and list has an expense's latest wording, and that a refused correction saves
+  neither its news nor its amount.
+- Which changes of giver, dates and purposes' names are accepted, and that dates and names which were
+  saved before those limits still work.
 - That the feed doesn't say who posted the news.
 - That a code works until it's used or replaced, or the treasurer who made it is shut out.
 - Appointing treasurers, races, retries and crashes.
-- Size. One expense can draw on 200,000 gifts, which takes four to eight seconds, and a gift can be
-  canceled after paying for 5,000 expenses with the longest news.
+- Size. One expense can draw on 200,000 gifts, which takes four to eight seconds, and a gift can change
+  hands or be canceled after paying for 5,000 expenses with the longest news.
