@@ -8,7 +8,8 @@ None.
 
 1. The shares of an expense add up to it, to the cent.
 2. No cent of my gift is spent twice.
-3. What I reserved for a purpose is spent on nothing else.
+3. What I reserved for a purpose is spent on nothing else. It leaves that purpose only while that's
+   closed, and only when its giver at the time moves it, or a treasurer if it has none.
 4. Reserved money is spent before general money, and older gifts before newer ones.
 5. Whenever my share of an expense changes, I'm told, with the true amounts.
 6. No other giver sees my name or my amounts.
@@ -16,13 +17,17 @@ None.
 8. Changing a giver or the news moves no cent between gifts, expenses or totals.
 9. My latest update for an expense always gives what my gifts now pay toward it.
 10. When a gift changes hands, neither giver learns the other's name or anything of their other gifts.
+11. Closing, reopening and moving change no share, nor the total that I've given or have left.
+12. None of those shows me anything of other people's gifts beyond the totals.
+13. Gifts that are linked by moves, however distantly, have the same giver.
 
 ## Other rules
 
 - A server is for one parish and one currency. A gift or an expense is from 0.01 to 1,000,000,000.
 - A gift's age is its `received_on`, which has to have begun somewhere on Earth. On one day,
   the first recorded is the oldest.
-- A new gift can't be dated before 1900. One that's already saved keeps its date, and still works.
+- A gift can't be recorded with a date before 1900. One that's already saved keeps its date and still
+  works, and so does a part that's moved from it.
 - A gift with no giver, such as the plate or an opening balance, is spent like any other.
 - Every expense has a purpose. For running costs, add one such as "Heating".
 - The parish can't overspend. An expense that the suitable gifts don't cover gets 409
@@ -44,10 +49,29 @@ None.
 - A gift that changes hands keeps its id, amount, purpose, date, shares and place in the order of
   spending. An unknown gift or person gets 404.
 - For each expense that it now pays toward, its former giver and its new one each get one
-  `giver_corrected` update, which lists only that gift. For the former, its share falls to 0 and 0
-  remains. For the new one, it rises from 0, with what really remains. Naming the giver that it
-  already has, or moving an unspent gift, sends nothing.
+  `giver_corrected` update, which lists only that gift's parts that pay toward it. For the former,
+  each share falls to 0 and 0 remains. For the new one, it rises from 0, with what really remains.
+  Naming the giver that it already has, or changing an unspent gift's, sends nothing.
 - Earlier updates stay with whoever got them, and the former giver hears no more of the gift.
+- A closed purpose takes no new gift or expense, and only a treasurer may raise one of its expenses.
+  That 409 `purpose_closed` comes after any 400 or 403, and before `not_enough_money`. Every other
+  correction works, even raising a gift that's reserved for it.
+- Closing an open purpose sends one `closed` update to each person whose gifts now pay toward its
+  expenses, or who has money left that's reserved for it. Its `expense` and `expense_amount` are null,
+  and both of its shares are what all of their gifts pay toward all of those expenses.
+- That update lists only their gifts that are reserved for it and have money left, in the order that
+  they were recorded. A line's two shares are both what's spent of that gift.
+- All of a purpose's `closed` updates show its latest closing news, even once it's reopened. Closing
+  a closed purpose only rewords them. Reopening sends nothing and undoes no move.
+- A move takes all that remains of a gift, whose amount falls to what's spent. The rest becomes a new
+  gift with the same giver and date, and is spent as if it were recorded just now. Nobody is told.
+- A move is refused, in this order, with: 400 if it leaves out `purpose`; 404 if the gift is unknown or
+  isn't the caller's to move, though for the latter a treasurer gets 403; 409 `not_closed` if it's
+  general or its purpose is open; 400 `unknown_purpose` or 409 `purpose_closed` for the chosen
+  purpose; and 409 `nothing_left`.
+- Each part's amount is corrected on its own. Money that a correction frees goes back to the part that
+  paid, and can be moved in its turn. No correction undoes a move.
+- Changing or removing the giver of any part does the same to all of them.
 - Whoever may correct an expense may reword its news, even once it's canceled. Every feed and list
   then shows only the new wording, in earlier updates too. New wording alone sends no update.
 - An expense's correction with neither `news` nor `amount`, or with a null for either, gets 400. If
@@ -56,8 +80,8 @@ None.
 - A giver gets one update for an expense, however many of their gifts paid, and another each time
   that one of those gifts' shares changes. A correction that changes none of them sends nothing.
 - An update keeps the amounts of its time, and `/my/gifts` has today's. Nothing is mailed.
-- An update's `id` is unique within its giver's feed. Those told of the same change to an expense get
-  the same one, so that it doesn't show how many they are.
+- An update's `id` is unique within its giver's feed. Those told of the same closing, or the same
+  change to an expense, get the same one, so that it doesn't show how many they are.
 - Totals are exact and current, never rounded or delayed.
 - Ids count up by one while the machine's clock is set back, so the gaps between them can then show
   how many gifts were recorded.
@@ -65,8 +89,8 @@ None.
   The feed doesn't say who posted it, and leaders don't see who paid.
 - An expense or a correction that changes much more than 200,000 shares gets 413, and has to be made
   in parts. Other writes, logins included, wait for a large one.
-- Moving a gift that pays for much more than 150,000 expenses gets 413. Removing its giver first
-  halves the work.
+- Changing the giver of a gift that pays for much more than 150,000 expenses gets 413. Removing its
+  giver first halves the work.
 - Purposes' names are unique, ignoring case, and so are people's.
 - A new purpose's name gets 400 for the invisible and control characters that a person's does. Those
   include a no-break space, and the selector or joiner in some emoji. Unlike a person's, it may begin
