@@ -3,8 +3,7 @@ part of state
 
 // ## Purposes
 
-// Returns the new purpose's id.
-pub fn State.add_purpose(edit self, edit tx: Tx, name: NewPurposeName) -> Text {
+pub fn State.add_purpose(edit self, edit tx: Tx, name: NewPurposeName) -> (Text, Purpose) {
   require_treasurer(tx)
   (id, purpose) = (tx.new_id(), Purpose { name })
   if @purposes.has_conflict(id, purpose) {
@@ -12,7 +11,43 @@ pub fn State.add_purpose(edit self, edit tx: Tx, name: NewPurposeName) -> Text {
   }
 
   @purposes.insert(id, purpose)
-  id
+  (id, purpose)
+}
+
+pub fn State.close_purpose(edit self, tx: Tx, id: Str, news: News) -> Purpose {
+  claim succeeds == (tx.role >= treasurer_role and (old self).purposes.row(id) is not none)
+  claim if succeeds {
+    result.is_closed and @purposes.row(id) == some(result) and @closing_news.row(id) == some(news)
+  }
+
+  // It touches no gift, share or expense, and no other purpose.
+  claim identical(self, State { ..old self, purposes: @purposes, closing_news: @closing_news })
+  claim @purposes.differs_only_at(old @purposes, id)
+  claim @closing_news.differs_only_at(old @closing_news, id)
+
+  require_treasurer(tx)
+  purpose = Purpose { ..error.found(@purposes.get(id)), is_closed: true }
+  @purposes.put(id, purpose)
+  @closing_news.put(id, news)
+  purpose
+}
+
+pub fn State.reopen_purpose(edit self, tx: Tx, id: Str) -> Purpose {
+  claim succeeds == (tx.role >= treasurer_role and (old self).purposes.row(id) is not none)
+  claim if succeeds { not result.is_closed and @purposes.row(id) == some(result) }
+
+  // It touches nothing else, so earlier updates keep their closing news.
+  claim identical(self, State { ..old self, purposes: @purposes })
+  claim @purposes.differs_only_at(old @purposes, id)
+
+  require_treasurer(tx)
+  purpose = Purpose { ..error.found(@purposes.get(id)), is_closed: false }
+  @purposes.put(id, purpose)
+  purpose
+}
+
+fn purpose_closed() -> error.Error {
+  error.conflict("That purpose is closed.", code: "purpose_closed")
 }
 
 pub fn State.appoint_leader(edit self, tx: Tx, purpose: Str, person: Str) {
@@ -67,6 +102,8 @@ pub fn State.record_gift(edit self, edit tx: Tx, new: NewGift) -> (Text, Gift) {
   if received_on > time.date(tx.now + 14h) {
     fail error.bad_request("That day hasn't come yet.", code: "future_date")
   }
+
+  if @is_closed(purpose) { fail purpose_closed() }
 
   id = tx.new_id()
   gift = Gift { giver, purpose, received_on, amount }
@@ -212,12 +249,15 @@ pub fn State.post_expense(
   // Other expenses keep their shares.
   claim if succeeds { @only_raises_shares_of(result.0, old self) }
 
-  // It's accepted whenever the money is there, and a refusal says no more than the totals do.
+  // An open purpose accepts it whenever the money is there, and a refusal says no more than the
+  // totals do.
   spec refusal = (old self).refusal_to_post(old tx, purpose, amount)
   claim if fails problem { identical(refusal, some(problem)) } else { refusal is none }
 
   if not @purposes.has(purpose) { fail error.not_found() }
   @require_leader(tx.user_id, tx.role, purpose)
+  if @is_closed(purpose) { fail purpose_closed() }
+
   id = tx.new_id()
   @expenses.insert(id, Expense {
     purpose,
@@ -266,13 +306,18 @@ pub fn State.correct_expense(edit self, tx: Tx, id: Str, correction: ExpenseCorr
   // General money goes back before reserved money, and newer gifts before older ones.
   claim @gives_back_in_order(id, old self)
 
-  // It's accepted whenever the money for the difference is there.
+  // It's accepted whenever the money for the difference is there, unless a leader is raising it
+  // while its purpose is closed.
   spec refusal = (old self).refusal_to_correct(tx, id, amount)
   claim if fails problem { identical(refusal, some(problem)) } else { refusal is none }
 
   expense = error.found(@expenses.get(id))
   @require_leader(tx.user_id, tx.role, expense.purpose)
   if correction.amount is some(new) {
+    if new > expense.amount and tx.role < treasurer_role and @is_closed(expense.purpose) {
+      fail purpose_closed()
+    }
+
     if new < expense.amount { @cut_down(id, new) } else { @raise(id, new - expense.amount) }
   }
 

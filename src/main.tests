@@ -77,6 +77,16 @@ fn set_giver(treasurer: TestClient, gift: Str, giver: Text?) -> Reply {
   treasurer.put("/gifts/{gift}/giver/{person}", "")
 }
 
+fn close(treasurer: TestClient, purpose: Str, news: Str = "The roof is done") -> Reply {
+  treasurer.put("/purposes/{purpose}/closing", json.object().put("news", news).finish())
+}
+
+fn reopen(treasurer: TestClient, purpose: Str) -> Reply {
+  treasurer.delete("/purposes/{purpose}/closing")
+}
+
+fn refusal_in(reply: Reply) -> Text { "{reply.status()} {reply.text_at("error")}" }
+
 // Lee leads the roof's committee, and the organ has no leader.
 data Parish {
   tess: TestClient,
@@ -706,6 +716,81 @@ test "a gift can go to someone who hasn't joined yet, and their update waits for
   })
 }
 
+// ## Closing a purpose
+
+// Ann has given 100 and Bo 50 for the roof, and Cy 30 for the organ. The roof's slates cost 60.
+data Appeal {
+  tess: TestClient,
+  ann: Parishioner,
+  bo: Parishioner,
+  cy: Parishioner,
+  lee: Parishioner,
+  roof: Text,
+  organ: Text,
+  from_ann: Text,
+  from_bo: Text,
+  slates: Text,
+}
+
+fn set_up_appeal() -> Appeal {
+  Parish { tess, ann, bo, lee, roof, organ } = set_up_parish()
+  cy = joined(tess, "cy")
+  from_ann = record_gift(tess, ann, 100, roof, on: "2027-01-02")
+  from_bo = record_gift(tess, bo, 50, roof, on: "2027-01-03")
+  _ = record_gift(tess, cy, 30, organ, on: "2027-01-04")
+  slates = spend(lee.client, roof, 60, "Slates").text_at("id")
+  Appeal { tess, ann, bo, cy, lee, roof, organ, from_ann, from_bo, slates }
+}
+
+test "only the treasurer closes or reopens a purpose, and may repeat either" {
+  with_server(() => {
+    Parish { tess, ann, lee, roof, .. } = set_up_parish()
+    expect close(lee.client, roof).status() == 403
+    expect close(tess, "nothing").status() == 404 and reopen(tess, "nothing").status() == 404
+    expect tess.put("/purposes/{roof}/closing", `{}`).status() == 400
+    for news in ["", " ", "a".repeat(4_001)] { expect close(tess, roof, news).status() == 400 }
+
+    for _ in 0..2 {
+      closed = close(tess, roof)
+      expect closed.status() == 200 and closed.body == tess.get("/purposes").json_at("items.0")
+      expect column(ann.client.get("/purposes"), "closed") == "true false"
+    }
+
+    expect reopen(lee.client, roof).status() == 403
+    for _ in 0..2 {
+      reopened = reopen(tess, roof)
+      expect reopened.status() == 200 and reopened.json_at("closed") == "false"
+    }
+
+    expect tess.post("/purposes", `{"name":"Bells"}`).json_at("closed") == "false"
+  })
+}
+
+test "a closed purpose takes no gift or expense, and only the treasurer may raise one" {
+  with_server(() => {
+    Appeal { tess, ann, lee, roof, from_bo, slates, .. } = set_up_appeal()
+    expect close(tess, roof).status() == 200
+
+    gift = json.object().put("purpose", roof).put("amount", 1).put("received_on", "2027-01-05")
+    expect refusal_in(tess.post("/gifts", gift.finish())) == "409 purpose_closed"
+    expect refusal_in(spend(ann.client, roof, 1)) == "403 not_a_leader"
+    for amount in [Money(70), 1_000] {
+      expect refusal_in(spend(tess, roof, amount)) == "409 purpose_closed"
+      expect refusal_in(correct(lee.client, "/expenses/{slates}", amount)) == "409 purpose_closed"
+    }
+
+    expect reword(lee.client, slates, "Tiles").status() == 200
+    expect reword(lee.client, slates, "Old tiles", 60).status() == 200
+    expect correct(lee.client, "/expenses/{slates}", 55).status() == 200
+    expect correct(tess, "/expenses/{slates}", 110).status() == 200
+    expect shares_of(tess, slates) == "100.00 10.00"
+    expect correct(tess, "/gifts/{from_bo}", 51).status() == 200
+
+    expect reopen(tess, roof).status() == 200
+    expect spend(lee.client, roof, 5).status() == 201
+  })
+}
+
 // ## Totals
 
 test "a parishioner who gave nothing sees the totals, and they follow corrections" {
@@ -1215,6 +1300,7 @@ fn set_up_customer(name: Str) -> Customer {
       "/gifts/*",
       "POST /purposes",
       "/purposes/:id/leaders/*",
+      "/purposes/:id/closing",
       "/expenses/:id/shares",
     ],
     leavers: [(deputy.client, tess.new_request("DELETE", seat, ""))],

@@ -1,31 +1,46 @@
-// The routes for purposes, their totals and their committees' leaders.
+// The routes for purposes, their totals, their closing and their committees' leaders.
 import json { Json }
 import server/http { Created, Reply, Request, Response, SignedIn, Staff }
 import server/verbs { Verbs }
 import ./money { Money }
 import ./paging { Page, Wanted }
-import ./state { database, FundTotals, NewPurposeName, State }
+import ./state { database, FundTotals, NewPurposeName, News, Purpose, State }
 
 pub fn add_routes(edit router: http.Router<Text>) {
   router.write("POST /purposes", add)
   router.read("GET /purposes", list)
   router.read("GET /general", show_general)
+  router.write("PUT /purposes/:id/closing", close)
+  router.write("DELETE /purposes/:id/closing", reopen)
   router.read("GET /purposes/:id/leaders", list_leaders)
   router.write("PUT /purposes/:id/leaders/:person", appoint_leader)
   router.write("DELETE /purposes/:id/leaders/:person", dismiss_leader)
 }
 
 data NewPurpose is Json { name: NewPurposeName }
-pub data PurposeReply is Json { id: Text, name: Text, spent: Money, reserved: FundTotals }
 
-fn reply_for(state: State, id: Str, name: Str) -> PurposeReply {
-  PurposeReply { id, name, spent: state.spent_on(id), reserved: state.fund_totals(id) }
+pub data PurposeReply is Json {
+  id: Text,
+  name: Text,
+  closed: Bool,
+  spent: Money,
+  reserved: FundTotals,
+}
+
+fn reply_for(state: State, id: Str, purpose: Purpose) -> PurposeReply {
+  PurposeReply {
+    id,
+    name: purpose.name,
+    closed: purpose.is_closed,
+    spent: state.spent_on(id),
+    reserved: state.fund_totals(id),
+  }
 }
 
 fn add(treasurer: Staff<Text>, request: Request, new: NewPurpose) -> Response {
   database.write(request, treasurer, (state, tx) => {
-    id = state.add_purpose(edit tx, new.name)
-    Created(reply_for(state, id, new.name)).respond()
+    (id, purpose) = state.add_purpose(edit tx, new.name)
+    Created(reply_for(state, id, purpose)).respond()
   })
 }
 
@@ -35,11 +50,29 @@ fn list(_: SignedIn<Text>, request: Request, wanted: Wanted) -> Page<PurposeRepl
 
 // privacy.stet covers this, so keep any logic here and out of the handler.
 pub fn page(state: State, wanted: Wanted) -> Page<PurposeReply> {
-  state.list_purposes(wanted).map(((id, purpose)) => reply_for(state, id, purpose.name))
+  state.list_purposes(wanted).map(((id, purpose)) => reply_for(state, id, purpose))
 }
 
 fn show_general(_: SignedIn<Text>, request: Request) -> FundTotals {
   database.read(request, state => state.general_totals())
+}
+
+// ## Closing
+
+data Closing is Json { news: News }
+
+fn close(treasurer: Staff<Text>, request: Request, id: Str, closing: Closing) -> Response {
+  database.write(request, treasurer, (state, tx) => {
+    purpose = state.close_purpose(tx, id, closing.news)
+    http.json_of(200, reply_for(state, id, purpose))
+  })
+}
+
+fn reopen(treasurer: Staff<Text>, request: Request, id: Str) -> Response {
+  database.write(request, treasurer, (state, tx) => {
+    purpose = state.reopen_purpose(tx, id)
+    http.json_of(200, reply_for(state, id, purpose))
+  })
 }
 
 // ## Leaders

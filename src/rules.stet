@@ -11,15 +11,34 @@ pub State is saved_state.Stored {
 
   fn rules(before: State, after: State, edit tx: Tx) {
     // A new table won't compile until it's listed here.
-    State { inviters: _, purposes, leaders, gifts, expenses, shares, updates: _ } = after
+    State { inviters: _, purposes, closing_news, leaders, gifts, expenses, shares, updates: _ } =
+      after
     is_treasurer = tx.role >= treasurer_role
 
-    purposes_are_added =
-      purposes.all_changes(before.purposes, (_, was, _) => { is_treasurer and was is none })
+    purposes_stay = purposes.all_changes(before.purposes, (_, was, now) => {
+      is_treasurer and (was is none or was?.name == now?.name)
+    })
 
-    kept_purposes_are_added =
-      tx.keeps_rule("only the treasurer adds a purpose, and it never changes", purposes_are_added)
-    proved require kept_purposes_are_added
+    kept_purposes_stay =
+      tx.keeps_rule("only the treasurer changes a purpose, and it keeps its name", purposes_stay)
+    proved require kept_purposes_stay
+
+    closing_news_stays = closing_news.all_changes(before.closing_news, (_, _, now) => {
+      is_treasurer and now is not none
+    })
+
+    kept_closing_news_stays = tx.keeps_rule(
+      "only the treasurer words closing news, and it's never removed",
+      closing_news_stays,
+    )
+    proved require kept_closing_news_stays
+
+    closings_hold = after.respects_closings(before, is_treasurer)
+    kept_closings_hold = tx.keeps_rule(
+      "a closed purpose takes nothing new, and only the treasurer raises its expenses",
+      closings_hold,
+    )
+    proved require kept_closings_hold
 
     treasurer_appoints = leaders.all_changes(before.leaders, (_, _, _) => is_treasurer)
     kept_treasurer_appoints =
@@ -110,6 +129,20 @@ pub State is saved_state.Stored {
 
     guard_feeds(before, after, edit tx)
   }
+}
+
+// ## Closed purposes
+
+fn State.respects_closings(self, before: State, is_treasurer: Bool) -> Bool {
+  takes_no_gift = @gifts.all_changes(before.gifts, (_, was, now) => {
+    was is not none or not before.is_closed(now?.purpose)
+  })
+
+  takes_no_gift and @expenses.all_changes(before.expenses, (_, was, now) => {
+    expense = now else return true
+    not before.is_closed(expense.purpose)
+      or (was is some(first) and (is_treasurer or expense.amount <= first.amount))
+  })
 }
 
 // ## Totals

@@ -19,6 +19,8 @@ import ./paging { Page, page_of, Wanted }
 pub type State {
   inviters: store.Table<Text, Text> = store.Table(),  // who made each open invitation, by invitee
   purposes: store.Table<Text, Purpose, store.InMemory, PurposeIndexes> = store.Table(),
+  // the latest, by purpose, even if reopened
+  closing_news: store.Table<Text, News> = store.Table(),
   leaders: store.Table<(Text, Text), Leader> = store.Table(),  // by purpose and person
   gifts: store.Table<Text, Gift, store.InMemory, GiftIndexes> = store.Table(),
   expenses: store.Table<Text, Expense, store.InMemory, ExpenseIndexes> = store.Table(),
@@ -48,8 +50,9 @@ pub type PurposeName = Text
 pub type NewPurposeName = PurposeName
   where account.is_visible_name(it.trim_chars(" ")), "can't have invisible or control characters"
 
-// Something that the parish spends money on, such as the roof.
-pub data Purpose { name: PurposeName }
+// Something that the parish spends money on, such as the roof. Its closing news may be long, so
+// that's kept apart from this row, which every list reads.
+pub data Purpose { name: PurposeName, is_closed: Bool = false }
 
 data PurposeIndexes { name: store.Index<Text> }
 
@@ -61,6 +64,14 @@ PurposeIndexes is store.Indexes<Text, Purpose> {
 
 pub fn State.purpose_name(self, id: Str) -> Text {
   @purposes.get(id)?.name else panic("a purpose is never removed")
+}
+
+// General money, which has no purpose, is never closed.
+fn State.is_closed(self, purpose: Text?) -> Bool {
+  // The rules use this too, so a slip here would get past them.
+  claim result == (purpose is some(id) and @purposes.row(id) is some(row) and row.is_closed)
+
+  purpose is some(id) and @purposes.get(id)?.is_closed == some(true)
 }
 
 // Someone who leads a purpose's committee, and so may post its expenses.

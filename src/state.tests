@@ -59,13 +59,45 @@ fn rule_broken_from(before: State, user_id: Str, make_edit: fn(edit State)) -> T
   if tx.broken_rule is some(broken) { "{broken.text()}" } else { "" }
 }
 
-test "only the treasurer adds a purpose, and it never changes" {
-  rule = "only the treasurer adds a purpose, and it never changes"
+test "only the treasurer changes a purpose, and it keeps its name" {
+  rule = "only the treasurer changes a purpose, and it keeps its name"
   bells = Purpose { name: "Bells" }
   expect rule_broken_by("tess", state => state.purposes.put("bells", bells)) == ""
   expect rule_broken_by("ann", state => state.purposes.put("bells", bells)) == rule
   expect rule_broken_by("tess", state => state.purposes.put("roof", bells)) == rule
   expect rule_broken_by("tess", state => state.purposes.remove("roof")) == rule
+  expect rule_broken_by("tess", state => state.close_roof()) == ""
+  expect rule_broken_by("lee", state => state.close_roof()) == rule
+}
+
+fn State.close_roof(edit self) {
+  _ = @purposes.update("roof", roof => { roof.is_closed = true })
+  @closing_news.put("roof", "Done")
+}
+
+fn closed_sample() -> State {
+  var state = sample()
+  state.close_roof()
+  state
+}
+
+test "only the treasurer words closing news, and it's never removed" {
+  rule = "only the treasurer words closing news, and it's never removed"
+  closed = closed_sample()
+  expect rule_broken_from(closed, "tess", state => state.closing_news.put("roof", "Dry")) == ""
+  expect rule_broken_from(closed, "lee", state => state.closing_news.put("roof", "Dry")) == rule
+  expect rule_broken_from(closed, "tess", state => state.closing_news.remove("roof")) == rule
+}
+
+test "a closed purpose takes nothing new, and only the treasurer raises its expenses" {
+  rule = "a closed purpose takes nothing new, and only the treasurer raises its expenses"
+  closed = closed_sample()
+  (gift, expense) = (closed.gift("for roof"), closed.expense("roof work"))
+  expect rule_broken_from(closed, "tess", state => state.gifts.put("new", gift)) == rule
+  expect rule_broken_from(closed, "tess", state => state.expenses.put("new", expense)) == rule
+  expect rule_broken_from(closed, "tess", state => state.add_share("roof work", "general", 5)) == ""
+  expect rule_broken_from(closed, "lee", state => state.add_share("roof work", "general", 5))
+    == rule
 }
 
 test "only the treasurer appoints or dismisses a leader" {

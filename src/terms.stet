@@ -245,19 +245,32 @@ spec fn State.pays_for(self, expense_id: Str, gift_id: Str) -> Bool {
 
 spec fn State.refusal_to_post(self, tx: Tx, purpose: Str, amount: Amount) -> error.Error? {
   if @purposes.row(purpose) is none { return error.not_found() }
-  @refusal_to_spend(tx, purpose, amount.units)
+  @refusal_to_spend(tx, purpose, amount.units, must_be_open: true)
 }
 
 spec fn State.refusal_to_correct(self, tx: Tx, id: Str, amount: Amount) -> error.Error? {
   expense = @expenses.row(id) else return error.not_found()
-  @refusal_to_spend(tx, expense.purpose, amount.units - expense.amount.units)
+  extra = amount.units - expense.amount.units
+  @refusal_to_spend(
+    tx,
+    expense.purpose,
+    extra,
+    must_be_open: extra > 0 and tx.role < treasurer_role,
+  )
 }
 
-spec fn State.refusal_to_spend(self, tx: Tx, purpose: Str, cents: Int) -> error.Error? {
+spec fn State.refusal_to_spend(
+  self,
+  tx: Tx,
+  purpose: Str,
+  cents: Int,
+  must_be_open: Bool,
+) -> error.Error? {
   if tx.role < treasurer_role and @leaders.row((purpose, tx.user_id)) is none {
     return not_a_leader()
   }
 
+  if must_be_open and @purposes.row(purpose)?.is_closed == some(true) { return purpose_closed() }
   if cents > 0 and cents > @cents_for(purpose) { not_enough_money() } else { none }
 }
 
