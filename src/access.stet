@@ -136,7 +136,14 @@ fn State.updates_to(self, giver: Str) -> store.Iter<(Text, Text), Update> {
 }
 
 // Whoever was sent an update may read its news.
-pub fn State.expense_of(self, update: Update) -> Expense { @expense(update.expense) }
+pub fn State.purpose_and_news_of(self, update: Update) -> (Text, News) {
+  if update.closed_purpose is some(purpose) {
+    return (purpose, @closing_news.get(purpose) else panic("closing news is never removed"))
+  }
+
+  expense = @expense(update.expense else panic("any other update has an expense"))
+  (expense.purpose, expense.news)
+}
 
 // ## Totals
 

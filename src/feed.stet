@@ -3,34 +3,36 @@
 import json { Json }
 import server/http { Request, SignedIn }
 import server/verbs { Verbs }
-import ./money { Amount }
+import ./money { Amount, Money }
 import ./paging { Page, Wanted }
 import ./state { database, GiftLine, Reason, State, Update }
 
 pub fn add_routes(edit router: http.Router<Text>) { router.read("GET /my/feed", list) }
 
-pub data UpdateReply is Json {
+pub data UpdateReply {
   id: Text,
   at: Moment,
   reason: Reason,
-  expense: Text,
+  expense: Text?,
   purpose_name: Text,
   news: Text,
-  expense_amount: Amount,
-  previous_share: Amount,
-  share: Amount,
+  expense_amount: Amount?,
+  previous_share: Money,
+  share: Money,
   gifts: List<GiftLine>,
 }
 
+UpdateReply is Json { writes_null = true }
+
 fn reply_for(state: State, id: Str, update: Update) -> UpdateReply {
-  expense = state.expense_of(update)
+  (purpose, news) = state.purpose_and_news_of(update)
   UpdateReply {
     id,
     at: update.at,
     reason: update.reason,
     expense: update.expense,
-    purpose_name: state.purpose_name(expense.purpose),
-    news: expense.news,
+    purpose_name: state.purpose_name(purpose),
+    news,
     expense_amount: update.expense_amount,
     previous_share: update.previous_share,
     share: update.share,

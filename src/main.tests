@@ -791,6 +791,69 @@ test "a closed purpose takes no gift or expense, and only the treasurer may rais
   })
 }
 
+test "a closing tells those who paid or have money left, and closing again only rewords it" {
+  with_server(() => {
+    Appeal { tess, ann, bo, cy, lee, roof, from_ann, .. } = set_up_appeal()
+    expect close(tess, roof).status() == 200
+    feed = feed_of(ann)
+    expect feed.text_at("items.0.news") == "The roof is done"
+    expect feed.text_at("items.0.purpose_name") == "Roof"
+    expect feed.text_at("items.0.gifts.0.gift") == from_ann
+    expect feed.json_at("items.0.expense") == "null"
+    expect feed.json_at("items.0.expense_amount") == "null"
+
+    expect close(tess, roof, "Finished").status() == 200
+    for restarts in [false, true] {
+      if restarts { Upset.restart.happen() }
+      expect told_to(ann)[1..] == ["closed 60.00>60.00 (60.00>60.00, 40.00 left)"]
+      expect told_to(bo) == ["closed 0.00>0.00 (0.00>0.00, 50.00 left)"]
+      expect told_to(cy).is_empty() and told_to(lee).is_empty()
+      expect column(feed_of(ann), "news") == `"Finished" "Slates"`
+      expect column(feed_of(bo), "news") == `"Finished"`
+    }
+  })
+}
+
+test "reopening tells nobody, and the next closing leaves the first one's amounts" {
+  with_server(() => {
+    Appeal { tess, ann, bo, lee, roof, slates, .. } = set_up_appeal()
+    expect close(tess, roof, "Done").status() == 200
+    expect correct(tess, "/expenses/{slates}", 110).status() == 200
+
+    feeds = [ann, bo].map(giver => copy feed_of(giver).body)
+    expect reopen(tess, roof).status() == 200
+    expect [ann, bo].map(giver => copy feed_of(giver).body) == feeds
+
+    expect spend(lee.client, roof, 5, "Nails").status() == 201
+    expect close(tess, roof, "Really done").status() == 200
+    expect told_to(ann)[1..] == [
+      "closed 60.00>60.00 (60.00>60.00, 40.00 left)",
+      "corrected 60.00>100.00 (60.00>100.00, 0.00 left)",
+      "closed 100.00>100.00 ",
+    ]
+    expect told_to(bo) == [
+      "closed 0.00>0.00 (0.00>0.00, 50.00 left)",
+      "corrected 0.00>10.00 (0.00>10.00, 40.00 left)",
+      "posted 0.00>5.00 (0.00>5.00, 35.00 left)",
+      "closed 15.00>15.00 (15.00>15.00, 35.00 left)",
+    ]
+    expect column(feed_of(bo), "news") == `"Really done" "Nails" "Slates" "Really done"`
+  })
+}
+
+test "a closing's share may be more than any one gift or expense" {
+  with_server(() => {
+    Parish { tess, ann, roof, .. } = set_up_parish()
+    for _ in 0..2 {
+      _ = record_gift(tess, ann, 1_000_000_000)
+      _ = spend(tess, roof, 1_000_000_000)
+    }
+
+    expect close(tess, roof).status() == 200
+    expect feed_of(ann).json_at("items.0.share") == "2000000000.00"
+  })
+}
+
 // ## Totals
 
 test "a parishioner who gave nothing sees the totals, and they follow corrections" {
@@ -927,9 +990,10 @@ fn Trial.add_expected_updates(edit self, after: Books, reason: Str) {
 
 data SeenUpdate {
   reason: Text,
-  expense: Text,
+  expense: Text?,
+  purpose_name: Text,
   news: Text,
-  expense_amount: Money,
+  expense_amount: Money?,
   previous_share: Money,
   share: Money,
   gifts: List<state.GiftLine>,
@@ -952,8 +1016,9 @@ fn SeenUpdate.summary(self) -> Text {
     " {line.gift} {line.previous_share.units}>{line.share.units} {line.remaining.units}"
   })
 
-  change = "{@previous_share.units}>{@share.units} of {@expense_amount.units}"
-  "{@reason} {@expense} {change}{lines.join("")}"
+  whole = if @expense_amount is some(amount) { " of {amount.units}" } else { "" }
+  change = "{@previous_share.units}>{@share.units}{whole}"
+  "{@reason} {@expense else @purpose_name} {change}{lines.join("")}"
 }
 
 // The model's totals for a purpose's reserved gifts, or for the general money, as JSON.
@@ -980,7 +1045,7 @@ fn Trial.compare_view_of(self, giver: Int) {
   feed = whole_feed_of(@givers[giver])
   expect feed.map(update => update.summary()) == @feeds[giver]
   for at, expense in @books.expenses {
-    updates = feed.filter(update => update.expense == @expenses[at])
+    updates = feed.filter(update => update.expense == some(@expenses[at]))
     expect updates.all(update => update.news == expense.news)
 
     // Whichever updates were due, the latest gives what their gifts now pay.

@@ -4,13 +4,13 @@ import server/http { Created, Reply, Request, Response, SignedIn, Staff }
 import server/verbs { Verbs }
 import ./money { Money }
 import ./paging { Page, Wanted }
-import ./state { database, FundTotals, NewPurposeName, News, Purpose, State }
+import ./state { database, FundTotals, long_change, NewPurposeName, News, Purpose, State }
 
 pub fn add_routes(edit router: http.Router<Text>) {
   router.write("POST /purposes", add)
   router.read("GET /purposes", list)
   router.read("GET /general", show_general)
-  router.write("PUT /purposes/:id/closing", close)
+  router.with(long_change, group => group.write("PUT /purposes/:id/closing", close))
   router.write("DELETE /purposes/:id/closing", reopen)
   router.read("GET /purposes/:id/leaders", list_leaders)
   router.write("PUT /purposes/:id/leaders/:person", appoint_leader)

@@ -199,19 +199,34 @@ fn guard_feeds(before: State, after: State, edit tx: Tx) {
 
   updates_are_true = updates.all_changes(before.updates, ((giver, _), _, now) => {
     update = now else return true
-    after.has_true_lines(before, giver, update) and after.has_true_totals(before, giver, update)
+    expense = update.expense else return true
+    after.has_true_lines(before, giver, expense, update.gifts)
+      and after.has_true_totals(before, giver, expense, update)
   })
 
   tx.guard_rule("an update gives the true amounts of shares that changed", updates_are_true)
 
   one_update_each = updates.all_changes(before.updates, ((giver, _), _, now) => {
-    update = now else return true
-    updates.count_by(it => it.giver_and_expense, (giver, update.expense))
-      == before.updates.count_by(it => it.giver_and_expense, (giver, update.expense)) + 1
+    expense = now?.expense else return true
+    updates.count_by(it => it.giver_and_expense, (giver, expense))
+      == before.updates.count_by(it => it.giver_and_expense, (giver, expense)) + 1
   })
 
   tx.guard_rule("a change sends a giver one update for each expense", one_update_each)
   tx.guard_rule("a giver whose share changes gets an update", after.tells_every_change(before))
+
+  closings_are_real = updates.all_changes(before.updates, (_, _, now) => {
+    purpose = now?.closed_purpose else return true
+    after.is_closed(purpose) and not before.is_closed(purpose)
+  })
+
+  tx.guard_rule("only closing an open purpose sends a closed update", closings_are_real)
+
+  closings_are_told = after.purposes.all_changes(before.purposes, (id, _, _) => {
+    before.is_closed(id) or not after.is_closed(id) or after.tells_of_closing(before, id)
+  })
+
+  tx.guard_rule("a closing tells each of its givers once, with the true amounts", closings_are_told)
 }
 
 fn State.is_from(self, giver: Str, gift_id: Str) -> Bool {
@@ -224,7 +239,8 @@ fn State.tells_every_change(self, before: State) -> Bool {
   var told = Map<(Text, Text), Int>()
   _ = @updates.all_changes(before.updates, (_, _, now) => {
     update = now else return true
-    for line in update.gifts { told.increment((update.expense, line.gift)) }
+    expense = update.expense else return true
+    for line in update.gifts { told.increment((expense, line.gift)) }
     true
   })
 
@@ -241,14 +257,9 @@ fn State.tells_every_change(self, before: State) -> Bool {
 
 // It has a line, each is for a share that changed, and none comes twice. While a gift isn't this
 // giver's, they have no share by it, and nothing remains of it for them.
-fn State.has_true_lines(self, before: State, giver: Str, update: Update) -> Bool {
-  lines = update.gifts
-  for i in 1..lines.size {
-    if lines[i - 1].gift >= lines[i].gift { return false }
-  }
-
-  not lines.is_empty() and lines.all(line => {
-    key = (update.expense, line.gift)
+fn State.has_true_lines(self, before: State, giver: Str, expense: Str, lines: [GiftLine]) -> Bool {
+  not lines.is_empty() and has_rising_ids(lines) and lines.all(line => {
+    key = (expense, line.gift)
     gift = @gifts.get(line.gift) else return false
     previous = if before.is_from(giver, line.gift) {
       before.shares.get(key)?.amount else 0
@@ -267,12 +278,59 @@ fn State.has_true_lines(self, before: State, giver: Str, update: Update) -> Bool
   })
 }
 
+fn has_rising_ids(lines: [GiftLine]) -> Bool {
+  every i in 1..lines.size { lines[i - 1].gift < lines[i].gift }
+}
+
 // Every change to a share is told, so an update goes on from the giver's last one for its expense.
-fn State.has_true_totals(self, before: State, giver: Str, update: Update) -> Bool {
-  earlier = before.updates.all_with_key(it => it.giver_and_expense, (giver, update.expense))
+fn State.has_true_totals(self, before: State, giver: Str, expense: Str, update: Update) -> Bool {
+  earlier = before.updates.all_with_key(it => it.giver_and_expense, (giver, expense))
   last_told = earlier.reversed().limit(1).values().first()?.share else 0
   change = update.gifts.sum(line => line.share - line.previous_share)
   update.previous_share == last_told
     and update.share == last_told + change
-    and @expenses.get(update.expense)?.amount == some(update.expense_amount)
+    and @expenses.get(expense)?.amount == update.expense_amount
+}
+
+// This takes each real share and leftover away from what was told, and then nothing may be left.
+fn State.tells_of_closing(self, before: State, purpose: Str) -> Bool {
+  var shares_told = Map<Text, Money>(), lines_told = 0
+  is_each_true = @updates.all_changes(before.updates, ((giver, _), _, now) => {
+    update = now else return true
+    if update.closed_purpose != some(purpose) { return true }
+    if shares_told.has(giver) or not @has_true_leftovers(giver, purpose, update) { return false }
+    shares_told[giver] = update.share
+    lines_told += update.gifts.size
+    true
+  })
+
+  for expense in @expenses.all_with_key(it => it.purpose, purpose) {
+    for row in @shares.all().under(expense.key()) {
+      share = row.value()
+      giver = @gifts.get(share.gift)?.giver else continue
+      shares_told.get_or_insert(giver, 0) -= share.amount
+    }
+  }
+
+  for gift in @gifts.all_with_key(it => it.remaining, purpose) {
+    if gift.value().giver is not none { lines_told -= 1 }
+  }
+
+  is_each_true and lines_told == 0 and shares_told.all((_, left) => left == 0)
+}
+
+// It has something to tell, shows no change of share, and lists only gifts that can be moved.
+fn State.has_true_leftovers(self, giver: Str, purpose: Str, update: Update) -> Bool {
+  (update.share > 0 or not update.gifts.is_empty())
+    and update.previous_share == update.share
+    and has_rising_ids(update.gifts)
+    and update.gifts.all(line => {
+      gift = @gifts.get(line.gift) else return false
+      gift.giver == some(giver)
+        and gift.purpose == some(purpose)
+        and line.previous_share == gift.spent
+        and line.share == gift.spent
+        and line.remaining == gift.amount - gift.spent
+        and line.remaining > 0
+    })
 }

@@ -158,21 +158,28 @@ ShareIndexes is store.Indexes<(Text, Text), Share> {
 
 // ## Updates
 
-// Why a giver's share changed. It's `reassigned` if the expense is the same, but a gift that paid
-// for it was lowered, and `giver_corrected` if such a gift changed hands.
-pub type Reason = posted | corrected | reassigned | giver_corrected
+// Why an update was sent. It's `reassigned` if the expense is the same, but a gift that paid for it
+// was lowered, and `giver_corrected` if such a gift changed hands.
+pub type Reason = posted | corrected | reassigned | giver_corrected | closed
 
 // One entry in a giver's feed, with the amounts as they were at the time. `share` is what all of
 // their gifts pay toward the expense, and `gifts` has those whose part in it changed.
+//
+// A `closed` one has a `closed_purpose` in place of an expense. Its shares cover all of that
+// purpose's expenses, so they may be more than an Amount, and `gifts` has those that can be moved.
 pub data Update {
   at: Moment,
   reason: Reason,
-  expense: Text,
-  expense_amount: Amount,
-  previous_share: Amount,
-  share: Amount,
+  expense: Text?,
+  expense_amount: Amount?,
+  closed_purpose: Text? = none,
+  previous_share: Money,
+  share: Money,
   gifts: List<GiftLine>,
 }
+  where (reason is :closed) == (expense is none)
+    and (expense is none) == (expense_amount is none)
+    and (expense is none) != (closed_purpose is none)
 
 // For someone who has just lost the gift to another giver, `share` and `remaining` are 0.
 pub data GiftLine { gift: Text, previous_share: Amount, share: Amount, remaining: Amount }
@@ -181,6 +188,6 @@ data UpdateIndexes { giver_and_expense: store.Index<(Text, Text)> }
 
 UpdateIndexes is store.Indexes<(Text, Text), Update> {
   fn add_keys(edit self, key: (Text, Text), update: Update) {
-    @giver_and_expense.add((key.0, update.expense))
+    if update.expense is some(expense) { @giver_and_expense.add((key.0, expense)) }
   }
 }

@@ -304,7 +304,7 @@ test "no amount in an update may be a cent out" {
   slip: Money = each(-0.01, 0.01)
   expect rule_broken_by_sending(sent => { sent[0].share += slip }) == rule
   expect rule_broken_by_sending(sent => { sent[0].previous_share += slip }) == rule
-  expect rule_broken_by_sending(sent => { sent[0].expense_amount += slip }) == rule
+  expect rule_broken_by_sending(sent => { sent[0].expense_amount = 18 + slip }) == rule
   expect rule_broken_by_sending(sent => { sent[0].gifts[1].remaining += slip }) == rule
 
   // In these, the update still agrees with itself.
@@ -338,4 +338,59 @@ test "an update may not list a share that didn't change, list one twice, or list
 
   idle = Update { ..update_about("general"), expense: "organ work", previous_share: 0, gifts: [] }
   expect rule_broken_by_sending(sent => sent.push(idle)) == rule
+}
+
+// Bo's general gifts pay 15 toward the roof. Ann pays nothing, and has two gifts reserved for it.
+fn rule_broken_by_closing(giver: Str, tamper: fn(edit List<Update>)) -> Text {
+  rule_broken_by_telling(giver, state => {
+    state.gifts.insert("more for roof", gift_from("ann", some("roof")))
+    state.close_roof()
+  }, tamper)
+}
+
+fn closed_update() -> Update {
+  Update {
+    at: Moment.epoch(),
+    reason: :closed,
+    expense: none,
+    expense_amount: none,
+    closed_purpose: "roof",
+    previous_share: 0,
+    share: 0,
+    gifts: [],
+  }
+}
+
+test "only closing an open purpose sends a closed update" {
+  before = each(sample(), closed_sample())
+  expect rule_broken_from(before, "tess", state => state.updates.put(("ann", "2"), closed_update()))
+    == "only closing an open purpose sends a closed update"
+}
+
+test "a closing tells each of its givers once, and nobody else" {
+  rule = "a closing tells each of its givers once, with the true amounts"
+  giver = each("ann", "bo")
+  expect rule_broken_by_closing(giver, _ => {}) == ""
+  expect rule_broken_by_closing(giver, sent => sent.clear()) == rule
+  expect rule_broken_by_closing(giver, sent => sent.push(copy sent[0])) == rule
+  expect rule_broken_by_closing("lee", sent => sent.push(closed_update())) == rule
+}
+
+test "a closed update lists just what's left, and no amount in it may be a cent out" {
+  rule = "a closing tells each of its givers once, with the true amounts"
+  general = GiftLine { gift: "third", previous_share: 5, share: 5, remaining: 95 }
+  expect rule_broken_by_closing("bo", sent => sent[0].gifts.push(general)) == rule
+  expect rule_broken_by_closing("ann", sent => sent[0].gifts.truncate(1)) == rule
+  expect rule_broken_by_closing("ann", sent => { sent[0].gifts[1].gift = "for roof" }) == rule
+
+  expect rule_broken_by_closing("ann", sent => { sent[0].gifts[0].previous_share += 0.01 }) == rule
+  expect rule_broken_by_closing("ann", sent => { sent[0].gifts[0].share += 0.01 }) == rule
+
+  slip: Money = each(-0.01, 0.01)
+  expect rule_broken_by_closing("ann", sent => { sent[0].gifts[0].remaining += slip }) == rule
+  expect rule_broken_by_closing("bo", sent => { sent[0].previous_share += slip }) == rule
+  expect rule_broken_by_closing("bo", sent => {
+    sent[0].previous_share += slip
+    sent[0].share += slip
+  }) == rule
 }

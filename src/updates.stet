@@ -1,11 +1,18 @@
-// Writes the givers' feeds. It works from what a change did to the shares and their givers, and
-// runs as part of every change, so no route can forget to tell a giver.
+// Writes the givers' feeds. It works from what a change did to the shares, their givers and the
+// purposes, and runs as part of every change, so no route can forget to tell a giver.
 part of state
+
+fn State.send_updates(edit self, before: State, edit tx: Tx) {
+  @tell_of_shares(before, edit tx)
+  for purpose in @closed_since(before) { @tell_of_closing(purpose, edit tx) }
+}
+
+// ## Shares
 
 // What's to be told, by expense and then by giver.
 type Lines = Map<Text, Map<Text, List<GiftLine>>>
 
-fn State.send_updates(edit self, before: State, edit tx: Tx) {
+fn State.tell_of_shares(edit self, before: State, edit tx: Tx) {
   // `State.rules` doesn't let one change alter both shares and givers.
   keeps_shares = @shares.all_changes(before.shares, (_, _, _) => false)
   changes = if keeps_shares { @changed_givers(before) } else { @changed_shares(before) }
@@ -16,7 +23,7 @@ fn State.send_updates(edit self, before: State, edit tx: Tx) {
   for expense_id, lines_by_giver in changes {
     expense_amount = @expense(expense_id).amount
     reason = reason_for(keeps_shares, before.expenses.get(expense_id)?.amount, expense_amount)
-    shares = @shares_by_giver(expense_id)
+    shares = @shares_by_giver([expense_id])
     for giver, lines in lines_by_giver {
       share = shares.get(giver) else 0
       update = Update {
@@ -96,12 +103,69 @@ fn State.changed_givers(self, before: State) -> Lines {
   changes
 }
 
-fn State.shares_by_giver(self, expense_id: Str) -> Map<Text, Money> {
+fn State.shares_by_giver(self, expense_ids: [Text]) -> Map<Text, Money> {
   var totals = Map<Text, Money>()
-  for row in @shares.all().under(expense_id) {
-    share = row.value()
-    if @gift(share.gift).giver is some(giver) { totals.get_or_insert(giver, 0) += share.amount }
+  for expense_id in expense_ids {
+    for row in @shares.all().under(expense_id) {
+      share = row.value()
+      if @gift(share.gift).giver is some(giver) { totals.get_or_insert(giver, 0) += share.amount }
+    }
   }
 
   totals
+}
+
+// ## Closings
+
+fn State.closed_since(self, before: State) -> List<Text> {
+  var closed = List<Text>()
+  _ = @purposes.all_changes(before.purposes, (id, _, _) => {
+    if @is_closed(id) and not before.is_closed(id) { closed.push(id) }
+    true
+  })
+
+  closed
+}
+
+// Tells whoever pays toward the purpose's expenses, or has money left that's reserved for it.
+fn State.tell_of_closing(edit self, purpose: Str, edit tx: Tx) {
+  shares = @shares_by_giver(@expenses.all_with_key(it => it.purpose, purpose).keys())
+  var lines_by_giver = @leftovers_by_giver(purpose)
+  for giver, _ in shares { _ = lines_by_giver.get_or_insert(giver, []) }
+
+  // They all get the same id, as they do for an expense.
+  id = "{tx.new_id()}-{purpose}"
+  for giver, lines in lines_by_giver {
+    share = shares.get(giver) else 0
+    update = Update {
+      at: tx.now,
+      reason: :closed,
+      expense: none,
+      expense_amount: none,
+      closed_purpose: purpose,
+      previous_share: share,
+      share,
+      gifts: lines.sorted_by(line => line.gift[..]),
+    }
+
+    @updates.insert((giver, id), update)
+  }
+}
+
+fn State.leftovers_by_giver(self, purpose: Str) -> Map<Text, List<GiftLine>> {
+  var lines = Map<Text, List<GiftLine>>()
+  for row in @gifts.all_by(it => it.unspent).under(purpose) {
+    gift = row.value()
+    giver = gift.giver else continue
+    line = GiftLine {
+      gift: row.key(),
+      previous_share: gift.spent,
+      share: gift.spent,
+      remaining: gift.remaining(),
+    }
+
+    lines.get_or_insert(giver, []).push(line)
+  }
+
+  lines
 }
