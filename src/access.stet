@@ -18,6 +18,13 @@ fn not_a_leader() -> error.Error {
   error.forbidden("Only this purpose's leaders may do that.", code: "not_a_leader")
 }
 
+// Only the treasurer may know that someone else's gift exists.
+fn require_mover(tx: Tx, gift: Gift) {
+  if gift.giver == some(tx.user_id) { return }
+  if tx.role < treasurer_role { fail error.not_found() }
+  if gift.giver is not none { fail error.forbidden() }
+}
+
 // ## Invitations
 
 pub fn State.note_invitation(edit self, tx: Tx, invitee: Str) {

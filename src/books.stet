@@ -46,6 +46,10 @@ pub fn State.reopen_purpose(edit self, tx: Tx, id: Str) -> Purpose {
   purpose
 }
 
+fn unknown_purpose() -> error.Error {
+  error.bad_request("There's no such purpose.", code: "unknown_purpose")
+}
+
 fn purpose_closed() -> error.Error {
   error.conflict("That purpose is closed.", code: "purpose_closed")
 }
@@ -89,9 +93,7 @@ pub fn State.record_gift(edit self, edit tx: Tx, new: NewGift) -> (Text, Gift) {
     fail error.bad_request("There's no such person.", code: "unknown_giver")
   }
 
-  if purpose is some(reserved_for) and not @purposes.has(reserved_for) {
-    fail error.bad_request("There's no such purpose.", code: "unknown_purpose")
-  }
+  if purpose is some(reserved_for) and not @purposes.has(reserved_for) { fail unknown_purpose() }
 
   // A mistyped year would put the gift ahead of all the others.
   if received_on.year < 1900 {
@@ -109,6 +111,51 @@ pub fn State.record_gift(edit self, edit tx: Tx, new: NewGift) -> (Text, Gift) {
   gift = Gift { giver, purpose, received_on, amount }
   @gifts.insert(id, gift)
   (id, gift)
+}
+
+// Makes a new gift of all that remains of this one, for another purpose or as general money.
+pub fn State.move_gift(edit self, edit tx: Tx, id: Str, purpose: Text?) -> (Text, Gift) {
+  claim if succeeds {
+    (old self).gifts.row(id) is some(was)
+      and @gifts.row(id) == some(Gift { ..was, amount: was.spent })
+      and (old self).gifts.row(result.0) is none
+      and @gifts.row(result.0) == some(result.1)
+      and result.1.giver == was.giver
+      and result.1.purpose == purpose
+      and result.1.received_on == was.received_on
+      and result.1.amount == was.amount - was.spent
+      and result.1.spent == 0
+      and result.1.moved_from == some(id)
+  }
+
+  // No share changes, and nobody gains or loses a cent.
+  claim identical(self, State { ..old self, gifts: @gifts })
+  claim every giver: Text? { @keeps_totals_of(giver, old self) }
+
+  // A refusal depends on no other gift, and doesn't tell a giver that someone else's exists.
+  spec refusal = (old self).refusal_to_move(old tx, id, purpose)
+  claim if fails problem { identical(refusal, some(problem)) } else { refusal is none }
+
+  gift = error.found(@gifts.get(id))
+  require_mover(tx, gift)
+  if not @is_closed(gift.purpose) { fail not_closed() }
+  if purpose is some(chosen) and not @purposes.has(chosen) { fail unknown_purpose() }
+  if @is_closed(purpose) { fail purpose_closed() }
+  if gift.remaining() == 0 { fail nothing_left() }
+
+  rest_id = tx.new_id()
+  rest = Gift { ..gift, purpose, amount: gift.remaining(), spent: 0, moved_from: id }
+  @gifts.insert(rest_id, rest)
+  @gifts.put(id, Gift { ..gift, amount: gift.spent })
+  (rest_id, rest)
+}
+
+fn not_closed() -> error.Error {
+  error.conflict("Only a gift whose purpose is closed can be moved.", code: "not_closed")
+}
+
+fn nothing_left() -> error.Error {
+  error.conflict("Nothing remains of that gift.", code: "nothing_left")
 }
 
 pub fn State.set_giver(edit self, tx: Tx, id: Str, giver: Text?) -> Gift {

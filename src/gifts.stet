@@ -1,4 +1,6 @@
-// The routes for gifts. The treasurer records them and sees them all, and a giver sees their own.
+// The routes for gifts. The treasurer records them and sees them all, and a giver sees and moves
+// their own.
+import error
 import json { Json }
 import time
 import server/http { Created, Reply, Request, Response, SignedIn, Staff }
@@ -11,6 +13,7 @@ pub fn add_routes(edit router: http.Router<Text>) {
   router.write("POST /gifts", record)
   router.read("GET /gifts", list_all)
   router.read("GET /my/gifts", list_own)
+  router.write("POST /gifts/:id/move", move)
   router.with(long_change, group => {
     group.write("PATCH /gifts/:id", correct)
     group.write("PUT /gifts/:id/giver/:person", change_giver)
@@ -27,6 +30,7 @@ pub data GiftReply {
   amount: Amount,
   spent: Amount,
   remaining: Amount,
+  moved_from: Text?,
 }
 
 GiftReply is Json { writes_null = true }
@@ -41,6 +45,7 @@ fn reply_for(state: State, id: Str, gift: Gift) -> GiftReply {
     amount: gift.amount,
     spent: gift.spent,
     remaining: gift.remaining(),
+    moved_from: gift.moved_from,
   }
 }
 
@@ -48,6 +53,17 @@ fn record(treasurer: Staff<Text>, request: Request, new: NewGift) -> Response {
   database.write(request, treasurer, (state, tx) => {
     (id, gift) = state.record_gift(edit tx, new)
     Created(reply_for(state, id, gift)).respond()
+  })
+}
+
+// A null means general money, which nobody should choose just by leaving `purpose` out.
+data Move is Json { purpose: Text?? }
+
+fn move(caller: SignedIn<Text>, request: Request, id: Str, wanted: Move) -> Response {
+  purpose = error.check_field("purpose", wanted.purpose, "is needed, and may be null")
+  database.write(request, caller, (state, tx) => {
+    (new_id, gift) = state.move_gift(edit tx, id, purpose)
+    Created(reply_for(state, new_id, gift)).respond()
   })
 }
 

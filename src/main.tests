@@ -85,6 +85,10 @@ fn reopen(treasurer: TestClient, purpose: Str) -> Reply {
   treasurer.delete("/purposes/{purpose}/closing")
 }
 
+fn move(giver: TestClient, gift: Str, purpose: Text?) -> Reply {
+  giver.post("/gifts/{gift}/move", json.object().put("purpose", purpose).finish())
+}
+
 fn refusal_in(reply: Reply) -> Text { "{reply.status()} {reply.text_at("error")}" }
 
 // Lee leads the roof's committee, and the organ has no leader.
@@ -854,6 +858,127 @@ test "a closing's share may be more than any one gift or expense" {
   })
 }
 
+// ## Moving what's left
+
+test "what's left becomes a new gift of the same date, and is spent in its turn" {
+  with_server(() => {
+    Appeal { tess, ann, cy, roof, organ, from_ann, .. } = set_up_appeal()
+    expect close(tess, roof).status() == 200
+    moved = move(ann.client, from_ann, organ)
+    expect moved.status() == 201 and moved.text_at("received_on") == "2027-01-02"
+
+    gifts = ann.client.get("/my/gifts")
+    expect gifts.json_at("items.0") == moved.body
+    expect column(gifts, "amount") == "40.00 60.00" and column(gifts, "remaining") == "40.00 0.00"
+    expect column(gifts, "moved_from") == "\"{from_ann}\" null"
+    expect column(feed_of(ann), "reason") == `"closed" "posted"`
+
+    purposes = cy.client.get("/purposes")
+    expect column(purposes, "reserved.given") == "110.00 70.00"
+    expect column(purposes, "reserved.remaining") == "50.00 70.00"
+
+    _ = spend(tess, organ, 50)
+    expect told_to(ann)[2..] == ["posted 0.00>40.00 (0.00>40.00, 0.00 left)"]
+    expect told_to(cy) == ["posted 0.00>10.00 (0.00>10.00, 20.00 left)"]
+  })
+}
+
+// Leaves Ann with 45 for the roof, 40 for the organ and 15 of general money, and returns the ids
+// of the last two.
+fn Appeal.move_twice(self) -> (Text, Text) {
+  expect close(@tess, @roof).status() == 200
+  for_organ = move(@ann.client, @from_ann, @organ).text_at("id")
+  expect spend(@tess, @organ, 50).status() == 201
+  expect correct(@lee.client, "/expenses/{@slates}", 45).status() == 200
+  (for_organ, move(@ann.client, @from_ann, none).text_at("id"))
+}
+
+test "money that a correction frees goes back to the part that paid, and can be moved too" {
+  with_server(() => {
+    appeal = set_up_appeal()
+    Appeal { tess, ann, bo, slates, .. } = appeal
+    (_, general) = appeal.move_twice()
+    expect column(ann.client.get("/my/gifts"), "amount") == "15.00 40.00 45.00"
+
+    expect correct(tess, "/expenses/{slates}", 100).status() == 200
+    expect told_to(bo)[1..] == ["corrected 0.00>50.00 (0.00>50.00, 0.00 left)"]
+    expect told_to(ann)[3..] == [
+      "corrected 60.00>45.00 (60.00>45.00, 15.00 left)",
+      "corrected 45.00>50.00 (0.00>5.00, 10.00 left)",
+    ]
+    expect feed_of(ann).text_at("items.0.gifts.0.gift") == general
+    expect refusal_in(correct(tess, "/expenses/{slates}", 110.01)) == "409 not_enough_money"
+
+    expect correct(tess, "/gifts/{general}", 12).status() == 200
+    expect column(ann.client.get("/my/gifts"), "amount") == "12.00 40.00 45.00"
+  })
+}
+
+test "a move's refusals come in order, and its retry gets the same gift" {
+  with_server(() => {
+    Appeal { tess, ann, bo, roof, from_ann, .. } = set_up_appeal()
+    expect refusal_in(move(ann.client, from_ann, none)) == "409 not_closed"
+    expect refusal_in(move(ann.client, from_ann, "nothing")) == "409 not_closed"
+    expect move(bo.client, from_ann, none).status() == 404
+
+    expect close(tess, roof).status() == 200
+    hidden = move(bo.client, from_ann, none)
+    expect hidden.status() == 404 and hidden.body == move(bo.client, "nothing", none).body
+    expect move(tess, from_ann, none).status() == 403
+    expect move(tess, "nothing", none).status() == 404
+    expect ann.client.post("/gifts/{from_ann}/move", `{}`).status() == 400
+
+    keyed = ann.client.with_header("idempotency-key", "key-0")
+    replies = List.filled_by(2, _ => {
+      for unknown in ["nothing", ""] {
+        expect refusal_in(move(ann.client, from_ann, unknown)) == "400 unknown_purpose"
+      }
+
+      expect refusal_in(move(ann.client, from_ann, roof)) == "409 purpose_closed"
+      move(keyed, from_ann, none)
+    })
+
+    expect replies.all(reply => reply.status() == 201 and reply.body == replies[0].body)
+    expect refusal_in(move(ann.client, from_ann, none)) == "409 nothing_left"
+    expect refusal_in(move(ann.client, replies[0].text_at("id"), none)) == "409 not_closed"
+  })
+}
+
+test "a closing counts general money, and the treasurer moves a gift that has no giver" {
+  with_server(() => {
+    Appeal { tess, ann, bo, cy, lee, roof, .. } = set_up_appeal()
+    _ = record_gift(tess, cy, 25, on: "2027-01-05")
+    expect shares_of(tess, spend(lee.client, roof, 100).text_at("id")) == "40.00 50.00 10.00"
+    body = json.object().put("purpose", roof).put("amount", 20).put("received_on", "2027-01-06")
+    plate = tess.post("/gifts", body.finish()).text_at("id")
+
+    expect close(tess, roof).status() == 200
+    expect told_to(ann)[2..] == ["closed 100.00>100.00 "]
+    expect told_to(bo)[1..] == ["closed 50.00>50.00 "]
+    expect told_to(cy)[1..] == ["closed 10.00>10.00 "]
+
+    expect move(ann.client, plate, none).status() == 404
+    moved = move(tess, plate, none)
+    expect moved.status() == 201 and moved.json_at("giver") == "null"
+    expect tess.get("/general").body == `{"given":45.00,"remaining":35.00}`
+
+    purposes = tess.get("/purposes")
+    expect purposes.json_at("items.0.spent") == "160.00"
+    expect purposes.json_at("items.0.reserved") == `{"given":150.00,"remaining":0.00}`
+  })
+}
+
+test "a gift is its present giver's to move, even if they're a treasurer" {
+  with_server(() => {
+    Appeal { tess, ann, cy, roof, from_ann, .. } = set_up_appeal()
+    expect close(tess, roof).status() == 200
+    expect tess.put("/treasurers/{cy.id}", "").status() == 204
+    expect set_giver(tess, from_ann, cy.id).status() == 200
+    expect move(ann.client, from_ann, none).status() == 404
+    expect move(cy.client, from_ann, none).text_at("giver") == cy.id
+  })
+}
+
 // ## Totals
 
 test "a parishioner who gave nothing sees the totals, and they follow corrections" {
@@ -1350,6 +1475,12 @@ fn set_up_customer(name: Str) -> Customer {
   expect correct(giver.client, "/expenses/{expense}", 3).status() == 200
   expect correct(tess, "/gifts/{gift}", 2).status() == 200
 
+  // One gift for a closed purpose has been moved, and another still can be.
+  finished = add_purpose(tess, "Finished {name.size}{name[..2]}")
+  leftovers = List.filled_by(2, _ => record_gift(tess, giver, 1, finished))
+  expect close(tess, finished, "Thanks from {name}").status() == 200
+  expect move(giver.client, leftovers[0], purpose).status() == 201
+
   password = "{name} password"
   change = json.object().put("old_password", password).put("password", password).finish()
   owner = as_user(name).with_login(giver.client.put("/my/password", change))
@@ -1362,7 +1493,9 @@ fn set_up_customer(name: Str) -> Customer {
     staff_only: [
       "/people/*",
       "/treasurers/*",
-      "/gifts/*",
+      "/gifts",
+      "/gifts/:id",
+      "/gifts/:id/giver/*",
       "POST /purposes",
       "/purposes/:id/leaders/*",
       "/purposes/:id/closing",

@@ -45,16 +45,34 @@ pub State is saved_state.Stored {
       tx.keeps_rule("only the treasurer appoints or dismisses a leader", treasurer_appoints)
     proved require kept_treasurer_appoints
 
-    treasurer_records = gifts.all_changes(before.gifts, (_, was, now) => {
-      is_treasurer or (was?.amount == now?.amount and was?.giver == now?.giver)
+    moves_are_allowed = gifts.all_changes(before.gifts, (id, was, now) => {
+      source = now?.moved_from else return true
+      was is not none or (before.lets_move(tx, source) and after.only_splits(before, source, id))
     })
+
+    kept_moves_are_allowed = tx.keeps_rule(
+      "only a gift's giver moves it, out of a closed purpose, and nothing else changes",
+      moves_are_allowed,
+    )
+    proved require kept_moves_are_allowed
+
+    // The rule above says all that a move may do.
+    is_move = not gifts.all_changes(before.gifts, (_, was, now) => {
+      was is not none or now?.moved_from is none
+    })
+
+    treasurer_records = is_treasurer
+      or is_move
+      or gifts.all_changes(before.gifts, (_, was, now) => {
+        was?.amount == now?.amount and was?.giver == now?.giver
+      })
 
     kept_treasurer_records =
       tx.keeps_rule("only the treasurer sets a gift's amount or giver", treasurer_records)
     proved require kept_treasurer_records
 
-    // Gifts that were saved before this rule may be older.
-    dates_are_likely = gifts.all_changes(before.gifts, (_, was, now) => {
+    // Gifts that were saved before this rule may be older, and so may what's moved from them.
+    dates_are_likely = is_move or gifts.all_changes(before.gifts, (_, was, now) => {
       gift = now else return true
       was is not none or gift.received_on.year >= 1900
     })
@@ -64,10 +82,14 @@ pub State is saved_state.Stored {
 
     gifts_keep_terms = gifts.all_changes(before.gifts, (_, was, now) => {
       first = was else return true
-      now is some(gift) and gift.purpose == first.purpose and gift.received_on == first.received_on
+      now is some(gift)
+        and gift.purpose == first.purpose
+        and gift.received_on == first.received_on
+        and gift.moved_from == first.moved_from
     })
 
-    kept_gifts_keep_terms = tx.keeps_rule("a gift keeps its purpose and date", gifts_keep_terms)
+    kept_gifts_keep_terms =
+      tx.keeps_rule("a gift keeps its purpose, date and origin", gifts_keep_terms)
     proved require kept_gifts_keep_terms
 
     gifts_keep_givers =
@@ -143,6 +165,26 @@ fn State.respects_closings(self, before: State, is_treasurer: Bool) -> Bool {
     not before.is_closed(expense.purpose)
       or (was is some(first) and (is_treasurer or expense.amount <= first.amount))
   })
+}
+
+// The treasurer stands in for the giver of a gift that has none.
+fn State.lets_move(self, tx: Tx, gift_id: Str) -> Bool {
+  gift = @gifts.get(gift_id) else return false
+  @is_closed(gift.purpose)
+    and if gift.giver is some(giver) { giver == tx.user_id } else { tx.role >= treasurer_role }
+}
+
+// The new gift has all that was left of its source, and no other gift has changed, nor any share.
+fn State.only_splits(self, before: State, source_id: Str, new_id: Str) -> Bool {
+  source = before.gifts.get(source_id) else return false
+  new = @gifts.get(new_id) else return false
+  @gifts.get(source_id) == some(Gift { ..source, amount: source.spent })
+    and new.giver == source.giver
+    and new.received_on == source.received_on
+    and new.amount == source.amount - source.spent
+    and new.spent == 0
+    and @gifts.all_changes(before.gifts, (id, _, _) => { id == source_id or id == new_id })
+    and @shares.all_changes(before.shares, (_, _, _) => false)
 }
 
 // ## Totals

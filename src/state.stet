@@ -79,13 +79,15 @@ pub data Leader { since: Moment }
 
 // ## Gifts
 
-// A gift with no `giver` is anonymous, and one with no `purpose` is general money.
+// A gift with no `giver` is anonymous, and one with no `purpose` is general money. One with
+// `moved_from` is what was left of that gift when it was moved out of a closed purpose.
 pub data Gift {
   giver: Text?,
   purpose: Text?,
   received_on: time.Date,
   amount: Amount,
   spent: Amount = 0,
+  moved_from: Text? = none,
 } where spent <= amount, purpose != some(general_fund)
 
 pub fn Gift.remaining(self) -> Amount { @amount - @spent }

@@ -130,12 +130,59 @@ test "a new gift is dated 1900 or later" {
     == "a new gift is dated 1900 or later"
 }
 
-test "a gift keeps its purpose and date" {
-  rule = "a gift keeps its purpose and date"
+test "a gift keeps its purpose, date and origin" {
+  rule = "a gift keeps its purpose, date and origin"
   later = Gift { ..gift_from("bo", none), received_on: time.date(Moment.epoch() + 24h) }
-  changed = each(gift_from("bo", some("roof")), later)
+  changed = each(gift_from("bo", some("roof")), later, Gift {
+    ..gift_from("bo", none),
+    moved_from: "for roof",
+  })
+
   expect rule_broken_by("tess", state => state.gifts.put("general", changed)) == rule
   expect rule_broken_by("tess", state => state.gifts.remove("general")) == rule
+}
+
+// Moves the gift for the roof to general money.
+fn State.move_for_roof(edit self) {
+  gift = @gift("for roof")
+  @gifts.put("rest", Gift { ..gift, purpose: none, moved_from: "for roof" })
+  @gifts.put("for roof", Gift { ..gift, amount: 0 })
+}
+
+const rule_on_moves =
+  "only a gift's giver moves it, out of a closed purpose, and nothing else changes"
+
+test "only a gift's giver moves it, or the treasurer if it has none, and only once it's closed" {
+  expect rule_broken_by("ann", state => state.move_for_roof()) == rule_on_moves
+
+  var before = closed_sample()
+  is_anonymous = each(false, true)
+  if is_anonymous {
+    _ = before.gifts.update("for roof", gift => { gift.giver = none })
+  }
+
+  mover = if is_anonymous { "tess" } else { "ann" }
+  user = each("ann", "bo", "lee", "tess")
+  expect rule_broken_from(before, user, state => state.move_for_roof())
+    == if user == mover { "" } else { rule_on_moves }
+}
+
+fn rule_broken_by_move_and(id: Str, tamper: fn(edit Gift)) -> Text {
+  rule_broken_from(closed_sample(), "ann", state => {
+    state.move_for_roof()
+    _ = state.gifts.update(id, gift => tamper(edit gift))
+  })
+}
+
+test "a move takes just what's left, and changes nothing else" {
+  id = each("for roof", "rest", "general")
+  expect rule_broken_by_move_and(id, _ => {}) == ""
+  expect rule_broken_by_move_and(id, gift => { gift.amount += 0.01 }) == rule_on_moves
+  expect rule_broken_by_move_and(id, gift => { gift.giver = "lee" }) == rule_on_moves
+  expect rule_broken_by_move_and(id, gift => { gift.received_on = gift_in(27).received_on })
+    == rule_on_moves
+  expect rule_broken_by_move_and("rest", gift => { gift.amount -= 0.01 }) == rule_on_moves
+  expect rule_broken_by_move_and("rest", gift => { gift.spent = 0.01 }) == rule_on_moves
 }
 
 test "a change of giver moves no money" {

@@ -37,6 +37,19 @@ spec fn State.keeps_gifts_but(self, changed: Text?, before: State) -> Bool {
   }
 }
 
+// This giver's gifts come to what they did, and as much is left of them.
+spec fn State.keeps_totals_of(self, giver: Text?, before: State) -> Bool {
+  given = @gifts.sum_change(before.gifts, gift => {
+    if gift.giver == giver { gift.amount.units } else { 0 }
+  })
+
+  left = @gifts.sum_change(before.gifts, gift => {
+    if gift.giver == giver { gift.amount.units - gift.spent.units } else { 0 }
+  })
+
+  given == 0 and left == 0
+}
+
 // Each share that has changed is under its own key, and each that has grown suits its gift.
 spec fn State.keeps_purposes_since(self, before: State) -> Bool {
   every key: (Text, Text) {
@@ -272,6 +285,23 @@ spec fn State.refusal_to_spend(
 
   if must_be_open and @purposes.row(purpose)?.is_closed == some(true) { return purpose_closed() }
   if cents > 0 and cents > @cents_for(purpose) { not_enough_money() } else { none }
+}
+
+spec fn State.refusal_to_move(self, tx: Tx, id: Str, purpose: Text?) -> error.Error? {
+  gift = @gifts.row(id) else return error.not_found()
+  is_treasurer = tx.role >= treasurer_role
+  may_move = if gift.giver is some(giver) { giver == tx.user_id } else { is_treasurer }
+  if not may_move {
+    return if is_treasurer { error.forbidden() } else { error.not_found() }
+  }
+
+  if not @is_closed(gift.purpose) { return not_closed() }
+  if purpose is some(chosen) {
+    row = @purposes.row(chosen) else return unknown_purpose()
+    if row.is_closed { return purpose_closed() }
+  }
+
+  if gift.spent == gift.amount { nothing_left() } else { none }
 }
 
 // All that's left of the general gifts and of those that are reserved for this purpose.
