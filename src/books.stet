@@ -144,7 +144,15 @@ pub fn State.move_gift(edit self, edit tx: Tx, id: Str, purpose: Text?) -> (Text
   if gift.remaining() == 0 { fail nothing_left() }
 
   rest_id = tx.new_id()
-  rest = Gift { ..gift, purpose, amount: gift.remaining(), spent: 0, moved_from: id }
+  rest = Gift {
+    ..gift,
+    purpose,
+    amount: gift.remaining(),
+    spent: 0,
+    moved_from: id,
+    first_part: gift.first_part else id,
+  }
+
   @gifts.insert(rest_id, rest)
   @gifts.put(id, Gift { ..gift, amount: gift.spent })
   (rest_id, rest)
@@ -158,6 +166,7 @@ fn nothing_left() -> error.Error {
   error.conflict("Nothing remains of that gift.", code: "nothing_left")
 }
 
+// Parts that are linked by moves are still one person's gift, so they all change hands.
 pub fn State.set_giver(edit self, tx: Tx, id: Str, giver: Text?) -> Gift {
   claim if succeeds {
     (old self).gifts.row(id) is some(was)
@@ -165,16 +174,27 @@ pub fn State.set_giver(edit self, tx: Tx, id: Str, giver: Text?) -> Gift {
       and @gifts.row(id) == some(result)
   }
 
-  // Nothing else changes, so the gift keeps its shares and its place in the order of spending.
-  claim @gifts.differs_only_at(old @gifts, id)
+  // Nothing else changes, so each part keeps its shares and its place in the order of spending.
+  claim every other: Text {
+    if succeeds and (old self).is_part_of(other, id) and (old self).gifts.row(other) is some(was) {
+      @gifts.row(other) == some(Gift { ..was, giver })
+    } else {
+      @gifts.row(other) == (old self).gifts.row(other)
+    }
+  }
+
   claim identical(self, State { ..old self, gifts: @gifts })
 
   require_treasurer(tx)
   if giver is some(person) and tx.members.get(person) is none { fail error.not_found() }
 
-  gift = Gift { ..error.found(@gifts.get(id)), giver }
-  @gifts.put(id, gift)
-  gift
+  first = error.found(@gifts.get(id)).first_part else id
+  @gifts.put(first, Gift { ..@gift(first), giver })
+  for moved in @gifts.all_with_key(it => it.first_part, first).keys() {
+    @gifts.put(moved, Gift { ..@gift(moved), giver })
+  }
+
+  @gift(id)
 }
 
 // If more of the gift has been spent than it now comes to, other gifts take over the difference.

@@ -979,6 +979,49 @@ test "a gift is its present giver's to move, even if they're a treasurer" {
   })
 }
 
+test "a change of giver takes every part, and each side gets one update for each expense" {
+  with_server(() => {
+    appeal = set_up_appeal()
+    Appeal { tess, ann, lee, slates, .. } = appeal
+    (for_organ, _) = appeal.move_twice()
+    expect correct(tess, "/expenses/{slates}", 100).status() == 200
+    totals = ["/purposes", "/general"].map(path => copy tess.get(path).body)
+
+    expect set_giver(tess, for_organ, lee.id).text_at("id") == for_organ
+    expect column(lee.client.get("/my/gifts"), "amount") == "15.00 40.00 45.00"
+    expect ann.client.get("/my/gifts").json_at("items") == "[]"
+    expect told_to(lee) == [
+      "giver_corrected 0.00>50.00 (0.00>45.00, 0.00 left) (0.00>5.00, 10.00 left)",
+      "giver_corrected 0.00>40.00 (0.00>40.00, 0.00 left)",
+    ]
+    expect told_to(ann)[5..] == [
+      "giver_corrected 50.00>0.00 (45.00>0.00, 0.00 left) (5.00>0.00, 0.00 left)",
+      "giver_corrected 40.00>0.00 (40.00>0.00, 0.00 left)",
+    ]
+    expect ["/purposes", "/general"].map(path => copy tess.get(path).body) == totals
+  })
+}
+
+test "it does so from any part, however distant, and takes no other gift" {
+  named = each(0..4)
+  with_server(() => {
+    Appeal { tess, ann, bo, roof, organ, from_ann, slates, .. } = set_up_appeal()
+    other = record_gift(tess, ann, 7, roof)
+    expect close(tess, roof).status() == 200
+    expect move(ann.client, other, organ).status() == 201
+    second = move(ann.client, from_ann, organ).text_at("id")
+    expect correct(tess, "/expenses/{slates}", 45).status() == 200
+    third = move(ann.client, from_ann, none).text_at("id")
+    expect close(tess, organ).status() == 200 and reopen(tess, roof).status() == 200
+    parts = [from_ann, second, third, move(ann.client, second, roof).text_at("id")]
+
+    expect set_giver(tess, parts[named], none).json_at("giver") == "null"
+    expect column(ann.client.get("/my/gifts"), "amount") == "7.00 0.00"
+    expect set_giver(tess, parts[named], bo.id).status() == 200
+    expect column(bo.client.get("/my/gifts"), "amount") == "40.00 15.00 0.00 50.00 45.00"
+  })
+}
+
 // ## Totals
 
 test "a parishioner who gave nothing sees the totals, and they follow corrections" {

@@ -144,9 +144,10 @@ pub State is saved_state.Stored {
       tx.keeps_rule("a reserved gift pays only for its purpose", purposes_are_kept)
     proved require kept_purposes_are_kept
 
-    // This is only proved, since a check would have to read the gifts that didn't change.
+    // These are only proved, since a check would have to read the gifts that didn't change.
     if not tx.skips_proof {
       proved require after.spends_in_order_since(before)
+      proved require if before.keeps_parts_together() { after.keeps_parts_together() }
     }
 
     guard_feeds(before, after, edit tx)

@@ -81,6 +81,7 @@ pub data Leader { since: Moment }
 
 // A gift with no `giver` is anonymous, and one with no `purpose` is general money. One with
 // `moved_from` is what was left of that gift when it was moved out of a closed purpose.
+// Its `first_part` is the recorded gift that began the moves, which links all of the parts.
 pub data Gift {
   giver: Text?,
   purpose: Text?,
@@ -88,6 +89,7 @@ pub data Gift {
   amount: Amount,
   spent: Amount = 0,
   moved_from: Text? = none,
+  first_part: Text? = none,
 } where spent <= amount, purpose != some(general_fund)
 
 pub fn Gift.remaining(self) -> Amount { @amount - @spent }
@@ -101,6 +103,7 @@ const general_fund = ""
 // `given` and `remaining` keep each fund's totals, in cents.
 data GiftIndexes {
   giver: store.Index<Text>,
+  first_part: store.Index<Text>,
   unspent: store.Index<(Text, time.Date, Text)>,
   given: store.Index<Text>,
   remaining: store.Index<Text>,
@@ -109,6 +112,7 @@ data GiftIndexes {
 GiftIndexes is store.Indexes<Text, Gift> {
   fn add_keys(edit self, id: Text, gift: Gift) {
     if gift.giver is some(giver) { @giver.add(giver) }
+    if gift.first_part is some(first) { @first_part.add(first) }
 
     fund = gift.purpose else general_fund
     @given.add_amount(fund, gift.amount.units)

@@ -254,6 +254,39 @@ spec fn State.pays_for(self, expense_id: Str, gift_id: Str) -> Bool {
     and share.gift == gift_id
 }
 
+// ## The parts of a gift
+
+spec fn State.is_part_of(self, part_id: Str, gift_id: Str) -> Bool {
+  first = @gifts.row(gift_id)?.first_part else gift_id
+  part_id == first or @gifts.row(part_id)?.first_part == some(first)
+}
+
+// A moved gift has the same giver and first part as the one that it came from, and a first part
+// wasn't itself moved. So gifts that are linked by any number of moves have one giver.
+spec fn State.keeps_parts_together(self) -> Bool {
+  every id: Text {
+    if @gifts.row(id) is some(gift) {
+      (if gift.moved_from is some(source_id) {
+        @gifts.row(source_id) is some(source)
+          and gift.giver == source.giver
+          and gift.first_part == some(source.first_part else source_id)
+      })
+        and if gift.first_part is some(first_id) {
+          @gifts.row(first_id) is some(first) and first.first_part is none
+        }
+    }
+  }
+}
+
+// This covers a new parish, and one whose gifts were all saved before any could be moved.
+pub proof fn unmoved_gifts_are_together(state: State) {
+  require every id: Text {
+    state.gifts.row(id)?.moved_from is none and state.gifts.row(id)?.first_part is none
+  }
+
+  claim state.keeps_parts_together()
+}
+
 // ## Refusals
 
 spec fn State.refusal_to_post(self, tx: Tx, purpose: Str, amount: Amount) -> error.Error? {
