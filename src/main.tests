@@ -53,8 +53,18 @@ fn record_gift(
   purpose: Text? = none,
   on: Str = "2027-02-01",
 ) -> Text {
+  try_record_gift(treasurer, giver, amount, purpose, on).text_at("id")
+}
+
+fn try_record_gift(
+  treasurer: TestClient,
+  giver: Parishioner,
+  amount: Money,
+  purpose: Text?,
+  on: Str,
+) -> Reply {
   body = json.object().put("giver", giver.id).put("amount", amount).put("purpose", purpose)
-  treasurer.post("/gifts", body.put("received_on", on).finish()).text_at("id")
+  treasurer.post("/gifts", body.put("received_on", on).finish())
 }
 
 fn spend(leader: TestClient, purpose: Str, amount: Money, news: Str = "New slates") -> Reply {
@@ -1058,7 +1068,12 @@ type Step =
   | reword(which: Few, wording: Few, cents: Cents?)
   | correct_gift(which: Few, cents: Few)
   | set_giver(which: Few, giver: Two?)
+  | close(purpose: Two, wording: Few)
+  | reopen(purpose: Two)
+  | move(from: Two, which: Few, to: Two?)
   | upset(Upset)
+
+const purpose_names: List<Text> = ["Roof", "Organ"]
 
 // The model, and the server's ids for its gifts and expenses.
 data Trial {
@@ -1069,6 +1084,7 @@ data Trial {
   gifts: List<Text> = [],
   expenses: List<Text> = [],
   feeds: List<List<Text>> = [[], []],
+  closing_news: List<Text> = ["", ""],
 }
 
 // Takes the step on the server and in the model, which have to agree on whether it's refused.
@@ -1076,16 +1092,20 @@ fn Trial.take_step(edit self, step: Step) {
   var books = copy @books
   (is_done, reply) = match step {
     :give(giver, purpose, on, cents) => {
-      @books.gifts.push(model.Gift { giver, purpose, day: on, cents: cents + 1 })
+      books.gifts.push(model.Gift { giver, purpose, day: on, cents: cents + 1 })
       (amount, purpose_id) = (Money.units(cents + 1), purpose.map(at => copy @purposes[at]))
-      @gifts.push(record_gift(@tess, @givers[giver], amount, purpose_id, "2027-01-1{on}"))
-      return
+      recorded = try_record_gift(@tess, @givers[giver], amount, purpose_id, "2027-01-1{on}")
+      if recorded.status() == 201 { @gifts.push(recorded.text_at("id")) }
+      (not books.is_closed(purpose), recorded)
     }
     :post(purpose, cents) => {
       books.expenses.push(model.Expense { purpose, news: "As posted" })
       posted = spend(@tess, @purposes[purpose], Money.units(cents + 1), "As posted")
       if posted.status() == 201 { @expenses.push(posted.text_at("id")) }
-      (books.set_expense(books.expenses.size - 1, cents + 1), posted)
+      (
+        not books.is_closed(purpose) and books.set_expense(books.expenses.size - 1, cents + 1),
+        posted,
+      )
     }
     :correct_expense(which, cents) => {
       if @expenses.is_empty() { return }
@@ -1112,8 +1132,28 @@ fn Trial.take_step(edit self, step: Step) {
     :set_giver(which, giver) => {
       if @gifts.is_empty() { return }
       at = which % @gifts.size
-      books.gifts[at].giver = giver
+      books.set_giver(at, giver)
       (true, set_giver(@tess, @gifts[at], giver.map(person => copy @givers[person].id)))
+    }
+    :close(purpose, wording) => {
+      if not books.is_closed(purpose) { @add_expected_closing(purpose) }
+      books.closed.add(purpose)
+      @closing_news[purpose] = "Closing {wording}"
+      (true, close(@tess, @purposes[purpose], @closing_news[purpose]))
+    }
+    :reopen(purpose) => {
+      books.closed.retain(other => other != purpose)
+      (true, reopen(@tess, @purposes[purpose]))
+    }
+    :move(from, which, to) => {
+      reserved =
+        List.filled_by(@gifts.size, at => at).filter(at => books.gifts[at].purpose == some(from))
+      if reserved.is_empty() { return }
+      at = reserved[which % reserved.size]
+      mover = if books.gifts[at].giver is some(giver) { @givers[giver].client } else { @tess }
+      moved = move(mover, @gifts[at], to.map(purpose => copy @purposes[purpose]))
+      if moved.status() == 201 { @gifts.push(moved.text_at("id")) }
+      (books.move(at, to), moved)
     }
     :upset(upset) => return upset.happen()
   }
@@ -1123,7 +1163,8 @@ fn Trial.take_step(edit self, step: Step) {
     return
   }
 
-  expect reply.status() == if step is :post(_, _) { 201 } else { 200 }
+  expect reply.status()
+    == if step is :give(_, _, _, _) | :post(_, _) | :move(_, _, _) { 201 } else { 200 }
   @add_expected_updates(books, reason: match step {
     :post(_, _) => "posted"
     :correct_expense(_, _) | :reword(_, _, _) => "corrected"
@@ -1153,6 +1194,27 @@ fn Trial.add_expected_updates(edit self, after: Books, reason: Str) {
       whole = after.expenses[expense].paid_by.size
       @feeds[giver].push("{reason} {@expenses[expense]} {previous_total}>{total} of {whole}{lines}")
     }
+  }
+}
+
+fn Trial.add_expected_closing(edit self, purpose: Int) {
+  for giver in 0..2 {
+    var lines = "", total = 0
+    for at, gift in @books.gifts {
+      if gift.giver != some(giver) { continue }
+      for expense in @books.expenses {
+        if expense.purpose == purpose { total += expense.paid_by.count(payer => payer == at) }
+      }
+
+      remaining = @books.remaining(at)
+      if gift.purpose == some(purpose) and remaining > 0 {
+        spent = gift.cents - remaining
+        lines.add(" {@gifts[at]} {spent}>{spent} {remaining}")
+      }
+    }
+
+    if total == 0 and lines.is_empty() { continue }
+    @feeds[giver].push("closed {purpose_names[purpose]} {total}>{total}{lines}")
   }
 }
 
@@ -1209,6 +1271,12 @@ fn Trial.compare_view_of(self, giver: Int) {
   expect column(listed, "id") == own.reversed().map(at => json.quote(@gifts[at])).join(" ")
   remainders = own.reversed().map(at => "{Money.units(@books.remaining(at))}")
   expect column(listed, "remaining") == remainders.join(" ")
+  for row, at in own.reversed() {
+    gift = @books.gifts[at]
+    source = gift.moved_from.map(from => json.quote(@gifts[from])) else "null"
+    expect listed.json_at("items.{row}.moved_from") == source
+    expect listed.json_at("items.{row}.amount") == "{Money.units(gift.cents)}"
+  }
 
   feed = whole_feed_of(@givers[giver])
   expect feed.map(update => update.summary()) == @feeds[giver]
@@ -1226,6 +1294,13 @@ fn Trial.compare_view_of(self, giver: Int) {
     spent = @books.expenses.filter(each => each.purpose == at).sum(each => each.paid_by.size)
     expect purposes.json_at("items.{at}.spent") == "{Money.units(spent)}"
     expect purposes.json_at("items.{at}.reserved") == @fund_totals(at)
+    expect purposes.json_at("items.{at}.closed") == "{@books.is_closed(at)}"
+
+    closings = feed.filter(update => {
+      update.reason == "closed" and update.purpose_name == purpose_names[at]
+    })
+
+    expect closings.all(update => update.news == @closing_news[at])
   }
 }
 
@@ -1235,14 +1310,16 @@ fn Trial.compare_news_of(self, purpose: Int) {
     == expenses.map(expense => json.quote(expense.news)).join(" ")
 }
 
-test "what the givers see agrees with a model that hands out a cent at a time" (steps: [Step; 70]) {
+test "what the givers see agrees with a model that hands out a cent at a time" (
+  steps: [Step; 120],
+) {
   set_time_limit(5m)
   with_server(() => {
     tess = log_in("tess")
     var trial = Trial {
       tess,
       givers: [joined(tess, "ann"), joined(tess, "bo")],
-      purposes: [add_purpose(tess, "Roof"), add_purpose(tess, "Organ")],
+      purposes: purpose_names.map(name => add_purpose(tess, name)),
     }
 
     for step in steps { trial.take_step(step) }

@@ -1,13 +1,15 @@
 // A slow, plain version of the books, which hands out one cent at a time. It shares no code with
 // the server. Givers, purposes, gifts and expenses are all numbers.
 
-pub data Gift { giver: Int?, purpose: Int?, day: Int, cents: Int }
+pub data Gift { giver: Int?, purpose: Int?, day: Int, cents: Int, moved_from: Int? = none }
 
 // `paid_by` has the gift that paid each cent.
 pub data Expense { purpose: Int, news: Text, paid_by: List<Int> = [] }
 
 // A method that returns false was refused, and its books are to be thrown away.
-pub data Books { gifts: List<Gift> = [], expenses: List<Expense> = [] }
+pub data Books { gifts: List<Gift> = [], expenses: List<Expense> = [], closed: Set<Int> = Set() }
+
+pub fn Books.is_closed(self, purpose: Int?) -> Bool { purpose is some(at) and @closed.has(at) }
 
 pub fn Books.share(self, expense: Int, gift: Int) -> Int {
   (@expenses.get(expense) else return 0).paid_by.count(payer => payer == gift)
@@ -15,7 +17,7 @@ pub fn Books.share(self, expense: Int, gift: Int) -> Int {
 
 // What this person pays toward an expense by this gift, which is nothing unless it's theirs.
 pub fn Books.share_of(self, giver: Int, expense: Int, gift: Int) -> Int {
-  if @gifts[gift].giver == some(giver) { @share(expense, gift) } else { 0 }
+  if @gifts.get(gift)?.giver == some(giver) { @share(expense, gift) } else { 0 }
 }
 
 pub fn Books.remaining(self, gift: Int) -> Int {
@@ -60,4 +62,23 @@ pub fn Books.set_gift(edit self, gift: Int, cents: Int) -> Bool {
   }
 
   @remaining(gift) >= 0
+}
+
+pub fn Books.move(edit self, gift: Int, purpose: Int?) -> Bool {
+  rest = @remaining(gift)
+  if not @is_closed(@gifts[gift].purpose) or @is_closed(purpose) or rest == 0 { return false }
+  @gifts[gift].cents -= rest
+  @gifts.push(Gift { ..@gifts[gift], purpose, cents: rest, moved_from: gift })
+  true
+}
+
+// The change spreads along each move, in both directions.
+pub fn Books.set_giver(edit self, gift: Int, giver: Int?) {
+  if @gifts[gift].giver == giver { return }
+  @gifts[gift].giver = giver
+  for other in 0..@gifts.size {
+    if @gifts[other].moved_from == some(gift) or @gifts[gift].moved_from == some(other) {
+      @set_giver(other, giver)
+    }
+  }
 }
