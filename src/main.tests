@@ -1454,6 +1454,57 @@ test "whatever fails, a gift that's moved twice as it's spent ends with one give
   })
 }
 
+test "whatever fails, money that's moved twice as it's spent goes to just one place" {
+  with_server(() => {
+    Appeal { tess, ann, bo, roof, organ, from_ann, slates, .. } = set_up_appeal()
+    expect close(tess, roof).status() == 200
+    replies = simulate(() => tasks.map_index(3, i => match i {
+      0 => move(ann.client, from_ann, organ)
+      1 => move(ann.client, from_ann, none)
+      else => correct(tess, "/expenses/{slates}", 100)
+    }))
+
+    expect replies.count(reply => reply.end is :status(201)) <= 1
+    gifts = ann.client.get("/my/gifts")
+    is_moved = gifts.int_at("items.size") > 1
+    expect column(gifts, "amount") == if is_moved { "40.00 60.00" } else { "100.00" }
+    for reply in replies {
+      if reply.end is :status(201) { expect gifts.json_at("items.0") == reply.body }
+    }
+
+    if replies[2].end is :status(200) {
+      expect column(bo.client.get("/my/gifts"), "spent") == if is_moved { "40.00" } else { "0.00" }
+    }
+  })
+}
+
+test "a gift that changes hands just as it's moved leaves no part behind" {
+  with_server(() => {
+    Appeal { tess, ann, lee, roof, from_ann, .. } = set_up_appeal()
+    expect close(tess, roof).status() == 200
+    replies = simulate(only: [], () => tasks.map_index(2, i => {
+      if i == 0 { move(ann.client, from_ann, none) } else { set_giver(tess, from_ann, lee.id) }
+    }))
+
+    expect ann.client.get("/my/gifts").json_at("items") == "[]"
+    amounts = column(lee.client.get("/my/gifts"), "amount")
+    expect "{replies[0].status()}: {amounts}" is "201: 40.00 60.00" | "404: 100.00"
+  })
+}
+
+test "when a purpose is closed twice just as it's spent on, a giver is told once, of all of it" {
+  with_server(() => {
+    Appeal { tess, ann, lee, roof, .. } = set_up_appeal()
+    replies = simulate(only: [], () => tasks.map_index(3, i => {
+      if i == 0 { spend(lee.client, roof, 5) } else { close(tess, roof) }
+    }))
+
+    share: Money = if replies[0].status() == 201 { 65 } else { 60 }
+    closings = whole_feed_of(ann).filter(update => update.reason == "closed")
+    expect closings.map(update => update.share) == [share]
+  })
+}
+
 test "a retry is recognized for a day, even after a power cut" {
   with_server(() => {
     Parish { tess, lee, roof, .. } = set_up_parish()
@@ -1766,5 +1817,43 @@ test "a giver can't tell whom a gift went to or came from, or what else they gav
     expect column(feed_of(bo), "share") == "60.00 20.00 60.00"
     expect reword(bo.client, expense, "Gutters").status() == 403
     guess_password([bo.client])
+  })
+}
+
+// Bo's gift comes after 70 of other people's, of which 30 is spent and 40 is moved.
+test "a giver can't tell from a closing or a move who gave the rest, or in what amounts" {
+  set_time_limit(5m)
+  two_worlds.run(with_server, worlds => {
+    Parish { tess, ann, bo, lee, roof, organ } = set_up_parish()
+    cy = joined(tess, "cy")
+    own = record_gift(tess, bo, 20, roof, on: "2027-02-02")
+    _ = worlds.secretly_either(
+      owner: tess,
+      outsiders: [bo.client, lee.client],
+      () => {
+        _ = record_gift(tess, ann, 70, roof)
+        tess.get("/general")
+      },
+      () => {
+        _ = record_gift(tess, ann, 25, roof)
+        _ = record_gift(tess, cy, 45, roof)
+        tess.get("/general")
+      },
+    )
+
+    expense = "/expenses/{spend(lee.client, roof, 35).text_at("id")}"
+    expect close(tess, roof).status() == 200
+    expect correct(lee.client, expense, 36).status() == 409
+    expect correct(lee.client, expense, 30).status() == 200
+
+    // Ids show when they were made, so both worlds have to send as many requests from here on.
+    rest = tess.get("/gifts?limit=1")
+    mover = if rest.text_at("items.0.giver") == ann.id { ann } else { cy }
+    expect move(mover.client, rest.text_at("items.0.id"), organ).status() == 201
+    expect move(bo.client, own, organ).status() == 201
+    expect reopen(tess, roof).status() == 200
+    expect spend(tess, organ, 45).status() == 201
+    expect column(feed_of(bo), "share") == "5.00 0.00"
+    guess_password([bo.client, lee.client])
   })
 }
