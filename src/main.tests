@@ -11,7 +11,7 @@ import server/scenarios {
 import server/store
 import server/two_worlds
 import ./model { Books }
-import ./money { Money }
+import ./money { Amount, Money }
 
 with scenarios
 
@@ -1577,10 +1577,33 @@ test "a lowered gift gives up its latest expense first, despite restarts and the
 
 // ## Earlier data
 
-// This stands in for an earlier release, and saves rows that would be refused today.
+// This stands in for an earlier release, whose rows had fewer fields, and might be refused today.
 type EarlierState {
-  purposes: store.Table<Text, state.Purpose> = store.Table(),
-  gifts: store.Table<Text, state.Gift> = store.Table(),
+  purposes: store.Table<Text, EarlierPurpose> = store.Table(),
+  gifts: store.Table<Text, EarlierGift> = store.Table(),
+  expenses: store.Table<Text, state.Expense> = store.Table(),
+  shares: store.Table<(Text, Text), state.Share> = store.Table(),
+  updates: store.Table<(Text, Text), EarlierUpdate> = store.Table(),
+}
+
+data EarlierPurpose { name: Text }
+
+data EarlierGift {
+  giver: Text?,
+  purpose: Text?,
+  received_on: time.Date,
+  amount: Amount,
+  spent: Amount = 0,
+}
+
+data EarlierUpdate {
+  at: Moment,
+  reason: state.Reason,
+  expense: Text,
+  expense_amount: Amount,
+  previous_share: Amount,
+  share: Amount,
+  gifts: List<state.GiftLine>,
 }
 
 EarlierState is store.Tables
@@ -1595,9 +1618,9 @@ fn save_earlier_data() {
   earlier = saved_state.Database<EarlierState>.new()
   with saved_state.Store = earlier.open() {
     earlier.change(rules.no_caller(), (saved, _) => {
-      saved.purposes.insert("unseen", state.Purpose { name: "Roof\u{200b}" })
+      saved.purposes.insert("unseen", EarlierPurpose { name: "Roof\u{200b}" })
       received_on = time.Date { year: 27, month: 1, day: 3 }
-      saved.gifts.insert("early", state.Gift {
+      saved.gifts.insert("early", EarlierGift {
         giver: none,
         purpose: none,
         received_on,
@@ -1629,6 +1652,82 @@ test "a purpose that was saved with an invisible character still takes gifts and
     _ = record_gift(tess, ann, 10, "unseen")
     expect spend(tess, "unseen", 5).status() == 201
     expect feed_of(ann).text_at("items.0.purpose_name") == "Roof\u{200b}"
+  })
+}
+
+// The appeal, with one more gift from Cy. Ann's has a mistyped year.
+fn EarlierState.add_appeal(edit self, ann: Str, bo: Str, cy: Str, at: Moment) {
+  for name in purpose_names {
+    @purposes.insert(name.lower_ascii(), EarlierPurpose { name })
+  }
+
+  @gifts.insert("001", EarlierGift { ..earlier_gift(ann, "roof", 100, year: 27, on: 2), spent: 60 })
+  @gifts.insert("002", earlier_gift(bo, "roof", 50, year: 2027, on: 3))
+  @gifts.insert("003", earlier_gift(cy, "organ", 30, year: 2027, on: 4))
+  @gifts.insert("004", earlier_gift(cy, "organ", 10, year: 2027, on: 3))
+
+  slates = state.Expense {
+    purpose: "roof",
+    news: "Slates",
+    amount: 60,
+    posted_by: cy,
+    posted_at: at,
+  }
+
+  @expenses.insert("slates", slates)
+  @shares.insert(("slates", "001"), state.Share { expense: "slates", gift: "001", amount: 60 })
+  @updates.insert((ann, "005-slates"), EarlierUpdate {
+    at,
+    reason: :posted,
+    expense: "slates",
+    expense_amount: 60,
+    previous_share: 0,
+    share: 60,
+    gifts: [state.GiftLine { gift: "001", previous_share: 0, share: 60, remaining: 40 }],
+  })
+}
+
+fn earlier_gift(giver: Str, purpose: Str, amount: Amount, year: time.Year, on: Few) -> EarlierGift {
+  EarlierGift { giver, purpose, received_on: time.Date { year, month: 1, day: on }, amount }
+}
+
+fn save_earlier_appeal() {
+  earlier = saved_state.Database<EarlierState>.new()
+  with saved_state.Store = earlier.open() {
+    ids = ["ann", "bo", "cy"].map(name => {
+      password = members.hash_password("{name} password", earlier)
+      earlier.change(rules.no_caller(), (_, tx) => {
+        members.add_account(edit tx, name, password, earlier).to_member().id
+      })
+    })
+
+    earlier.change(rules.no_caller(), (saved, _) => {
+      saved.add_appeal(ids[0], ids[1], ids[2], Moment.epoch())
+    })
+  }
+}
+
+fn main_on_earlier_appeal() -> u8 {
+  save_earlier_appeal() catch _ { panic("the earlier data couldn't be saved") }
+  main()
+}
+
+test "an appeal that an earlier release saved reads as it did, and can be closed and moved" {
+  scenarios.run(main_on_earlier_appeal, settings: first_treasurer, () => {
+    (tess, ann, bo) = (log_in("tess"), log_in("ann"), log_in("bo"))
+    expect column(tess.get("/purposes"), "closed") == "false false"
+    expect ann.get("/my/feed").json_at("items")
+      == `[{"id":"005-slates","at":"1970-01-01T00:00:00.000Z","reason":"posted","expense":"slates",`
+        + `"purpose_name":"Roof","news":"Slates","expense_amount":60.00,"previous_share":0.00,`
+        + `"share":60.00,"gifts":[{"gift":"001","previous_share":0.00,"share":60.00,`
+        + `"remaining":40.00}]}]`
+
+    expect close(tess, "roof").status() == 200
+    expect move(bo, "002", "organ").status() == 201
+    expect column(bo.get("/my/gifts"), "amount") == "50.00 0.00"
+    expect shares_of(tess, spend(tess, "organ", 15).text_at("id")) == "10.00 5.00"
+    expect column(log_in("cy").get("/my/gifts"), "spent") == "10.00 0.00"
+    expect move(ann, "001", none).text_at("received_on") == "0027-01-02"
   })
 }
 
