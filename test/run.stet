@@ -14,11 +14,13 @@ data Added is Json { id: Text }
 data NewPerson is Json { name: Text }
 data Invited is Json { id: Text, code: Text }
 data Join is Json { code: Text, password: Text }
-data NewGift is Json { giver: Text, amount: Money, received_on: Text }
+data NewGift is Json { giver: Text, purpose: Text?, amount: Money, received_on: Text }
 data Change is Json { news: Text? = none, amount: Money }
 data Update { news: Text, share: Money }
 data Feed is Json { items: List<Update> }
 data Totals is Json { remaining: Money }
+data Closing is Json { news: Text }
+data Purpose is Json { reserved: Totals }
 
 const password = "a long password"
 
@@ -50,8 +52,8 @@ fn invite(tess: web.Client, name: Str) -> Invited {
   tess.post_json<Invited>("/people", json.encode(NewPerson { name }))
 }
 
-fn record_gift(tess: web.Client, giver: Str, amount: Money) -> Text {
-  gift = NewGift { giver, amount, received_on: "2026-01-04" }
+fn record_gift(tess: web.Client, giver: Str, amount: Money, purpose: Text? = none) -> Text {
+  gift = NewGift { giver, purpose, amount, received_on: "2026-01-04" }
   tess.post_json<Added>("/gifts", json.encode(gift)).id
 }
 
@@ -62,6 +64,11 @@ fn change(tess: web.Client, method: Str, path: Url, body: Change) -> Text {
   id = json.decode<Added>(tess.request(path, request).body).id
   Log.line("{method} of {body.amount} took {Clock.monotonic() - started}")
   id
+}
+
+fn close(tess: web.Client, purpose: Str, news: Str) -> Purpose {
+  request = web.Request { method: "PUT", body: :json(json.encode(Closing { news })), timeout: 30s }
+  json.decode<Purpose>(tess.request("/purposes/{purpose}/closing", request).body)
 }
 
 fn check(holds: Bool, what: Str) {
@@ -86,7 +93,7 @@ fn main() {
   })
 
   // One expense takes 200,000 gifts, which is eight years of weekly giving by 500 people.
-  _ = tasks.map_index(200_000, 64, i => record_gift(tess, givers[i % 500].id, 10))
+  gifts = tasks.map_index(200_000, 64, i => record_gift(tess, givers[i % 500].id, 10, roof))
   expense = change(tess, "POST", expenses, Change { news, amount: 2_000_000 })
 
   // It's really on the disk.
@@ -103,8 +110,17 @@ fn main() {
   latest = log_in(url, "giver 0").get_json<Feed>("/my/feed?limit=1")
   check(latest.items == [Update { news, share: 1 }], "the new giver's feed")
 
+  // The roof is closed with all of those gifts spent, and later with nearly all of them left.
+  _ = close(tess, roof, news)
+  closing = log_in(url, "giver 0").get_json<Feed>("/my/feed?limit=1")
+  check(closing.items == [Update { news, share: 9_000 }], "the closing's update")
+  _ = tess.request("/purposes/{roof}/closing", web.Request { method: "DELETE" })
+
   _ = change(tess, "PATCH", "/expenses/{expense}", Change { amount: 0 })
   _ = change(tess, "PATCH", "/gifts/{bequest}", Change { amount: 0 })
-  check(tess.get_json<Totals>("/general").remaining == 1_995_000, "what remains")
+  check(close(tess, roof, news).reserved.remaining == 1_995_000, "what remains")
+
+  _ = log_in(url, "giver 0").post_json<Added>("/gifts/{gifts[199_500]}/move", `{"purpose":null}`)
+  check(tess.get_json<Totals>("/general").remaining == 10, "what was moved")
   check(exec.stop(server, :term, 10s) is :exited(0), "how the server stopped")
 }
