@@ -187,14 +187,31 @@ pub fn State.set_giver(edit self, tx: Tx, id: Str, giver: Text?) -> Gift {
 
   require_treasurer(tx)
   if giver is some(person) and tx.members.get(person) is none { fail error.not_found() }
+  if not @gifts.has(id) { fail error.not_found() }
 
-  first = error.found(@gifts.get(id)).first_part else id
-  @gifts.put(first, Gift { ..@gift(first), giver })
-  for moved in @gifts.all_with_key(it => it.first_part, first).keys() {
-    @gifts.put(moved, Gift { ..@gift(moved), giver })
+  parts = @parts_of(id)
+  for done, part_id in parts {
+    invariant every other: Text {
+      if parts[..done].has(other) and (old self).gifts.row(other) is some(was) {
+        @gifts.row(other) == some(Gift { ..was, giver })
+      } else {
+        @gifts.row(other) == (old self).gifts.row(other)
+      }
+    }
+
+    @gifts.put(part_id, Gift { ..@gift(part_id), giver })
   }
 
   @gift(id)
+}
+
+// This gift, and all that are linked to it by moves.
+fn State.parts_of(self, id: Str) -> List<Text> {
+  claim result.has(id)
+  claim every other: Text { result.has(other) == @is_part_of(other, id) }
+
+  first = @gift(id).first_part else id
+  [first] + @gifts.all_with_key(it => it.first_part, first).keys()
 }
 
 // If more of the gift has been spent than it now comes to, other gifts take over the difference.

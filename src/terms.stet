@@ -19,6 +19,8 @@ spec fn State.keeps_terms_of(self, before: State) -> Bool {
         and was.purpose == now.purpose
         and was.received_on == now.received_on
         and was.amount == now.amount
+        and was.moved_from == now.moved_from
+        and was.first_part == now.first_part
       (was, now) => was is none and now is none
     }
   })
@@ -386,9 +388,11 @@ proof fn used_up_gifts_fit(rows: [(Text, Gift)], purpose: Str, portions: [Portio
 
 // ## What a parishioner may know
 
-// The purposes, their leaders and expenses, and what each fund was given and has left.
+// The purposes, their closing news, leaders and expenses, and what each fund was given and has
+// left.
 pub spec fn State.has_same_public_facts(self, other: State) -> Bool {
   identical(@purposes, other.purposes)
+    and identical(@closing_news, other.closing_news)
     and identical(@leaders, other.leaders)
     and identical(@expenses, other.expenses)
     and every fund: Text {
