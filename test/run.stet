@@ -1,5 +1,6 @@
 // A check of the built server, for what a simulation can't show: real sockets and files, and speed.
 // It starts in an empty folder, with the program's path in PROGRAM and its address in URL.
+// slow/largest.sh sets WEEKS, to run it at the largest size.
 import exec
 import json { Json }
 import settings
@@ -77,6 +78,8 @@ fn check(holds: Bool, what: Str) {
 
 fn main() {
   url = settings.url("URL") else panic("URL isn't set")
+  weeks = (Env.get("WEEKS") else "100").to_int() else panic("WEEKS isn't a number")
+  from_each = Money(10) * weeks
   var server = start()
   tess = log_in(url, "tess")
   roof = tess.post_json<Added>("/purposes", `{"name":"Roof"}`).id
@@ -92,15 +95,15 @@ fn main() {
     tess.post_json<Added>(expenses, json.encode(Change { news, amount: 1 }))
   })
 
-  // One expense takes 200,000 gifts, which is eight years of weekly giving by 500 people.
-  gifts = tasks.map_index(200_000, 64, i => record_gift(tess, givers[i % 500].id, 10, roof))
-  expense = change(tess, "POST", expenses, Change { news, amount: 2_000_000 })
+  // One expense takes all of the weekly gifts of 500 people.
+  gifts = tasks.map_index(500 * weeks, 64, i => record_gift(tess, givers[i % 500].id, 10, roof))
+  expense = change(tess, "POST", expenses, Change { news, amount: from_each * 500 })
 
   // It's really on the disk.
   _ = exec.stop(server, :kill, 0s)
   server = start()
   feed = log_in(url, "giver 0").get_json<Feed>("/my/feed")
-  check(feed.items == [Update { news, share: 4_000 }], "the first giver's feed")
+  check(feed.items == [Update { news, share: from_each }], "the first giver's feed")
 
   _ = tess.request("/gifts/{bequest}/giver/{givers[0].id}", web.Request {
     method: "PUT",
@@ -113,14 +116,15 @@ fn main() {
   // The roof is closed with all of those gifts spent, and later with nearly all of them left.
   _ = close(tess, roof, news)
   closing = log_in(url, "giver 0").get_json<Feed>("/my/feed?limit=1")
-  check(closing.items == [Update { news, share: 9_000 }], "the closing's update")
+  check(closing.items == [Update { news, share: from_each + 5_000 }], "the closing's update")
   _ = tess.request("/purposes/{roof}/closing", web.Request { method: "DELETE" })
 
   _ = change(tess, "PATCH", "/expenses/{expense}", Change { amount: 0 })
   _ = change(tess, "PATCH", "/gifts/{bequest}", Change { amount: 0 })
-  check(close(tess, roof, news).reserved.remaining == 1_995_000, "what remains")
+  check(close(tess, roof, news).reserved.remaining == from_each * 500 - 5_000, "what remains")
 
-  _ = log_in(url, "giver 0").post_json<Added>("/gifts/{gifts[199_500]}/move", `{"purpose":null}`)
+  unspent = gifts[gifts.size - 500]
+  _ = log_in(url, "giver 0").post_json<Added>("/gifts/{unspent}/move", `{"purpose":null}`)
   check(tess.get_json<Totals>("/general").remaining == 10, "what was moved")
   check(exec.stop(server, :term, 10s) is :exited(0), "how the server stopped")
 }
