@@ -77,6 +77,7 @@ None.
 - An expense's correction with neither `news` nor `amount`, or with a null for either, gets 400. If
   one part is refused, neither is saved.
 - A retry under the same `idempotency-key` gets its sender's first reply, with the news of that time.
+  If they've since been dismissed as a leader, it gets 409 `already_done`, even for a move.
 - A giver gets one update for an expense, however many of their gifts paid, and another each time
   that one of those gifts' shares changes. A correction that changes none of them sends nothing.
 - An update keeps the amounts of its time, and `/my/gifts` has today's. Nothing is mailed.

@@ -954,6 +954,20 @@ test "a move's refusals come in order, and its retry gets the same gift" {
   })
 }
 
+test "a leader who's dismissed after a move isn't sent its answer again, and it isn't repeated" {
+  with_server(() => {
+    Parish { tess, lee, roof, .. } = set_up_parish()
+    gift = record_gift(tess, lee, 10, roof)
+    keyed = lee.client.with_header("idempotency-key", "key-0")
+    expect close(tess, roof).status() == 200 and move(keyed, gift, none).status() == 201
+
+    expect correct(tess, "/gifts/{gift}", 5).status() == 200
+    expect tess.delete("/purposes/{roof}/leaders/{lee.id}").status() == 204
+    expect refusal_in(move(keyed, gift, none)) == "409 already_done"
+    expect column(lee.client.get("/my/gifts"), "amount") == "10.00 5.00"
+  })
+}
+
 test "a closing counts general money, and the treasurer moves a gift that has no giver" {
   with_server(() => {
     Appeal { tess, ann, bo, cy, lee, roof, .. } = set_up_appeal()
