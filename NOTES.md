@@ -63,6 +63,8 @@ None.
   they were recorded. A line's two shares are both what's spent of that gift.
 - All of a purpose's `closed` updates show its latest closing news, even once it's reopened. Closing
   a closed purpose only rewords them. Reopening sends nothing and undoes no move.
+- Someone who only gets money in a purpose after it's closed, by a corrected gift or giver, is sent
+  no `closed` update. They see it in `/my/gifts`, and can move it.
 - A move takes all that remains of a gift, whose amount falls to what's spent. The rest becomes a new
   gift with the same giver and date, and is spent as if it were recorded just now. Nobody is told.
 - A move is refused, in this order, with: 400 if it leaves out `purpose`; 404 if the gift is unknown or
