@@ -2,7 +2,9 @@
 
 ## Open questions
 
-None.
+- Should an expense that reserved money pays for be refiled, and if so, who then pays? The ticket on
+  refiling keeps an expense's shares, but that would spend a gift for the roof on heating, against
+  rule 3. So for now it's refused. The alternative is to draw those shares again and tell the givers.
 
 ## Rules that must always hold
 
@@ -20,6 +22,9 @@ None.
 11. Closing, reopening and moving change no share, nor the total that I've given or have left.
 12. None of those shows me anything of other people's gifts beyond the totals.
 13. Gifts that are linked by moves, however distantly, have the same giver.
+14. Refiling changes no gift's or expense's amount, nor what the parish has spent in all.
+15. A purpose's `spent` is always the sum of the expenses in its list.
+16. A refused refiling changes nothing.
 
 ## Other rules
 
@@ -78,8 +83,20 @@ None.
   then shows only the new wording, in earlier updates too. New wording alone sends no update.
 - An expense's correction with neither `news` nor `amount`, or with a null for either, gets 400. If
   one part is refused, neither is saved.
-- A retry under the same `idempotency-key` gets its sender's first reply, with the news of that time.
-  If they've since been dismissed as a leader, it gets 409 `already_done`, even for a move.
+- A treasurer may refile an expense under another purpose, even once it's canceled or its purpose is
+  closed. It keeps its id, amount, news, `posted_by`, `posted_at` and shares, and nobody is told.
+- From then on it counts as the new purpose's: in `spent`, in the list, where it stands by when it was
+  posted, for who may correct it, and for corrections and closings. All of its updates show the new
+  `purpose_name`, earlier ones too. `closed` updates that were already sent stay as they are.
+- A refiling is refused, in this order, with: 403 for anyone but a treasurer; 404 for an unknown
+  expense or purpose; 409 `purpose_closed` if the new purpose is closed; and 409 `reserved_money` if
+  a reserved gift now pays any of it. Naming the purpose that it has gets 200, and changes nothing.
+- After `reserved_money`, the treasurer can cancel the expense, refile it and raise it again. It keeps
+  its date, and its givers are told of both corrections.
+- Refiling spends nothing, so general money keeps its shares even if the new purpose has reserved money
+  left. As with a gift that's recorded late, that goes to the next expense or raise.
+- A retry under the same `idempotency-key` gets its sender's first reply, with the news and purpose of
+  that time. If they've since been dismissed as a leader, it gets 409 `already_done`, even for a move.
 - A giver gets one update for an expense, however many of their gifts paid, and another each time
   that one of those gifts' shares changes. A correction that changes none of them sends nothing.
 - An update keeps the amounts of its time, and `/my/gifts` has today's. Nothing is mailed.
