@@ -409,6 +409,31 @@ pub fn State.correct_expense(edit self, tx: Tx, id: Str, correction: ExpenseCorr
   @expense(id)
 }
 
+// It keeps its shares, so it can't leave a purpose whose reserved money pays for it.
+pub fn State.refile_expense(edit self, tx: Tx, id: Str, purpose: Str) -> Expense {
+  require_treasurer(tx)
+  expense = error.found(@expenses.get(id))
+  if not @purposes.has(purpose) { fail error.not_found() }
+  if purpose == expense.purpose { return expense }
+  if @is_closed(purpose) { fail purpose_closed() }
+  if @uses_reserved_money(id) { fail reserved_money() }
+
+  refiled = Expense { ..expense, purpose }
+  @expenses.put(id, refiled)
+  refiled
+}
+
+fn State.uses_reserved_money(self, expense_id: Str) -> Bool {
+  @shares.all().under(expense_id).keys().any(key => @gift(key.1).purpose is not none)
+}
+
+fn reserved_money() -> error.Error {
+  error.conflict(
+    "Money that's reserved for its present purpose pays for this. Cancel it first.",
+    code: "reserved_money",
+  )
+}
+
 // Draws the lower amount from the expense's own shares, and gives the rest back.
 fn State.cut_down(edit self, expense_id: Str, amount: Amount) {
   require amount < @expense(expense_id).amount

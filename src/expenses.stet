@@ -1,4 +1,5 @@
-// The routes for expenses. A purpose's leaders post them, and only the treasurer sees who paid.
+// The routes for expenses. A purpose's leaders post them, and only the treasurer refiles one or
+// sees who paid.
 import json { Json }
 import server/http { Created, Reply, Request, Response, SignedIn, Staff }
 import server/verbs { Verbs }
@@ -12,6 +13,7 @@ pub fn add_routes(edit router: http.Router<Text>) {
   router.with(long_change, group => {
     group.write("POST /purposes/:id/expenses", post)
     group.write("PATCH /expenses/:id", correct)
+    group.write("PUT /expenses/:id/purpose/:purpose", refile)
   })
 }
 
@@ -60,6 +62,12 @@ fn correct(
 ) -> Response {
   database.write(request, caller, (state, tx) => {
     http.json_of(200, reply_for(id, state.correct_expense(tx, id, correction)))
+  })
+}
+
+fn refile(treasurer: Staff<Text>, request: Request, id: Str, purpose: Str) -> Response {
+  database.write(request, treasurer, (state, tx) => {
+    http.json_of(200, reply_for(id, state.refile_expense(tx, id, purpose)))
   })
 }
 

@@ -82,6 +82,10 @@ fn reword(client: TestClient, expense: Str, news: Str, amount: Money? = none) ->
   client.patch("/expenses/{expense}", body.finish())
 }
 
+fn refile(treasurer: TestClient, expense: Str, purpose: Str) -> Reply {
+  treasurer.put("/expenses/{expense}/purpose/{purpose}", "")
+}
+
 fn set_giver(treasurer: TestClient, gift: Str, giver: Text?) -> Reply {
   person = giver else return treasurer.delete("/gifts/{gift}/giver")
   treasurer.put("/gifts/{gift}/giver/{person}", "")
@@ -1046,6 +1050,118 @@ test "it does so from any part, however distant, and takes no other gift" {
   })
 }
 
+// ## Refiling an expense
+
+// Lee leads the roof, and Max the heating. The boiler was posted under the roof, and general money
+// pays its 120: all of Ann's 100, and 20 of Bo's 50.
+data Misfiled {
+  tess: TestClient,
+  ann: Parishioner,
+  bo: Parishioner,
+  lee: Parishioner,
+  max: Parishioner,
+  roof: Text,
+  heating: Text,
+  boiler: Text,
+}
+
+fn set_up_misfiled() -> Misfiled {
+  tess = log_in("tess")
+  (ann, bo) = (joined(tess, "ann"), joined(tess, "bo"))
+  (lee, max) = (joined(tess, "lee"), joined(tess, "max"))
+  (roof, heating) = (add_purpose(tess, "Roof"), add_purpose(tess, "Heating"))
+  expect tess.put("/purposes/{roof}/leaders/{lee.id}", "").status() == 204
+  expect tess.put("/purposes/{heating}/leaders/{max.id}", "").status() == 204
+  _ = record_gift(tess, ann, 100, on: "2027-01-02")
+  _ = record_gift(tess, bo, 50, on: "2027-01-03")
+  boiler = spend(lee.client, roof, 120, "Boiler").text_at("id")
+  Misfiled { tess, ann, bo, lee, max, roof, heating, boiler }
+}
+
+// All that a refiling might change.
+fn Misfiled.snapshot(self) -> List<Text> {
+  paths: List<Text> = [
+    "/purposes",
+    "/general",
+    "/gifts",
+    "/purposes/{@roof}/expenses",
+    "/purposes/{@heating}/expenses",
+    "/expenses/{@boiler}/shares",
+  ]
+  paths.map(path => copy @tess.get(path).body) + [@ann, @bo].map(giver => copy feed_of(giver).body)
+}
+
+test "a refiled expense is the same bill, and its updates show its new purpose" {
+  with_server(() => {
+    Misfiled { tess, ann, bo, roof, heating, boiler, .. } = set_up_misfiled()
+    posted = tess.get("/purposes/{roof}/expenses").json_at("items.0")
+    feeds = [ann, bo].map(giver => feed_of(giver).body.replace("Roof", "Heating"))
+
+    wait(1h)
+    refiled = refile(tess, boiler, heating)
+    expect refiled.status() == 200 and refiled.body == posted.replace(roof, heating)
+    for restarts in [false, true] {
+      if restarts { Upset.restart.happen() }
+      expect column(tess.get("/purposes"), "spent") == "0.00 120.00"
+      expect tess.get("/general").body == `{"given":150.00,"remaining":30.00}`
+      expect tess.get("/purposes/{heating}/expenses").json_at("items") == "[{refiled.body}]"
+      expect shares_of(tess, boiler) == "100.00 20.00"
+      expect [ann, bo].map(giver => copy feed_of(giver).body) == feeds
+      expect [ann, bo].all(giver => column(feed_of(giver), "purpose_name") == `"Heating"`)
+    }
+  })
+}
+
+test "only the treasurer refiles, and a refusal or the same purpose changes nothing" {
+  with_server(() => {
+    parish = set_up_misfiled()
+    Misfiled { tess, ann, lee, max, roof, heating, boiler, .. } = parish
+    expect tess.put("/purposes/{heating}/leaders/{lee.id}", "").status() == 204
+    before = parish.snapshot()
+
+    for other in [lee, max, ann] {
+      for purpose in [heating, roof, "nothing"] {
+        expect refile(other.client, boiler, purpose).status() == 403
+      }
+    }
+
+    expect refile(tess, "nothing", heating).status() == 404
+    expect refile(tess, boiler, "nothing").status() == 404
+    same = refile(tess, boiler, roof)
+    expect same.status() == 200 and same.text_at("purpose") == roof
+    expect column(tess.get("/purposes"), "spent") == "120.00 0.00"
+    expect parish.snapshot() == before
+  })
+}
+
+test "an expense isn't refiled while reserved money pays a cent of it, even once that's closed" {
+  (is_anonymous, is_closed) = (each(false, true), each(false, true))
+  with_server(() => {
+    parish = set_up_misfiled()
+    Misfiled { tess, ann, roof, heating, boiler, .. } = parish
+    reserved = record_gift(tess, ann, 0.01, roof)
+    if is_anonymous { expect set_giver(tess, reserved, none).status() == 200 }
+    expect correct(tess, "/expenses/{boiler}", 125).status() == 200
+    expect shares_of(tess, boiler) == "100.00 24.99 0.01"
+    if is_closed { expect close(tess, roof).status() == 200 }
+
+    before = parish.snapshot()
+    expect refusal_in(refile(tess, boiler, heating)) == "409 reserved_money"
+    expect refile(tess, boiler, roof).status() == 200
+    expect parish.snapshot() == before
+
+    expect close(tess, heating).status() == 200
+    expect refusal_in(refile(tess, boiler, heating)) == "409 purpose_closed"
+    expect reopen(tess, heating).status() == 200
+
+    // Canceling it gives the reserved money back.
+    expect correct(tess, "/expenses/{boiler}", 0).status() == 200
+    expect refile(tess, boiler, heating).status() == 200
+    expect correct(tess, "/expenses/{boiler}", 125).status() == 200
+    expect shares_of(tess, boiler) == "100.00 25.00"
+  })
+}
+
 // ## Totals
 
 test "a parishioner who gave nothing sees the totals, and they follow corrections" {
@@ -1759,9 +1875,13 @@ fn set_up_customer(name: Str) -> Customer {
   expect correct(giver.client, "/expenses/{expense}", 3).status() == 200
   expect correct(tess, "/gifts/{gift}", 2).status() == 200
 
-  // One gift for a closed purpose has been moved, and another still can be.
+  // A closed purpose's one expense has been refiled. One of its gifts has been moved, and another
+  // still can be.
   finished = add_purpose(tess, "Finished {name.size}{name[..2]}")
   leftovers = List.filled_by(2, _ => record_gift(tess, giver, 1, finished))
+  misfiled = spend(tess, finished, 1, "Misfiled by {name}").text_at("id")
+  expect correct(tess, "/expenses/{misfiled}", 0).status() == 200
+  expect refile(tess, misfiled, purpose).status() == 200
   expect close(tess, finished, "Thanks from {name}").status() == 200
   expect move(giver.client, leftovers[0], purpose).status() == 201
 
@@ -1784,6 +1904,7 @@ fn set_up_customer(name: Str) -> Customer {
       "/purposes/:id/leaders/*",
       "/purposes/:id/closing",
       "/expenses/:id/shares",
+      "/expenses/:id/purpose/*",
     ],
     leavers: [(deputy.client, tess.new_request("DELETE", seat, ""))],
   }
@@ -1841,6 +1962,13 @@ test "neither another giver nor the leader can tell who gave the rest, or in wha
 
     expense = spend(lee.client, roof, 50).text_at("id")
     expect correct(lee.client, "/expenses/{expense}", 15).status() == 200
+
+    // `two_worlds` finds no arguments for a move in this scene. The gift that follows Bo's has the
+    // same id in both worlds.
+    gifts = tess.get("/gifts")
+    hidden = gifts.text_at("items.{gifts.int_at("items.size") - 2}.id")
+    for outsider in [bo.client, lee.client] { expect move(outsider, hidden, none).status() == 404 }
+    expect move(anonymous(), hidden, none).status() == 401
     guess_password([bo.client, lee.client, anonymous()])
   })
 }

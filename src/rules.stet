@@ -99,15 +99,24 @@ pub State is saved_state.Stored {
     kept_money_stays = tx.keeps_rule("a change of giver moves no money", money_stays)
     proved require kept_money_stays
 
-    leaders_spend = expenses.all_changes(before.expenses, (_, was, now) => {
-      now is some(expense)
-        and (was is none or was?.purpose == expense.purpose)
-        and (is_treasurer or before.leaders.has((expense.purpose, tx.user_id)))
+    leaders_spend = expenses.all_changes(before.expenses, (_, _, now) => {
+      now is some(expense) and (is_treasurer or before.leaders.has((expense.purpose, tx.user_id)))
     })
 
     kept_leaders_spend =
-      tx.keeps_rule("an expense keeps its purpose, and only its leaders change it", leaders_spend)
+      tx.keeps_rule("only its leaders change an expense, and it's never removed", leaders_spend)
     proved require kept_leaders_spend
+
+    refiles_nothing = expenses.all_changes(before.expenses, (_, was, now) => {
+      was is none or was?.purpose == now?.purpose
+    })
+
+    treasurer_refiles = refiles_nothing or (is_treasurer and after.has_same_money_as(before))
+    kept_treasurer_refiles = tx.keeps_rule(
+      "only the treasurer refiles an expense, which moves no money",
+      treasurer_refiles,
+    )
+    proved require kept_treasurer_refiles
 
     // Shares can move from one gift to another while their expense stays as it was.
     leaders_assign = shares.all_changes(before.shares, (key, _, _) => {
@@ -130,8 +139,9 @@ pub State is saved_state.Stored {
       tx.keeps_rule("a gift's shares add up to what's spent of it", spending_adds_up)
     proved require kept_spending_adds_up
 
-    // Gifts and expenses keep their purposes, so a share only has to be checked when it grows.
-    purposes_are_kept = shares.all_changes(before.shares, (key, was, now) => {
+    // Gifts keep their purposes, so a share only has to be checked when it grows, or when its
+    // expense is refiled.
+    grown_shares_suit = shares.all_changes(before.shares, (key, was, now) => {
       share = now else return true
       if key != (share.expense, share.gift) { return false }
       if share.amount <= (was?.amount else 0) { return true }
@@ -140,6 +150,14 @@ pub State is saved_state.Stored {
         and (gift.purpose is none or gift.purpose == some(expense.purpose))
     })
 
+    refiled_shares_suit = expenses.all_changes(before.expenses, (id, was, now) => {
+      if was is none or was?.purpose == now?.purpose { return true }
+      shares.all().under(id).keys().all(key => {
+        gifts.get(key.1) is some(gift) and (gift.purpose is none or gift.purpose == now?.purpose)
+      })
+    })
+
+    purposes_are_kept = grown_shares_suit and refiled_shares_suit
     kept_purposes_are_kept =
       tx.keeps_rule("a reserved gift pays only for its purpose", purposes_are_kept)
     proved require kept_purposes_are_kept
@@ -164,7 +182,9 @@ fn State.respects_closings(self, before: State, is_treasurer: Bool) -> Bool {
   takes_no_gift and @expenses.all_changes(before.expenses, (_, was, now) => {
     expense = now else return true
     not before.is_closed(expense.purpose)
-      or (was is some(first) and (is_treasurer or expense.amount <= first.amount))
+      or (was is some(first)
+        and first.purpose == expense.purpose
+        and (is_treasurer or expense.amount <= first.amount))
   })
 }
 

@@ -45,6 +45,10 @@ fn State.add_share(edit self, expense: Str, gift: Str, extra: Amount) {
   @set_amount(expense, @expense(expense).amount + extra)
 }
 
+fn State.refile(edit self, id: Str, purpose: Str) {
+  @expenses.put(id, Expense { ..@expense(id), purpose })
+}
+
 // Returns the rule that `user_id` breaks by making this edit to the sample, or "" if there's none.
 // Tess is the treasurer.
 fn rule_broken_by(user_id: Str, make_edit: fn(edit State)) -> Text {
@@ -95,6 +99,8 @@ test "a closed purpose takes nothing new, and only the treasurer raises its expe
   (gift, expense) = (closed.gift("for roof"), closed.expense("roof work"))
   expect rule_broken_from(closed, "tess", state => state.gifts.put("new", gift)) == rule
   expect rule_broken_from(closed, "tess", state => state.expenses.put("new", expense)) == rule
+  expect rule_broken_from(closed, "tess", state => state.refile("organ work", "roof")) == rule
+  expect rule_broken_from(closed, "tess", state => state.refile("roof work", "organ")) == ""
   expect rule_broken_from(closed, "tess", state => state.add_share("roof work", "general", 5)) == ""
   expect rule_broken_from(closed, "lee", state => state.add_share("roof work", "general", 5))
     == rule
@@ -196,14 +202,23 @@ test "a change of giver moves no money" {
   }) == rule
 }
 
-test "an expense keeps its purpose, and only its leaders change it" {
-  rule = "an expense keeps its purpose, and only its leaders change it"
+test "only its leaders change an expense, and it's never removed" {
+  rule = "only its leaders change an expense, and it's never removed"
   expect rule_broken_by("lee", state => state.add_share("roof work", "general", 5)) == ""
   expect rule_broken_by("lee", state => state.add_share("organ work", "general", 5)) == rule
   expect rule_broken_by("ann", state => state.add_share("roof work", "general", 5)) == rule
   expect rule_broken_by("tess", state => state.expenses.remove("roof work")) == rule
+}
+
+test "only the treasurer refiles an expense, which moves no money" {
+  rule = "only the treasurer refiles an expense, which moves no money"
+  var before = sample()
+  before.leaders.insert(("organ", "lee"), Leader { since: Moment.epoch() })
+  expect rule_broken_from(before, "tess", state => state.refile("roof work", "organ")) == ""
+  expect rule_broken_from(before, "lee", state => state.refile("roof work", "organ")) == rule
   expect rule_broken_by("tess", state => {
-    _ = state.expenses.update("roof work", expense => { expense.purpose = "organ" })
+    state.refile("roof work", "organ")
+    state.add_share(each("roof work", "organ work"), "general", 5)
   }) == rule
 }
 
@@ -245,6 +260,17 @@ test "a reserved gift pays only for its purpose" {
   rule = "a reserved gift pays only for its purpose"
   expect rule_broken_by("tess", state => state.add_share("roof work", "for roof", 5)) == ""
   expect rule_broken_by("tess", state => state.add_share("organ work", "for roof", 5)) == rule
+}
+
+test "nor does it pay for another purpose by a refiling" {
+  var before = sample()
+  before.add_share("roof work", "general", 5)
+  expect rule_broken_from(before, "tess", state => state.refile("roof work", "organ")) == ""
+
+  before.gifts.insert("plate", Gift { ..gift_from("", some("roof")), giver: none })
+  before.add_share("roof work", each("for roof", "plate"), 0.01)
+  expect rule_broken_from(before, "tess", state => state.refile("roof work", "organ"))
+    == "a reserved gift pays only for its purpose"
 }
 
 test "an update is only about its giver's gifts, and never changes" {
