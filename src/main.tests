@@ -1134,6 +1134,86 @@ test "only the treasurer refiles, and a refusal or the same purpose changes noth
   })
 }
 
+test "it stands in its new list by when it was posted, and is its new leaders' to correct" {
+  with_server(() => {
+    Misfiled { tess, bo, lee, max, roof, heating, boiler, .. } = set_up_misfiled()
+    expect spend(max.client, heating, 10, "Oil").status() == 201
+    expect refile(tess, boiler, heating).status() == 200
+    expect column(max.client.get("/purposes/{heating}/expenses"), "news") == `"Oil" "Boiler"`
+    expect lee.client.get("/purposes/{roof}/expenses").json_at("items") == "[]"
+
+    expect correct(lee.client, "/expenses/{boiler}", 110).status() == 403
+    expect reword(lee.client, boiler, "Slates").status() == 403
+    expect correct(max.client, "/expenses/{boiler}", 110).status() == 200
+    expect told_to(bo)[1..] == [
+      "posted 0.00>10.00 (0.00>10.00, 20.00 left)",
+      "corrected 20.00>10.00 (20.00>10.00, 30.00 left)",
+    ]
+    expect feed_of(bo).text_at("items.0.purpose_name") == "Heating"
+    expect column(tess.get("/purposes"), "spent") == "0.00 120.00"
+  })
+}
+
+// The ticket has the gift come after the refiling. If it comes before, it's still left for the
+// raise.
+test "raising it draws on its new purpose's reserved money, and not on its old one's" {
+  is_given_first = each(false, true)
+  with_server(() => {
+    Misfiled { tess, ann, bo, lee, max, roof, heating, boiler } = set_up_misfiled()
+    _ = record_gift(tess, lee, 50, roof, on: "2027-01-01")
+    if not is_given_first { expect refile(tess, boiler, heating).status() == 200 }
+    gift = record_gift(tess, ann, 15, heating, on: "2027-01-04")
+    if is_given_first { expect refile(tess, boiler, heating).status() == 200 }
+
+    expect correct(max.client, "/expenses/{boiler}", 140).status() == 200
+    expect told_to(ann)[1..] == ["corrected 100.00>115.00 (0.00>15.00, 0.00 left)"]
+    expect feed_of(ann).text_at("items.0.gifts.0.gift") == gift
+    expect told_to(bo)[1..] == ["corrected 20.00>25.00 (20.00>25.00, 25.00 left)"]
+    expect refusal_in(refile(tess, boiler, roof)) == "409 reserved_money"
+  })
+}
+
+test "it may leave a closed purpose but not join one, and counts in its new one's closing" {
+  with_server(() => {
+    parish = set_up_misfiled()
+    Misfiled { tess, ann, bo, roof, heating, boiler, .. } = parish
+    expect close(tess, heating).status() == 200
+    expect [ann, bo].map(giver => told_to(giver).size) == [1, 1]
+    before = parish.snapshot()
+    expect refusal_in(refile(tess, boiler, heating)) == "409 purpose_closed"
+    expect parish.snapshot() == before
+
+    expect reopen(tess, heating).status() == 200 and close(tess, roof).status() == 200
+    closings = [ann, bo].map(giver => feed_of(giver).json_at("items.0"))
+    expect refile(tess, boiler, roof).status() == 200
+    expect refile(tess, boiler, heating).status() == 200
+    expect [ann, bo].map(giver => feed_of(giver).json_at("items.0")) == closings
+    expect refusal_in(refile(tess, boiler, roof)) == "409 purpose_closed"
+
+    expect close(tess, heating).status() == 200
+    expect told_to(ann)[1..] == ["closed 100.00>100.00 ", "closed 100.00>100.00 "]
+    expect told_to(bo)[1..] == ["closed 20.00>20.00 ", "closed 20.00>20.00 "]
+    for giver in [ann, bo] {
+      expect column(feed_of(giver), "purpose_name") == `"Heating" "Roof" "Heating"`
+    }
+  })
+}
+
+test "a canceled expense can be refiled, and then raised again" {
+  with_server(() => {
+    Misfiled { tess, ann, bo, lee, max, heating, boiler, .. } = set_up_misfiled()
+    expect correct(lee.client, "/expenses/{boiler}", 0).status() == 200
+    refiled = refile(tess, boiler, heating)
+    expect refiled.status() == 200 and refiled.json_at("amount") == "0.00"
+
+    expect correct(max.client, "/expenses/{boiler}", 30).status() == 200
+    expect column(feed_of(ann), "share") == "30.00 0.00 100.00"
+    expect column(feed_of(ann), "purpose_name") == `"Heating" "Heating" "Heating"`
+    expect column(feed_of(bo), "purpose_name") == `"Heating" "Heating"`
+    expect column(tess.get("/purposes"), "spent") == "0.00 30.00"
+  })
+}
+
 test "an expense isn't refiled while reserved money pays a cent of it, even once that's closed" {
   (is_anonymous, is_closed) = (each(false, true), each(false, true))
   with_server(() => {
