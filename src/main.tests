@@ -1276,6 +1276,7 @@ type Step =
   | post(purpose: Two, cents: Few)
   | correct_expense(which: Few, cents: Cents)
   | reword(which: Few, wording: Few, cents: Cents?)
+  | refile(which: Few, to: Two)
   | correct_gift(which: Few, cents: Few)
   | set_giver(which: Few, giver: Two?)
   | close(purpose: Two, wording: Few)
@@ -1333,6 +1334,11 @@ fn Trial.take_step(edit self, step: Step) {
         if cents is some(corrected) { books.set_expense(at, corrected) } else { true },
         reword(@tess, @expenses[at], news, cents.map(corrected => Money.units(corrected))),
       )
+    }
+    :refile(which, to) => {
+      if @expenses.is_empty() { return }
+      at = which % @expenses.size
+      (books.refile(at, to), refile(@tess, @expenses[at], @purposes[to]))
     }
     :correct_gift(which, cents) => {
       if @gifts.is_empty() { return }
@@ -1493,6 +1499,7 @@ fn Trial.compare_view_of(self, giver: Int) {
   for at, expense in @books.expenses {
     updates = feed.filter(update => update.expense == some(@expenses[at]))
     expect updates.all(update => update.news == expense.news)
+    expect updates.all(update => update.purpose_name == purpose_names[expense.purpose])
 
     // Whichever updates were due, the latest gives what their gifts now pay.
     expect (updates.last()?.share else 0).units == own.sum(gift => @books.share(at, gift))
@@ -1514,14 +1521,21 @@ fn Trial.compare_view_of(self, giver: Int) {
   }
 }
 
-fn Trial.compare_news_of(self, purpose: Int) {
-  expenses = @books.expenses.filter(expense => expense.purpose == purpose).reversed()
-  expect column(@tess.get("/purposes/{@purposes[purpose]}/expenses?limit=200"), "news")
-    == expenses.map(expense => json.quote(expense.news)).join(" ")
+fn Trial.compare_list_of(self, purpose: Int) {
+  filed = List
+    .filled_by(@expenses.size, at => at)
+    .filter(at => @books.expenses[at].purpose == purpose)
+    .reversed()
+  expenses = filed.map(at => copy @books.expenses[at])
+  listed = @tess.get("/purposes/{@purposes[purpose]}/expenses?limit=200")
+  expect column(listed, "id") == filed.map(at => json.quote(@expenses[at])).join(" ")
+  expect column(listed, "news") == expenses.map(expense => json.quote(expense.news)).join(" ")
+  expect column(listed, "amount")
+    == expenses.map(expense => "{Money.units(expense.paid_by.size)}").join(" ")
 }
 
 test "what the givers see agrees with a model that hands out a cent at a time" (
-  steps: [Step; 120],
+  steps: [Step; 132],
 ) {
   set_time_limit(5m)
   with_server(() => {
@@ -1534,7 +1548,7 @@ test "what the givers see agrees with a model that hands out a cent at a time" (
 
     for step in steps { trial.take_step(step) }
     for giver in 0..2 { trial.compare_view_of(giver) }
-    for purpose in 0..2 { trial.compare_news_of(purpose) }
+    for purpose in 0..2 { trial.compare_list_of(purpose) }
   })
 }
 
@@ -1712,6 +1726,43 @@ test "when a purpose is closed twice just as it's spent on, a giver is told once
     share: Money = if replies[0].status() == 201 { 65 } else { 60 }
     closings = whole_feed_of(ann).filter(update => update.reason == "closed")
     expect closings.map(update => update.share) == [share]
+  })
+}
+
+test "whatever fails, an expense that's refiled as it's raised spends no reserved money elsewhere" {
+  with_server(() => {
+    Misfiled { tess, ann, lee, roof, heating, boiler, .. } = set_up_misfiled()
+    _ = record_gift(tess, ann, 10, roof)
+    replies = simulate(() => tasks.map_index(2, i => {
+      if i == 0 {
+        refile(tess, boiler, heating)
+      } else {
+        correct(lee.client, "/expenses/{boiler}", 125)
+      }
+    }))
+
+    purposes = tess.get("/purposes")
+    outcome = "{column(purposes, "spent")}, {purposes.json_at("items.0.reserved.remaining")} left"
+    (refiled, raised) = ("0.00 120.00, 10.00 left", "125.00 0.00, 5.00 left")
+    expect outcome == refiled or outcome == raised or outcome == "120.00 0.00, 10.00 left"
+    if replies[0].end is :status(200) or replies[1].end is :status(403) {
+      expect outcome == refiled
+    }
+
+    if replies[1].end is :status(200) or replies[0].end is :status(409) { expect outcome == raised }
+  })
+}
+
+test "an expense that's refiled just as its new purpose is closed is counted in that, or refused" {
+  with_server(() => {
+    Misfiled { tess, ann, heating, boiler, .. } = set_up_misfiled()
+    replies = simulate(only: [], () => tasks.map_index(2, i => {
+      if i == 0 { refile(tess, boiler, heating) } else { close(tess, heating) }
+    }))
+
+    expect replies[1].status() == 200
+    expect "{replies[0].status()}: {column(feed_of(ann), "purpose_name")}" is `200: "Heating" "Heating"`
+      | `409: "Roof"`
   })
 }
 

@@ -72,6 +72,14 @@ pub fn Books.move(edit self, gift: Int, purpose: Int?) -> Bool {
   true
 }
 
+// Every cent keeps its payer, and so has to be one that could be spent on the new purpose.
+pub fn Books.refile(edit self, expense: Int, purpose: Int) -> Bool {
+  if @expenses[expense].purpose == purpose { return true }
+  @expenses[expense].purpose = purpose
+  not @is_closed(purpose)
+    and @expenses[expense].paid_by.all(payer => (@gifts[payer].purpose else purpose) == purpose)
+}
+
 // The change spreads along each move, in both directions.
 pub fn Books.set_giver(edit self, gift: Int, giver: Int?) {
   if @gifts[gift].giver == giver { return }
