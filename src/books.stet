@@ -411,6 +411,24 @@ pub fn State.correct_expense(edit self, tx: Tx, id: Str, correction: ExpenseCorr
 
 // It keeps its shares, so it can't leave a purpose whose reserved money pays for it.
 pub fn State.refile_expense(edit self, tx: Tx, id: Str, purpose: Str) -> Expense {
+  claim if succeeds {
+    (old self).expenses.row(id) is some(was)
+      and result == Expense { ..was, purpose }
+      and @expenses.row(id) == some(result)
+  }
+
+  // It touches no gift, share or other expense.
+  claim identical(self, State { ..old self, expenses: @expenses })
+  claim @expenses.differs_only_at(old @expenses, id)
+
+  // A refusal changes nothing, and nor does naming the purpose that it has.
+  claim if fails or (old self).expenses.row(id)?.purpose == some(purpose) {
+    identical(self, old self)
+  }
+
+  spec refusal = (old self).refusal_to_refile(tx, id, purpose)
+  claim if fails problem { identical(refusal, some(problem)) } else { refusal is none }
+
   require_treasurer(tx)
   expense = error.found(@expenses.get(id))
   if not @purposes.has(purpose) { fail error.not_found() }

@@ -166,6 +166,7 @@ pub State is saved_state.Stored {
     if not tx.skips_proof {
       proved require after.spends_in_order_since(before)
       proved require if before.keeps_parts_together() { after.keeps_parts_together() }
+      proved require if before.honors_reservations() { after.honors_reservations() }
     }
 
     guard_feeds(before, after, edit tx)

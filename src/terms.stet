@@ -62,6 +62,15 @@ spec fn State.keeps_purposes_since(self, before: State) -> Bool {
   }
 }
 
+// No gift pays for anything that it wasn't given for, however its share or that expense got there.
+spec fn State.honors_reservations(self) -> Bool {
+  every key: (Text, Text) {
+    if @shares.row(key) is not none { @may_pay(key.1, key.0) }
+  }
+}
+
+pub proof fn new_parish_honors_reservations() { claim State {}.honors_reservations() }
+
 // What's spent of each gift has changed by as much as its shares have.
 spec fn State.keeps_spending_since(self, before: State) -> Bool {
   every id: Text {
@@ -337,6 +346,21 @@ spec fn State.refusal_to_move(self, tx: Tx, id: Str, purpose: Text?) -> error.Er
   }
 
   if gift.spent == gift.amount { nothing_left() } else { none }
+}
+
+spec fn State.refusal_to_refile(self, tx: Tx, id: Str, purpose: Str) -> error.Error? {
+  if tx.role < treasurer_role { return error.forbidden() }
+  expense = @expenses.row(id) else return error.not_found()
+  chosen = @purposes.row(purpose) else return error.not_found()
+  if purpose == expense.purpose { return none }
+  if chosen.is_closed { return purpose_closed() }
+  if @has_only_general_money(id) { none } else { reserved_money() }
+}
+
+spec fn State.has_only_general_money(self, expense_id: Str) -> Bool {
+  every gift: Text {
+    if @shares.row((expense_id, gift)) is not none { @is_in_fund(gift, general_fund) }
+  }
 }
 
 // All that's left of the general gifts and of those that are reserved for this purpose.
