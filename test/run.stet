@@ -21,7 +21,7 @@ data Update { news: Text, share: Money }
 data Feed is Json { items: List<Update> }
 data Totals is Json { remaining: Money }
 data Closing is Json { news: Text }
-data Purpose is Json { reserved: Totals }
+data Purpose is Json { spent: Money, reserved: Totals }
 
 const password = "a long password"
 
@@ -70,6 +70,13 @@ fn change(tess: web.Client, method: Str, path: Url, body: Change) -> Text {
 fn close(tess: web.Client, purpose: Str, news: Str) -> Purpose {
   request = web.Request { method: "PUT", body: :json(json.encode(Closing { news })), timeout: 30s }
   json.decode<Purpose>(tess.request("/purposes/{purpose}/closing", request).body)
+}
+
+fn refile(tess: web.Client, expense: Str, purpose: Str) {
+  started = Clock.monotonic()
+  request = web.Request { method: "PUT", timeout: 30s }
+  _ = tess.request("/expenses/{expense}/purpose/{purpose}", request)
+  Log.line("refiling took {Clock.monotonic() - started}")
 }
 
 fn check(holds: Bool, what: Str) {
@@ -126,5 +133,14 @@ fn main() {
   unspent = gifts[gifts.size - 500]
   _ = log_in(url, "giver 0").post_json<Added>("/gifts/{unspent}/move", `{"purpose":null}`)
   check(tess.get_json<Totals>("/general").remaining == 10, "what was moved")
+
+  // As many general gifts pay for one expense, which is then refiled.
+  organ = tess.post_json<Added>("/purposes", `{"name":"Organ"}`).id
+  heating = tess.post_json<Added>("/purposes", `{"name":"Heating"}`).id
+  _ = tasks.map_index(500 * weeks, 64, i => record_gift(tess, givers[i % 500].id, 10))
+  boiler =
+    change(tess, "POST", "/purposes/{organ}/expenses", Change { news, amount: from_each * 500 })
+  refile(tess, boiler, heating)
+  check(close(tess, heating, news).spent == from_each * 500, "what was refiled")
   check(exec.stop(server, :term, 10s) is :exited(0), "how the server stopped")
 }
