@@ -63,6 +63,7 @@ curl -s $api/my/feed --oauth2-bearer $(log_in ann)
 | | `PUT /gifts/:id/giver/:person` | | Changes the giver of all its parts, and keeps what they paid for |
 | | `DELETE /gifts/:id/giver` | | Leaves them with no giver |
 | | `GET /gifts` | | All gifts, or with `?giver=ID` one person's |
+| | `PUT /expenses/:id/purpose/:purpose` | | Refiles an expense under another purpose, and keeps its shares |
 | | `GET /expenses/:id/shares` | | Which gifts paid for an expense |
 | | `POST /purposes` | `name` | Adds a purpose |
 | | `PUT /purposes/:id/closing` | `news` | Closes one and tells its givers, or rewords that news |
@@ -84,6 +85,9 @@ expense or a move, and a retry within a day won't count it twice. A later one wi
 A recorded gift's `received_on` is from 1900-01-01 to today. An earlier one gets 400 `early_date`. A
 moved part keeps its gift's date, and names that gift as `moved_from`.
 
+An expense that a reserved gift pays any of can't be refiled, since that would spend the gift on
+another purpose. It gets 409 `reserved_money`. Cancel it, refile it, and then raise it again.
+
 An update whose `reason` is `closed` has null for `expense` and `expense_amount`.
 
 ## What's proved, and what isn't
@@ -94,19 +98,21 @@ out of time or memory, which saves nothing.
 **Proved for every route:**
 - An expense's shares add up to it, to the cent.
 - What's spent of a gift is the sum of its shares.
-- A reserved gift pays only for its purpose. No gift changes its purpose or date, and a new one is
-  dated 1900 or later, unless a move made it.
+- A reserved gift pays only for its purpose, even if an expense is refiled. No gift changes its
+  purpose or date, and a new one is dated 1900 or later, unless a move made it.
 - A gift is moved only while its purpose is closed, and only by its giver at the time, or a treasurer
   if it has none. The new gift has just what was left, with the same giver and date. No other gift
   changes with those two, and no share.
 - Gifts that are linked by moves, however distantly, have the same giver.
-- A closed purpose takes no new gift or expense, and only a treasurer raises one of its expenses.
-- A change of giver alters no share, no gift's or expense's amount, and nothing that's spent.
+- A closed purpose takes no new gift, nor a new or refiled expense, and only a treasurer raises one of
+  its expenses.
+- A change of giver or a refiling alters no share, no gift's or expense's amount, and nothing that's
+  spent of a gift.
 - When a gift's share grows, every suitable gift that goes before it has been used up. Reserved
   money goes before general, then the earlier date, then the lower id.
 - Apart from a move, only a treasurer sets a gift's amount or giver. Only a treasurer adds, closes or
-  reopens a purpose, words its closing news or appoints a leader. Only a treasurer or one of its
-  purpose's leaders changes an expense, or who pays for it.
+  reopens a purpose, words its closing news, appoints a leader or refiles an expense. Only a treasurer
+  or one of its purpose's leaders changes an expense, or who pays for it.
 
 **Proved of the function behind a route:**
 - A gift or an expense is saved just as it was given, and a correction leaves exactly the new amount,
@@ -116,6 +122,9 @@ out of time or memory, which saves nothing.
 - A treasurer can close or reopen any purpose, which touches no gift, share, expense or other purpose.
 - A move goes to the chosen purpose, and changes nobody's total of what they've given or have left.
   Its refusals come in the order that NOTES.md gives, from the 404 on, and otherwise it's accepted.
+- A refiling gives the expense the chosen purpose, and changes nothing else in the books. Its refusals
+  come in the order that NOTES.md gives, and otherwise it's accepted. A refusal changes nothing, and
+  nor does naming the purpose that it has.
 - Unless a closed purpose refuses it first, a leader's or a treasurer's expense, or its correction, is
   refused for lack of money exactly when the suitable gifts have too little left. Otherwise it's
   accepted, if the purpose or expense exists.
@@ -158,6 +167,8 @@ own share shows how much money was ahead of theirs, though not whose.
   expense" rest on that.
 - The totals and each update's reason. These, the feeds and what remains of each gift are compared
   with a model that hands out one cent at a time.
+- That a purpose's `spent` is the sum of its list, that a refiled expense stands there by when it was
+  posted, and that its updates show its new purpose. These are compared with the model too.
 - That a giver, a leader and a stranger are sent the same bytes whoever gave the rest, and however
   it was split. The stories have general money, corrections, lowered gifts, refusals, a closing and
   moves.
@@ -171,4 +182,5 @@ own share shows how much money was ahead of theirs, though not whose.
 - Appointing treasurers, races, retries and crashes.
 - Size. One expense can draw on 200,000 gifts, which takes four to eight seconds, and a gift can change
   hands or be canceled after paying for 5,000 expenses with the longest news. Closing a purpose with
-  that many gifts takes under a second. slow/largest.sh runs that size, and the gate a quarter of it.
+  that many gifts, or refiling such an expense, takes under a second. slow/largest.sh runs that size,
+  and the gate a quarter of it.
