@@ -92,61 +92,67 @@ An update whose `reason` is `closed` has null for `expense` and `expense_amount`
 
 ## What's proved, and what isn't
 
+A *share* is what one gift pays toward one expense. A gift is *suitable* for an expense if it's general
+money, or reserved for that expense's purpose.
+
 The proofs trust the library's store and sign-in. They don't rule out a request that panics or runs
 out of time or memory, which saves nothing.
 
 **Proved for every route:**
 - An expense's shares add up to it, to the cent.
 - What's spent of a gift is the sum of its shares.
-- A reserved gift pays only for its purpose, even if an expense is refiled. No gift changes its
-  purpose or date, and a new one is dated 1900 or later, unless a move made it.
+- A reserved gift pays only for its purpose, even if an expense is refiled.
+- A gift pays more only once every suitable gift ahead of it is used up. Reserved money goes before
+  general, then the earlier date, then the lower id. This holds at the time of paying: shares stay
+  as they are if an older gift is recorded late, or their expense is refiled.
+- No gift changes its purpose or date. A new one is dated 1900 or later, unless a move made it.
 - A gift is moved only while its purpose is closed, and only by its giver at the time, or a treasurer
-  if it has none. The new gift has just what was left, with the same giver and date. No other gift
-  changes with those two, and no share.
+  if it has none. A treasurer can remove any gift's giver, so this doesn't stop them from moving it.
+- A move makes a new gift of just what was left, with the same giver and date. It changes no other
+  gift, and no share.
 - Gifts that are linked by moves, however distantly, have the same giver.
 - A closed purpose takes no new gift, nor a new or refiled expense, and only a treasurer raises one of
   its expenses.
-- A change of giver or a refiling alters no share, no gift's or expense's amount, and nothing that's
-  spent of a gift.
-- When a gift's share grows, every suitable gift that goes before it has been used up. Reserved
-  money goes before general, then the earlier date, then the lower id.
-- Apart from a move, only a treasurer sets a gift's amount or giver. Only a treasurer adds, closes or
-  reopens a purpose, words its closing news, appoints a leader or refiles an expense. Only a treasurer
-  or one of its purpose's leaders changes an expense, or who pays for it.
+- Changing a gift's giver or refiling an expense changes no share, and no gift's or expense's amount.
+- Apart from a move, only a treasurer records a gift, or changes its amount or giver.
+- Only a treasurer adds, closes or reopens a purpose, words its closing news, appoints a leader or
+  refiles an expense.
+- Only a treasurer or one of its purpose's leaders changes an expense, or who pays for it.
 
 **Proved of the function behind a route:**
 - A gift or an expense is saved just as it was given, and a correction leaves exactly the new amount,
-  news or giver. None of those changes another gift's amount.
+  news or giver. None of those changes another gift's amount. So correcting or canceling a gift leaves
+  whatever was moved from it, which has to be corrected too.
 - Changing the giver of a gift and its parts changes nothing else in the books. Changing only the news
   touches no gift, share or amount, and no other expense.
 - A treasurer can close or reopen any purpose, which touches no gift, share, expense or other purpose.
 - A move goes to the chosen purpose, and changes nobody's total of what they've given or have left.
-  Its refusals come in the order that NOTES.md gives, from the 404 on, and otherwise it's accepted.
-- A refiling gives the expense the chosen purpose, and changes nothing else in the books. Its refusals
-  come in the order that NOTES.md gives, and otherwise it's accepted. A refusal changes nothing, and
-  nor does naming the purpose that it has.
-- Unless a closed purpose refuses it first, a leader's or a treasurer's expense, or its correction, is
-  refused for lack of money exactly when the suitable gifts have too little left. Otherwise it's
-  accepted, if the purpose or expense exists.
+- A refiling gives the expense the chosen purpose, and changes nothing else in the books. A refused one
+  changes nothing, and nor does naming the purpose that it has.
+- A move or a refiling is refused just for the reasons that NOTES.md lists, and in that order.
+- A leader or a treasurer can post or correct an expense exactly when the suitable gifts have enough
+  left, unless its purpose is closed to that change.
 - Posting or correcting an expense leaves other expenses' shares alone. Raising one lowers no share,
   and lowering one raises none. General money goes back before reserved, and newer before older.
-- Correcting a gift changes no expense's amount, and lowers no other gift's share. It moves only what
-  the gift no longer covers, from the expense with the highest id back. The treasurer is refused only
-  if the gift is still overspent once no other can take any more.
+- Correcting a gift changes no expense's amount, and lowers no other gift's share. Other gifts take
+  over only what it no longer covers, starting with the expense that has the highest id. The treasurer
+  is refused only if the suitable gifts have too little left to do that.
 
-**Proved about privacy,** also of those functions. Here a purpose includes its closing news.
-- `/my/feed` and `/my/gifts` depend only on the purposes, leaders, expenses and totals, and on one
-  page that the store makes from the caller's own rows. The store is trusted to make that page and
-  its cursor from those rows alone.
-- `/purposes`, `/general` and a purpose's list of expenses, with its refusals, depend only on the
-  purposes, leaders, expenses and totals.
+**Proved about privacy,** also of those functions. These proofs hide other people's gifts and updates.
+They treat the totals, purposes, leaders, expenses and all news as *public*, so they don't say who may
+read those.
+- `/my/feed` and `/my/gifts` depend only on what's public, and on one page of the caller's own updates
+  or gifts. The store is trusted to make that page and its cursor from those alone.
+- `/purposes`, `/general` and a purpose's list of expenses, with its refusals, depend only on what's
+  public.
 - Whoever posts or corrects an expense gets back that expense, or one of four fixed refusals. All
   that the gifts decide is whether there's enough money in total.
 - A move's refusal depends only on the caller, that gift and the purposes. To anyone but a treasurer,
   someone else's gift is refused just as an unknown one is.
 
-These don't cover timing, or what a change writes into a giver's own rows, such as an id. A giver's
-own share shows how much money was ahead of theirs, though not whose.
+These don't cover timing, or what a change writes into a giver's own updates and gifts, such as an id.
+Nor do they stop a leader from naming a giver in the news, or the totals from showing a gift's size.
+A giver's own share shows how much money was ahead of theirs, though not whose.
 
 **Checked on every change,** which saves nothing if it fails:
 - No more is spent of a gift than was given.
@@ -157,12 +163,15 @@ own share shows how much money was ahead of theirs, though not whose.
 - Closing an open purpose sends one `closed` update to each giver who pays toward it or has money left
   for it, and nothing else sends one. It lists just their gifts with money left for it, and every
   amount in it is right.
-- An update lists only its own giver's gifts, and is never edited. A gift that they've just lost shows
-  0 as its share and as what remains.
+- An update lists only its own giver's gifts. One that they've just lost shows 0 as its share and as
+  what remains.
+- An update's amounts never change. Its news and purpose can, since it shows the latest.
 
 **Only tested:**
-- That each route passes on its caller and inputs, and sends what its function returned, and that
-  the treasurer's lists are closed to others.
+- That each route reads and checks its inputs, passes them on with its caller, and sends what its
+  function returned. That includes each refusal's status and code.
+- That the treasurer's lists are closed to others, and a purpose's expenses to all but its leaders and
+  the treasurer.
 - That ids grow, even across a power cut or with the clock set back. "First recorded" and "latest
   expense" rest on that.
 - The totals and each update's reason. These, the feeds and what remains of each gift are compared
@@ -175,8 +184,9 @@ own share shows how much money was ahead of theirs, though not whose.
 - That a giver is sent the same bytes whoever a gift went to or came from, and whatever else they gave.
 - That every feed and list has an expense's or a closing's latest wording, and that a refused
   correction saves neither its news nor its amount.
-- Which changes of giver, dates and purposes' names are accepted, and that dates and names which were
-  saved before those limits still work. So does data from before purposes could be closed.
+- Which new gifts, changes of giver and purposes' names are accepted.
+- That older data still works: dates and names that were saved before their limits, and purposes from
+  before they could be closed.
 - That the feed doesn't say who posted the news.
 - That a code works until it's used or replaced, or the treasurer who made it is shut out.
 - Appointing treasurers, races, retries and crashes.
