@@ -48,3 +48,54 @@ These are older rules in NOTES.md, and they still hold:
   could free the general money which paid its own bill.
 - Roof's leader can spend all of the general money, with nobody's approval.
 - A treasurer can invite a giver again, use the code, and so sign in as them.
+
+## 2027-01-08, of 5c04412
+
+**I found no bug.** I looked where the review above didn't, all on the built server:
+- Its clock, moved forward and back, with and without a restart. A retry counts once for a day, a code
+  lasts a week, and a date is accepted from 10:00 UTC the day before. Lists and feeds keep their order.
+- Data that four earlier releases wrote, carried forward one release at a time and straight to this
+  one, with 800 random writes on each. Lists, feeds, sessions, codes and retries all came through.
+- 12,000 random writes from 12 callers at once, with moves, closings, refilings and changes of
+  giver. Shares, totals and feeds agreed. Paging while the rows changed skipped and repeated nothing.
+- A hang-up, a SIGTERM or a kill as an expense of 40,000 gifts was posted or canceled, and then a
+  retry, 48 times. Each counted once. The log had no name, news, amount, password or token of theirs.
+- A file that can't grow, low memory, and a data folder that's replaced while in use. Writes got 507
+  or 503, and no refusal left the books wrong. A linked folder works.
+- 880,000 gifts, with one expense raised in parts to 780,000 of them, then lowered, reworded and its
+  purpose closed. A canceled gift's 50,000 expenses went to 100,000 others. No change took over 11 s.
+- Replacing a locked-out treasurer, odd ids in paths and bodies, names in several scripts, and
+  README.md's example.
+
+### For the owner to decide
+
+I saw each of these, and the worst is first. Those above still stand.
+
+1. **A leader can cancel a closed purpose's bill, and can't undo it.** Ann's 100 for Roof paid for
+   slates, and Roof is closed. Its leader sends `{"amount": 0}` and gets 200, but putting it back gets
+   409 `purpose_closed`. Ann moves the freed 100 to Heating, so the treasurer's try gets 409
+   `not_enough_money`. Once Bob gives general money, he pays for the slates. A leader can do this to
+   the treasurer's own expense, whose `posted_by` still names her, and only the log says who did it.
+   Should lowering a closed purpose's expense be for the treasurer alone, as raising it is?
+2. **Undoing a mistyped correction of a gift doesn't undo its effect.** Ann's 1,000 for Roof paid for a
+   bill of 1,000, and Bob has given 1,000 of general money. The treasurer corrects Ann's gift to 100,
+   and at once back to 1,000. Bob still pays 900 of the roof, Ann's 900 lies unspent, and oil for 500
+   gets 409. Lowering the bill to 100 and raising it again mends that, but nothing says so.
+3. **NOTES.md's cure for a wrong purpose can leave a gift counted twice.** Ann's 100 for Roof is
+   recorded as general, and pays 60 for Heating. Recording the right gift works, but canceling the wrong
+   one gets 409 `not_enough_money`. She has 200 given until other money comes, or the bill is lowered.
+4. **Closing a purpose again erases the first closing's news.** Roof is closed with "North side done",
+   reopened for more work, and closed with "South side abandoned". Both of Ann's `closed` updates now
+   say the latter, and no route has the former. Should each closing keep its own news?
+5. **A leader's corrections can fill the memory, since updates are never deleted.** With
+   `STET_MEMORY=256M`, and an expense that 10,400 gifts pay for, canceling and restoring it 76 times took
+   a minute. The treasurer's correction of it then got 503, until a restart. Small writes still worked.
+6. **A person's name is limited to 64 bytes, which nothing says.** That's 32 Cyrillic letters, or 21
+   Devanagari characters. "Александра Константиновна Рождественская" gets only 400 `bad_name`.
+7. **"Unique, ignoring case" has edges.** "Straße" and "STRASSE" can be two people, though not two
+   purposes. "Işık" and "IŞIK" can be two of either. Two Persian purposes can differ by just a joiner,
+   though two people can't. I didn't count these, since the pairs can be different names.
+8. **A slip in the treasurer's filter isn't refused.** `GET /gifts?giver=` and `?givr=ID` list everyone's
+   gifts, which matters if she prints that for one giver. `?giver=ann`, by name, gets an empty list.
+9. **A retry's day goes by the machine's clock.** An expense that was posted while that said 1970, and
+   retried under its key seconds later, once the clock was put right, was counted twice.
