@@ -76,6 +76,13 @@ fn correct(client: TestClient, path: Str, amount: Money) -> Reply {
   client.patch(path, json.object().put("amount", amount).finish())
 }
 
+fn correct_part(client: TestClient, gift: Str, amount: Money, part_only: Bool = true) -> Reply {
+  client.patch(
+    "/gifts/{gift}",
+    json.object().put("amount", amount).put("part_only", part_only).finish(),
+  )
+}
+
 fn reword(client: TestClient, expense: Str, news: Str, amount: Money? = none) -> Reply {
   var body = json.object().put("news", news)
   if amount is some(corrected) { body = body.put("amount", corrected) }
@@ -121,6 +128,24 @@ fn set_up_parish() -> Parish {
   (roof, organ) = (add_purpose(tess, "Roof"), add_purpose(tess, "Organ"))
   expect tess.put("/purposes/{roof}/leaders/{lee.id}", "").status() == 204
   Parish { tess, ann, bo, lee, roof, organ }
+}
+
+// Lee leads the roof, for which Ann has given 100. Nothing has been spent.
+data FirstGift {
+  tess: TestClient,
+  ann: Parishioner,
+  bo: Parishioner,
+  lee: Parishioner,
+  roof: Text,
+  heating: Text,
+  from_ann: Text,
+}
+
+fn set_up_first_gift() -> FirstGift {
+  Parish { tess, ann, bo, lee, roof, .. } = set_up_parish()
+  heating = add_purpose(tess, "Heating")
+  from_ann = record_gift(tess, ann, 100, roof, on: "2027-01-02")
+  FirstGift { tess, ann, bo, lee, roof, heating, from_ann }
 }
 
 // One field of each item on a page, as JSON.
@@ -1047,6 +1072,62 @@ test "it does so from any part, however distant, and takes no other gift" {
     expect column(ann.client.get("/my/gifts"), "amount") == "7.00 0.00"
     expect set_giver(tess, parts[named], bo.id).status() == 200
     expect column(bo.client.get("/my/gifts"), "amount") == "40.00 15.00 0.00 50.00 45.00"
+  })
+}
+
+// ## Correcting a gift that was moved
+
+test "canceling a moved gift is refused, and the treasurer is told of its parts" {
+  with_server(() => {
+    FirstGift { tess, ann, roof, heating, from_ann, .. } = set_up_first_gift()
+    expect close(tess, roof).status() == 200
+    moved = move(ann.client, from_ann, none).text_at("id")
+
+    for gift in [from_ann, moved] {
+      for refusal in [
+        correct(tess, "/gifts/{gift}", 0),
+        correct_part(tess, gift, 0, part_only: false),
+      ] {
+        expect refusal_in(refusal) == "409 has_parts"
+        message = refusal.text_at("message")
+        expect message.contains("2 parts") and message.contains("100.00")
+        expect message.contains(`"part_only": true`)
+      }
+    }
+
+    expect tess.get("/general").json_at("given") == "100.00"
+    expect correct_part(tess, moved, 0).status() == 200
+    expect tess.get("/general").json_at("given") == "0.00"
+    expect refusal_in(spend(tess, heating, 100)) == "409 not_enough_money"
+  })
+}
+
+test "one part is corrected only with part_only, which other gifts may have or not" {
+  with_server(() => {
+    FirstGift { tess, ann, bo, lee, roof, heating, from_ann } = set_up_first_gift()
+    expect spend(lee.client, roof, 40).status() == 201 and close(tess, roof).status() == 200
+    moved = move(ann.client, from_ann, none).text_at("id")
+    expect spend(tess, heating, 45).status() == 201
+
+    expect refusal_in(correct(tess, "/gifts/{from_ann}", 90)) == "409 has_parts"
+    expect refusal_in(correct(tess, "/gifts/{from_ann}", 40)) == "409 has_parts"
+    expect correct(lee.client, "/gifts/{from_ann}", 90).status() == 403
+    expect correct_part(lee.client, from_ann, 90).status() == 403
+    expect correct_part(tess, "nothing", 90).status() == 404
+    for body in [`{"amount":-1}`, `{"part_only":true}`, `{"amount":90,"part_only":"yes"}`] {
+      expect tess.patch("/gifts/{from_ann}", body).status() == 400
+    }
+
+    expect refusal_in(correct(tess, "/gifts/{moved}", 10)) == "409 has_parts"
+    expect refusal_in(correct_part(tess, moved, 10)) == "409 not_enough_money"
+    expect correct_part(tess, moved, 50).status() == 200
+    gifts = ann.client.get("/my/gifts")
+    expect column(gifts, "amount") == "50.00 40.00" and column(gifts, "remaining") == "5.00 0.00"
+    expect told_to(ann).size == 3
+
+    whole = record_gift(tess, bo, 20)
+    expect correct(tess, "/gifts/{whole}", 25).json_at("amount") == "25.00"
+    expect correct_part(tess, whole, 30).json_at("amount") == "30.00"
   })
 }
 
