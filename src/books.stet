@@ -214,10 +214,19 @@ fn State.parts_of(self, id: Str) -> List<Text> {
   [first] + @gifts.all_with_key(it => it.first_part, first).keys()
 }
 
+// By `part_only`, the treasurer says that she means this part alone, of a gift that was moved.
+pub data GiftCorrection is Json { amount: Amount, part_only: Bool = false }
+
 // If more of the gift has been spent than it now comes to, other gifts take over the difference.
-pub fn State.correct_gift(edit self, tx: Tx, id: Str, amount: Amount) -> Gift {
+pub fn State.correct_gift(edit self, tx: Tx, id: Str, correction: GiftCorrection) -> Gift {
+  spec amount = correction.amount
   claim if succeeds {
     @gifts.row(id)?.amount == some(amount) and @keeps_gifts_but(id, old self)
+  }
+
+  // Neither end of a move is corrected unless she says so.
+  claim if (old self).keeps_parts_together() and (old self).is_end_of_a_move(id) {
+    correction.part_only or (fails and identical(self, old self))
   }
 
   // Work that's been paid for stays paid for. No expense is even written back as it was, since a
@@ -241,11 +250,11 @@ pub fn State.correct_gift(edit self, tx: Tx, id: Str, amount: Amount) -> Gift {
 
   require_treasurer(tx)
   if not @gifts.has(id) { fail error.not_found() }
-  if @gift(id).spent > amount { @relieve(id, amount) }
+  if @gift(id).spent > correction.amount { @relieve(id, correction.amount) }
 
   var gift = @gift(id)
-  if gift.spent > amount { fail not_enough_money() }
-  gift.amount = amount
+  if gift.spent > correction.amount { fail not_enough_money() }
+  gift.amount = correction.amount
   @gifts.put(id, gift)
   gift
 }

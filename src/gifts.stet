@@ -7,7 +7,7 @@ import server/http { Created, Reply, Request, Response, SignedIn, Staff }
 import server/verbs { Verbs }
 import ./money { Amount }
 import ./paging { Page, Wanted }
-import ./state { database, Gift, long_change, NewGift, State }
+import ./state { database, Gift, GiftCorrection, long_change, NewGift, State }
 
 pub fn add_routes(edit router: http.Router<Text>) {
   router.write("POST /gifts", record)
@@ -67,11 +67,14 @@ fn move(caller: SignedIn<Text>, request: Request, id: Str, wanted: Move) -> Resp
   })
 }
 
-data Correction is Json { amount: Amount }
-
-fn correct(treasurer: Staff<Text>, request: Request, id: Str, correction: Correction) -> Response {
+fn correct(
+  treasurer: Staff<Text>,
+  request: Request,
+  id: Str,
+  correction: GiftCorrection,
+) -> Response {
   database.write(request, treasurer, (state, tx) => {
-    gift = state.correct_gift(tx, id, correction.amount)
+    gift = state.correct_gift(tx, id, correction)
     http.json_of(200, reply_for(state, id, gift))
   })
 }

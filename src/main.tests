@@ -1358,7 +1358,7 @@ type Step =
   | correct_expense(which: Few, cents: Cents)
   | reword(which: Few, wording: Few, cents: Cents?)
   | refile(which: Few, to: Two)
-  | correct_gift(which: Few, cents: Few)
+  | correct_gift(which: Few, cents: Few, part_only: Bool)
   | set_giver(which: Few, giver: Two?)
   | close(purpose: Two, wording: Few)
   | reopen(purpose: Two)
@@ -1421,10 +1421,13 @@ fn Trial.take_step(edit self, step: Step) {
       at = which % @expenses.size
       (books.refile(at, to), refile(@tess, @expenses[at], @purposes[to]))
     }
-    :correct_gift(which, cents) => {
+    :correct_gift(which, cents, part_only) => {
       if @gifts.is_empty() { return }
       at = which % @gifts.size
-      (books.set_gift(at, cents), correct(@tess, "/gifts/{@gifts[at]}", Money.units(cents)))
+      (
+        books.set_gift(at, cents, part_only),
+        correct_part(@tess, @gifts[at], Money.units(cents), part_only),
+      )
     }
     :set_giver(which, giver) => {
       if @gifts.is_empty() { return }
@@ -1615,10 +1618,7 @@ fn Trial.compare_list_of(self, purpose: Int) {
     == expenses.map(expense => "{Money.units(expense.paid_by.size)}").join(" ")
 }
 
-test "what the givers see agrees with a model that hands out a cent at a time" (
-  steps: [Step; 132],
-) {
-  set_time_limit(5m)
+fn compare_with_model(steps: [Step]) {
   with_server(() => {
     tess = log_in("tess")
     var trial = Trial {
@@ -1631,6 +1631,30 @@ test "what the givers see agrees with a model that hands out a cent at a time" (
     for giver in 0..2 { trial.compare_view_of(giver) }
     for purpose in 0..2 { trial.compare_list_of(purpose) }
   })
+}
+
+test "what the givers see agrees with a model that hands out a cent at a time" (
+  steps: [Step; 132],
+) {
+  set_time_limit(5m)
+  compare_with_model(steps)
+}
+
+// Drawn steps seldom get this far. It leaves one gift in three parts, and another that's whole.
+const two_moves: List<Step> = [
+  :give(0, some(0), 0, 9),
+  :give(1, none, 1, 9),
+  :post(0, 2),
+  :close(0, 0),
+  :move(0, 0, some(1)),
+  :post(1, 2),
+  :close(1, 0),
+  :move(1, 0, none),
+]
+
+test "it agrees with the model once a gift has been moved twice" (steps: [Step; 16]) {
+  set_time_limit(5m)
+  compare_with_model(two_moves + steps[..])
 }
 
 // ## How long a code lasts

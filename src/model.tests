@@ -51,7 +51,11 @@ pub fn Books.set_expense(edit self, expense: Int, cents: Int) -> Bool {
   true
 }
 
-pub fn Books.set_gift(edit self, gift: Int, cents: Int) -> Bool {
+pub fn Books.set_gift(edit self, gift: Int, cents: Int, part_only: Bool) -> Bool {
+  is_linked =
+    @gifts[gift].moved_from is not none or @gifts.any(other => other.moved_from == some(gift))
+  if is_linked and not part_only { return false }
+
   @gifts[gift].cents = cents
   for expense in reverse 0..@expenses.size {
     while @remaining(gift) < 0 {

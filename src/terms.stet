@@ -272,6 +272,12 @@ spec fn State.is_part_of(self, part_id: Str, gift_id: Str) -> Bool {
   part_id == first or @gifts.row(part_id)?.first_part == some(first)
 }
 
+// A move made this gift, or made another from it.
+spec fn State.is_end_of_a_move(self, id: Str) -> Bool {
+  @gifts.row(id)?.moved_from is not none
+    or any other: Text { @gifts.row(other)?.moved_from == some(id) }
+}
+
 // A moved gift has the same giver and first part as the one that it came from, and a first part
 // wasn't itself moved. So gifts that are linked by any number of moves have one giver.
 spec fn State.keeps_parts_together(self) -> Bool {
