@@ -25,6 +25,7 @@
 14. Refiling changes no gift's or expense's amount, nor what the parish has spent in all.
 15. A purpose's `spent` is always the sum of the expenses in its list.
 16. A refused refiling changes nothing.
+17. One part of a moved gift is corrected only when the treasurer says that she means that part alone.
 
 ## Other rules
 
@@ -76,8 +77,12 @@
   isn't the caller's to move, though for the latter a treasurer gets 403; 409 `not_closed` if it's
   general or its purpose is open; 400 `unknown_purpose` or 409 `purpose_closed` for the chosen
   purpose; and 409 `nothing_left`.
-- Each part's amount is corrected on its own. Money that a correction frees goes back to the part that
-  paid, and can be moved in its turn. No correction undoes a move.
+- Correcting a gift that's linked to another by moves gets 409 `has_parts`, even to the amount that it
+  has, unless the body has `"part_only": true`. That comes after any 400, 403 or 404, and before
+  `not_enough_money`. Its message counts the parts, even those of 0, and gives what they add up to.
+- With `part_only`, just that part's amount is corrected. Other gifts may have the field or not.
+- Money that a correction frees goes back to the part that paid, and can be moved in its turn. No
+  correction undoes a move.
 - Changing or removing the giver of any part does the same to all of them.
 - Whoever may correct an expense may reword its news, even once it's canceled. Every feed and list
   then shows only the new wording, in earlier updates too. New wording alone sends no update.

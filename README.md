@@ -59,7 +59,7 @@ curl -s $api/my/feed --oauth2-bearer $(log_in ann)
 | | `GET /purposes/:id/expenses` | | Lists them |
 | | `PATCH /expenses/:id` | `news`, `amount` or both | Corrects one. An amount of 0 cancels it |
 | Treasurer | `POST /gifts` | `amount`, `received_on`, and optionally `giver`, `purpose` | Records a gift |
-| | `PATCH /gifts/:id` | `amount` | Corrects one. 0 cancels it |
+| | `PATCH /gifts/:id` | `amount`, and optionally `part_only` | Corrects one. 0 cancels it |
 | | `PUT /gifts/:id/giver/:person` | | Changes the giver of all its parts, and keeps what they paid for |
 | | `DELETE /gifts/:id/giver` | | Leaves them with no giver |
 | | `GET /gifts` | | All gifts, or with `?giver=ID` one person's |
@@ -83,7 +83,9 @@ page's `next`. A page of large items may be short. Send an `idempotency-key` hea
 expense or a move, and a retry within a day won't count it twice. A later one will.
 
 A recorded gift's `received_on` is from 1900-01-01 to today. An earlier one gets 400 `early_date`. A
-moved part keeps its gift's date, and names that gift as `moved_from`.
+moved part keeps its gift's date, and names that gift as `moved_from`. Correcting either of them gets 409
+`has_parts`, unless `"part_only": true` says that you mean that part alone. So to cancel a bounced check
+that was moved, cancel each of its parts.
 
 An expense that a reserved gift pays any of can't be refiled, since that would spend the gift on
 another purpose. It gets 409 `reserved_money`. Cancel it, refile it, and then raise it again.
@@ -121,8 +123,8 @@ out of time or memory, which saves nothing.
 
 **Proved of the function behind a route:**
 - A gift or an expense is saved just as it was given, and a correction leaves exactly the new amount,
-  news or giver. None of those changes another gift's amount. So correcting or canceling a gift leaves
-  whatever was moved from it, which has to be corrected too.
+  news or giver. None of those changes another gift's amount.
+- Without `part_only`, correcting a gift that a move made or took from is refused, and changes nothing.
 - Changing the giver of a gift and its parts changes nothing else in the books. Changing only the news
   touches no gift, share or amount, and no other expense.
 - A treasurer can close or reopen any purpose, which touches no gift, share, expense or other purpose.
@@ -135,8 +137,9 @@ out of time or memory, which saves nothing.
 - Posting or correcting an expense leaves other expenses' shares alone. Raising one lowers no share,
   and lowering one raises none. General money goes back before reserved, and newer before older.
 - Correcting a gift changes no expense's amount, and lowers no other gift's share. Other gifts take
-  over only what it no longer covers, starting with the expense that has the highest id. The treasurer
-  is refused only if the suitable gifts have too little left to do that.
+  over only what it no longer covers, starting with the expense that has the highest id. If it has no
+  other parts, or with `part_only`, the treasurer is refused only if the suitable gifts have too little
+  left to do that.
 
 **Proved about privacy,** also of those functions. These proofs hide other people's gifts and updates.
 They treat the totals, purposes, leaders, expenses and all news as *public*, so they don't say who may

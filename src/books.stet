@@ -243,13 +243,19 @@ pub fn State.correct_gift(edit self, tx: Tx, id: Str, correction: GiftCorrection
   claim @only_relieves(id, old self) and @relieves_latest_first(id, old self)
   claim if succeeds { @spends_in_order_since(old self) }
 
-  // The treasurer is refused only if it's still overspent once no other gift can take any more.
-  claim if fails and tx.role >= treasurer_role and (old self).gifts.row(id) is not none {
+  // If it's whole or she says so, she's refused only if it's still overspent once no other gift can
+  // take any more.
+  spec is_clear = correction.part_only or (old self).is_whole(id)
+  claim if fails
+      and is_clear
+      and tx.role >= treasurer_role
+      and (old self).gifts.row(id) is not none {
     @spent(id) > amount and every expense: Text { @has_nothing_to_move(expense, id) }
   }
 
   require_treasurer(tx)
   if not @gifts.has(id) { fail error.not_found() }
+  if not correction.part_only { @require_whole(id) }
   if @gift(id).spent > correction.amount { @relieve(id, correction.amount) }
 
   var gift = @gift(id)
@@ -257,6 +263,17 @@ pub fn State.correct_gift(edit self, tx: Tx, id: Str, correction: GiftCorrection
   gift.amount = correction.amount
   @gifts.put(id, gift)
   gift
+}
+
+fn State.require_whole(self, id: Str) {
+  parts = @parts_of(id)
+  if parts.all(part => part == id) { return }
+
+  (count, total) = (parts.size, parts.sum(part => @gift(part).amount))
+  fail error.conflict(
+    "Its {count} parts add up to {total}. To correct this part alone, add \"part_only\": true.",
+    code: "has_parts",
+  )
 }
 
 // Moves a gift's shares to other gifts, latest expense first, until no more than `limit` of it is

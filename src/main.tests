@@ -948,7 +948,7 @@ test "money that a correction frees goes back to the part that paid, and can be 
     expect feed_of(ann).text_at("items.0.gifts.0.gift") == general
     expect refusal_in(correct(tess, "/expenses/{slates}", 110.01)) == "409 not_enough_money"
 
-    expect correct(tess, "/gifts/{general}", 12).status() == 200
+    expect correct_part(tess, general, 12).status() == 200
     expect column(ann.client.get("/my/gifts"), "amount") == "12.00 40.00 45.00"
   })
 }
@@ -990,7 +990,7 @@ test "a leader who's dismissed after a move isn't sent its answer again, and it 
     keyed = lee.client.with_header("idempotency-key", "key-0")
     expect close(tess, roof).status() == 200 and move(keyed, gift, none).status() == 201
 
-    expect correct(tess, "/gifts/{gift}", 5).status() == 200
+    expect correct_part(tess, gift, 5).status() == 200
     expect tess.delete("/purposes/{roof}/leaders/{lee.id}").status() == 204
     expect refusal_in(move(keyed, gift, none)) == "409 already_done"
     expect column(lee.client.get("/my/gifts"), "amount") == "10.00 5.00"
@@ -1128,6 +1128,33 @@ test "one part is corrected only with part_only, which other gifts may have or n
     whole = record_gift(tess, bo, 20)
     expect correct(tess, "/gifts/{whole}", 25).json_at("amount") == "25.00"
     expect correct_part(tess, whole, 30).json_at("amount") == "30.00"
+  })
+}
+
+test "the refusal counts every part, and they may add up to more than any one gift" {
+  with_server(() => {
+    appeal = set_up_appeal()
+    Appeal { tess, from_ann, .. } = appeal
+    (for_organ, general) = appeal.move_twice()
+    expect correct_part(tess, general, 1_000_000_000).status() == 200
+    for part in [from_ann, for_organ, general] {
+      message = correct(tess, "/gifts/{part}", 1).text_at("message")
+      expect message.contains("3 parts") and message.contains("1000000085.00")
+    }
+  })
+}
+
+test "a gift that's canceled just as it's moved leaves no part behind, or is refused" {
+  with_server(() => {
+    FirstGift { tess, ann, roof, from_ann, .. } = set_up_first_gift()
+    expect close(tess, roof).status() == 200
+    replies = simulate(only: [], () => tasks.map_index(2, i => {
+      if i == 0 { move(ann.client, from_ann, none) } else { correct(tess, "/gifts/{from_ann}", 0) }
+    }))
+
+    amounts = column(ann.client.get("/my/gifts"), "amount")
+    outcome = "{replies[0].status()} {replies[1].status()}: {amounts}"
+    expect outcome is "201 409: 100.00 0.00" | "409 200: 0.00"
   })
 }
 

@@ -272,6 +272,10 @@ spec fn State.is_part_of(self, part_id: Str, gift_id: Str) -> Bool {
   part_id == first or @gifts.row(part_id)?.first_part == some(first)
 }
 
+spec fn State.is_whole(self, id: Str) -> Bool {
+  every other: Text { other == id or not @is_part_of(other, id) }
+}
+
 // A move made this gift, or made another from it.
 spec fn State.is_end_of_a_move(self, id: Str) -> Bool {
   @gifts.row(id)?.moved_from is not none
