@@ -834,6 +834,26 @@ test "a closed purpose takes no gift or expense, and only the treasurer may rais
   })
 }
 
+test "a leader can't lower a closed purpose's expense, but can reword it" {
+  with_server(() => {
+    FirstGift { tess, ann, lee, roof, .. } = set_up_first_gift()
+    slates = spend(lee.client, roof, 100, "Slates").text_at("id")
+    expect close(tess, roof).status() == 200
+
+    expect refusal_in(correct(lee.client, "/expenses/{slates}", 0)) == "409 purpose_closed"
+    expect refusal_in(reword(lee.client, slates, "Tiles", 99.99)) == "409 purpose_closed"
+    listed = lee.client.get("/purposes/{roof}/expenses")
+    expect column(listed, "amount") == "100.00" and column(listed, "news") == `"Slates"`
+    expect told_to(ann).size == 2
+
+    expect reword(lee.client, slates, "Slates laid", 100).status() == 200
+    expect correct(tess, "/expenses/{slates}", 90).status() == 200
+    expect reopen(tess, roof).status() == 200
+    expect correct(lee.client, "/expenses/{slates}", 80).status() == 200
+    expect told_to(ann)[3..] == ["corrected 90.00>80.00 (90.00>80.00, 20.00 left)"]
+  })
+}
+
 test "a closing tells those who paid or have money left, and closing again only rewords it" {
   with_server(() => {
     Appeal { tess, ann, bo, cy, lee, roof, from_ann, .. } = set_up_appeal()
