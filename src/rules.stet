@@ -35,7 +35,7 @@ pub State is saved_state.Stored {
 
     closings_hold = after.respects_closings(before, is_treasurer)
     kept_closings_hold = tx.keeps_rule(
-      "a closed purpose takes nothing new, and only the treasurer raises its expenses",
+      "a closed purpose takes nothing new, and only the treasurer changes its expenses' amounts",
       closings_hold,
     )
     proved require kept_closings_hold
@@ -185,7 +185,7 @@ fn State.respects_closings(self, before: State, is_treasurer: Bool) -> Bool {
     not before.is_closed(expense.purpose)
       or (was is some(first)
         and first.purpose == expense.purpose
-        and (is_treasurer or expense.amount <= first.amount))
+        and (is_treasurer or expense.amount == first.amount))
   })
 }
 

@@ -93,8 +93,8 @@ test "only the treasurer words closing news, and it's never removed" {
   expect rule_broken_from(closed, "tess", state => state.closing_news.remove("roof")) == rule
 }
 
-test "a closed purpose takes nothing new, and only the treasurer raises its expenses" {
-  rule = "a closed purpose takes nothing new, and only the treasurer raises its expenses"
+test "a closed purpose takes nothing new, and only the treasurer changes its expenses' amounts" {
+  rule = "a closed purpose takes nothing new, and only the treasurer changes its expenses' amounts"
   closed = closed_sample()
   (gift, expense) = (closed.gift("for roof"), closed.expense("roof work"))
   expect rule_broken_from(closed, "tess", state => state.gifts.put("new", gift)) == rule
@@ -104,6 +104,13 @@ test "a closed purpose takes nothing new, and only the treasurer raises its expe
   expect rule_broken_from(closed, "tess", state => state.add_share("roof work", "general", 5)) == ""
   expect rule_broken_from(closed, "lee", state => state.add_share("roof work", "general", 5))
     == rule
+
+  var paid = closed_sample()
+  paid.gifts.insert("plate", Gift { ..gift_from("", none), giver: none })
+  paid.add_share("roof work", "plate", 5)
+  lowered: Amount = each(0, 4.99)
+  expect rule_broken_from(paid, "tess", state => state.cut_down("roof work", lowered)) == ""
+  expect rule_broken_from(paid, "lee", state => state.cut_down("roof work", lowered)) == rule
 }
 
 test "only the treasurer appoints or dismisses a leader" {
