@@ -26,6 +26,7 @@
 15. A purpose's `spent` is always the sum of the expenses in its list.
 16. A refused refiling changes nothing.
 17. One part of a moved gift is corrected only when the treasurer says that she means that part alone.
+18. While a purpose is closed, only a treasurer changes the amount of one of its expenses.
 
 ## Other rules
 
@@ -59,9 +60,10 @@
   each share falls to 0 and 0 remains. For the new one, it rises from 0, with what really remains.
   Naming the giver that it already has, or changing an unspent gift's, sends nothing.
 - Earlier updates stay with whoever got them, and the former giver hears no more of the gift.
-- A closed purpose takes no new gift or expense, and only a treasurer may raise one of its expenses.
-  That 409 `purpose_closed` comes after any 400 or 403, and before `not_enough_money`. Every other
-  correction works, even raising a gift that's reserved for it.
+- A closed purpose takes no new gift or expense, and only a treasurer may raise or lower one of its
+  expenses. That 409 `purpose_closed` comes after any 400 or 403, and before `not_enough_money`. A
+  leader may still reword one, with or without the amount that it has. Every other correction works,
+  even raising a gift that's reserved for it.
 - Closing an open purpose sends one `closed` update to each person whose gifts now pay toward its
   expenses, or who has money left that's reserved for it. Its `expense` and `expense_amount` are null,
   and both of its shares are what all of their gifts pay toward all of those expenses.

@@ -113,8 +113,8 @@ out of time or memory, which saves nothing.
 - A move makes a new gift of just what was left, with the same giver and date. It changes no other
   gift, and no share.
 - Gifts that are linked by moves, however distantly, have the same giver.
-- A closed purpose takes no new gift, nor a new or refiled expense, and only a treasurer raises one of
-  its expenses.
+- A closed purpose takes no new gift, nor a new or refiled expense, and only a treasurer changes the
+  amount of one of its expenses.
 - Changing a gift's giver or refiling an expense changes no share, and no gift's or expense's amount.
 - Apart from a move, only a treasurer records a gift, or changes its amount or giver.
 - Only a treasurer adds, closes or reopens a purpose, words its closing news, appoints a leader or

@@ -416,15 +416,15 @@ pub fn State.correct_expense(edit self, tx: Tx, id: Str, correction: ExpenseCorr
   // General money goes back before reserved money, and newer gifts before older ones.
   claim @gives_back_in_order(id, old self)
 
-  // It's accepted whenever the money for the difference is there, unless a leader is raising it
-  // while its purpose is closed.
+  // It's accepted whenever the money for the difference is there, unless a leader is changing its
+  // amount while its purpose is closed.
   spec refusal = (old self).refusal_to_correct(tx, id, amount)
   claim if fails problem { identical(refusal, some(problem)) } else { refusal is none }
 
   expense = error.found(@expenses.get(id))
   @require_leader(tx.user_id, tx.role, expense.purpose)
   if correction.amount is some(new) {
-    if new > expense.amount and tx.role < treasurer_role and @is_closed(expense.purpose) {
+    if new != expense.amount and tx.role < treasurer_role and @is_closed(expense.purpose) {
       fail purpose_closed()
     }
 

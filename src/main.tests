@@ -809,7 +809,7 @@ test "only the treasurer closes or reopens a purpose, and may repeat either" {
   })
 }
 
-test "a closed purpose takes no gift or expense, and only the treasurer may raise one" {
+test "a closed purpose takes no gift or expense, and only the treasurer may raise or lower one" {
   with_server(() => {
     Appeal { tess, ann, lee, roof, from_bo, slates, .. } = set_up_appeal()
     expect close(tess, roof).status() == 200
@@ -817,14 +817,14 @@ test "a closed purpose takes no gift or expense, and only the treasurer may rais
     gift = json.object().put("purpose", roof).put("amount", 1).put("received_on", "2027-01-05")
     expect refusal_in(tess.post("/gifts", gift.finish())) == "409 purpose_closed"
     expect refusal_in(spend(ann.client, roof, 1)) == "403 not_a_leader"
-    for amount in [Money(70), 1_000] {
+    for amount in [Money(55), 70, 1_000] {
       expect refusal_in(spend(tess, roof, amount)) == "409 purpose_closed"
       expect refusal_in(correct(lee.client, "/expenses/{slates}", amount)) == "409 purpose_closed"
     }
 
     expect reword(lee.client, slates, "Tiles").status() == 200
     expect reword(lee.client, slates, "Old tiles", 60).status() == 200
-    expect correct(lee.client, "/expenses/{slates}", 55).status() == 200
+    expect correct(tess, "/expenses/{slates}", 55).status() == 200
     expect correct(tess, "/expenses/{slates}", 110).status() == 200
     expect shares_of(tess, slates) == "100.00 10.00"
     expect correct(tess, "/gifts/{from_bo}", 51).status() == 200
@@ -948,7 +948,7 @@ fn Appeal.move_twice(self) -> (Text, Text) {
   expect close(@tess, @roof).status() == 200
   for_organ = move(@ann.client, @from_ann, @organ).text_at("id")
   expect spend(@tess, @organ, 50).status() == 201
-  expect correct(@lee.client, "/expenses/{@slates}", 45).status() == 200
+  expect correct(@tess, "/expenses/{@slates}", 45).status() == 200
   (for_organ, move(@ann.client, @from_ann, none).text_at("id"))
 }
 
@@ -1881,6 +1881,19 @@ test "when a purpose is closed twice just as it's spent on, a giver is told once
   })
 }
 
+test "a bill that its leader cancels just as its purpose is closed is as the closing told" {
+  with_server(() => {
+    Appeal { tess, ann, lee, roof, slates, .. } = set_up_appeal()
+    replies = simulate(only: [], () => tasks.map_index(2, i => {
+      if i == 0 { correct(lee.client, "/expenses/{slates}", 0) } else { close(tess, roof) }
+    }))
+
+    latest = feed_of(ann)
+    expect latest.text_at("items.0.reason") == "closed"
+    expect "{replies[0].status()}: {latest.json_at("items.0.share")}" is "200: 0.00" | "409: 60.00"
+  })
+}
+
 test "whatever fails, an expense that's refiled as it's raised spends no reserved money elsewhere" {
   with_server(() => {
     Misfiled { tess, ann, lee, roof, heating, boiler, .. } = set_up_misfiled()
@@ -2368,7 +2381,8 @@ test "a giver can't tell from a closing or a move who gave the rest, or in what 
     expense = "/expenses/{spend(lee.client, roof, 35).text_at("id")}"
     expect close(tess, roof).status() == 200
     expect correct(lee.client, expense, 36).status() == 409
-    expect correct(lee.client, expense, 30).status() == 200
+    expect correct(lee.client, expense, 30).status() == 409
+    expect correct(tess, expense, 30).status() == 200
 
     // Ids show when they were made, so both worlds have to send as many requests from here on.
     rest = tess.get("/gifts?limit=1")

@@ -322,7 +322,7 @@ spec fn State.refusal_to_correct(self, tx: Tx, id: Str, amount: Amount) -> error
     tx,
     expense.purpose,
     extra,
-    must_be_open: extra > 0 and tx.role < treasurer_role,
+    must_be_open: extra != 0 and tx.role < treasurer_role,
   )
 }
 
