@@ -1370,6 +1370,48 @@ test "an expense isn't refiled while reserved money pays a cent of it, even once
   })
 }
 
+// Ann's gift for the roof pays 100 of a boiler, and this person's general money the other 20. It's
+// canceled, refiled under the heating and raised again.
+fn FirstGift.refile_boiler(self, giver: Parishioner) {
+  _ = record_gift(@tess, giver, 150, on: "2027-01-03")
+  boiler = spend(@lee.client, @roof, 120, "Boiler").text_at("id")
+  expect correct(@tess, "/expenses/{boiler}", 0).status() == 200
+  expect refile(@tess, boiler, @heating).status() == 200
+  expect correct(@tess, "/expenses/{boiler}", 120).status() == 200
+}
+
+// Each update's purpose and shares, oldest first.
+fn purposes_told_to(giver: Parishioner) -> List<Text> {
+  whole_feed_of(giver).map(update => "{update.purpose_name} {update.previous_share}>{update.share}")
+}
+
+test "a reserved gift's updates keep its purpose once their expense is refiled" {
+  with_server(() => {
+    parish = set_up_first_gift()
+    parish.refile_boiler(parish.bo)
+    for restarts in [false, true] {
+      if restarts { Upset.restart.happen() }
+      expect purposes_told_to(parish.ann) == ["Roof 0.00>100.00", "Roof 100.00>0.00"]
+      expect purposes_told_to(parish.bo)
+        == ["Heating 0.00>20.00", "Heating 20.00>0.00", "Heating 0.00>120.00"]
+    }
+  })
+}
+
+test "so do updates that list general money beside it, even once the gift has changed hands" {
+  with_server(() => {
+    parish = set_up_first_gift()
+    FirstGift { tess, ann, bo, from_ann, .. } = parish
+    parish.refile_boiler(ann)
+    expect whole_feed_of(ann).map(update => update.gifts.size) == [2, 2, 1]
+    for giver in [ann, bo] {
+      expect set_giver(tess, from_ann, giver.id).status() == 200
+      expect purposes_told_to(ann)
+        == ["Roof 0.00>120.00", "Roof 120.00>0.00", "Heating 0.00>120.00"]
+    }
+  })
+}
+
 // ## Totals
 
 test "a parishioner who gave nothing sees the totals, and they follow corrections" {
@@ -2117,7 +2159,52 @@ fn earlier_gift(giver: Str, purpose: Str, amount: Amount, year: time.Year, on: F
   EarlierGift { giver, purpose, received_on: time.Date { year, month: 1, day: on }, amount }
 }
 
-fn save_earlier_appeal() {
+// The boiler has been canceled, refiled and raised, as in `refile_boiler`.
+fn EarlierState.add_refiled_boiler(edit self, ann: Str, bo: Str, at: Moment) {
+  for name in ["Roof", "Heating"] {
+    @purposes.insert(name.lower_ascii(), EarlierPurpose { name })
+  }
+
+  @gifts.insert("001", earlier_gift(ann, "roof", 100, year: 2027, on: 2))
+  @gifts.insert("002", EarlierGift {
+    ..earlier_gift(bo, "", 150, year: 2027, on: 3),
+    purpose: none,
+    spent: 120,
+  })
+
+  @expenses.insert("boiler", state.Expense {
+    purpose: "heating",
+    news: "Boiler",
+    amount: 120,
+    posted_by: bo,
+    posted_at: at,
+  })
+
+  @shares.insert(("boiler", "002"), state.Share { expense: "boiler", gift: "002", amount: 120 })
+
+  told: List<(Text, Text, Amount, Amount)> = [
+    (ann, "001", 0, 100),
+    (bo, "002", 0, 20),
+    (ann, "001", 100, 0),
+    (bo, "002", 20, 0),
+    (bo, "002", 0, 120),
+  ]
+  for i, (giver, gift, previous_share, share) in told {
+    remaining = (@gifts.get(gift)?.amount else 0) - share
+    @updates.insert((giver, "{i}-boiler"), EarlierUpdate {
+      at,
+      reason: if i < 2 { :posted } else { :corrected },
+      expense: "boiler",
+      expense_amount: if share == 0 { 0 } else { 120 },
+      previous_share,
+      share,
+      gifts: [state.GiftLine { gift, previous_share, share, remaining }],
+    })
+  }
+}
+
+// `add_rows` is given the ids of Ann, Bo and Cy.
+fn save_earlier_parish(add_rows: pure fn(edit EarlierState, [Text])) {
   earlier = saved_state.Database<EarlierState>.new()
   with saved_state.Store = earlier.open() {
     ids = ["ann", "bo", "cy"].map(name => {
@@ -2127,14 +2214,17 @@ fn save_earlier_appeal() {
       })
     })
 
-    earlier.change(rules.no_caller(), (saved, _) => {
-      saved.add_appeal(ids[0], ids[1], ids[2], Moment.epoch())
-    })
+    earlier.change(rules.no_caller(), (saved, _) => add_rows(edit saved, ids))
   }
 }
 
 fn main_on_earlier_appeal() -> u8 {
-  save_earlier_appeal() catch _ { panic("the earlier data couldn't be saved") }
+  save_earlier_parish(
+    (saved, ids) => saved.add_appeal(ids[0], ids[1], ids[2], Moment.epoch())
+  ) catch _ {
+    panic("the earlier data couldn't be saved")
+  }
+
   main()
 }
 
@@ -2154,6 +2244,23 @@ test "an appeal that an earlier release saved reads as it did, and can be closed
     expect shares_of(tess, spend(tess, "organ", 15).text_at("id")) == "10.00 5.00"
     expect column(log_in("cy").get("/my/gifts"), "spent") == "10.00 0.00"
     expect move(ann, "001", none).text_at("received_on") == "0027-01-02"
+  })
+}
+
+fn main_on_earlier_boiler() -> u8 {
+  save_earlier_parish(
+    (saved, ids) => saved.add_refiled_boiler(ids[0], ids[1], Moment.epoch())
+  ) catch _ {
+    panic("the earlier data couldn't be saved")
+  }
+
+  main()
+}
+
+test "updates that an earlier release saved name their reserved gift's purpose too" {
+  scenarios.run(main_on_earlier_boiler, settings: first_treasurer, () => {
+    expect column(log_in("ann").get("/my/feed"), "purpose_name") == `"Roof" "Roof"`
+    expect column(log_in("bo").get("/my/feed"), "purpose_name") == `"Heating" "Heating" "Heating"`
   })
 }
 
