@@ -48,5 +48,7 @@ fn list(caller: SignedIn<Text>, request: Request, wanted: Wanted) -> Page<Update
 // refusal, which is why this can't fail.
 pub fn page(state: State, caller: SignedIn<Text>, wanted: Wanted) -> Page<UpdateReply>
     fails nothing {
+  claim every reply in result.items { state.is_heading_for(reply.purpose_name, reply.gifts) }
+
   state.own_feed(caller, wanted).map((((_, id), update)) => reply_for(state, id, update))
 }

@@ -1652,6 +1652,13 @@ fn Trial.fund_totals(self, purpose: Int?) -> Text {
   json.object().put("given", Money.units(given)).put("remaining", Money.units(remaining)).finish()
 }
 
+// The purpose of each reserved gift that the update lists.
+fn Trial.purposes_reserved_in(self, update: SeenUpdate) -> List<Int> {
+  update.gifts.filter_map(line => {
+    @books.gifts[@gifts.find(line.gift) else panic("the model has every gift")].purpose
+  })
+}
+
 // The feeds record every change to every share, so it's enough to compare at the end.
 fn Trial.compare_view_of(self, giver: Int) {
   client = @givers[giver].client
@@ -1672,7 +1679,11 @@ fn Trial.compare_view_of(self, giver: Int) {
   for at, expense in @books.expenses {
     updates = feed.filter(update => update.expense == some(@expenses[at]))
     expect updates.all(update => update.news == expense.news)
-    expect updates.all(update => update.purpose_name == purpose_names[expense.purpose])
+    for update in updates {
+      reserved = @purposes_reserved_in(update)
+      expect reserved.all(purpose => update.purpose_name == purpose_names[purpose])
+      if reserved.is_empty() { expect update.purpose_name == purpose_names[expense.purpose] }
+    }
 
     // Whichever updates were due, the latest gives what their gifts now pay.
     expect (updates.last()?.share else 0).units == own.sum(gift => @books.share(at, gift))
@@ -1744,6 +1755,23 @@ const two_moves: List<Step> = [
 test "it agrees with the model once a gift has been moved twice" (steps: [Step; 16]) {
   set_time_limit(5m)
   compare_with_model(two_moves + steps[..])
+}
+
+// An older general gift and a reserved one have both paid for this expense, and then stopped.
+const refiled_bill: List<Step> = [
+  :give(0, none, 0, 9),
+  :give(0, some(0), 1, 2),
+  :give(1, some(1), 1, 2),
+  :post(0, 5),
+  :correct_expense(0, 0),
+  :refile(0, 1),
+]
+
+test "it agrees with the model once a bill has left its reserved money's purpose" (
+  steps: [Step; 16],
+) {
+  set_time_limit(5m)
+  compare_with_model(refiled_bill + steps[..])
 }
 
 // ## How long a code lasts

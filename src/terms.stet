@@ -420,6 +420,15 @@ proof fn used_up_gifts_fit(rows: [(Text, Gift)], purpose: Str, portions: [Portio
   )
 }
 
+// ## Feeds
+
+// If any of these gifts is reserved, this is the name of such a gift's purpose.
+pub spec fn State.is_heading_for(self, name: Str, lines: [GiftLine]) -> Bool {
+  (every line in lines { @gifts.row(line.gift)?.purpose is none }) or any line in lines {
+    @gifts.row(line.gift)?.purpose is some(id) and @purposes.row(id)?.name == some(name)
+  }
+}
+
 // ## What a parishioner may know
 
 // The purposes, their closing news, leaders and expenses, and what each fund was given and has
