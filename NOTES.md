@@ -27,6 +27,7 @@
 16. A refused refiling changes nothing.
 17. One part of a moved gift is corrected only when the treasurer says that she means that part alone.
 18. While a purpose is closed, only a treasurer changes the amount of one of its expenses.
+19. My feed never lists my reserved gift under another purpose.
 
 ## Other rules
 
@@ -93,8 +94,10 @@
 - A treasurer may refile an expense under another purpose, even once it's canceled or its purpose is
   closed. It keeps its id, amount, news, `posted_by`, `posted_at` and shares, and nobody is told.
 - From then on it counts as the new purpose's: in `spent`, in the list, where it stands by when it was
-  posted, for who may correct it, and for corrections and closings. All of its updates show the new
-  `purpose_name`, earlier ones too. `closed` updates that were already sent stay as they are.
+  posted, for who may correct it, and for corrections and closings. `closed` updates that were already
+  sent stay as they are.
+- An update that lists a reserved gift always has that gift's `purpose_name`, even if it lists general
+  money too. An expense's other updates show its present purpose, earlier ones too.
 - A refiling is refused, in this order, with: 403 for anyone but a treasurer; 404 for an unknown
   expense or purpose; 409 `purpose_closed` if the new purpose is closed; and 409 `reserved_money` if
   a reserved gift now pays any of it. Naming the purpose that it has gets 200, and changes nothing.

@@ -131,6 +131,8 @@ out of time or memory, which saves nothing.
 - A move goes to the chosen purpose, and changes nobody's total of what they've given or have left.
 - A refiling gives the expense the chosen purpose, and changes nothing else in the books. A refused one
   changes nothing, and nor does naming the purpose that it has.
+- An update in `/my/feed` that lists any reserved gift names the purpose of such a gift, whatever has
+  become of its expense. That they're all for one purpose is only tested.
 - A move or a refiling is refused just for the reasons that NOTES.md lists, and in that order.
 - A leader or a treasurer can post or correct an expense exactly when the suitable gifts have enough
   left, unless its purpose is closed to that change.
@@ -145,7 +147,8 @@ out of time or memory, which saves nothing.
 They treat the totals, purposes, leaders, expenses and all news as *public*, so they don't say who may
 read those.
 - `/my/feed` and `/my/gifts` depend only on what's public, and on one page of the caller's own updates
-  or gifts. The store is trusted to make that page and its cursor from those alone.
+  or gifts. The feed also depends on the purposes of the gifts that those updates list, which were the
+  caller's at the time. The store is trusted to make that page and its cursor from those rows alone.
 - `/purposes`, `/general` and a purpose's list of expenses, with its refusals, depend only on what's
   public.
 - Whoever posts or corrects an expense gets back that expense, or one of four fixed refusals. All
@@ -180,7 +183,8 @@ A giver's own share shows how much money was ahead of theirs, though not whose.
 - The totals and each update's reason. These, the feeds and what remains of each gift are compared
   with a model that hands out one cent at a time.
 - That a purpose's `spent` is the sum of its list, that a refiled expense stands there by when it was
-  posted, and that its updates show its new purpose. These are compared with the model too.
+  posted, and that its updates show its new purpose unless they list a reserved gift. These are
+  compared with the model too.
 - That a giver, a leader and a stranger are sent the same bytes whoever gave the rest, and however
   it was split. The stories have general money, corrections, lowered gifts, refusals, a closing and
   moves.

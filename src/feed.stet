@@ -25,14 +25,13 @@ pub data UpdateReply {
 UpdateReply is Json { writes_null = true }
 
 fn reply_for(state: State, id: Str, update: Update) -> UpdateReply {
-  (purpose, news) = state.purpose_and_news_of(update)
   UpdateReply {
     id,
     at: update.at,
     reason: update.reason,
     expense: update.expense,
-    purpose_name: state.purpose_name(purpose),
-    news,
+    purpose_name: state.purpose_name(state.purpose_of(update)),
+    news: state.news_of(update),
     expense_amount: update.expense_amount,
     previous_share: update.previous_share,
     share: update.share,

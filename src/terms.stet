@@ -450,6 +450,13 @@ pub spec fn State.has_same_gifts_from(self, person: Str, other: State, wanted: W
   identical(page_of(@gifts_from(person), wanted), page_of(other.gifts_from(person), wanted))
 }
 
+// This includes the purposes of the gifts that they list. Each gift was this person's at the time,
+// and its purpose never changes.
 pub spec fn State.has_same_updates_to(self, person: Str, other: State, wanted: Wanted) -> Bool {
-  identical(page_of(@updates_to(person), wanted), page_of(other.updates_to(person), wanted))
+  page = page_of(@updates_to(person), wanted)
+  identical(page, page_of(other.updates_to(person), wanted)) and every item in page.items {
+    every line in item.1.gifts {
+      @gifts.row(line.gift)?.purpose == other.gifts.row(line.gift)?.purpose
+    }
+  }
 }
