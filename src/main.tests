@@ -904,6 +904,23 @@ test "reopening tells nobody, and the next closing leaves the first one's amount
   })
 }
 
+test "each closing keeps its own news, and closing again rewords only the latest" {
+  with_server(() => {
+    FirstGift { tess, ann, lee, roof, .. } = set_up_first_gift()
+    expect close(tess, roof, "North side done").status() == 200
+    expect reopen(tess, roof).status() == 200 and spend(lee.client, roof, 30).status() == 201
+    expect close(tess, roof, "South side abandoned").status() == 200
+    expect close(tess, roof, "South side put off").status() == 200
+
+    for restarts in [false, true] {
+      if restarts { Upset.restart.happen() }
+      closings = whole_feed_of(ann).filter(update => update.reason == "closed")
+      expect closings.map(update => "{update.share} {update.news}")
+        == ["0.00 North side done", "30.00 South side put off"]
+    }
+  })
+}
+
 test "a closing's share may be more than any one gift or expense" {
   with_server(() => {
     Parish { tess, ann, roof, .. } = set_up_parish()
@@ -2289,6 +2306,98 @@ test "updates that an earlier release saved name their reserved gift's purpose t
   scenarios.run(main_on_earlier_boiler, settings: first_treasurer, () => {
     expect column(log_in("ann").get("/my/feed"), "purpose_name") == `"Roof" "Roof"`
     expect column(log_in("bo").get("/my/feed"), "purpose_name") == `"Heating" "Heating" "Heating"`
+  })
+}
+
+// This stands in for a later release, which kept one closing news for each purpose.
+type OneNewsState {
+  purposes: store.Table<Text, OneNewsPurpose> = store.Table(),
+  closing_news: store.Table<Text, Text> = store.Table(),
+  gifts: store.Table<Text, EarlierGift> = store.Table(),
+  updates: store.Table<(Text, Text), OneNewsUpdate> = store.Table(),
+}
+
+data OneNewsPurpose { name: Text, is_closed: Bool }
+
+data OneNewsUpdate {
+  at: Moment,
+  reason: state.Reason,
+  expense: Text? = none,
+  expense_amount: Amount? = none,
+  closed_purpose: Text?,
+  previous_share: Money = 0,
+  share: Money = 0,
+  gifts: List<state.GiftLine>,
+}
+
+OneNewsState is store.Tables
+
+OneNewsState is saved_state.Stored {
+  keeps_members = true
+
+  fn rules(_before: OneNewsState, _after: OneNewsState, edit _tx: saved_state.Tx) {}
+}
+
+// The roof has been closed twice, and so has the organ, which was then reopened.
+fn OneNewsState.add_closings(edit self, ann: Str) {
+  for name in purpose_names {
+    id = name.lower_ascii()
+    @purposes.insert(id, OneNewsPurpose { name, is_closed: id == "roof" })
+    @closing_news.insert(id, "Second")
+    @gifts.insert("for {id}", earlier_gift(ann, id, 100, year: 2027, on: 2))
+    for change in ["001", "002"] {
+      @updates.insert((ann, "{change}-{id}"), OneNewsUpdate {
+        at: Moment.epoch(),
+        reason: :closed,
+        closed_purpose: id,
+        gifts: [state.GiftLine { gift: "for {id}", previous_share: 0, share: 0, remaining: 100 }],
+      })
+    }
+  }
+}
+
+fn save_earlier_closings() {
+  earlier = saved_state.Database<OneNewsState>.new()
+  with saved_state.Store = earlier.open() {
+    password = members.hash_password("ann password", earlier)
+    earlier.change(rules.no_caller(), (saved, tx) => {
+      saved.add_closings(members.add_account(edit tx, "ann", password, earlier).to_member().id)
+    })
+  }
+}
+
+// They're saved only once, so that a scene can restart.
+fn main_on_earlier_closings() -> u8 {
+  if Env.get("IS_RESTART") is none {
+    save_earlier_closings() catch _ { panic("the earlier data couldn't be saved") }
+  }
+
+  main()
+}
+
+fn news_about(purpose_name: Str, giver: TestClient) -> List<Text> {
+  updates = json.decode<SeenFeed>(giver.get("/my/feed").body).items.reversed()
+  updates.filter(update => update.purpose_name == purpose_name).map(update => copy update.news)
+}
+
+test "a purpose's closings that an earlier release saved count as one" {
+  scenarios.run(main_on_earlier_closings, settings: first_treasurer, () => {
+    (tess, ann) = (log_in("tess"), log_in("ann"))
+    expect news_about("Roof", ann) == ["Second", "Second"]
+    expect close(tess, "roof", "Reworded").status() == 200
+    expect news_about("Roof", ann) == ["Reworded", "Reworded"]
+
+    expect reopen(tess, "roof").status() == 200
+    for purpose in ["roof", "organ"] { expect close(tess, purpose, "Third").status() == 200 }
+    for restarts in [false, true] {
+      if restarts {
+        power_loss()
+        start(["IS_RESTART=yes"])
+      }
+
+      expect news_about("Roof", ann) == ["Reworded", "Reworded", "Third"]
+      expect news_about("Organ", ann) == ["Second", "Second", "Third"]
+    }
   })
 }
 
