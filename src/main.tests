@@ -1482,7 +1482,8 @@ data Trial {
   gifts: List<Text> = [],
   expenses: List<Text> = [],
   feeds: List<List<Text>> = [[], []],
-  closing_news: List<Text> = ["", ""],
+  closing_news: List<List<Text>> = [[], []],         // each purpose's, oldest first
+  closings_told: List<List<(Int, Int)>> = [[], []],  // each giver's, as places in `closing_news`
 }
 
 // Takes the step on the server and in the model, which have to agree on whether it's refused.
@@ -1542,10 +1543,15 @@ fn Trial.take_step(edit self, step: Step) {
       (true, set_giver(@tess, @gifts[at], giver.map(person => copy @givers[person].id)))
     }
     :close(purpose, wording) => {
-      if not books.is_closed(purpose) { @add_expected_closing(purpose) }
+      if books.is_closed(purpose) {
+        _ = @closing_news[purpose].pop()
+      } else {
+        @add_expected_closing(purpose)
+      }
+
       books.closed.add(purpose)
-      @closing_news[purpose] = "Closing {wording}"
-      (true, close(@tess, @purposes[purpose], @closing_news[purpose]))
+      @closing_news[purpose].push("Closing {wording}")
+      (true, close(@tess, @purposes[purpose], "Closing {wording}"))
     }
     :reopen(purpose) => {
       books.closed.retain(other => other != purpose)
@@ -1621,6 +1627,7 @@ fn Trial.add_expected_closing(edit self, purpose: Int) {
 
     if total == 0 and lines.is_empty() { continue }
     @feeds[giver].push("closed {purpose_names[purpose]} {total}>{total}{lines}")
+    @closings_told[giver].push((purpose, @closing_news[purpose].size))
   }
 }
 
@@ -1713,13 +1720,10 @@ fn Trial.compare_view_of(self, giver: Int) {
     expect purposes.json_at("items.{at}.spent") == "{Money.units(spent)}"
     expect purposes.json_at("items.{at}.reserved") == @fund_totals(at)
     expect purposes.json_at("items.{at}.closed") == "{@books.is_closed(at)}"
-
-    closings = feed.filter(update => {
-      update.reason == "closed" and update.purpose_name == purpose_names[at]
-    })
-
-    expect closings.all(update => update.news == @closing_news[at])
   }
+
+  expect feed.filter(update => update.reason == "closed").map(update => copy update.news)
+    == @closings_told[giver].map(((purpose, at)) => copy @closing_news[purpose][at])
 }
 
 fn Trial.compare_list_of(self, purpose: Int) {

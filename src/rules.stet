@@ -33,6 +33,14 @@ pub State is saved_state.Stored {
     )
     proved require kept_closing_news_stays
 
+    old_news_stays = closing_news.all_changes(before.closing_news, (purpose, was, _) => {
+      was is none or before.is_closed(purpose)
+    })
+
+    kept_old_news_stays =
+      tx.keeps_rule("a closing's news is final once it's reopened", old_news_stays)
+    proved require kept_old_news_stays
+
     closings_hold = after.respects_closings(before, is_treasurer)
     kept_closings_hold = tx.keeps_rule(
       "a closed purpose takes nothing new, and only the treasurer changes its expenses' amounts",

@@ -93,6 +93,17 @@ test "only the treasurer words closing news, and it's never removed" {
   expect rule_broken_from(closed, "tess", state => state.closing_news.remove("roof")) == rule
 }
 
+fn reopened_sample() -> State {
+  var state = closed_sample()
+  _ = state.purposes.update("roof", roof => { roof.is_closed = false })
+  state
+}
+
+test "a closing's news is final once it's reopened" {
+  expect rule_broken_from(reopened_sample(), "tess", state => state.closing_news.put("roof", "Dry"))
+    == "a closing's news is final once it's reopened"
+}
+
 test "a closed purpose takes nothing new, and only the treasurer changes its expenses' amounts" {
   rule = "a closed purpose takes nothing new, and only the treasurer changes its expenses' amounts"
   closed = closed_sample()
