@@ -70,8 +70,9 @@
   and both of its shares are what all of their gifts pay toward all of those expenses.
 - That update lists only their gifts that are reserved for it and have money left, in the order that
   they were recorded. A line's two shares are both what's spent of that gift.
-- All of a purpose's `closed` updates show its latest closing news, even once it's reopened. Closing
-  a closed purpose only rewords them. Reopening sends nothing and undoes no move.
+- Each closing keeps its own news. Closing a closed purpose only rewords its latest closing, so that
+  news is final once it's reopened. Reopening sends nothing and undoes no move.
+- A purpose's closings from before each had its own news count as one, and share the last of their news.
 - Someone who only gets money in a purpose after it's closed, by a corrected gift or giver, is sent
   no `closed` update. They see it in `/my/gifts`, and can move it.
 - A move takes all that remains of a gift, whose amount falls to what's spent. The rest becomes a new

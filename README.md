@@ -66,7 +66,7 @@ curl -s $api/my/feed --oauth2-bearer $(log_in ann)
 | | `PUT /expenses/:id/purpose/:purpose` | | Refiles an expense under another purpose, and keeps its shares |
 | | `GET /expenses/:id/shares` | | Which gifts paid for an expense |
 | | `POST /purposes` | `name` | Adds a purpose |
-| | `PUT /purposes/:id/closing` | `news` | Closes one and tells its givers, or rewords that news |
+| | `PUT /purposes/:id/closing` | `news` | Closes one and tells its givers, or if it's closed, rewords its latest closing |
 | | `DELETE /purposes/:id/closing` | | Reopens it |
 | | `PUT`, `DELETE /purposes/:id/leaders/:person` | | Appoints or dismisses a leader |
 | | `GET /purposes/:id/leaders` | | Lists them |
@@ -115,6 +115,7 @@ out of time or memory, which saves nothing.
 - Gifts that are linked by moves, however distantly, have the same giver.
 - A closed purpose takes no new gift, nor a new or refiled expense, and only a treasurer changes the
   amount of one of its expenses.
+- Only a purpose's latest closing is reworded, and only until it's reopened.
 - Changing a gift's giver or refiling an expense changes no share, and no gift's or expense's amount.
 - Apart from a move, only a treasurer records a gift, or changes its amount or giver.
 - Only a treasurer adds, closes or reopens a purpose, words its closing news, appoints a leader or
@@ -168,7 +169,7 @@ A giver's own share shows how much money was ahead of theirs, though not whose.
   from their last update, so the latest gives what their gifts now pay.
 - Closing an open purpose sends one `closed` update to each giver who pays toward it or has money left
   for it, and nothing else sends one. It lists just their gifts with money left for it, and every
-  amount in it is right.
+  amount in it is right. It points to that closing's news.
 - An update lists only its own giver's gifts. One that they've just lost shows 0 as its share and as
   what remains.
 - An update's amounts never change. Its news and purpose can, since it shows the latest.
@@ -192,8 +193,8 @@ A giver's own share shows how much money was ahead of theirs, though not whose.
 - That every feed and list has an expense's or a closing's latest wording, and that a refused
   correction saves neither its news nor its amount.
 - Which new gifts, changes of giver and purposes' names are accepted.
-- That older data still works: dates and names that were saved before their limits, and purposes from
-  before they could be closed.
+- That older data still works: dates and names that were saved before their limits, purposes from before
+  they could be closed, closings that shared their news, and updates for a bill that was refiled.
 - That the feed doesn't say who posted the news.
 - That a code works until it's used or replaced, or the treasurer who made it is shut out.
 - Appointing treasurers, races, retries and crashes.

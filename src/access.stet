@@ -157,7 +157,7 @@ fn State.reserved_for(self, line: GiftLine) -> Text? {
 // Whoever was sent an update may read its news.
 pub fn State.news_of(self, update: Update) -> News {
   purpose = update.closed_purpose else return @expense_of(update).news
-  @closing_news.get(purpose) else panic("closing news is never removed")
+  @closing_news.get((purpose, update.closing)) else panic("closing news is never removed")
 }
 
 fn State.expense_of(self, update: Update) -> Expense {

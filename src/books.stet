@@ -17,18 +17,34 @@ pub fn State.add_purpose(edit self, edit tx: Tx, name: NewPurposeName) -> (Text,
 pub fn State.close_purpose(edit self, tx: Tx, id: Str, news: News) -> Purpose {
   claim succeeds == (tx.role >= treasurer_role and (old self).purposes.row(id) is not none)
   claim if succeeds {
-    result.is_closed and @purposes.row(id) == some(result) and @closing_news.row(id) == some(news)
+    (old self).purposes.row(id) is some(was)
+      and result == Purpose { ..was, is_closed: true, latest_closing: result.latest_closing }
+      and result.latest_closing == was.latest_closing + if was.is_closed { 0 } else { 1 }
+      and @purposes.row(id) == some(result)
+      and @closing_news.row((id, result.latest_closing)) == some(news)
+      and (was.is_closed or (old self).closing_news.row((id, result.latest_closing)) is none)
   }
 
-  // It touches no gift, share or expense, and no other purpose.
+  // It touches no gift, share or expense, and no other purpose or closing.
   claim identical(self, State { ..old self, purposes: @purposes, closing_news: @closing_news })
   claim @purposes.differs_only_at(old @purposes, id)
-  claim @closing_news.differs_only_at(old @closing_news, id)
+  claim if succeeds {
+    @closing_news.differs_only_at(old @closing_news, (id, result.latest_closing))
+  }
+
+  claim if fails { identical(self, old self) }
 
   require_treasurer(tx)
-  purpose = Purpose { ..error.found(@purposes.get(id)), is_closed: true }
+  var purpose = error.found(@purposes.get(id))
+  if purpose.is_closed {
+    @closing_news.put((id, purpose.latest_closing), news)
+    return purpose
+  }
+
+  purpose.is_closed = true
+  purpose.latest_closing += 1
   @purposes.put(id, purpose)
-  @closing_news.put(id, news)
+  @closing_news.insert((id, purpose.latest_closing), news)
   purpose
 }
 

@@ -900,7 +900,7 @@ test "reopening tells nobody, and the next closing leaves the first one's amount
       "posted 0.00>5.00 (0.00>5.00, 35.00 left)",
       "closed 15.00>15.00 (15.00>15.00, 35.00 left)",
     ]
-    expect column(feed_of(bo), "news") == `"Really done" "Nails" "Slates" "Really done"`
+    expect column(feed_of(bo), "news") == `"Really done" "Nails" "Slates" "Done"`
   })
 }
 

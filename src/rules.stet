@@ -33,10 +33,7 @@ pub State is saved_state.Stored {
     )
     proved require kept_closing_news_stays
 
-    old_news_stays = closing_news.all_changes(before.closing_news, (purpose, was, _) => {
-      was is none or before.is_closed(purpose)
-    })
-
+    old_news_stays = after.keeps_old_news(before)
     kept_old_news_stays =
       tx.keeps_rule("a closing's news is final once it's reopened", old_news_stays)
     proved require kept_old_news_stays
@@ -182,6 +179,19 @@ pub State is saved_state.Stored {
 }
 
 // ## Closed purposes
+
+// Only the latest closing is reworded, while it lasts, and the next gets a number of its own.
+fn State.keeps_old_news(self, before: State) -> Bool {
+  counts_closings = @purposes.all_changes(before.purposes, (id, was, now) => {
+    added = if @is_closed(id) and not before.is_closed(id) { 1 } else { 0 }
+    now?.latest_closing == some((was?.latest_closing else 0) + added)
+  })
+
+  counts_closings and @closing_news.all_changes(before.closing_news, ((id, closing), was, _) => {
+    was is none
+      or (before.is_closed(id) and before.purposes.get(id)?.latest_closing == some(closing))
+  })
+}
 
 fn State.respects_closings(self, before: State, is_treasurer: Bool) -> Bool {
   takes_no_gift = @gifts.all_changes(before.gifts, (_, was, now) => {
@@ -366,10 +376,12 @@ fn State.has_true_totals(self, before: State, giver: Str, expense: Str, update: 
 
 // This takes each real share and leftover away from what was told, and then nothing may be left.
 fn State.tells_of_closing(self, before: State, purpose: Str) -> Bool {
+  closing = @purposes.get(purpose)?.latest_closing
   var shares_told = Map<Text, Money>(), lines_told = 0
   is_each_true = @updates.all_changes(before.updates, ((giver, _), _, now) => {
     update = now else return true
     if update.closed_purpose != some(purpose) { return true }
+    if some(update.closing) != closing { return false }
     if shares_told.has(giver) or not @has_true_leftovers(giver, purpose, update) { return false }
     shares_told[giver] = update.share
     lines_told += update.gifts.size

@@ -19,9 +19,8 @@ import ./paging { Page, page_of, Wanted }
 pub type State {
   inviters: store.Table<Text, Text> = store.Table(),  // who made each open invitation, by invitee
   purposes: store.Table<Text, Purpose, store.InMemory, PurposeIndexes> = store.Table(),
-  // the latest, by purpose, even if reopened
-  closing_news: store.Table<Text, News> = store.Table(),
-  leaders: store.Table<(Text, Text), Leader> = store.Table(),  // by purpose and person
+  closing_news: store.Table<(Text, Int), News> = store.Table(),  // by purpose and closing
+  leaders: store.Table<(Text, Text), Leader> = store.Table(),    // by purpose and person
   gifts: store.Table<Text, Gift, store.InMemory, GiftIndexes> = store.Table(),
   expenses: store.Table<Text, Expense, store.InMemory, ExpenseIndexes> = store.Table(),
 
@@ -32,7 +31,10 @@ pub type State {
   updates: store.Table<(Text, Text), Update, store.InMemory, UpdateIndexes> = store.Table(),
 }
 
-pub State is store.Tables
+pub State is store.Tables { closing_news as store.key_version(2, by: as_closing_zero) }
+
+// A purpose once had one news for all of its closings, which now count as its closing 0.
+fn as_closing_zero(purpose: Text) -> (Text, Int)? { (purpose, 0) }
 
 pub const database = saved_state.Database<State>.new()
 
@@ -51,8 +53,8 @@ pub type NewPurposeName = PurposeName
   where account.is_visible_name(it.trim_chars(" ")), "can't have invisible or control characters"
 
 // Something that the parish spends money on, such as the roof. Its closing news may be long, so
-// that's kept apart from this row, which every list reads.
-pub data Purpose { name: PurposeName, is_closed: Bool = false }
+// that's kept apart from this row, which every list reads. Its closings are numbered from 1.
+pub data Purpose { name: PurposeName, is_closed: Bool = false, latest_closing: Int = 0 }
 
 data PurposeIndexes { name: store.Index<Text> }
 
@@ -64,6 +66,10 @@ PurposeIndexes is store.Indexes<Text, Purpose> {
 
 pub fn State.purpose_name(self, id: Str) -> Text {
   @purposes.get(id)?.name else panic("a purpose is never removed")
+}
+
+fn State.latest_closing(self, purpose: Str) -> Int {
+  @purposes.get(purpose)?.latest_closing else panic("a purpose is never removed")
 }
 
 // General money, which has no purpose, is never closed.
@@ -171,14 +177,16 @@ pub type Reason = posted | corrected | reassigned | giver_corrected | closed
 // One entry in a giver's feed, with the amounts as they were at the time. `share` is what all of
 // their gifts pay toward the expense, and `gifts` has those whose part in it changed.
 //
-// A `closed` one has a `closed_purpose` in place of an expense. Its shares cover all of that
-// purpose's expenses, so they may be more than an Amount, and `gifts` has those that can be moved.
+// A `closed` one has a `closed_purpose` in place of an expense, and the number of that `closing`.
+// Its shares cover all of that purpose's expenses, so they may be more than an Amount, and `gifts`
+// has those that can be moved.
 pub data Update {
   at: Moment,
   reason: Reason,
   expense: Text?,
   expense_amount: Amount?,
   closed_purpose: Text? = none,
+  closing: Int = 0,
   previous_share: Money,
   share: Money,
   gifts: List<GiftLine>,

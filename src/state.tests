@@ -75,9 +75,15 @@ test "only the treasurer changes a purpose, and it keeps its name" {
 }
 
 fn State.close_roof(edit self) {
-  _ = @purposes.update("roof", roof => { roof.is_closed = true })
-  @closing_news.put("roof", "Done")
+  _ = @purposes.update("roof", roof => {
+    roof.is_closed = true
+    roof.latest_closing += 1
+  })
+
+  @closing_news.put(("roof", @latest_closing("roof")), "Done")
 }
+
+fn State.reword_closing(edit self, closing: Int) { @closing_news.put(("roof", closing), "Dry") }
 
 fn closed_sample() -> State {
   var state = sample()
@@ -88,9 +94,9 @@ fn closed_sample() -> State {
 test "only the treasurer words closing news, and it's never removed" {
   rule = "only the treasurer words closing news, and it's never removed"
   closed = closed_sample()
-  expect rule_broken_from(closed, "tess", state => state.closing_news.put("roof", "Dry")) == ""
-  expect rule_broken_from(closed, "lee", state => state.closing_news.put("roof", "Dry")) == rule
-  expect rule_broken_from(closed, "tess", state => state.closing_news.remove("roof")) == rule
+  expect rule_broken_from(closed, "tess", state => state.reword_closing(1)) == ""
+  expect rule_broken_from(closed, "lee", state => state.reword_closing(1)) == rule
+  expect rule_broken_from(closed, "tess", state => state.closing_news.remove(("roof", 1))) == rule
 }
 
 fn reopened_sample() -> State {
@@ -100,8 +106,19 @@ fn reopened_sample() -> State {
 }
 
 test "a closing's news is final once it's reopened" {
-  expect rule_broken_from(reopened_sample(), "tess", state => state.closing_news.put("roof", "Dry"))
-    == "a closing's news is final once it's reopened"
+  rule = "a closing's news is final once it's reopened"
+  var before = reopened_sample()
+  expect rule_broken_from(before, "tess", state => state.reword_closing(1)) == rule
+  expect rule_broken_from(before, "tess", state => state.close_roof()) == ""
+
+  // Either of these would make the first closing the latest again.
+  first = closed_sample().purposes.get("roof") else panic("the sample has a roof")
+  expect rule_broken_from(before, "tess", state => state.purposes.put("roof", first)) == rule
+  before.close_roof()
+  expect rule_broken_from(before, "tess", state => state.purposes.put("roof", first)) == rule
+
+  expect rule_broken_from(before, "tess", state => state.reword_closing(1)) == rule
+  expect rule_broken_from(before, "tess", state => state.reword_closing(2)) == ""
 }
 
 test "a closed purpose takes nothing new, and only the treasurer changes its expenses' amounts" {
@@ -446,6 +463,7 @@ fn closed_update() -> Update {
     expense: none,
     expense_amount: none,
     closed_purpose: "roof",
+    closing: 1,
     previous_share: 0,
     share: 0,
     gifts: [],
@@ -464,6 +482,7 @@ test "a closing tells each of its givers once, and nobody else" {
   expect rule_broken_by_closing(giver, _ => {}) == ""
   expect rule_broken_by_closing(giver, sent => sent.clear()) == rule
   expect rule_broken_by_closing(giver, sent => sent.push(copy sent[0])) == rule
+  expect rule_broken_by_closing(giver, sent => { sent[0].closing -= 1 }) == rule
   expect rule_broken_by_closing("lee", sent => sent.push(closed_update())) == rule
 }
 

@@ -135,6 +135,7 @@ fn State.tell_of_closing(edit self, purpose: Str, edit tx: Tx) {
 
   // They all get the same id, as they do for an expense.
   id = "{tx.new_id()}-{purpose}"
+  closing = @latest_closing(purpose)
   for giver, lines in lines_by_giver {
     share = shares.get(giver) else 0
     update = Update {
@@ -143,6 +144,7 @@ fn State.tell_of_closing(edit self, purpose: Str, edit tx: Tx) {
       expense: none,
       expense_amount: none,
       closed_purpose: purpose,
+      closing,
       previous_share: share,
       share,
       gifts: lines.sorted_by(line => line.gift[..]),
