@@ -370,6 +370,27 @@ test "a giver sees their own gifts, and the treasurer sees them all" {
   })
 }
 
+test "a slip in the treasurer's filter is refused, and only she learns who's unknown" {
+  with_server(() => {
+    FirstGift { tess, ann, bo, lee, from_ann, .. } = set_up_first_gift()
+    _ = record_gift(tess, bo, 50, on: "2027-01-03")
+    expect tess.get("/gifts?giver=").status() == 400
+    expect tess.get("/gifts?givr={ann.id}").status() == 400
+    expect tess.get("/gifts?giver=ann").status() == 404
+
+    expect column(tess.get("/gifts?giver={ann.id}"), "id") == json.quote(from_ann)
+    for person in [copy lee.id, invite(tess, "cy").text_at("id")] {
+      expect tess.get("/gifts?giver={person}").json_at("items") == "[]"
+    }
+
+    expect tess.get("/gifts?from=&limit=1").int_at("items.size") == 1
+    expect tess.get("/gifts").int_at("items.size") == 2
+
+    hidden = ann.client.get("/gifts?giver=nobody")
+    expect hidden.status() == 403 and hidden.body == ann.client.get("/gifts?giver={bo.id}").body
+  })
+}
+
 test "a gift that can't be right is refused" {
   with_server(() => {
     tess = log_in("tess")
