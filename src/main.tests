@@ -391,6 +391,48 @@ test "a slip in the treasurer's filter is refused, and only she learns who's unk
   })
 }
 
+// What the treasurer may type for `giver`, and after it. Any other spelling is made to end in an r,
+// so that it's neither empty nor one of the paging parameters.
+type Spelling = right | escaped | capital | other(Text)
+type Typed = anns_id | bos_id | nothing | no_equals_sign | other(Text)
+
+test "a query lists just one giver's gifts, or else is refused" (
+  queries: [(Spelling, Typed, Bool); 12],
+) {
+  with_server(() => {
+    FirstGift { tess, ann, bo, .. } = set_up_first_gift()
+    _ = record_gift(tess, bo, 50)
+    for (spelling, typed, is_paged) in queries {
+      name: Text = match spelling {
+        :right => "giver"
+        :escaped => "%67iver"
+        :capital => "Giver"
+        :other(text) => "{text.percent_encode()}r"
+      }
+
+      value: Text = match typed {
+        :anns_id => "={ann.id}"
+        :bos_id => "={bo.id}"
+        :nothing => "="
+        :no_equals_sign => ""
+        :other(text) => "={text.percent_encode()}"
+      }
+
+      path = "/gifts?{if is_paged { "from=&limit=9&" } else { "" }}{name}{value}"
+      expect ann.client.get(path).status() == 403
+
+      reply = tess.get(path)
+      if name is not "giver" | "%67iver" or value is "" | "=" {
+        expect reply.status() == 400
+      } else if typed is :other(_) {
+        expect reply.status() == 404
+      } else {
+        expect column(reply, "giver") == json.quote(value[1..])
+      }
+    }
+  })
+}
+
 test "a gift that can't be right is refused" {
   with_server(() => {
     tess = log_in("tess")
