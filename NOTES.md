@@ -113,6 +113,8 @@
 - An update keeps the amounts of its time, and `/my/gifts` has today's. Nothing is mailed.
 - An update's `id` is unique within its giver's feed. Those told of the same closing, or the same
   change to an expense, get the same one, so that it doesn't show how many they are.
+- `GET /gifts` is refused, in this order, with: 403 for anyone but a treasurer; 400 for an empty `giver`,
+  or any parameter but `giver`, `from` and `limit`; and 404 for a `giver` that's no person's id.
 - Totals are exact and current, never rounded or delayed.
 - Ids count up by one while the machine's clock is set back, so the gaps between them can then show
   how many gifts were recorded.

@@ -62,7 +62,7 @@ curl -s $api/my/feed --oauth2-bearer $(log_in ann)
 | | `PATCH /gifts/:id` | `amount`, and optionally `part_only` | Corrects one. 0 cancels it |
 | | `PUT /gifts/:id/giver/:person` | | Changes the giver of all its parts, and keeps what they paid for |
 | | `DELETE /gifts/:id/giver` | | Leaves them with no giver |
-| | `GET /gifts` | | All gifts, or with `?giver=ID` one person's |
+| | `GET /gifts` | | All gifts, or with `?giver=ID` one person's. A slip in that gets 400 or 404 |
 | | `PUT /expenses/:id/purpose/:purpose` | | Refiles an expense under another purpose, and keeps its shares |
 | | `GET /expenses/:id/shares` | | Which gifts paid for an expense |
 | | `POST /purposes` | `name` | Adds a purpose |

@@ -3,6 +3,7 @@
 import error
 import json { Json }
 import time
+import url
 import server/http { Created, Reply, Request, Response, SignedIn, Staff }
 import server/verbs { Verbs }
 import ./money { Amount }
@@ -93,7 +94,18 @@ fn remove_giver(treasurer: Staff<Text>, request: Request, id: Str) -> Response {
   })
 }
 
-data Filter is http.Query { giver: Text? }
+// A slip in the filter is refused, since the list may be handed to that giver.
+type GiverId = Text where not it.is_empty(), "can't be empty"
+data Filter { giver: GiverId? }
+Filter is http.Query { null_is_none = false }
+
+// The library would ignore them.
+fn refuse_unknown_parameters(request: Request) {
+  query = request.target().cut('?').1 else return
+  if url.parse_query(query).any(parameter => parameter.name is not "giver" | "from" | "limit") {
+    fail error.bad_request("This list takes only giver, from and limit.", code: "unknown_name")
+  }
+}
 
 fn list_all(
   treasurer: Staff<Text>,
@@ -101,6 +113,11 @@ fn list_all(
   only: Filter,
   wanted: Wanted,
 ) -> Page<GiftReply> {
+  refuse_unknown_parameters(request)
+  if only.giver is some(person) and database.members().get(person) is none {
+    fail error.not_found()
+  }
+
   database.read(request, state => {
     state.all_gifts(treasurer, only.giver, wanted).map(((id, gift)) => reply_for(state, id, gift))
   })
