@@ -1,11 +1,5 @@
 # Notes
 
-## Open questions
-
-- Should an expense that reserved money pays for be refiled, and if so, who then pays? The ticket on
-  refiling keeps an expense's shares, but that would spend a gift for the roof on heating, against
-  rule 3. So for now it's refused. The alternative is to draw those shares again and tell the givers.
-
 ## Rules that must always hold
 
 1. The shares of an expense add up to it, to the cent.

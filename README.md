@@ -92,6 +92,14 @@ another purpose. It gets 409 `reserved_money`. Cancel it, refile it, and then ra
 
 An update whose `reason` is `closed` has null for `expense` and `expense_amount`.
 
+## Limits
+
+- A person's name has at most 64 bytes, which is 32 Cyrillic letters.
+- Before canceling a bill to refile it, check that the new purpose can pay it. If it can't, raising the
+  bill again gets 409 `not_enough_money`, and its givers have already been told that it's canceled.
+- Undoing a gift's correction doesn't give it back its shares. Lowering the bill and raising it again
+  draws them anew.
+
 ## What's proved, and what isn't
 
 A *share* is what one gift pays toward one expense. A gift is *suitable* for an expense if it's general

@@ -1,5 +1,8 @@
 # Reviews
 
+The owner has settled every point in the two reviews below. Points 1 and 3 of the first, and 1, 4 and 8
+of the second, have been fixed. The rest stay as the program works, and README.md gives three as limits.
+
 ## 2027-01-08, of e8e8581
 
 **I found no bug.** All of this was tried on the built server:

@@ -193,6 +193,14 @@ test "a name that's an email address isn't given out twice either" {
   })
 }
 
+test "a person's name has at most 64 bytes" {
+  with_server(() => {
+    tess = log_in("tess")
+    longest = each("a".repeat(64), "я".repeat(32))
+    expect invite(tess, "{longest}a").status() == 400 and invite(tess, longest).status() == 201
+  })
+}
+
 test "a new invitation replaces the old password, sessions and code" {
   with_server(() => {
     tess = log_in("tess")
@@ -637,6 +645,25 @@ test "a lowered gift keeps the share that nothing else may pay, and gives up an 
     expect shares_of(tess, for_roof.text_at("id")) == "4.00 6.00"
     expect shares_of(tess, for_organ.text_at("id")) == "10.00"
     expect column(feed_of(ann), "share") == "4.00 10.00 10.00"
+  })
+}
+
+test "undoing a gift's correction leaves its shares with others, until the bill is drawn anew" {
+  with_server(() => {
+    FirstGift { tess, bo, roof, from_ann, .. } = set_up_first_gift()
+    _ = record_gift(tess, bo, 100)
+    slates = spend(tess, roof, 100).text_at("id")
+    for amount in [Money(10), 100] {
+      expect correct(tess, "/gifts/{from_ann}", amount).status() == 200
+    }
+
+    expect shares_of(tess, slates) == "10.00 90.00"
+
+    for amount in [Money(10), 100] {
+      expect correct(tess, "/expenses/{slates}", amount).status() == 200
+    }
+
+    expect shares_of(tess, slates) == "100.00"
   })
 }
 
