@@ -66,7 +66,7 @@
   they were recorded. A line's two shares are both what's spent of that gift.
 - Each closing keeps its own news. Closing a closed purpose only rewords its latest closing, so that
   news is final once it's reopened. Reopening sends nothing and undoes no move.
-- A purpose's closings from before each had its own news count as one, and share the last of their news.
+- A purpose's closings that were saved with one news between them count as one closing.
 - Someone who only gets money in a purpose after it's closed, by a corrected gift or giver, is sent
   no `closed` update. They see it in `/my/gifts`, and can move it.
 - A move takes all that remains of a gift, whose amount falls to what's spent. The rest becomes a new
@@ -107,8 +107,8 @@
 - An update keeps the amounts of its time, and `/my/gifts` has today's. Nothing is mailed.
 - An update's `id` is unique within its giver's feed. Those told of the same closing, or the same
   change to an expense, get the same one, so that it doesn't show how many they are.
-- `GET /gifts` is refused, in this order, with: 403 for anyone but a treasurer; 400 for an empty `giver`,
-  or any parameter but `giver`, `from` and `limit`; and 404 for a `giver` that's no person's id.
+- `GET /gifts` is refused, in this order, with: 403 for anyone but a treasurer; 400 for an empty
+  `giver`, or any parameter but `giver`, `from` and `limit`; and 404 for a `giver` that's no person's id.
 - Totals are exact and current, never rounded or delayed.
 - Ids count up by one while the machine's clock is set back, so the gaps between them can then show
   how many gifts were recorded.

@@ -83,9 +83,9 @@ page's `next`. A page of large items may be short. Send an `idempotency-key` hea
 expense or a move, and a retry within a day won't count it twice. A later one will.
 
 A recorded gift's `received_on` is from 1900-01-01 to today. An earlier one gets 400 `early_date`. A
-moved part keeps its gift's date, and names that gift as `moved_from`. Correcting either of them gets 409
-`has_parts`, unless `"part_only": true` says that you mean that part alone. So to cancel a bounced check
-that was moved, cancel each of its parts.
+moved part keeps its gift's date, and names that gift as `moved_from`. Correcting either of them gets
+409 `has_parts`, unless `"part_only": true` says that you mean that part alone. So to cancel a bounced
+check that was moved, cancel each of its parts.
 
 An expense that a reserved gift pays any of can't be refiled, since that would spend the gift on
 another purpose. It gets 409 `reserved_money`. Cancel it, refile it, and then raise it again.
@@ -200,6 +200,8 @@ A giver's own share shows how much money was ahead of theirs, though not whose.
 - That a giver is sent the same bytes whoever a gift went to or came from, and whatever else they gave.
 - That every feed and list has an expense's or a closing's latest wording, and that a refused
   correction saves neither its news nor its amount.
+- The count and total that `has_parts` gives, and its place among the refusals.
+- That the treasurer's `?giver=` lists just that person's gifts, or else is refused.
 - Which new gifts, changes of giver and purposes' names are accepted.
 - That older data still works: dates and names that were saved before their limits, purposes from before
   they could be closed, closings that shared their news, and updates for a bill that was refiled.
