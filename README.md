@@ -10,7 +10,7 @@ NOTES.md has the finer rules.
 
 **The totals can reveal a gift's size, though never whose it is.** They're exact and current, so
 someone who watches them sees each gift arrive or move, and a purpose with only one gift shows it
-outright.
+outright. A treasurer can use someone's invitation code, and so sign in as them.
 
 ## Running it
 
