@@ -12,105 +12,17 @@ import server/store
 import server/two_worlds
 import ./model { Books }
 import ./money { Amount, Money }
+import ./scenes/client {
+  add_purpose, close, column, correct, correct_part, feed_of, invite, join, joined, log_in, move,
+  Parishioner, record_gift, refile, refusal_in, reopen, reword, SeenFeed, SeenUpdate, set_giver,
+  shares_of, spend, told_to, try_log_in, try_record_gift, Upset, whole_feed_of,
+}
 
 with scenarios
 
 const first_treasurer: List<Text> = ["TREASURER_NAME=tess", "TREASURER_PASSWORD=tess password"]
 
 fn with_server(scene: fn()) { scenarios.run(main, settings: first_treasurer, scene) }
-
-fn try_log_in(name: Str) -> Reply {
-  body = json.object().put("name", name).put("password", "{name} password")
-  anonymous().post("/login", body.finish())
-}
-
-fn log_in(name: Str) -> TestClient { as_user(name).with_login(try_log_in(name)) }
-
-fn invite(treasurer: TestClient, name: Str) -> Reply {
-  treasurer.post("/people", json.object().put("name", name).finish())
-}
-
-fn join(name: Str, invitation: Reply) -> Reply {
-  body = json.object().put("code", invitation.text_at("code")).put("password", "{name} password")
-  anonymous().post("/join", body.finish())
-}
-
-data Parishioner { id: Text, client: TestClient }
-
-fn joined(treasurer: TestClient, name: Str) -> Parishioner {
-  Parishioner { id: join(name, invite(treasurer, name)).text_at("id"), client: log_in(name) }
-}
-
-fn add_purpose(treasurer: TestClient, name: Str) -> Text {
-  treasurer.post("/purposes", json.object().put("name", name).finish()).text_at("id")
-}
-
-// A scene begins on 2027-03-01.
-fn record_gift(
-  treasurer: TestClient,
-  giver: Parishioner,
-  amount: Money,
-  purpose: Text? = none,
-  on: Str = "2027-02-01",
-) -> Text {
-  try_record_gift(treasurer, giver, amount, purpose, on).text_at("id")
-}
-
-fn try_record_gift(
-  treasurer: TestClient,
-  giver: Parishioner,
-  amount: Money,
-  purpose: Text?,
-  on: Str,
-) -> Reply {
-  body = json.object().put("giver", giver.id).put("amount", amount).put("purpose", purpose)
-  treasurer.post("/gifts", body.put("received_on", on).finish())
-}
-
-fn spend(leader: TestClient, purpose: Str, amount: Money, news: Str = "New slates") -> Reply {
-  body = json.object().put("news", news).put("amount", amount)
-  leader.post("/purposes/{purpose}/expenses", body.finish())
-}
-
-fn correct(client: TestClient, path: Str, amount: Money) -> Reply {
-  client.patch(path, json.object().put("amount", amount).finish())
-}
-
-fn correct_part(client: TestClient, gift: Str, amount: Money, part_only: Bool = true) -> Reply {
-  client.patch(
-    "/gifts/{gift}",
-    json.object().put("amount", amount).put("part_only", part_only).finish(),
-  )
-}
-
-fn reword(client: TestClient, expense: Str, news: Str, amount: Money? = none) -> Reply {
-  var body = json.object().put("news", news)
-  if amount is some(corrected) { body = body.put("amount", corrected) }
-  client.patch("/expenses/{expense}", body.finish())
-}
-
-fn refile(treasurer: TestClient, expense: Str, purpose: Str) -> Reply {
-  treasurer.put("/expenses/{expense}/purpose/{purpose}", "")
-}
-
-fn set_giver(treasurer: TestClient, gift: Str, giver: Text?) -> Reply {
-  person = giver else return treasurer.delete("/gifts/{gift}/giver")
-  treasurer.put("/gifts/{gift}/giver/{person}", "")
-}
-
-fn close(treasurer: TestClient, purpose: Str, news: Str = "The roof is done") -> Reply {
-  treasurer.put("/purposes/{purpose}/closing", json.object().put("news", news).finish())
-}
-
-fn reopen(treasurer: TestClient, purpose: Str) -> Reply {
-  treasurer.delete("/purposes/{purpose}/closing")
-}
-
-fn move(giver: TestClient, gift: Str, purpose: Text?) -> Reply {
-  giver.post("/gifts/{gift}/move", json.object().put("purpose", purpose).finish())
-}
-
-fn refusal_in(reply: Reply) -> Text { "{reply.status()} {reply.text_at("error")}" }
 
 // Lee leads the roof's committee, and the organ has no leader.
 data Parish {
@@ -147,18 +59,6 @@ fn set_up_first_gift() -> FirstGift {
   from_ann = record_gift(tess, ann, 100, roof, on: "2027-01-02")
   FirstGift { tess, ann, bo, lee, roof, heating, from_ann }
 }
-
-// One field of each item on a page, as JSON.
-fn column(page: Reply, field: Str) -> Text {
-  List.filled_by(page.int_at("items.size"), i => page.json_at("items.{i}.{field}")).join(" ")
-}
-
-// An expense's shares, in the order that their gifts were recorded.
-fn shares_of(treasurer: TestClient, expense: Str) -> Text {
-  column(treasurer.get("/expenses/{expense}/shares"), "amount")
-}
-
-fn feed_of(giver: Parishioner) -> Reply { giver.client.get("/my/feed") }
 
 // ## People
 
@@ -734,14 +634,6 @@ test "news and an amount are corrected together, or not at all" {
 }
 
 // ## Correcting a giver
-
-// Each update's reason and amounts, oldest first. Its gifts' lines are in parentheses.
-fn told_to(giver: Parishioner) -> List<Text> {
-  whole_feed_of(giver).map(update => {
-    lines = update.gifts.map(line => "({line.previous_share}>{line.share}, {line.remaining} left)")
-    "{update.reason} {update.previous_share}>{update.share} {lines.join(" ")}"
-  })
-}
 
 test "a gift that changes hands keeps its place, and only its present giver hears of it" {
   with_server(() => {
@@ -1721,29 +1613,6 @@ fn Trial.add_expected_closing(edit self, purpose: Int) {
   }
 }
 
-data SeenUpdate {
-  reason: Text,
-  expense: Text?,
-  purpose_name: Text,
-  news: Text,
-  expense_amount: Money?,
-  previous_share: Money,
-  share: Money,
-  gifts: List<state.GiftLine>,
-}
-
-data SeenFeed is json.Json { items: List<SeenUpdate>, next: Text? }
-
-// Every page of it, oldest first.
-fn whole_feed_of(giver: Parishioner) -> List<SeenUpdate> {
-  var updates = List<SeenUpdate>(), cursor = ""
-  loop {
-    page = json.decode<SeenFeed>(giver.client.get("/my/feed?from={cursor}").body)
-    updates.extend(page.items)
-    cursor = page.next else return updates.reversed()
-  }
-}
-
 fn SeenUpdate.summary(self) -> Text {
   lines = @gifts.map(line => {
     " {line.gift} {line.previous_share.units}>{line.share.units} {line.remaining.units}"
@@ -2132,15 +2001,6 @@ fn send_keyed(treasurer: TestClient, leader: TestClient, purpose: Str, i: Int) -
 
   gift = `{"amount":5,"received_on":"2027-03-01"}`
   treasurer.with_header("idempotency-key", "key-0").post("/gifts", gift)
-}
-
-// Ages go by ids, which have to keep growing through each of these.
-type Upset = restart | clock_set_back | restart_with_clock_set_back
-
-fn Upset.happen(self) {
-  if self is not :clock_set_back { power_loss() }
-  if self is not :restart { move_clock(-1h) }
-  if self is not :clock_set_back { start([]) }
 }
 
 test "of one day's gifts the first recorded is spent first, despite restarts and the clock" {

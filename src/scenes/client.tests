@@ -1,0 +1,164 @@
+// The requests that the scenes send, and ways to read their replies.
+import json
+import server/scenarios { Reply, TestClient, anonymous, as_user, move_clock, power_loss, start }
+import ../money { Money }
+import ../state
+
+// ## Replies
+
+pub fn refusal_in(reply: Reply) -> Text { "{reply.status()} {reply.text_at("error")}" }
+
+// One field of each item on a page, as JSON.
+pub fn column(page: Reply, field: Str) -> Text {
+  List.filled_by(page.int_at("items.size"), i => page.json_at("items.{i}.{field}")).join(" ")
+}
+
+// ## People
+
+pub fn try_log_in(name: Str) -> Reply {
+  body = json.object().put("name", name).put("password", "{name} password")
+  anonymous().post("/login", body.finish())
+}
+
+pub fn log_in(name: Str) -> TestClient { as_user(name).with_login(try_log_in(name)) }
+
+pub fn invite(treasurer: TestClient, name: Str) -> Reply {
+  treasurer.post("/people", json.object().put("name", name).finish())
+}
+
+pub fn join(name: Str, invitation: Reply) -> Reply {
+  body = json.object().put("code", invitation.text_at("code")).put("password", "{name} password")
+  anonymous().post("/join", body.finish())
+}
+
+pub data Parishioner { id: Text, client: TestClient }
+
+pub fn joined(treasurer: TestClient, name: Str) -> Parishioner {
+  Parishioner { id: join(name, invite(treasurer, name)).text_at("id"), client: log_in(name) }
+}
+
+// ## Purposes
+
+pub fn add_purpose(treasurer: TestClient, name: Str) -> Text {
+  treasurer.post("/purposes", json.object().put("name", name).finish()).text_at("id")
+}
+
+pub fn close(treasurer: TestClient, purpose: Str, news: Str = "The roof is done") -> Reply {
+  treasurer.put("/purposes/{purpose}/closing", json.object().put("news", news).finish())
+}
+
+pub fn reopen(treasurer: TestClient, purpose: Str) -> Reply {
+  treasurer.delete("/purposes/{purpose}/closing")
+}
+
+// ## Gifts
+
+// A scene begins on 2027-03-01.
+pub fn record_gift(
+  treasurer: TestClient,
+  giver: Parishioner,
+  amount: Money,
+  purpose: Text? = none,
+  on: Str = "2027-02-01",
+) -> Text {
+  try_record_gift(treasurer, giver, amount, purpose, on).text_at("id")
+}
+
+pub fn try_record_gift(
+  treasurer: TestClient,
+  giver: Parishioner,
+  amount: Money,
+  purpose: Text?,
+  on: Str,
+) -> Reply {
+  body = json.object().put("giver", giver.id).put("amount", amount).put("purpose", purpose)
+  treasurer.post("/gifts", body.put("received_on", on).finish())
+}
+
+pub fn correct_part(client: TestClient, gift: Str, amount: Money, part_only: Bool = true) -> Reply {
+  client.patch(
+    "/gifts/{gift}",
+    json.object().put("amount", amount).put("part_only", part_only).finish(),
+  )
+}
+
+pub fn set_giver(treasurer: TestClient, gift: Str, giver: Text?) -> Reply {
+  person = giver else return treasurer.delete("/gifts/{gift}/giver")
+  treasurer.put("/gifts/{gift}/giver/{person}", "")
+}
+
+pub fn move(giver: TestClient, gift: Str, purpose: Text?) -> Reply {
+  giver.post("/gifts/{gift}/move", json.object().put("purpose", purpose).finish())
+}
+
+// ## Expenses
+
+pub fn spend(leader: TestClient, purpose: Str, amount: Money, news: Str = "New slates") -> Reply {
+  body = json.object().put("news", news).put("amount", amount)
+  leader.post("/purposes/{purpose}/expenses", body.finish())
+}
+
+pub fn correct(client: TestClient, path: Str, amount: Money) -> Reply {
+  client.patch(path, json.object().put("amount", amount).finish())
+}
+
+pub fn reword(client: TestClient, expense: Str, news: Str, amount: Money? = none) -> Reply {
+  var body = json.object().put("news", news)
+  if amount is some(corrected) { body = body.put("amount", corrected) }
+  client.patch("/expenses/{expense}", body.finish())
+}
+
+pub fn refile(treasurer: TestClient, expense: Str, purpose: Str) -> Reply {
+  treasurer.put("/expenses/{expense}/purpose/{purpose}", "")
+}
+
+// An expense's shares, in the order that their gifts were recorded.
+pub fn shares_of(treasurer: TestClient, expense: Str) -> Text {
+  column(treasurer.get("/expenses/{expense}/shares"), "amount")
+}
+
+// ## Feeds
+
+pub fn feed_of(giver: Parishioner) -> Reply { giver.client.get("/my/feed") }
+
+pub data SeenUpdate {
+  reason: Text,
+  expense: Text?,
+  purpose_name: Text,
+  news: Text,
+  expense_amount: Money?,
+  previous_share: Money,
+  share: Money,
+  gifts: List<state.GiftLine>,
+}
+
+pub data SeenFeed is json.Json { items: List<SeenUpdate>, next: Text? }
+
+// Every page of it, oldest first.
+pub fn whole_feed_of(giver: Parishioner) -> List<SeenUpdate> {
+  var updates = List<SeenUpdate>(), cursor = ""
+  loop {
+    page = json.decode<SeenFeed>(giver.client.get("/my/feed?from={cursor}").body)
+    updates.extend(page.items)
+    cursor = page.next else return updates.reversed()
+  }
+}
+
+// Each update's reason and amounts, oldest first. Its gifts' lines are in parentheses.
+pub fn told_to(giver: Parishioner) -> List<Text> {
+  whole_feed_of(giver).map(update => {
+    lines = update.gifts.map(line => "({line.previous_share}>{line.share}, {line.remaining} left)")
+    "{update.reason} {update.previous_share}>{update.share} {lines.join(" ")}"
+  })
+}
+
+// ## Restarts and the clock
+
+// Ages go by ids, which have to keep growing through each of these.
+pub type Upset = restart | clock_set_back | restart_with_clock_set_back
+
+pub fn Upset.happen(self) {
+  if self is not :clock_set_back { power_loss() }
+  if self is not :restart { move_clock(-1h) }
+  if self is not :clock_set_back { start([]) }
+}
