@@ -13,9 +13,11 @@ import server/two_worlds
 import ./model { Books }
 import ./money { Amount, Money }
 import ./scenes/client {
-  add_purpose, close, column, correct, correct_part, feed_of, invite, join, joined, log_in, move,
-  Parishioner, record_gift, refile, refusal_in, reopen, reword, SeenFeed, SeenUpdate, set_giver,
-  shares_of, spend, told_to, try_log_in, try_record_gift, Upset, whole_feed_of,
+  add_purpose, appoint_leader, before_and_after_restart, change_password, close, column, correct,
+  correct_part, dismiss_leader, feed_of, invite, invite_again, join, joined, log_in, move,
+  Parishioner, record_gift, record_plate, refile, refusal_in, reopen, reword, SeenFeed, SeenUpdate,
+  set_giver, shares_of, spend, told_to, try_add_purpose, try_log_in, try_record_gift, Upset,
+  whole_feed_of, with_key,
 }
 
 with scenarios
@@ -38,7 +40,7 @@ fn set_up_parish() -> Parish {
   tess = log_in("tess")
   (ann, bo, lee) = (joined(tess, "ann"), joined(tess, "bo"), joined(tess, "lee"))
   (roof, organ) = (add_purpose(tess, "Roof"), add_purpose(tess, "Organ"))
-  expect tess.put("/purposes/{roof}/leaders/{lee.id}", "").status() == 204
+  appoint_leader(tess, roof, lee.id)
   Parish { tess, ann, bo, lee, roof, organ }
 }
 
@@ -87,7 +89,7 @@ test "a name that's an email address isn't given out twice either" {
     invitation = invite(tess, "ann@example.com")
     expect invite(tess, "Ann@example.com").status() == 409
     id = join("ann@example.com", invitation).text_at("id")
-    expect tess.post("/people/{id}/invitation", "").text_at("id") == id
+    expect invite_again(tess, id).text_at("id") == id
     expect invite(tess, "ann@example.com").status() == 409
     expect invite(tess, "").status() == 400
   })
@@ -105,22 +107,21 @@ test "a new invitation replaces the old password, sessions and code" {
   with_server(() => {
     tess = log_in("tess")
     ann = joined(tess, "ann")
-    lost = tess.post("/people/{ann.id}/invitation", "")
-    latest = tess.post("/people/{ann.id}/invitation", "")
+    lost = invite_again(tess, ann.id)
+    latest = invite_again(tess, ann.id)
     expect ann.client.post("/logout", "").status() == 401
     expect try_log_in("ann").status() == 401
     expect join("ann", lost).status() == 403
     expect join("ann", latest).text_at("id") == ann.id
-    expect tess.post("/people/nobody/invitation", "").status() == 404
+    expect invite_again(tess, "nobody").status() == 404
   })
 }
 
 test "changing a password takes the old one" {
   with_server(() => {
     tess = log_in("tess")
-    change = `{"old_password":"tess password","password":"a better password"}`
-    expect tess.put("/my/password", change.replace("tess", "wrong")).status() == 403
-    expect tess.put("/my/password", change).status() == 200
+    expect change_password(tess, "wrong password").status() == 403
+    expect change_password(tess, "tess password").status() == 200
     expect try_log_in("tess").status() == 401
   })
 }
@@ -148,8 +149,7 @@ test "a code stops working once the treasurer who made it is dismissed" {
     expect tess.delete("/treasurers/{ann.id}").status() == 204
     expect join("bo", invitation).status() == 403
     expect try_log_in("bo").status() == 401
-    expect join("bo", tess.post("/people/{invitation.text_at("id")}/invitation", "")).status()
-      == 200
+    expect join("bo", invite_again(tess, invitation.text_at("id"))).status() == 200
   })
 }
 
@@ -161,7 +161,7 @@ test "a code from a stolen account stays dead once its treasurer has been let ba
     stolen = invite(ann.client, "bo")
 
     expect tess.delete("/treasurers/{ann.id}").status() == 204
-    expect join("ann", tess.post("/people/{ann.id}/invitation", "")).status() == 200
+    expect join("ann", invite_again(tess, ann.id)).status() == 200
     expect tess.put("/treasurers/{ann.id}", "").status() == 204
     expect join("thief", stolen).status() == 403
   })
@@ -172,8 +172,7 @@ test "a code from a stolen session ends with it, when the treasurer changes thei
     (tess, thief) = (log_in("tess"), log_in("tess"))
     stolen = invite(thief, "bo")
 
-    change = `{"old_password":"tess password","password":"a better password"}`
-    expect tess.put("/my/password", change).status() == 200
+    expect change_password(tess, "tess password").status() == 200
     expect thief.get("/people").status() == 401
     expect join("thief", stolen).status() == 403
   })
@@ -182,9 +181,8 @@ test "a code from a stolen session ends with it, when the treasurer changes thei
 test "nor can a thief make a code that lasts just as the password is changed" {
   with_server(() => {
     (tess, thief) = (log_in("tess"), log_in("tess"))
-    change = `{"old_password":"tess password","password":"a better password"}`
     replies = simulate(only: [], () => tasks.map_index(2, i => {
-      if i == 0 { tess.put("/my/password", change) } else { invite(thief, "bo") }
+      if i == 0 { change_password(tess, "tess password") } else { invite(thief, "bo") }
     }))
 
     expect replies[0].status() == 200
@@ -210,13 +208,13 @@ test "when two treasurers dismiss each other at once, one is left" {
 test "the treasurer adds a purpose, whose name is still taken after a crash" {
   with_server(() => {
     tess = log_in("tess")
-    expect anonymous().post("/purposes", `{"name":"Roof"}`).status() == 401
-    expect tess.post("/purposes", `{"name":" "}`).status() == 400
-    expect tess.post("/purposes", `{"name":"Roof"}`).status() == 201
+    expect try_add_purpose(anonymous(), "Roof").status() == 401
+    expect try_add_purpose(tess, " ").status() == 400
+    expect try_add_purpose(tess, "Roof").status() == 201
 
     kill()
     start([])
-    expect tess.post("/purposes", `{"name":"roof "}`).status() == 409
+    expect try_add_purpose(tess, "roof ").status() == 409
   })
 }
 
@@ -226,12 +224,12 @@ test "a purpose's name is refused for the invisible characters that a person's i
     _ = add_purpose(tess, "Roof")
     for name in ["Roof\u{200b}", "\u{200b}", "\u{3164}", "\u{202e}fooR", "Ro\nof", "Organ\n"] {
       expect invite(tess, name).status() == 400
-      expect tess.post("/purposes", json.object().put("name", name).finish()).status() == 400
+      expect try_add_purpose(tess, name).status() == 400
     }
 
     // A person's name has other limits, which don't apply here.
     for name in ["St. Mary’s café", "Bells 🔔", " Heat/light ", "🔔".repeat(80)] {
-      expect tess.post("/purposes", json.object().put("name", name).finish()).status() == 201
+      expect try_add_purpose(tess, name).status() == 201
     }
   })
 }
@@ -263,6 +261,8 @@ test "a giver sees their own gifts, and the treasurer sees them all" {
     (ann, bo, roof) = (joined(tess, "ann"), joined(tess, "bo"), add_purpose(tess, "Roof"))
     _ = record_gift(tess, ann, 100.5, roof)
     _ = record_gift(tess, bo, 20)
+
+    // The giver and the purpose may be left out, as well as null.
     expect tess.post("/gifts", `{"amount":3,"received_on":"2027-03-01"}`).status() == 201
 
     own = ann.client.get("/my/gifts")
@@ -367,11 +367,10 @@ test "a gift dated before 1900 is refused" {
   with_server(() => {
     tess = log_in("tess")
     for on in ["0027-01-03", "1899-12-31"] {
-      refusal = tess.post("/gifts", json.object().put("amount", 1).put("received_on", on).finish())
-      expect refusal.status() == 400 and refusal.text_at("error") == "early_date"
+      expect refusal_in(try_record_gift(tess, none, 1, on: on)) == "400 early_date"
     }
 
-    expect tess.post("/gifts", `{"amount":1,"received_on":"1900-01-01"}`).status() == 201
+    expect try_record_gift(tess, none, 1, on: "1900-01-01").status() == 201
     expect column(tess.get("/gifts"), "received_on") == `"1900-01-01"`
   })
 }
@@ -399,8 +398,7 @@ test "an expense that's a cent more than the suitable gifts is refused, and take
     Parish { tess, ann, lee, roof, organ, .. } = set_up_parish()
     _ = record_gift(tess, ann, 500, organ)
     _ = record_gift(tess, ann, 10)
-    refusal = spend(lee.client, roof, 10.01)
-    expect refusal.status() == 409 and refusal.contains("not_enough_money")
+    expect refusal_in(spend(lee.client, roof, 10.01)) == "409 not_enough_money"
     expect spend(lee.client, roof, 10).status() == 201
   })
 }
@@ -418,7 +416,7 @@ test "only a purpose's leaders and the treasurer post or list its expenses" {
 
     expense = spend(lee.client, roof, 1).text_at("id")
     expect lee.client.get("/expenses/{expense}/shares").status() == 403
-    expect tess.delete("/purposes/{roof}/leaders/{lee.id}").status() == 204
+    dismiss_leader(tess, roof, lee.id)
     expect spend(lee.client, roof, 1).status() == 403
   })
 }
@@ -444,7 +442,7 @@ test "each giver who paid gets one update, with their share and what's left of t
     Parish { tess, ann, bo, lee, roof, .. } = set_up_parish()
     _ = record_gift(tess, ann, 20, roof)
     _ = record_gift(tess, bo, 30, roof)
-    expect tess.post("/gifts", `{"amount":3,"received_on":"2027-01-01"}`).status() == 201
+    _ = record_plate(tess, 3, on: "2027-01-01")
     _ = record_gift(tess, ann, 100)
     _ = record_gift(tess, lee, 100)
     _ = spend(lee.client, roof, 60.5, "The north side is dry")
@@ -593,14 +591,13 @@ test "news that names a giver can be reworded everywhere, even once its expense 
     expect reworded.text_at("news") == "New slates"
     expect reword(bo.client, expense, "Bo's slates").status() == 403
 
-    for restarts in [false, true] {
-      if restarts { Upset.restart.happen() }
+    before_and_after_restart(() => {
       expect column(feed_of(ann), "share") == "0.00 100.00"
       expect column(feed_of(bo), "share") == "0.00 20.00"
       expect column(feed_of(ann), "news") == `"New slates" "New slates"`
       expect column(feed_of(bo), "news") == `"New slates" "New slates"`
       expect column(lee.client.get("/purposes/{roof}/expenses"), "news") == `"New slates"`
-    }
+    })
   })
 }
 
@@ -610,8 +607,7 @@ test "news and an amount are corrected together, or not at all" {
     _ = record_gift(tess, ann, 100, roof)
     expense = spend(lee.client, roof, 60, "Slates").text_at("id")
 
-    refusal = reword(lee.client, expense, "Gutters", 100.01)
-    expect refusal.status() == 409 and refusal.text_at("error") == "not_enough_money"
+    expect refusal_in(reword(lee.client, expense, "Gutters", 100.01)) == "409 not_enough_money"
     for news in ["", " ", "a".repeat(4_001)] {
       expect reword(lee.client, expense, news, 70).status() == 400
     }
@@ -787,7 +783,7 @@ test "only the treasurer closes or reopens a purpose, and may repeat either" {
       expect reopened.status() == 200 and reopened.json_at("closed") == "false"
     }
 
-    expect tess.post("/purposes", `{"name":"Bells"}`).json_at("closed") == "false"
+    expect try_add_purpose(tess, "Bells").json_at("closed") == "false"
   })
 }
 
@@ -796,8 +792,7 @@ test "a closed purpose takes no gift or expense, and only the treasurer may rais
     Appeal { tess, ann, lee, roof, from_bo, slates, .. } = set_up_appeal()
     expect close(tess, roof).status() == 200
 
-    gift = json.object().put("purpose", roof).put("amount", 1).put("received_on", "2027-01-05")
-    expect refusal_in(tess.post("/gifts", gift.finish())) == "409 purpose_closed"
+    expect refusal_in(try_record_gift(tess, none, 1, roof)) == "409 purpose_closed"
     expect refusal_in(spend(ann.client, roof, 1)) == "403 not_a_leader"
     for amount in [Money(55), 70, 1_000] {
       expect refusal_in(spend(tess, roof, amount)) == "409 purpose_closed"
@@ -848,14 +843,13 @@ test "a closing tells those who paid or have money left, and closing again only 
     expect feed.json_at("items.0.expense_amount") == "null"
 
     expect close(tess, roof, "Finished").status() == 200
-    for restarts in [false, true] {
-      if restarts { Upset.restart.happen() }
+    before_and_after_restart(() => {
       expect told_to(ann)[1..] == ["closed 60.00>60.00 (60.00>60.00, 40.00 left)"]
       expect told_to(bo) == ["closed 0.00>0.00 (0.00>0.00, 50.00 left)"]
       expect told_to(cy).is_empty() and told_to(lee).is_empty()
       expect column(feed_of(ann), "news") == `"Finished" "Slates"`
       expect column(feed_of(bo), "news") == `"Finished"`
-    }
+    })
   })
 }
 
@@ -894,12 +888,11 @@ test "each closing keeps its own news, and closing again rewords only the latest
     expect close(tess, roof, "South side abandoned").status() == 200
     expect close(tess, roof, "South side put off").status() == 200
 
-    for restarts in [false, true] {
-      if restarts { Upset.restart.happen() }
+    before_and_after_restart(() => {
       closings = whole_feed_of(ann).filter(update => update.reason == "closed")
       expect closings.map(update => "{update.share} {update.news}")
         == ["0.00 North side done", "30.00 South side put off"]
-    }
+    })
   })
 }
 
@@ -986,7 +979,7 @@ test "a move's refusals come in order, and its retry gets the same gift" {
     expect move(tess, "nothing", none).status() == 404
     expect ann.client.post("/gifts/{from_ann}/move", `{}`).status() == 400
 
-    keyed = ann.client.with_header("idempotency-key", "key-0")
+    keyed = with_key(ann.client)
     replies = List.filled_by(2, _ => {
       for unknown in ["nothing", ""] {
         expect refusal_in(move(ann.client, from_ann, unknown)) == "400 unknown_purpose"
@@ -1006,11 +999,11 @@ test "a leader who's dismissed after a move isn't sent its answer again, and it 
   with_server(() => {
     Parish { tess, lee, roof, .. } = set_up_parish()
     gift = record_gift(tess, lee, 10, roof)
-    keyed = lee.client.with_header("idempotency-key", "key-0")
+    keyed = with_key(lee.client)
     expect close(tess, roof).status() == 200 and move(keyed, gift, none).status() == 201
 
     expect correct_part(tess, gift, 5).status() == 200
-    expect tess.delete("/purposes/{roof}/leaders/{lee.id}").status() == 204
+    dismiss_leader(tess, roof, lee.id)
     expect refusal_in(move(keyed, gift, none)) == "409 already_done"
     expect column(lee.client.get("/my/gifts"), "amount") == "10.00 5.00"
   })
@@ -1021,8 +1014,7 @@ test "a closing counts general money, and the treasurer moves a gift that has no
     Appeal { tess, ann, bo, cy, lee, roof, .. } = set_up_appeal()
     _ = record_gift(tess, cy, 25, on: "2027-01-05")
     expect shares_of(tess, spend(lee.client, roof, 100).text_at("id")) == "40.00 50.00 10.00"
-    body = json.object().put("purpose", roof).put("amount", 20).put("received_on", "2027-01-06")
-    plate = tess.post("/gifts", body.finish()).text_at("id")
+    plate = record_plate(tess, 20, roof, on: "2027-01-06")
 
     expect close(tess, roof).status() == 200
     expect told_to(ann)[2..] == ["closed 100.00>100.00 "]
@@ -1197,8 +1189,8 @@ fn set_up_misfiled() -> Misfiled {
   (ann, bo) = (joined(tess, "ann"), joined(tess, "bo"))
   (lee, max) = (joined(tess, "lee"), joined(tess, "max"))
   (roof, heating) = (add_purpose(tess, "Roof"), add_purpose(tess, "Heating"))
-  expect tess.put("/purposes/{roof}/leaders/{lee.id}", "").status() == 204
-  expect tess.put("/purposes/{heating}/leaders/{max.id}", "").status() == 204
+  appoint_leader(tess, roof, lee.id)
+  appoint_leader(tess, heating, max.id)
   _ = record_gift(tess, ann, 100, on: "2027-01-02")
   _ = record_gift(tess, bo, 50, on: "2027-01-03")
   boiler = spend(lee.client, roof, 120, "Boiler").text_at("id")
@@ -1227,15 +1219,14 @@ test "a refiled expense is the same bill, and its updates show its new purpose" 
     wait(1h)
     refiled = refile(tess, boiler, heating)
     expect refiled.status() == 200 and refiled.body == posted.replace(roof, heating)
-    for restarts in [false, true] {
-      if restarts { Upset.restart.happen() }
+    before_and_after_restart(() => {
       expect column(tess.get("/purposes"), "spent") == "0.00 120.00"
       expect tess.get("/general").body == `{"given":150.00,"remaining":30.00}`
       expect tess.get("/purposes/{heating}/expenses").json_at("items") == "[{refiled.body}]"
       expect shares_of(tess, boiler) == "100.00 20.00"
       expect [ann, bo].map(giver => copy feed_of(giver).body) == feeds
       expect [ann, bo].all(giver => column(feed_of(giver), "purpose_name") == `"Heating"`)
-    }
+    })
   })
 }
 
@@ -1243,7 +1234,7 @@ test "only the treasurer refiles, and a refusal or the same purpose changes noth
   with_server(() => {
     parish = set_up_misfiled()
     Misfiled { tess, ann, lee, max, roof, heating, boiler, .. } = parish
-    expect tess.put("/purposes/{heating}/leaders/{lee.id}", "").status() == 204
+    appoint_leader(tess, heating, lee.id)
     before = parish.snapshot()
 
     for other in [lee, max, ann] {
@@ -1388,12 +1379,11 @@ test "a reserved gift's updates keep its purpose once their expense is refiled" 
   with_server(() => {
     parish = set_up_first_gift()
     parish.refile_boiler(parish.bo)
-    for restarts in [false, true] {
-      if restarts { Upset.restart.happen() }
+    before_and_after_restart(() => {
       expect purposes_told_to(parish.ann) == ["Roof 0.00>100.00", "Roof 100.00>0.00"]
       expect purposes_told_to(parish.bo)
         == ["Heating 0.00>20.00", "Heating 20.00>0.00", "Heating 0.00>120.00"]
-    }
+    })
   })
 }
 
@@ -1475,7 +1465,7 @@ fn Trial.take_step(edit self, step: Step) {
     :give(giver, purpose, on, cents) => {
       books.gifts.push(model.Gift { giver, purpose, day: on, cents: cents + 1 })
       (amount, purpose_id) = (Money.units(cents + 1), purpose.map(at => copy @purposes[at]))
-      recorded = try_record_gift(@tess, @givers[giver], amount, purpose_id, "2027-01-1{on}")
+      recorded = try_record_gift(@tess, @givers[giver].id, amount, purpose_id, "2027-01-1{on}")
       if recorded.status() == 201 { @gifts.push(recorded.text_at("id")) }
       (not books.is_closed(purpose), recorded)
     }
@@ -1790,7 +1780,7 @@ fn Office.use_code(edit self, at: Int) {
 fn Office.take_step(edit self, step: OfficeStep) {
   match step {
     :make_code(deputy, guest) => {
-      invitation = @deputies[deputy].client.post("/people/{@guests[guest]}/invitation", "")
+      invitation = invite_again(@deputies[deputy].client, @guests[guest])
       if invitation.status() == 403 { return }
       @end_codes(code => code.guest == guest)
       @codes.push(Code { deputy, guest, invitation })
@@ -1800,11 +1790,10 @@ fn Office.take_step(edit self, step: OfficeStep) {
     :dismiss(at) => expect @tess.delete("/treasurers/{@deputies[at].id}").status() == 204
     :change_password(at) => {
       password = "deputy {at} password"
-      change = json.object().put("old_password", password).put("password", password).finish()
-      expect @deputies[at].client.put("/my/password", change).status() == 200
+      expect change_password(@deputies[at].client, password, password).status() == 200
     }
     :reset_password(at) => {
-      invitation = @tess.post("/people/{@deputies[at].id}/invitation", "")
+      invitation = invite_again(@tess, @deputies[at].id)
       if invitation.status() != 403 { expect join("deputy {at}", invitation).status() == 200 }
     }
     :upset(upset) => upset.happen()
@@ -1995,12 +1984,8 @@ test "a retry is recognized for a day, even after a power cut" {
 
 // Request 0 is a gift, and the others are expenses.
 fn send_keyed(treasurer: TestClient, leader: TestClient, purpose: Str, i: Int) -> Reply {
-  if i > 0 {
-    return spend(leader.with_header("idempotency-key", "key-{i}"), purpose, 10)
-  }
-
-  gift = `{"amount":5,"received_on":"2027-03-01"}`
-  treasurer.with_header("idempotency-key", "key-0").post("/gifts", gift)
+  if i > 0 { return spend(with_key(leader, "key-{i}"), purpose, 10) }
+  try_record_gift(with_key(treasurer), none, 5, on: "2027-03-01")
 }
 
 test "of one day's gifts the first recorded is spent first, despite restarts and the clock" {
@@ -2362,7 +2347,7 @@ test "a purpose's closings that an earlier release saved count as one" {
 fn set_up_customer(name: Str) -> Customer {
   tess = log_in("tess")
   (giver, purpose) = (joined(tess, name), add_purpose(tess, "Purpose {name.size}{name[..2]}"))
-  expect tess.put("/purposes/{purpose}/leaders/{giver.id}", "").status() == 204
+  appoint_leader(tess, purpose, giver.id)
   gift = record_gift(tess, giver, 3, purpose)
   _ = record_gift(tess, giver, 2, purpose)
   expense = spend(giver.client, purpose, 2, "News from {name}").text_at("id")
@@ -2380,8 +2365,7 @@ fn set_up_customer(name: Str) -> Customer {
   expect move(giver.client, leftovers[0], purpose).status() == 201
 
   password = "{name} password"
-  change = json.object().put("old_password", password).put("password", password).finish()
-  owner = as_user(name).with_login(giver.client.put("/my/password", change))
+  owner = as_user(name).with_login(change_password(giver.client, password, password))
   deputy = joined(tess, "{name} deputy")
   seat = "/treasurers/{deputy.id}"
   expect tess.put(seat, "").status() == 204
@@ -2422,16 +2406,14 @@ test "each route keeps givers apart" {
 test "no sequence of requests breaks a rule" (seed: request_search.Seed) {
   request_search.run(with_server, seed, name => {
     customer = set_up_customer(name)
-    expect customer.staff[0].post("/gifts", `{"amount":2,"received_on":"2027-01-01"}`).status()
-      == 201
+    _ = record_plate(customer.staff[0], 2, on: "2027-01-01")
     customer
   })
 }
 
 // `two_worlds` can't make up this request by itself.
 fn guess_password(outsiders: [TestClient]) {
-  guess = `{"old_password":"ann password","password":"a better password"}`
-  for outsider in outsiders { _ = outsider.put("/my/password", guess) }
+  for outsider in outsiders { _ = change_password(outsider, "ann password") }
 }
 
 // The totals are the same in both worlds, and nothing else may differ.
@@ -2473,8 +2455,7 @@ type Others = one_giver | two_givers | the_plate
 // Records an amount as two gifts.
 fn record_in_parts(treasurer: TestClient, givers: [Text], amount: Money, purpose: Text?, on: Str) {
   for (giver, part) in [(givers.first(), Money(1)), (givers.last(), amount - 1)] {
-    body = json.object().put("giver", giver).put("amount", part).put("purpose", purpose)
-    expect treasurer.post("/gifts", body.put("received_on", on).finish()).status() == 201
+    expect try_record_gift(treasurer, giver.map(id => copy id), part, purpose, on).status() == 201
   }
 }
 

@@ -26,6 +26,10 @@ pub fn invite(treasurer: TestClient, name: Str) -> Reply {
   treasurer.post("/people", json.object().put("name", name).finish())
 }
 
+pub fn invite_again(treasurer: TestClient, person: Str) -> Reply {
+  treasurer.post("/people/{person}/invitation", "")
+}
+
 pub fn join(name: Str, invitation: Reply) -> Reply {
   body = json.object().put("code", invitation.text_at("code")).put("password", "{name} password")
   anonymous().post("/join", body.finish())
@@ -37,10 +41,26 @@ pub fn joined(treasurer: TestClient, name: Str) -> Parishioner {
   Parishioner { id: join(name, invite(treasurer, name)).text_at("id"), client: log_in(name) }
 }
 
+pub fn change_password(client: TestClient, from: Str, to: Str = "a better password") -> Reply {
+  client.put("/my/password", json.object().put("old_password", from).put("password", to).finish())
+}
+
 // ## Purposes
 
+pub fn try_add_purpose(treasurer: TestClient, name: Str) -> Reply {
+  treasurer.post("/purposes", json.object().put("name", name).finish())
+}
+
 pub fn add_purpose(treasurer: TestClient, name: Str) -> Text {
-  treasurer.post("/purposes", json.object().put("name", name).finish()).text_at("id")
+  try_add_purpose(treasurer, name).text_at("id")
+}
+
+pub fn appoint_leader(treasurer: TestClient, purpose: Str, person: Str) {
+  expect treasurer.put("/purposes/{purpose}/leaders/{person}", "").status() == 204
+}
+
+pub fn dismiss_leader(treasurer: TestClient, purpose: Str, person: Str) {
+  expect treasurer.delete("/purposes/{purpose}/leaders/{person}").status() == 204
 }
 
 pub fn close(treasurer: TestClient, purpose: Str, news: Str = "The roof is done") -> Reply {
@@ -54,25 +74,37 @@ pub fn reopen(treasurer: TestClient, purpose: Str) -> Reply {
 // ## Gifts
 
 // A scene begins on 2027-03-01.
+const last_month = "2027-02-01"
+
+pub fn try_record_gift(
+  treasurer: TestClient,
+  giver: Text?,
+  amount: Money,
+  purpose: Text? = none,
+  on: Str = last_month,
+) -> Reply {
+  body = json.object().put("giver", giver).put("amount", amount).put("purpose", purpose)
+  treasurer.post("/gifts", body.put("received_on", on).finish())
+}
+
 pub fn record_gift(
   treasurer: TestClient,
   giver: Parishioner,
   amount: Money,
   purpose: Text? = none,
-  on: Str = "2027-02-01",
+  on: Str = last_month,
 ) -> Text {
-  try_record_gift(treasurer, giver, amount, purpose, on).text_at("id")
+  try_record_gift(treasurer, giver.id, amount, purpose, on).text_at("id")
 }
 
-pub fn try_record_gift(
+// Records a gift that has no giver.
+pub fn record_plate(
   treasurer: TestClient,
-  giver: Parishioner,
   amount: Money,
-  purpose: Text?,
-  on: Str,
-) -> Reply {
-  body = json.object().put("giver", giver.id).put("amount", amount).put("purpose", purpose)
-  treasurer.post("/gifts", body.put("received_on", on).finish())
+  purpose: Text? = none,
+  on: Str = last_month,
+) -> Text {
+  try_record_gift(treasurer, none, amount, purpose, on).text_at("id")
 }
 
 pub fn correct_part(client: TestClient, gift: Str, amount: Money, part_only: Bool = true) -> Reply {
@@ -152,7 +184,11 @@ pub fn told_to(giver: Parishioner) -> List<Text> {
   })
 }
 
-// ## Restarts and the clock
+// ## Retries, restarts and the clock
+
+pub fn with_key(client: TestClient, key: Str = "key-0") -> TestClient {
+  client.with_header("idempotency-key", key)
+}
 
 // Ages go by ids, which have to keep growing through each of these.
 pub type Upset = restart | clock_set_back | restart_with_clock_set_back
@@ -161,4 +197,10 @@ pub fn Upset.happen(self) {
   if self is not :clock_set_back { power_loss() }
   if self is not :restart { move_clock(-1h) }
   if self is not :clock_set_back { start([]) }
+}
+
+pub fn before_and_after_restart(look: fn()) {
+  look()
+  Upset.restart.happen()
+  look()
 }
