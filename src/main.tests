@@ -19,48 +19,13 @@ import ./scenes/client {
   set_giver, shares_of, spend, told_to, try_add_purpose, try_log_in, try_record_gift, Upset,
   whole_feed_of, with_key,
 }
+import ./scenes/parish { Appeal, Parish, set_up_parish }
 
 with scenarios
 
 const first_treasurer: List<Text> = ["TREASURER_NAME=tess", "TREASURER_PASSWORD=tess password"]
 
 fn with_server(scene: fn()) { scenarios.run(main, settings: first_treasurer, scene) }
-
-// Lee leads the roof's committee, and the organ has no leader.
-data Parish {
-  tess: TestClient,
-  ann: Parishioner,
-  bo: Parishioner,
-  lee: Parishioner,
-  roof: Text,
-  organ: Text,
-}
-
-fn set_up_parish() -> Parish {
-  tess = log_in("tess")
-  (ann, bo, lee) = (joined(tess, "ann"), joined(tess, "bo"), joined(tess, "lee"))
-  (roof, organ) = (add_purpose(tess, "Roof"), add_purpose(tess, "Organ"))
-  appoint_leader(tess, roof, lee.id)
-  Parish { tess, ann, bo, lee, roof, organ }
-}
-
-// Lee leads the roof, for which Ann has given 100. Nothing has been spent.
-data FirstGift {
-  tess: TestClient,
-  ann: Parishioner,
-  bo: Parishioner,
-  lee: Parishioner,
-  roof: Text,
-  heating: Text,
-  from_ann: Text,
-}
-
-fn set_up_first_gift() -> FirstGift {
-  Parish { tess, ann, bo, lee, roof, .. } = set_up_parish()
-  heating = add_purpose(tess, "Heating")
-  from_ann = record_gift(tess, ann, 100, roof, on: "2027-01-02")
-  FirstGift { tess, ann, bo, lee, roof, heating, from_ann }
-}
 
 // ## People
 
@@ -280,7 +245,8 @@ test "a giver sees their own gifts, and the treasurer sees them all" {
 
 test "a slip in the treasurer's filter is refused, and only she learns who's unknown" {
   with_server(() => {
-    FirstGift { tess, ann, bo, lee, from_ann, .. } = set_up_first_gift()
+    Parish { tess, ann, bo, lee, roof, .. } = set_up_parish()
+    from_ann = record_gift(tess, ann, 100, roof, on: "2027-01-02")
     _ = record_gift(tess, bo, 50, on: "2027-01-03")
     expect tess.get("/gifts?giver=").status() == 400
     expect tess.get("/gifts?givr={ann.id}").status() == 400
@@ -308,7 +274,8 @@ test "a query lists just one giver's gifts, or else is refused" (
   queries: [(Spelling, Typed, Bool); 12],
 ) {
   with_server(() => {
-    FirstGift { tess, ann, bo, .. } = set_up_first_gift()
+    Parish { tess, ann, bo, roof, .. } = set_up_parish()
+    _ = record_gift(tess, ann, 100, roof, on: "2027-01-02")
     _ = record_gift(tess, bo, 50)
     for (spelling, typed, is_paged) in queries {
       name: Text = match spelling {
@@ -379,8 +346,8 @@ test "a gift dated before 1900 is refused" {
 
 test "an expense takes reserved money first, then general money, and the oldest of each first" {
   with_server(() => {
-    Parish { tess, ann, bo, lee, roof, organ } = set_up_parish()
-    _ = record_gift(tess, ann, 500, organ, on: "2027-01-01")
+    Parish { tess, ann, bo, lee, roof, heating, .. } = set_up_parish()
+    _ = record_gift(tess, ann, 500, heating, on: "2027-01-01")
     _ = record_gift(tess, ann, 70, on: "2027-01-03")
     _ = record_gift(tess, bo, 10, on: "2027-01-02")
     _ = record_gift(tess, bo, 30, roof, on: "2027-02-02")
@@ -395,8 +362,8 @@ test "an expense takes reserved money first, then general money, and the oldest 
 
 test "an expense that's a cent more than the suitable gifts is refused, and takes nothing" {
   with_server(() => {
-    Parish { tess, ann, lee, roof, organ, .. } = set_up_parish()
-    _ = record_gift(tess, ann, 500, organ)
+    Parish { tess, ann, lee, roof, heating, .. } = set_up_parish()
+    _ = record_gift(tess, ann, 500, heating)
     _ = record_gift(tess, ann, 10)
     expect refusal_in(spend(lee.client, roof, 10.01)) == "409 not_enough_money"
     expect spend(lee.client, roof, 10).status() == 201
@@ -405,12 +372,12 @@ test "an expense that's a cent more than the suitable gifts is refused, and take
 
 test "only a purpose's leaders and the treasurer post or list its expenses" {
   with_server(() => {
-    Parish { tess, ann, lee, roof, organ, .. } = set_up_parish()
+    Parish { tess, ann, lee, roof, heating, .. } = set_up_parish()
     _ = record_gift(tess, ann, 10)
     expect spend(ann.client, roof, 1).status() == 403
     expect ann.client.get("/purposes/{roof}/expenses").status() == 403
-    expect spend(lee.client, organ, 1).status() == 403
-    expect spend(tess, organ, 1).status() == 201
+    expect spend(lee.client, heating, 1).status() == 403
+    expect spend(tess, heating, 1).status() == 201
     expect spend(tess, "nothing", 1).status() == 404
     expect spend(tess, roof, 0).status() == 400
 
@@ -423,10 +390,10 @@ test "only a purpose's leaders and the treasurer post or list its expenses" {
 
 test "when two expenses want the same money at once, only one gets it" {
   with_server(() => {
-    Parish { tess, ann, lee, roof, organ, .. } = set_up_parish()
+    Parish { tess, ann, lee, roof, heating, .. } = set_up_parish()
     _ = record_gift(tess, ann, 100)
     statuses = simulate(only: [], () => tasks.map_index(2, i => {
-      reply = if i == 0 { spend(lee.client, roof, 60) } else { spend(tess, organ, 60) }
+      reply = if i == 0 { spend(lee.client, roof, 60) } else { spend(tess, heating, 60) }
       reply.status()
     }))
 
@@ -534,21 +501,22 @@ test "when a spent gift is lowered, the next gifts take over, and both givers ar
 
 test "a lowered gift keeps the share that nothing else may pay, and gives up an earlier one" {
   with_server(() => {
-    Parish { tess, ann, bo, roof, organ, .. } = set_up_parish()
+    Parish { tess, ann, bo, roof, heating, .. } = set_up_parish()
     gift = record_gift(tess, ann, 20)
-    (for_roof, for_organ) = (spend(tess, roof, 10), spend(tess, organ, 10))
+    (for_roof, for_heating) = (spend(tess, roof, 10), spend(tess, heating, 10))
     _ = record_gift(tess, bo, 99, roof)
 
     expect correct(tess, "/gifts/{gift}", 14).status() == 200
     expect shares_of(tess, for_roof.text_at("id")) == "4.00 6.00"
-    expect shares_of(tess, for_organ.text_at("id")) == "10.00"
+    expect shares_of(tess, for_heating.text_at("id")) == "10.00"
     expect column(feed_of(ann), "share") == "4.00 10.00 10.00"
   })
 }
 
 test "undoing a gift's correction leaves its shares with others, until the bill is drawn anew" {
   with_server(() => {
-    FirstGift { tess, bo, roof, from_ann, .. } = set_up_first_gift()
+    Parish { tess, ann, bo, roof, .. } = set_up_parish()
+    from_ann = record_gift(tess, ann, 100, roof, on: "2027-01-02")
     _ = record_gift(tess, bo, 100)
     slates = spend(tess, roof, 100).text_at("id")
     for amount in [Money(10), 100] {
@@ -739,30 +707,6 @@ test "a gift can go to someone who hasn't joined yet, and their update waits for
 
 // ## Closing a purpose
 
-// Ann has given 100 and Bo 50 for the roof, and Cy 30 for the organ. The roof's slates cost 60.
-data Appeal {
-  tess: TestClient,
-  ann: Parishioner,
-  bo: Parishioner,
-  cy: Parishioner,
-  lee: Parishioner,
-  roof: Text,
-  organ: Text,
-  from_ann: Text,
-  from_bo: Text,
-  slates: Text,
-}
-
-fn set_up_appeal() -> Appeal {
-  Parish { tess, ann, bo, lee, roof, organ } = set_up_parish()
-  cy = joined(tess, "cy")
-  from_ann = record_gift(tess, ann, 100, roof, on: "2027-01-02")
-  from_bo = record_gift(tess, bo, 50, roof, on: "2027-01-03")
-  _ = record_gift(tess, cy, 30, organ, on: "2027-01-04")
-  slates = spend(lee.client, roof, 60, "Slates").text_at("id")
-  Appeal { tess, ann, bo, cy, lee, roof, organ, from_ann, from_bo, slates }
-}
-
 test "only the treasurer closes or reopens a purpose, and may repeat either" {
   with_server(() => {
     Parish { tess, ann, lee, roof, .. } = set_up_parish()
@@ -789,7 +733,9 @@ test "only the treasurer closes or reopens a purpose, and may repeat either" {
 
 test "a closed purpose takes no gift or expense, and only the treasurer may raise or lower one" {
   with_server(() => {
-    Appeal { tess, ann, lee, roof, from_bo, slates, .. } = set_up_appeal()
+    parish = set_up_parish()
+    Parish { tess, ann, lee, roof, .. } = parish
+    Appeal { from_bo, slates, .. } = parish.hold_appeal()
     expect close(tess, roof).status() == 200
 
     expect refusal_in(try_record_gift(tess, none, 1, roof)) == "409 purpose_closed"
@@ -813,7 +759,8 @@ test "a closed purpose takes no gift or expense, and only the treasurer may rais
 
 test "a leader can't lower a closed purpose's expense, but can reword it" {
   with_server(() => {
-    FirstGift { tess, ann, lee, roof, .. } = set_up_first_gift()
+    Parish { tess, ann, lee, roof, .. } = set_up_parish()
+    _ = record_gift(tess, ann, 100, roof, on: "2027-01-02")
     slates = spend(lee.client, roof, 100, "Slates").text_at("id")
     expect close(tess, roof).status() == 200
 
@@ -833,7 +780,9 @@ test "a leader can't lower a closed purpose's expense, but can reword it" {
 
 test "a closing tells those who paid or have money left, and closing again only rewords it" {
   with_server(() => {
-    Appeal { tess, ann, bo, cy, lee, roof, from_ann, .. } = set_up_appeal()
+    parish = set_up_parish()
+    Parish { tess, ann, bo, lee, roof, .. } = parish
+    Appeal { cy, from_ann, .. } = parish.hold_appeal()
     expect close(tess, roof).status() == 200
     feed = feed_of(ann)
     expect feed.text_at("items.0.news") == "The roof is done"
@@ -855,7 +804,9 @@ test "a closing tells those who paid or have money left, and closing again only 
 
 test "reopening tells nobody, and the next closing leaves the first one's amounts" {
   with_server(() => {
-    Appeal { tess, ann, bo, lee, roof, slates, .. } = set_up_appeal()
+    parish = set_up_parish()
+    Parish { tess, ann, bo, lee, roof, .. } = parish
+    Appeal { slates, .. } = parish.hold_appeal()
     expect close(tess, roof, "Done").status() == 200
     expect correct(tess, "/expenses/{slates}", 110).status() == 200
 
@@ -882,7 +833,8 @@ test "reopening tells nobody, and the next closing leaves the first one's amount
 
 test "each closing keeps its own news, and closing again rewords only the latest" {
   with_server(() => {
-    FirstGift { tess, ann, lee, roof, .. } = set_up_first_gift()
+    Parish { tess, ann, lee, roof, .. } = set_up_parish()
+    _ = record_gift(tess, ann, 100, roof, on: "2027-01-02")
     expect close(tess, roof, "North side done").status() == 200
     expect reopen(tess, roof).status() == 200 and spend(lee.client, roof, 30).status() == 201
     expect close(tess, roof, "South side abandoned").status() == 200
@@ -913,9 +865,11 @@ test "a closing's share may be more than any one gift or expense" {
 
 test "what's left becomes a new gift of the same date, and is spent in its turn" {
   with_server(() => {
-    Appeal { tess, ann, cy, roof, organ, from_ann, .. } = set_up_appeal()
+    parish = set_up_parish()
+    Parish { tess, ann, roof, heating, .. } = parish
+    Appeal { cy, from_ann, .. } = parish.hold_appeal()
     expect close(tess, roof).status() == 200
-    moved = move(ann.client, from_ann, organ)
+    moved = move(ann.client, from_ann, heating)
     expect moved.status() == 201 and moved.text_at("received_on") == "2027-01-02"
 
     gifts = ann.client.get("/my/gifts")
@@ -928,37 +882,28 @@ test "what's left becomes a new gift of the same date, and is spent in its turn"
     expect column(purposes, "reserved.given") == "110.00 70.00"
     expect column(purposes, "reserved.remaining") == "50.00 70.00"
 
-    _ = spend(tess, organ, 50)
+    _ = spend(tess, heating, 50)
     expect told_to(ann)[2..] == ["posted 0.00>40.00 (0.00>40.00, 0.00 left)"]
     expect told_to(cy) == ["posted 0.00>10.00 (0.00>10.00, 20.00 left)"]
   })
 }
 
-// Leaves Ann with 45 for the roof, 40 for the organ and 15 of general money, and returns the ids
-// of the last two.
-fn Appeal.move_twice(self) -> (Text, Text) {
-  expect close(@tess, @roof).status() == 200
-  for_organ = move(@ann.client, @from_ann, @organ).text_at("id")
-  expect spend(@tess, @organ, 50).status() == 201
-  expect correct(@tess, "/expenses/{@slates}", 45).status() == 200
-  (for_organ, move(@ann.client, @from_ann, none).text_at("id"))
-}
-
 test "money that a correction frees goes back to the part that paid, and can be moved too" {
   with_server(() => {
-    appeal = set_up_appeal()
-    Appeal { tess, ann, bo, slates, .. } = appeal
-    (_, general) = appeal.move_twice()
+    parish = set_up_parish()
+    Parish { tess, ann, bo, .. } = parish
+    appeal = parish.hold_appeal()
+    (_, general) = parish.move_twice(appeal)
     expect column(ann.client.get("/my/gifts"), "amount") == "15.00 40.00 45.00"
 
-    expect correct(tess, "/expenses/{slates}", 100).status() == 200
+    expect correct(tess, "/expenses/{appeal.slates}", 100).status() == 200
     expect told_to(bo)[1..] == ["corrected 0.00>50.00 (0.00>50.00, 0.00 left)"]
     expect told_to(ann)[3..] == [
       "corrected 60.00>45.00 (60.00>45.00, 15.00 left)",
       "corrected 45.00>50.00 (0.00>5.00, 10.00 left)",
     ]
     expect feed_of(ann).text_at("items.0.gifts.0.gift") == general
-    expect refusal_in(correct(tess, "/expenses/{slates}", 110.01)) == "409 not_enough_money"
+    expect refusal_in(correct(tess, "/expenses/{appeal.slates}", 110.01)) == "409 not_enough_money"
 
     expect correct_part(tess, general, 12).status() == 200
     expect column(ann.client.get("/my/gifts"), "amount") == "12.00 40.00 45.00"
@@ -967,7 +912,9 @@ test "money that a correction frees goes back to the part that paid, and can be 
 
 test "a move's refusals come in order, and its retry gets the same gift" {
   with_server(() => {
-    Appeal { tess, ann, bo, roof, from_ann, .. } = set_up_appeal()
+    parish = set_up_parish()
+    Parish { tess, ann, bo, roof, .. } = parish
+    Appeal { from_ann, .. } = parish.hold_appeal()
     expect refusal_in(move(ann.client, from_ann, none)) == "409 not_closed"
     expect refusal_in(move(ann.client, from_ann, "nothing")) == "409 not_closed"
     expect move(bo.client, from_ann, none).status() == 404
@@ -1011,7 +958,9 @@ test "a leader who's dismissed after a move isn't sent its answer again, and it 
 
 test "a closing counts general money, and the treasurer moves a gift that has no giver" {
   with_server(() => {
-    Appeal { tess, ann, bo, cy, lee, roof, .. } = set_up_appeal()
+    parish = set_up_parish()
+    Parish { tess, ann, bo, lee, roof, .. } = parish
+    Appeal { cy, .. } = parish.hold_appeal()
     _ = record_gift(tess, cy, 25, on: "2027-01-05")
     expect shares_of(tess, spend(lee.client, roof, 100).text_at("id")) == "40.00 50.00 10.00"
     plate = record_plate(tess, 20, roof, on: "2027-01-06")
@@ -1034,7 +983,9 @@ test "a closing counts general money, and the treasurer moves a gift that has no
 
 test "a gift is its present giver's to move, even if they're a treasurer" {
   with_server(() => {
-    Appeal { tess, ann, cy, roof, from_ann, .. } = set_up_appeal()
+    parish = set_up_parish()
+    Parish { tess, ann, roof, .. } = parish
+    Appeal { cy, from_ann, .. } = parish.hold_appeal()
     expect close(tess, roof).status() == 200
     expect tess.put("/treasurers/{cy.id}", "").status() == 204
     expect set_giver(tess, from_ann, cy.id).status() == 200
@@ -1045,13 +996,14 @@ test "a gift is its present giver's to move, even if they're a treasurer" {
 
 test "a change of giver takes every part, and each side gets one update for each expense" {
   with_server(() => {
-    appeal = set_up_appeal()
-    Appeal { tess, ann, lee, slates, .. } = appeal
-    (for_organ, _) = appeal.move_twice()
-    expect correct(tess, "/expenses/{slates}", 100).status() == 200
+    parish = set_up_parish()
+    Parish { tess, ann, lee, .. } = parish
+    appeal = parish.hold_appeal()
+    (for_heating, _) = parish.move_twice(appeal)
+    expect correct(tess, "/expenses/{appeal.slates}", 100).status() == 200
     totals = ["/purposes", "/general"].map(path => copy tess.get(path).body)
 
-    expect set_giver(tess, for_organ, lee.id).text_at("id") == for_organ
+    expect set_giver(tess, for_heating, lee.id).text_at("id") == for_heating
     expect column(lee.client.get("/my/gifts"), "amount") == "15.00 40.00 45.00"
     expect ann.client.get("/my/gifts").json_at("items") == "[]"
     expect told_to(lee) == [
@@ -1069,14 +1021,16 @@ test "a change of giver takes every part, and each side gets one update for each
 test "it does so from any part, however distant, and takes no other gift" {
   named = each(0..4)
   with_server(() => {
-    Appeal { tess, ann, bo, roof, organ, from_ann, slates, .. } = set_up_appeal()
+    parish = set_up_parish()
+    Parish { tess, ann, bo, roof, heating, .. } = parish
+    Appeal { from_ann, slates, .. } = parish.hold_appeal()
     other = record_gift(tess, ann, 7, roof)
     expect close(tess, roof).status() == 200
-    expect move(ann.client, other, organ).status() == 201
-    second = move(ann.client, from_ann, organ).text_at("id")
+    expect move(ann.client, other, heating).status() == 201
+    second = move(ann.client, from_ann, heating).text_at("id")
     expect correct(tess, "/expenses/{slates}", 45).status() == 200
     third = move(ann.client, from_ann, none).text_at("id")
-    expect close(tess, organ).status() == 200 and reopen(tess, roof).status() == 200
+    expect close(tess, heating).status() == 200 and reopen(tess, roof).status() == 200
     parts = [from_ann, second, third, move(ann.client, second, roof).text_at("id")]
 
     expect set_giver(tess, parts[named], none).json_at("giver") == "null"
@@ -1090,7 +1044,8 @@ test "it does so from any part, however distant, and takes no other gift" {
 
 test "canceling a moved gift is refused, and the treasurer is told of its parts" {
   with_server(() => {
-    FirstGift { tess, ann, roof, heating, from_ann, .. } = set_up_first_gift()
+    Parish { tess, ann, roof, heating, .. } = set_up_parish()
+    from_ann = record_gift(tess, ann, 100, roof, on: "2027-01-02")
     expect close(tess, roof).status() == 200
     moved = move(ann.client, from_ann, none).text_at("id")
 
@@ -1115,7 +1070,8 @@ test "canceling a moved gift is refused, and the treasurer is told of its parts"
 
 test "one part is corrected only with part_only, which other gifts may have or not" {
   with_server(() => {
-    FirstGift { tess, ann, bo, lee, roof, heating, from_ann } = set_up_first_gift()
+    Parish { tess, ann, bo, lee, roof, heating, .. } = set_up_parish()
+    from_ann = record_gift(tess, ann, 100, roof, on: "2027-01-02")
     expect spend(lee.client, roof, 40).status() == 201 and close(tess, roof).status() == 200
     moved = move(ann.client, from_ann, none).text_at("id")
     expect spend(tess, heating, 45).status() == 201
@@ -1144,11 +1100,12 @@ test "one part is corrected only with part_only, which other gifts may have or n
 
 test "the refusal counts every part, and they may add up to more than any one gift" {
   with_server(() => {
-    appeal = set_up_appeal()
-    Appeal { tess, from_ann, .. } = appeal
-    (for_organ, general) = appeal.move_twice()
+    parish = set_up_parish()
+    Parish { tess, .. } = parish
+    appeal = parish.hold_appeal()
+    (for_heating, general) = parish.move_twice(appeal)
     expect correct_part(tess, general, 1_000_000_000).status() == 200
-    for part in [from_ann, for_organ, general] {
+    for part in [appeal.from_ann, for_heating, general] {
       message = correct(tess, "/gifts/{part}", 1).text_at("message")
       expect message.contains("3 parts") and message.contains("1000000085.00")
     }
@@ -1157,7 +1114,8 @@ test "the refusal counts every part, and they may add up to more than any one gi
 
 test "a gift that's canceled just as it's moved leaves no part behind, or is refused" {
   with_server(() => {
-    FirstGift { tess, ann, roof, from_ann, .. } = set_up_first_gift()
+    Parish { tess, ann, roof, .. } = set_up_parish()
+    from_ann = record_gift(tess, ann, 100, roof, on: "2027-01-02")
     expect close(tess, roof).status() == 200
     replies = simulate(only: [], () => tasks.map_index(2, i => {
       if i == 0 { move(ann.client, from_ann, none) } else { correct(tess, "/gifts/{from_ann}", 0) }
@@ -1171,48 +1129,32 @@ test "a gift that's canceled just as it's moved leaves no part behind, or is ref
 
 // ## Refiling an expense
 
-// Lee leads the roof, and Max the heating. The boiler was posted under the roof, and general money
-// pays its 120: all of Ann's 100, and 20 of Bo's 50.
-data Misfiled {
-  tess: TestClient,
-  ann: Parishioner,
-  bo: Parishioner,
-  lee: Parishioner,
-  max: Parishioner,
-  roof: Text,
-  heating: Text,
-  boiler: Text,
-}
-
-fn set_up_misfiled() -> Misfiled {
-  tess = log_in("tess")
-  (ann, bo) = (joined(tess, "ann"), joined(tess, "bo"))
-  (lee, max) = (joined(tess, "lee"), joined(tess, "max"))
-  (roof, heating) = (add_purpose(tess, "Roof"), add_purpose(tess, "Heating"))
-  appoint_leader(tess, roof, lee.id)
-  appoint_leader(tess, heating, max.id)
-  _ = record_gift(tess, ann, 100, on: "2027-01-02")
-  _ = record_gift(tess, bo, 50, on: "2027-01-03")
-  boiler = spend(lee.client, roof, 120, "Boiler").text_at("id")
-  Misfiled { tess, ann, bo, lee, max, roof, heating, boiler }
+// Posts a boiler under the roof, and returns its id. General money pays its 120: all of Ann's 100,
+// and 20 of Bo's 50.
+fn Parish.misfile_boiler(self) -> Text {
+  _ = record_gift(@tess, @ann, 100, on: "2027-01-02")
+  _ = record_gift(@tess, @bo, 50, on: "2027-01-03")
+  spend(@lee.client, @roof, 120, "Boiler").text_at("id")
 }
 
 // All that a refiling might change.
-fn Misfiled.snapshot(self) -> List<Text> {
+fn Parish.snapshot(self, boiler: Str) -> List<Text> {
   paths: List<Text> = [
     "/purposes",
     "/general",
     "/gifts",
     "/purposes/{@roof}/expenses",
     "/purposes/{@heating}/expenses",
-    "/expenses/{@boiler}/shares",
+    "/expenses/{boiler}/shares",
   ]
   paths.map(path => copy @tess.get(path).body) + [@ann, @bo].map(giver => copy feed_of(giver).body)
 }
 
 test "a refiled expense is the same bill, and its updates show its new purpose" {
   with_server(() => {
-    Misfiled { tess, ann, bo, roof, heating, boiler, .. } = set_up_misfiled()
+    parish = set_up_parish()
+    Parish { tess, ann, bo, roof, heating, .. } = parish
+    boiler = parish.misfile_boiler()
     posted = tess.get("/purposes/{roof}/expenses").json_at("items.0")
     feeds = [ann, bo].map(giver => feed_of(giver).body.replace("Roof", "Heating"))
 
@@ -1232,10 +1174,11 @@ test "a refiled expense is the same bill, and its updates show its new purpose" 
 
 test "only the treasurer refiles, and a refusal or the same purpose changes nothing" {
   with_server(() => {
-    parish = set_up_misfiled()
-    Misfiled { tess, ann, lee, max, roof, heating, boiler, .. } = parish
+    parish = set_up_parish()
+    Parish { tess, ann, lee, max, roof, heating, .. } = parish
+    boiler = parish.misfile_boiler()
     appoint_leader(tess, heating, lee.id)
-    before = parish.snapshot()
+    before = parish.snapshot(boiler)
 
     for other in [lee, max, ann] {
       for purpose in [heating, roof, "nothing"] {
@@ -1248,13 +1191,15 @@ test "only the treasurer refiles, and a refusal or the same purpose changes noth
     same = refile(tess, boiler, roof)
     expect same.status() == 200 and same.text_at("purpose") == roof
     expect column(tess.get("/purposes"), "spent") == "120.00 0.00"
-    expect parish.snapshot() == before
+    expect parish.snapshot(boiler) == before
   })
 }
 
 test "it stands in its new list by when it was posted, and is its new leaders' to correct" {
   with_server(() => {
-    Misfiled { tess, bo, lee, max, roof, heating, boiler, .. } = set_up_misfiled()
+    parish = set_up_parish()
+    Parish { tess, bo, lee, max, roof, heating, .. } = parish
+    boiler = parish.misfile_boiler()
     expect spend(max.client, heating, 10, "Oil").status() == 201
     expect refile(tess, boiler, heating).status() == 200
     expect column(max.client.get("/purposes/{heating}/expenses"), "news") == `"Oil" "Boiler"`
@@ -1277,7 +1222,9 @@ test "it stands in its new list by when it was posted, and is its new leaders' t
 test "raising it draws on its new purpose's reserved money, and not on its old one's" {
   is_given_first = each(false, true)
   with_server(() => {
-    Misfiled { tess, ann, bo, lee, max, roof, heating, boiler } = set_up_misfiled()
+    parish = set_up_parish()
+    Parish { tess, ann, bo, lee, max, roof, heating } = parish
+    boiler = parish.misfile_boiler()
     _ = record_gift(tess, lee, 50, roof, on: "2027-01-01")
     if not is_given_first { expect refile(tess, boiler, heating).status() == 200 }
     gift = record_gift(tess, ann, 15, heating, on: "2027-01-04")
@@ -1293,13 +1240,14 @@ test "raising it draws on its new purpose's reserved money, and not on its old o
 
 test "it may leave a closed purpose but not join one, and counts in its new one's closing" {
   with_server(() => {
-    parish = set_up_misfiled()
-    Misfiled { tess, ann, bo, roof, heating, boiler, .. } = parish
+    parish = set_up_parish()
+    Parish { tess, ann, bo, roof, heating, .. } = parish
+    boiler = parish.misfile_boiler()
     expect close(tess, heating).status() == 200
     expect [ann, bo].map(giver => told_to(giver).size) == [1, 1]
-    before = parish.snapshot()
+    before = parish.snapshot(boiler)
     expect refusal_in(refile(tess, boiler, heating)) == "409 purpose_closed"
-    expect parish.snapshot() == before
+    expect parish.snapshot(boiler) == before
 
     expect reopen(tess, heating).status() == 200 and close(tess, roof).status() == 200
     closings = [ann, bo].map(giver => feed_of(giver).json_at("items.0"))
@@ -1319,7 +1267,9 @@ test "it may leave a closed purpose but not join one, and counts in its new one'
 
 test "a canceled expense can be refiled, and then raised again" {
   with_server(() => {
-    Misfiled { tess, ann, bo, lee, max, heating, boiler, .. } = set_up_misfiled()
+    parish = set_up_parish()
+    Parish { tess, ann, bo, lee, max, heating, .. } = parish
+    boiler = parish.misfile_boiler()
     expect correct(lee.client, "/expenses/{boiler}", 0).status() == 200
     refiled = refile(tess, boiler, heating)
     expect refiled.status() == 200 and refiled.json_at("amount") == "0.00"
@@ -1335,18 +1285,19 @@ test "a canceled expense can be refiled, and then raised again" {
 test "an expense isn't refiled while reserved money pays a cent of it, even once that's closed" {
   (is_anonymous, is_closed) = (each(false, true), each(false, true))
   with_server(() => {
-    parish = set_up_misfiled()
-    Misfiled { tess, ann, roof, heating, boiler, .. } = parish
+    parish = set_up_parish()
+    Parish { tess, ann, roof, heating, .. } = parish
+    boiler = parish.misfile_boiler()
     reserved = record_gift(tess, ann, 0.01, roof)
     if is_anonymous { expect set_giver(tess, reserved, none).status() == 200 }
     expect correct(tess, "/expenses/{boiler}", 125).status() == 200
     expect shares_of(tess, boiler) == "100.00 24.99 0.01"
     if is_closed { expect close(tess, roof).status() == 200 }
 
-    before = parish.snapshot()
+    before = parish.snapshot(boiler)
     expect refusal_in(refile(tess, boiler, heating)) == "409 reserved_money"
     expect refile(tess, boiler, roof).status() == 200
-    expect parish.snapshot() == before
+    expect parish.snapshot(boiler) == before
 
     expect close(tess, heating).status() == 200
     expect refusal_in(refile(tess, boiler, heating)) == "409 purpose_closed"
@@ -1361,13 +1312,15 @@ test "an expense isn't refiled while reserved money pays a cent of it, even once
 }
 
 // Ann's gift for the roof pays 100 of a boiler, and this person's general money the other 20. It's
-// canceled, refiled under the heating and raised again.
-fn FirstGift.refile_boiler(self, giver: Parishioner) {
+// canceled, refiled under the heating and raised again. Returns the id of Ann's gift.
+fn Parish.refile_boiler(self, giver: Parishioner) -> Text {
+  from_ann = record_gift(@tess, @ann, 100, @roof, on: "2027-01-02")
   _ = record_gift(@tess, giver, 150, on: "2027-01-03")
   boiler = spend(@lee.client, @roof, 120, "Boiler").text_at("id")
   expect correct(@tess, "/expenses/{boiler}", 0).status() == 200
   expect refile(@tess, boiler, @heating).status() == 200
   expect correct(@tess, "/expenses/{boiler}", 120).status() == 200
+  from_ann
 }
 
 // Each update's purpose and shares, oldest first.
@@ -1377,8 +1330,8 @@ fn purposes_told_to(giver: Parishioner) -> List<Text> {
 
 test "a reserved gift's updates keep its purpose once their expense is refiled" {
   with_server(() => {
-    parish = set_up_first_gift()
-    parish.refile_boiler(parish.bo)
+    parish = set_up_parish()
+    _ = parish.refile_boiler(parish.bo)
     before_and_after_restart(() => {
       expect purposes_told_to(parish.ann) == ["Roof 0.00>100.00", "Roof 100.00>0.00"]
       expect purposes_told_to(parish.bo)
@@ -1389,9 +1342,9 @@ test "a reserved gift's updates keep its purpose once their expense is refiled" 
 
 test "so do updates that list general money beside it, even once the gift has changed hands" {
   with_server(() => {
-    parish = set_up_first_gift()
-    FirstGift { tess, ann, bo, from_ann, .. } = parish
-    parish.refile_boiler(ann)
+    parish = set_up_parish()
+    Parish { tess, ann, bo, .. } = parish
+    from_ann = parish.refile_boiler(ann)
     expect whole_feed_of(ann).map(update => update.gifts.size) == [2, 2, 1]
     for giver in [ann, bo] {
       expect set_giver(tess, from_ann, giver.id).status() == 200
@@ -1405,9 +1358,9 @@ test "so do updates that list general money beside it, even once the gift has ch
 
 test "a parishioner who gave nothing sees the totals, and they follow corrections" {
   with_server(() => {
-    Parish { tess, ann, lee, roof, organ, .. } = set_up_parish()
+    Parish { tess, ann, lee, roof, heating, .. } = set_up_parish()
     _ = record_gift(tess, ann, 30, roof)
-    _ = record_gift(tess, ann, 7, organ)
+    _ = record_gift(tess, ann, 7, heating)
     gift = record_gift(tess, ann, 1000)
     expense = spend(lee.client, roof, 500).text_at("id")
     _ = correct(tess, "/expenses/{expense}", 50)
@@ -1871,10 +1824,12 @@ test "whatever fails, a gift that's moved twice as it's spent ends with one give
 
 test "whatever fails, money that's moved twice as it's spent goes to just one place" {
   with_server(() => {
-    Appeal { tess, ann, bo, roof, organ, from_ann, slates, .. } = set_up_appeal()
+    parish = set_up_parish()
+    Parish { tess, ann, bo, roof, heating, .. } = parish
+    Appeal { from_ann, slates, .. } = parish.hold_appeal()
     expect close(tess, roof).status() == 200
     replies = simulate(() => tasks.map_index(3, i => match i {
-      0 => move(ann.client, from_ann, organ)
+      0 => move(ann.client, from_ann, heating)
       1 => move(ann.client, from_ann, none)
       else => correct(tess, "/expenses/{slates}", 100)
     }))
@@ -1895,7 +1850,9 @@ test "whatever fails, money that's moved twice as it's spent goes to just one pl
 
 test "a gift that changes hands just as it's moved leaves no part behind" {
   with_server(() => {
-    Appeal { tess, ann, lee, roof, from_ann, .. } = set_up_appeal()
+    parish = set_up_parish()
+    Parish { tess, ann, lee, roof, .. } = parish
+    Appeal { from_ann, .. } = parish.hold_appeal()
     expect close(tess, roof).status() == 200
     replies = simulate(only: [], () => tasks.map_index(2, i => {
       if i == 0 { move(ann.client, from_ann, none) } else { set_giver(tess, from_ann, lee.id) }
@@ -1909,7 +1866,9 @@ test "a gift that changes hands just as it's moved leaves no part behind" {
 
 test "when a purpose is closed twice just as it's spent on, a giver is told once, of all of it" {
   with_server(() => {
-    Appeal { tess, ann, lee, roof, .. } = set_up_appeal()
+    parish = set_up_parish()
+    Parish { tess, ann, lee, roof, .. } = parish
+    _ = parish.hold_appeal()
     replies = simulate(only: [], () => tasks.map_index(3, i => {
       if i == 0 { spend(lee.client, roof, 5) } else { close(tess, roof) }
     }))
@@ -1922,7 +1881,9 @@ test "when a purpose is closed twice just as it's spent on, a giver is told once
 
 test "a bill that its leader cancels just as its purpose is closed is as the closing told" {
   with_server(() => {
-    Appeal { tess, ann, lee, roof, slates, .. } = set_up_appeal()
+    parish = set_up_parish()
+    Parish { tess, ann, lee, roof, .. } = parish
+    Appeal { slates, .. } = parish.hold_appeal()
     replies = simulate(only: [], () => tasks.map_index(2, i => {
       if i == 0 { correct(lee.client, "/expenses/{slates}", 0) } else { close(tess, roof) }
     }))
@@ -1935,7 +1896,9 @@ test "a bill that its leader cancels just as its purpose is closed is as the clo
 
 test "whatever fails, an expense that's refiled as it's raised spends no reserved money elsewhere" {
   with_server(() => {
-    Misfiled { tess, ann, lee, roof, heating, boiler, .. } = set_up_misfiled()
+    parish = set_up_parish()
+    Parish { tess, ann, lee, roof, heating, .. } = parish
+    boiler = parish.misfile_boiler()
     _ = record_gift(tess, ann, 10, roof)
     replies = simulate(() => tasks.map_index(2, i => {
       if i == 0 {
@@ -1959,7 +1922,9 @@ test "whatever fails, an expense that's refiled as it's raised spends no reserve
 
 test "an expense that's refiled just as its new purpose is closed is counted in that, or refused" {
   with_server(() => {
-    Misfiled { tess, ann, heating, boiler, .. } = set_up_misfiled()
+    parish = set_up_parish()
+    Parish { tess, ann, heating, .. } = parish
+    boiler = parish.misfile_boiler()
     replies = simulate(only: [], () => tasks.map_index(2, i => {
       if i == 0 { refile(tess, boiler, heating) } else { close(tess, heating) }
     }))
@@ -2089,9 +2054,9 @@ fn main_on_earlier_data() -> u8 {
 
 test "a gift that was saved with a mistyped year is still listed, spent and corrected" {
   scenarios.run(main_on_earlier_data, settings: first_treasurer, () => {
-    Parish { tess, ann, organ, .. } = set_up_parish()
+    Parish { tess, ann, heating, .. } = set_up_parish()
     expect column(tess.get("/gifts"), "received_on") == `"0027-01-03"`
-    expect spend(tess, organ, 60).status() == 201
+    expect spend(tess, heating, 60).status() == 201
     expect correct(tess, "/gifts/early", 90).status() == 200
     expect set_giver(tess, "early", ann.id).status() == 200
     expect told_to(ann) == ["giver_corrected 0.00>60.00 (0.00>60.00, 30.00 left)"]
@@ -2464,7 +2429,7 @@ test "nor can they tell from general money, a correction, a lowered gift or a re
   set_time_limit(5m)
   others = each(Others.all)
   two_worlds.run(with_server, worlds => {
-    Parish { tess, ann, bo, lee, roof, organ } = set_up_parish()
+    Parish { tess, ann, bo, lee, roof, heating, .. } = set_up_parish()
     (cy, di) = (invite(tess, "cy").text_at("id"), invite(tess, "di").text_at("id"))
     givers: List<Text> = match others {
       :one_giver => [cy]
@@ -2493,7 +2458,7 @@ test "nor can they tell from general money, a correction, a lowered gift or a re
     // This is the general gift that's ahead of Bo's, or the larger part of it.
     ahead = tess.get("/gifts?limit=1")
     own = record_gift(tess, bo, 20)
-    expect spend(tess, organ, 5).status() == 201
+    expect spend(tess, heating, 5).status() == 201
     expense = "/expenses/{spend(lee.client, roof, 100).text_at("id")}"
     expect spend(lee.client, roof, 85.01).status() == 409
     expect correct(lee.client, expense, 185.01).status() == 409
@@ -2540,7 +2505,7 @@ test "a giver can't tell whom a gift went to or came from, or what else they gav
 test "a giver can't tell from a closing or a move who gave the rest, or in what amounts" {
   set_time_limit(5m)
   two_worlds.run(with_server, worlds => {
-    Parish { tess, ann, bo, lee, roof, organ } = set_up_parish()
+    Parish { tess, ann, bo, lee, roof, heating, .. } = set_up_parish()
     cy = joined(tess, "cy")
     own = record_gift(tess, bo, 20, roof, on: "2027-02-02")
     _ = worlds.secretly_either(
@@ -2566,10 +2531,10 @@ test "a giver can't tell from a closing or a move who gave the rest, or in what 
     // Ids show when they were made, so both worlds have to send as many requests from here on.
     rest = tess.get("/gifts?limit=1")
     mover = if rest.text_at("items.0.giver") == ann.id { ann } else { cy }
-    expect move(mover.client, rest.text_at("items.0.id"), organ).status() == 201
-    expect move(bo.client, own, organ).status() == 201
+    expect move(mover.client, rest.text_at("items.0.id"), heating).status() == 201
+    expect move(bo.client, own, heating).status() == 201
     expect reopen(tess, roof).status() == 200
-    expect spend(tess, organ, 45).status() == 201
+    expect spend(tess, heating, 45).status() == 201
     expect column(feed_of(bo), "share") == "5.00 0.00"
     guess_password([bo.client, lee.client])
   })
