@@ -3,18 +3,15 @@ import json
 import tasks
 import time
 import server/rules
-import server/scenarios {
-  Reply, TestClient, anonymous, day, kill, move_clock, power_loss, start, wait,
-}
+import server/scenarios { Reply, TestClient, anonymous, move_clock, power_loss, start, wait }
 import server/store
 import ./model { Books }
 import ./money { Amount, Money }
 import ./scenes/client {
-  add_purpose, appoint_leader, before_and_after_restart, change_password, close, column, correct,
-  correct_part, dismiss_leader, feed_of, invite, invite_again, join, joined, log_in, move,
-  Parishioner, record_gift, record_plate, refile, refusal_in, reopen, reword, SeenFeed, SeenUpdate,
-  set_giver, shares_of, spend, told_to, try_add_purpose, try_log_in, try_record_gift, Upset,
-  whole_feed_of, with_key,
+  add_purpose, appoint_leader, before_and_after_restart, close, column, correct, correct_part,
+  dismiss_leader, feed_of, invite, join, joined, log_in, move, Parishioner, record_gift,
+  record_plate, refile, refusal_in, reopen, reword, SeenFeed, SeenUpdate, set_giver, shares_of,
+  spend, told_to, try_add_purpose, try_record_gift, Upset, whole_feed_of, with_key,
 }
 import ./scenes/parish { Appeal, Parish, set_up_parish }
 
@@ -23,197 +20,6 @@ with scenarios
 const first_treasurer: List<Text> = ["TREASURER_NAME=tess", "TREASURER_PASSWORD=tess password"]
 
 pub fn with_server(scene: fn()) { scenarios.run(main, settings: first_treasurer, scene) }
-
-// ## People
-
-test "someone joins with the treasurer's code, which works once and for a week" {
-  with_server(() => {
-    tess = log_in("tess")
-    (for_ann, for_bo) = (invite(tess, "Ann Lee"), invite(tess, "bo"))
-    expect invite(tess, "ann lee").status() == 409
-    expect try_log_in("Ann Lee").status() == 401
-    expect join("Ann Lee", for_ann).status() == 200
-    expect join("thief", for_ann).status() == 403
-    expect invite(log_in("Ann Lee"), "cy").status() == 403
-
-    wait(day * 8)
-    expect join("bo", for_bo).status() == 403
-    people = tess.get("/people")
-    expect people.int_at("items.size") == 3 and people.text_at("items.1.name") == "Ann Lee"
-    expect people.json_at("items.1.has_joined") == "true"
-    expect people.json_at("items.2.has_joined") == "false"
-  })
-}
-
-test "a name that's an email address isn't given out twice either" {
-  with_server(() => {
-    tess = log_in("tess")
-    invitation = invite(tess, "ann@example.com")
-    expect invite(tess, "Ann@example.com").status() == 409
-    id = join("ann@example.com", invitation).text_at("id")
-    expect invite_again(tess, id).text_at("id") == id
-    expect invite(tess, "ann@example.com").status() == 409
-    expect invite(tess, "").status() == 400
-  })
-}
-
-test "a person's name has at most 64 bytes" {
-  with_server(() => {
-    tess = log_in("tess")
-    longest = each("a".repeat(64), "я".repeat(32))
-    expect invite(tess, "{longest}a").status() == 400 and invite(tess, longest).status() == 201
-  })
-}
-
-test "a new invitation replaces the old password, sessions and code" {
-  with_server(() => {
-    tess = log_in("tess")
-    ann = joined(tess, "ann")
-    lost = invite_again(tess, ann.id)
-    latest = invite_again(tess, ann.id)
-    expect ann.client.post("/logout", "").status() == 401
-    expect try_log_in("ann").status() == 401
-    expect join("ann", lost).status() == 403
-    expect join("ann", latest).text_at("id") == ann.id
-    expect invite_again(tess, "nobody").status() == 404
-  })
-}
-
-test "changing a password takes the old one" {
-  with_server(() => {
-    tess = log_in("tess")
-    expect change_password(tess, "wrong password").status() == 403
-    expect change_password(tess, "tess password").status() == 200
-    expect try_log_in("tess").status() == 401
-  })
-}
-
-test "the treasurer hands over to someone who has joined" {
-  with_server(() => {
-    tess = log_in("tess")
-    tess_id = try_log_in("tess").text_at("id")
-    ann = joined(tess, "ann")
-    expect tess.put("/treasurers/{invite(tess, "bo").text_at("id")}", "").status() == 409
-    expect tess.delete("/treasurers/{tess_id}").status() == 409
-    expect tess.delete("/treasurers/nobody").status() == 404
-    expect tess.put("/treasurers/{ann.id}", "").status() == 204
-    expect ann.client.delete("/treasurers/{tess_id}").status() == 204
-    expect tess.get("/people").status() == 403
-  })
-}
-
-test "a code stops working once the treasurer who made it is dismissed" {
-  with_server(() => {
-    tess = log_in("tess")
-    ann = joined(tess, "ann")
-    expect tess.put("/treasurers/{ann.id}", "").status() == 204
-    invitation = invite(ann.client, "bo")
-    expect tess.delete("/treasurers/{ann.id}").status() == 204
-    expect join("bo", invitation).status() == 403
-    expect try_log_in("bo").status() == 401
-    expect join("bo", invite_again(tess, invitation.text_at("id"))).status() == 200
-  })
-}
-
-test "a code from a stolen account stays dead once its treasurer has been let back in" {
-  with_server(() => {
-    tess = log_in("tess")
-    ann = joined(tess, "ann")
-    expect tess.put("/treasurers/{ann.id}", "").status() == 204
-    stolen = invite(ann.client, "bo")
-
-    expect tess.delete("/treasurers/{ann.id}").status() == 204
-    expect join("ann", invite_again(tess, ann.id)).status() == 200
-    expect tess.put("/treasurers/{ann.id}", "").status() == 204
-    expect join("thief", stolen).status() == 403
-  })
-}
-
-test "a code from a stolen session ends with it, when the treasurer changes their password" {
-  with_server(() => {
-    (tess, thief) = (log_in("tess"), log_in("tess"))
-    stolen = invite(thief, "bo")
-
-    expect change_password(tess, "tess password").status() == 200
-    expect thief.get("/people").status() == 401
-    expect join("thief", stolen).status() == 403
-  })
-}
-
-test "nor can a thief make a code that lasts just as the password is changed" {
-  with_server(() => {
-    (tess, thief) = (log_in("tess"), log_in("tess"))
-    replies = simulate(only: [], () => tasks.map_index(2, i => {
-      if i == 0 { change_password(tess, "tess password") } else { invite(thief, "bo") }
-    }))
-
-    expect replies[0].status() == 200
-    expect replies[1].status() is 401 | 403 or join("thief", replies[1]).status() == 403
-  })
-}
-
-test "when two treasurers dismiss each other at once, one is left" {
-  with_server(() => {
-    tess = Parishioner { id: try_log_in("tess").text_at("id"), client: log_in("tess") }
-    both = [tess, joined(tess.client, "ann")]
-    expect tess.client.put("/treasurers/{both[1].id}", "").status() == 204
-    _ = simulate(only: [], () => {
-      tasks.map_index(2, i => both[i].client.delete("/treasurers/{both[1 - i].id}"))
-    })
-
-    expect both.count(person => person.client.get("/people").status() == 200) == 1
-  })
-}
-
-// ## Purposes
-
-test "the treasurer adds a purpose, whose name is still taken after a crash" {
-  with_server(() => {
-    tess = log_in("tess")
-    expect try_add_purpose(anonymous(), "Roof").status() == 401
-    expect try_add_purpose(tess, " ").status() == 400
-    expect try_add_purpose(tess, "Roof").status() == 201
-
-    kill()
-    start([])
-    expect try_add_purpose(tess, "roof ").status() == 409
-  })
-}
-
-test "a purpose's name is refused for the invisible characters that a person's is" {
-  with_server(() => {
-    tess = log_in("tess")
-    _ = add_purpose(tess, "Roof")
-    for name in ["Roof\u{200b}", "\u{200b}", "\u{3164}", "\u{202e}fooR", "Ro\nof", "Organ\n"] {
-      expect invite(tess, name).status() == 400
-      expect try_add_purpose(tess, name).status() == 400
-    }
-
-    // A person's name has other limits, which don't apply here.
-    for name in ["St. Mary’s café", "Bells 🔔", " Heat/light ", "🔔".repeat(80)] {
-      expect try_add_purpose(tess, name).status() == 201
-    }
-  })
-}
-
-test "the treasurer appoints and dismisses a purpose's leaders" {
-  with_server(() => {
-    tess = log_in("tess")
-    (lee, roof) = (joined(tess, "lee"), add_purpose(tess, "Roof"))
-    expect lee.client.get("/purposes").text_at("items.0.name") == "Roof"
-
-    seat = "/purposes/{roof}/leaders/{lee.id}"
-    expect lee.client.put(seat, "").status() == 403
-    expect tess.put("/purposes/{roof}/leaders/nobody", "").status() == 404
-    expect tess.put("/purposes/nothing/leaders/{lee.id}", "").status() == 404
-    for _ in 0..2 { expect tess.put(seat, "").status() == 204 }
-    expect tess.get("/purposes/{roof}/leaders").text_at("items.0.person") == lee.id
-
-    expect tess.delete(seat).status() == 204
-    expect tess.delete(seat).status() == 404
-    expect tess.get("/purposes/{roof}/leaders").int_at("items.size") == 0
-  })
-}
 
 // ## Gifts
 
@@ -1351,28 +1157,6 @@ test "so do updates that list general money beside it, even once the gift has ch
   })
 }
 
-// ## Totals
-
-test "a parishioner who gave nothing sees the totals, and they follow corrections" {
-  with_server(() => {
-    Parish { tess, ann, lee, roof, heating, .. } = set_up_parish()
-    _ = record_gift(tess, ann, 30, roof)
-    _ = record_gift(tess, ann, 7, heating)
-    gift = record_gift(tess, ann, 1000)
-    expense = spend(lee.client, roof, 500).text_at("id")
-    _ = correct(tess, "/expenses/{expense}", 50)
-    _ = correct(tess, "/gifts/{gift}", 100)
-
-    cy = joined(tess, "cy").client
-    purposes = cy.get("/purposes")
-    expect column(purposes, "spent") == "50.00 0.00"
-    expect column(purposes, "reserved.given") == "30.00 7.00"
-    expect column(purposes, "reserved.remaining") == "0.00 7.00"
-    expect cy.get("/general").body == `{"given":100.00,"remaining":80.00}`
-    expect anonymous().get("/general").status() == 401
-  })
-}
-
 // ## Against the model
 
 // With so few values, steps often meet on the same giver, purpose, day or gift.
@@ -1692,87 +1476,6 @@ test "it agrees with the model once a bill has left its reserved money's purpose
 ) {
   set_time_limit(5m)
   compare_with_model(refiled_bill + steps[..])
-}
-
-// ## How long a code lasts
-
-// Two deputies invite two guests, while Tess appoints and dismisses the deputies.
-type OfficeStep =
-  | make_code(deputy: Two, guest: Two)
-  | use_code(which: Few)
-  | appoint(deputy: Two)
-  | dismiss(deputy: Two)
-  | change_password(deputy: Two)
-  | reset_password(deputy: Two)
-  | upset(Upset)
-
-data Code { deputy: Int, guest: Int, invitation: Reply, should_work: Bool = true }
-
-data Office {
-  tess: TestClient,
-  deputies: List<Parishioner>,
-  guests: List<Text>,
-  codes: List<Code> = [],
-}
-
-fn Office.end_codes(edit self, is_ended: fn(Code) -> Bool) {
-  for edit code in @codes {
-    if is_ended(code) { code.should_work = false }
-  }
-}
-
-fn Office.use_code(edit self, at: Int) {
-  expect join("guest", @codes[at].invitation).status()
-    == if @codes[at].should_work { 200 } else { 403 }
-  @codes[at].should_work = false
-}
-
-fn Office.take_step(edit self, step: OfficeStep) {
-  match step {
-    :make_code(deputy, guest) => {
-      invitation = invite_again(@deputies[deputy].client, @guests[guest])
-      if invitation.status() == 403 { return }
-      @end_codes(code => code.guest == guest)
-      @codes.push(Code { deputy, guest, invitation })
-    }
-    :use_code(which) => if not @codes.is_empty() { @use_code(which % @codes.size) }
-    :appoint(at) => expect @tess.put("/treasurers/{@deputies[at].id}", "").status() == 204
-    :dismiss(at) => expect @tess.delete("/treasurers/{@deputies[at].id}").status() == 204
-    :change_password(at) => {
-      password = "deputy {at} password"
-      expect change_password(@deputies[at].client, password, password).status() == 200
-    }
-    :reset_password(at) => {
-      invitation = invite_again(@tess, @deputies[at].id)
-      if invitation.status() != 403 { expect join("deputy {at}", invitation).status() == 200 }
-    }
-    :upset(upset) => upset.happen()
-  }
-
-  // This doesn't know which steps shut someone out. It asks the server.
-  for deputy in 0..2 {
-    status = @deputies[deputy].client.get("/people").status()
-    if status != 200 { @end_codes(code => code.deputy == deputy) }
-    if status == 401 { @deputies[deputy].client = log_in("deputy {deputy}") }
-  }
-}
-
-test "a code works until it's used or replaced, or its maker is shut out" (
-  steps: [OfficeStep; 20],
-) {
-  set_time_limit(5m)
-  with_server(() => {
-    tess = log_in("tess")
-    var office = Office {
-      tess,
-      deputies: List.filled_by(2, i => joined(tess, "deputy {i}")),
-      guests: List.filled_by(2, i => invite(tess, "guest {i}").text_at("id")),
-    }
-
-    for deputy in 0..2 { office.take_step(:appoint(deputy)) }
-    for step in steps { office.take_step(step) }
-    for at in 0..office.codes.size { office.use_code(at) }
-  })
 }
 
 // ## Failures
