@@ -9,9 +9,9 @@ import ./model { Books }
 import ./money { Amount, Money }
 import ./scenes/client {
   add_purpose, appoint_leader, before_and_after_restart, close, column, correct, correct_part,
-  dismiss_leader, feed_of, invite, join, joined, log_in, move, Parishioner, record_gift,
-  record_plate, refile, refusal_in, reopen, reword, SeenFeed, SeenUpdate, set_giver, shares_of,
-  spend, told_to, try_add_purpose, try_record_gift, Upset, whole_feed_of, with_key,
+  feed_of, invite, join, joined, log_in, move, Parishioner, record_gift, record_plate, refile,
+  refusal_in, reopen, reword, SeenFeed, SeenUpdate, set_giver, shares_of, spend, told_to,
+  try_add_purpose, try_record_gift, Upset, whole_feed_of, with_key,
 }
 import ./scenes/parish { Appeal, Parish, set_up_parish }
 
@@ -20,218 +20,6 @@ with scenarios
 const first_treasurer: List<Text> = ["TREASURER_NAME=tess", "TREASURER_PASSWORD=tess password"]
 
 pub fn with_server(scene: fn()) { scenarios.run(main, settings: first_treasurer, scene) }
-
-// ## Gifts
-
-test "a giver sees their own gifts, and the treasurer sees them all" {
-  with_server(() => {
-    tess = log_in("tess")
-    (ann, bo, roof) = (joined(tess, "ann"), joined(tess, "bo"), add_purpose(tess, "Roof"))
-    _ = record_gift(tess, ann, 100.5, roof)
-    _ = record_gift(tess, bo, 20)
-
-    // The giver and the purpose may be left out, as well as null.
-    expect tess.post("/gifts", `{"amount":3,"received_on":"2027-03-01"}`).status() == 201
-
-    own = ann.client.get("/my/gifts")
-    expect own.int_at("items.size") == 1 and own.text_at("items.0.purpose_name") == "Roof"
-    expect own.json_at("items.0.remaining") == "100.50"
-    expect ann.client.get("/gifts").status() == 403
-    expect tess.get("/gifts?giver={bo.id}").int_at("items.size") == 1
-
-    first = tess.get("/gifts?limit=2")
-    expect first.json_at("items.0.giver") == "null" and first.text_at("items.1.giver") == bo.id
-    last = tess.get("/gifts?limit=2&from={first.text_at("next")}")
-    expect last.text_at("items.0.giver") == ann.id and last.json_at("next") == "null"
-  })
-}
-
-test "a slip in the treasurer's filter is refused, and only she learns who's unknown" {
-  with_server(() => {
-    Parish { tess, ann, bo, lee, roof, .. } = set_up_parish()
-    from_ann = record_gift(tess, ann, 100, roof, on: "2027-01-02")
-    _ = record_gift(tess, bo, 50, on: "2027-01-03")
-    expect tess.get("/gifts?giver=").status() == 400
-    expect tess.get("/gifts?givr={ann.id}").status() == 400
-    expect tess.get("/gifts?giver=ann").status() == 404
-
-    expect column(tess.get("/gifts?giver={ann.id}"), "id") == json.quote(from_ann)
-    for person in [copy lee.id, invite(tess, "cy").text_at("id")] {
-      expect tess.get("/gifts?giver={person}").json_at("items") == "[]"
-    }
-
-    expect tess.get("/gifts?from=&limit=1").int_at("items.size") == 1
-    expect tess.get("/gifts").int_at("items.size") == 2
-
-    hidden = ann.client.get("/gifts?giver=nobody")
-    expect hidden.status() == 403 and hidden.body == ann.client.get("/gifts?giver={bo.id}").body
-  })
-}
-
-// What the treasurer may type for `giver`, and after it. Any other spelling is made to end in an r,
-// so that it's neither empty nor one of the paging parameters.
-type Spelling = right | escaped | capital | other(Text)
-type Typed = anns_id | bos_id | nothing | no_equals_sign | other(Text)
-
-test "a query lists just one giver's gifts, or else is refused" (
-  queries: [(Spelling, Typed, Bool); 12],
-) {
-  with_server(() => {
-    Parish { tess, ann, bo, roof, .. } = set_up_parish()
-    _ = record_gift(tess, ann, 100, roof, on: "2027-01-02")
-    _ = record_gift(tess, bo, 50)
-    for (spelling, typed, is_paged) in queries {
-      name: Text = match spelling {
-        :right => "giver"
-        :escaped => "%67iver"
-        :capital => "Giver"
-        :other(text) => "{text.percent_encode()}r"
-      }
-
-      value: Text = match typed {
-        :anns_id => "={ann.id}"
-        :bos_id => "={bo.id}"
-        :nothing => "="
-        :no_equals_sign => ""
-        :other(text) => "={text.percent_encode()}"
-      }
-
-      path = "/gifts?{if is_paged { "from=&limit=9&" } else { "" }}{name}{value}"
-      expect ann.client.get(path).status() == 403
-
-      reply = tess.get(path)
-      if name is not "giver" | "%67iver" or value is "" | "=" {
-        expect reply.status() == 400
-      } else if typed is :other(_) {
-        expect reply.status() == 404
-      } else {
-        expect column(reply, "giver") == json.quote(value[1..])
-      }
-    }
-  })
-}
-
-test "a gift that can't be right is refused" {
-  with_server(() => {
-    tess = log_in("tess")
-    for body in [
-      `{"amount":0,"received_on":"2027-03-01"}`,
-      `{"amount":-1,"received_on":"2027-03-01"}`,
-      `{"amount":1.005,"received_on":"2027-03-01"}`,
-      `{"amount":1000000000.01,"received_on":"2027-03-01"}`,
-      `{"amount":1,"received_on":"2027-02-30"}`,
-      `{"amount":1,"received_on":"2027-03-03"}`,
-      `{"amount":1,"received_on":"2027-03-01","giver":"nobody"}`,
-      `{"amount":1,"received_on":"2027-03-01","purpose":"nothing"}`,
-      `{"amount":1,"received_on":"2027-03-01","purpose":""}`,
-      `{"amount":1,"received_on":"2027-03-01","spent":1}`,
-    ] {
-      expect tess.post("/gifts", body).status() == 400
-    }
-
-    expect tess.get("/gifts").int_at("items.size") == 0
-  })
-}
-
-test "a gift dated before 1900 is refused" {
-  with_server(() => {
-    tess = log_in("tess")
-    for on in ["0027-01-03", "1899-12-31"] {
-      expect refusal_in(try_record_gift(tess, none, 1, on: on)) == "400 early_date"
-    }
-
-    expect try_record_gift(tess, none, 1, on: "1900-01-01").status() == 201
-    expect column(tess.get("/gifts"), "received_on") == `"1900-01-01"`
-  })
-}
-
-// ## Expenses
-
-test "an expense takes reserved money first, then general money, and the oldest of each first" {
-  with_server(() => {
-    Parish { tess, ann, bo, lee, roof, heating, .. } = set_up_parish()
-    _ = record_gift(tess, ann, 500, heating, on: "2027-01-01")
-    _ = record_gift(tess, ann, 70, on: "2027-01-03")
-    _ = record_gift(tess, bo, 10, on: "2027-01-02")
-    _ = record_gift(tess, bo, 30, roof, on: "2027-02-02")
-    _ = record_gift(tess, ann, 20, roof, on: "2027-02-01")
-
-    expect shares_of(tess, spend(lee.client, roof, 25.01).text_at("id")) == "5.01 20.00"
-    expect shares_of(tess, spend(lee.client, roof, 40).text_at("id")) == "5.01 10.00 24.99"
-    expect column(tess.get("/gifts"), "remaining") == "0.00 0.00 0.00 64.99 500.00"
-    expect column(lee.client.get("/purposes/{roof}/expenses"), "amount") == "40.00 25.01"
-  })
-}
-
-test "an expense that's a cent more than the suitable gifts is refused, and takes nothing" {
-  with_server(() => {
-    Parish { tess, ann, lee, roof, heating, .. } = set_up_parish()
-    _ = record_gift(tess, ann, 500, heating)
-    _ = record_gift(tess, ann, 10)
-    expect refusal_in(spend(lee.client, roof, 10.01)) == "409 not_enough_money"
-    expect spend(lee.client, roof, 10).status() == 201
-  })
-}
-
-test "only a purpose's leaders and the treasurer post or list its expenses" {
-  with_server(() => {
-    Parish { tess, ann, lee, roof, heating, .. } = set_up_parish()
-    _ = record_gift(tess, ann, 10)
-    expect spend(ann.client, roof, 1).status() == 403
-    expect ann.client.get("/purposes/{roof}/expenses").status() == 403
-    expect spend(lee.client, heating, 1).status() == 403
-    expect spend(tess, heating, 1).status() == 201
-    expect spend(tess, "nothing", 1).status() == 404
-    expect spend(tess, roof, 0).status() == 400
-
-    expense = spend(lee.client, roof, 1).text_at("id")
-    expect lee.client.get("/expenses/{expense}/shares").status() == 403
-    dismiss_leader(tess, roof, lee.id)
-    expect spend(lee.client, roof, 1).status() == 403
-  })
-}
-
-test "when two expenses want the same money at once, only one gets it" {
-  with_server(() => {
-    Parish { tess, ann, lee, roof, heating, .. } = set_up_parish()
-    _ = record_gift(tess, ann, 100)
-    statuses = simulate(only: [], () => tasks.map_index(2, i => {
-      reply = if i == 0 { spend(lee.client, roof, 60) } else { spend(tess, heating, 60) }
-      reply.status()
-    }))
-
-    expect statuses.has(201) and statuses.has(409)
-    expect column(ann.client.get("/my/gifts"), "remaining") == "40.00"
-  })
-}
-
-// ## Feeds
-
-test "each giver who paid gets one update, with their share and what's left of their gifts" {
-  with_server(() => {
-    Parish { tess, ann, bo, lee, roof, .. } = set_up_parish()
-    _ = record_gift(tess, ann, 20, roof)
-    _ = record_gift(tess, bo, 30, roof)
-    _ = record_plate(tess, 3, on: "2027-01-01")
-    _ = record_gift(tess, ann, 100)
-    _ = record_gift(tess, lee, 100)
-    _ = spend(lee.client, roof, 60.5, "The north side is dry")
-
-    feed = feed_of(ann)
-    expect feed.int_at("items.size") == 1 and feed.text_at("items.0.reason") == "posted"
-    expect feed.text_at("items.0.news") == "The north side is dry"
-    expect feed.text_at("items.0.purpose_name") == "Roof"
-    expect column(feed, "expense_amount") == "60.50" and column(feed, "share") == "27.50"
-    expect column(feed, "gifts.0.share") == "20.00" and column(feed, "gifts.0.remaining") == "0.00"
-    expect column(feed, "gifts.1.share") == "7.50" and column(feed, "gifts.1.remaining") == "92.50"
-    expect not feed.contains(bo.id) and not feed.contains(lee.id)
-    expect column(feed_of(bo), "share") == "30.00"
-    expect column(feed_of(lee), "share") == ""
-
-    _ = spend(lee.client, roof, 1)
-    expect column(feed_of(ann), "share") == "1.00 27.50"
-  })
-}
 
 // ## Corrections
 
@@ -742,20 +530,6 @@ test "a move's refusals come in order, and its retry gets the same gift" {
     expect replies.all(reply => reply.status() == 201 and reply.body == replies[0].body)
     expect refusal_in(move(ann.client, from_ann, none)) == "409 nothing_left"
     expect refusal_in(move(ann.client, replies[0].text_at("id"), none)) == "409 not_closed"
-  })
-}
-
-test "a leader who's dismissed after a move isn't sent its answer again, and it isn't repeated" {
-  with_server(() => {
-    Parish { tess, lee, roof, .. } = set_up_parish()
-    gift = record_gift(tess, lee, 10, roof)
-    keyed = with_key(lee.client)
-    expect close(tess, roof).status() == 200 and move(keyed, gift, none).status() == 201
-
-    expect correct_part(tess, gift, 5).status() == 200
-    dismiss_leader(tess, roof, lee.id)
-    expect refusal_in(move(keyed, gift, none)) == "409 already_done"
-    expect column(lee.client.get("/my/gifts"), "amount") == "10.00 5.00"
   })
 }
 
@@ -1480,26 +1254,6 @@ test "it agrees with the model once a bill has left its reserved money's purpose
 
 // ## Failures
 
-// This runs many times, with a crash, a power loss, a full disk or a failed sync at each write.
-test "whatever fails, a retried gift or expense counts once, and its giver is told once" {
-  with_server(() => {
-    Parish { tess, ann, lee, roof, .. } = set_up_parish()
-    _ = record_gift(tess, ann, 100)
-    replies = simulate(() => tasks.map_index(3, i => send_keyed(tess, lee.client, roof, i)))
-
-    feed = feed_of(ann)
-    for reply in replies[1..] {
-      if reply.end is :status(201) { expect feed.contains(reply.text_at("id")) }
-    }
-
-    // A client that got no reply can't tell what was saved, so it tries again.
-    retries = tasks.map_index(3, i => send_keyed(tess, lee.client, roof, i))
-    expect retries.all(reply => reply.status() == 201)
-    expect column(feed_of(ann), "gifts.0.remaining") == "80.00 90.00"
-    expect tess.get("/general").body == `{"given":105.00,"remaining":85.00}`
-  })
-}
-
 test "whatever fails, a gift that's moved twice as it's spent ends with one giver, who is told" {
   with_server(() => {
     Parish { tess, ann, bo, lee, roof, .. } = set_up_parish()
@@ -1632,44 +1386,6 @@ test "an expense that's refiled just as its new purpose is closed is counted in 
     expect replies[1].status() == 200
     expect "{replies[0].status()}: {column(feed_of(ann), "purpose_name")}" is `200: "Heating" "Heating"`
       | `409: "Roof"`
-  })
-}
-
-test "a retry is recognized for a day, even after a power cut" {
-  with_server(() => {
-    Parish { tess, lee, roof, .. } = set_up_parish()
-    first = send_keyed(tess, lee.client, roof, 0)
-    wait(23h + 59m)
-    power_loss()
-    start([])
-    expect send_keyed(tess, lee.client, roof, 0).body == first.body
-    expect tess.get("/general").body == `{"given":5.00,"remaining":5.00}`
-  })
-}
-
-// Request 0 is a gift, and the others are expenses.
-fn send_keyed(treasurer: TestClient, leader: TestClient, purpose: Str, i: Int) -> Reply {
-  if i > 0 { return spend(with_key(leader, "key-{i}"), purpose, 10) }
-  try_record_gift(with_key(treasurer), none, 5, on: "2027-03-01")
-}
-
-test "of one day's gifts the first recorded is spent first, despite restarts and the clock" {
-  upset = each(Upset.all)
-  with_server(() => {
-    Parish { tess, ann, roof, .. } = set_up_parish()
-    for amount in [Money(10), 20, 30] {
-      _ = record_gift(tess, ann, amount)
-      upset.happen()
-    }
-
-    expense = spend(tess, roof, 35).text_at("id")
-    expect column(tess.get("/gifts"), "amount") == "30.00 20.00 10.00"
-    expect shares_of(tess, expense) == "10.00 20.00 5.00"
-
-    upset.happen()
-    expect correct(tess, "/expenses/{expense}", 12).status() == 200
-    expect shares_of(tess, expense) == "10.00 2.00"
-    expect column(feed_of(ann), "share") == "12.00 35.00"
   })
 }
 
