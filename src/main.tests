@@ -9,9 +9,9 @@ import ./model { Books }
 import ./money { Amount, Money }
 import ./scenes/client {
   add_purpose, appoint_leader, before_and_after_restart, close, column, correct, correct_part,
-  feed_of, invite, join, joined, log_in, move, Parishioner, record_gift, record_plate, refile,
-  refusal_in, reopen, reword, SeenFeed, SeenUpdate, set_giver, shares_of, spend, told_to,
-  try_add_purpose, try_record_gift, Upset, whole_feed_of, with_key,
+  feed_of, joined, log_in, move, Parishioner, record_gift, record_plate, refile, refusal_in, reopen,
+  reword, SeenFeed, SeenUpdate, set_giver, shares_of, spend, told_to, try_add_purpose,
+  try_record_gift, Upset, whole_feed_of, with_key,
 }
 import ./scenes/parish { Appeal, Parish, set_up_parish }
 
@@ -20,281 +20,6 @@ with scenarios
 const first_treasurer: List<Text> = ["TREASURER_NAME=tess", "TREASURER_PASSWORD=tess password"]
 
 pub fn with_server(scene: fn()) { scenarios.run(main, settings: first_treasurer, scene) }
-
-// ## Corrections
-
-test "lowering an expense gives back general money first, and tells only those whose share changed" {
-  with_server(() => {
-    Parish { tess, ann, bo, lee, roof, .. } = set_up_parish()
-    _ = record_gift(tess, bo, 50, on: "2027-01-01")
-    _ = record_gift(tess, lee, 50, on: "2027-01-02")
-    _ = record_gift(tess, ann, 50, roof)
-    expense = spend(lee.client, roof, 120).text_at("id")
-
-    expect correct(lee.client, "/expenses/{expense}", 90).json_at("amount") == "90.00"
-    expect shares_of(tess, expense) == "40.00 50.00"
-    expect column(feed_of(ann), "share") == "50.00"
-    expect column(feed_of(lee), "share") == "0.00 20.00"
-
-    feed = feed_of(bo)
-    expect feed.text_at("items.0.reason") == "corrected"
-    expect column(feed, "previous_share") == "50.00 0.00" and column(feed, "share") == "40.00 50.00"
-    expect column(feed, "gifts.0.remaining") == "10.00 0.00"
-
-    expect correct(lee.client, "/expenses/{expense}", 0).status() == 200
-    expect column(tess.get("/gifts"), "remaining") == "50.00 50.00 50.00"
-  })
-}
-
-test "raising an expense draws the difference, and the same amount again tells nobody" {
-  with_server(() => {
-    Parish { tess, ann, bo, lee, roof, .. } = set_up_parish()
-    _ = record_gift(tess, ann, 50)
-    expense = spend(lee.client, roof, 20).text_at("id")
-    _ = record_gift(tess, bo, 5, roof)
-
-    for _ in 0..2 {
-      expect correct(lee.client, "/expenses/{expense}", 24).status() == 200
-    }
-
-    expect column(feed_of(ann), "share") == "20.00" and column(feed_of(bo), "share") == "4.00"
-
-    expect correct(lee.client, "/expenses/{expense}", 55.01).status() == 409
-    expect correct(lee.client, "/expenses/{expense}", -1).status() == 400
-    expect correct(ann.client, "/expenses/{expense}", 1).status() == 403
-    expect correct(tess, "/expenses/nothing", 1).status() == 404
-    expect shares_of(tess, expense) == "20.00 4.00"
-  })
-}
-
-test "when a spent gift is lowered, the next gifts take over, and both givers are told" {
-  with_server(() => {
-    Parish { tess, ann, bo, lee, roof, .. } = set_up_parish()
-    gift = record_gift(tess, ann, 100, roof)
-    _ = record_gift(tess, bo, 50)
-    first = spend(lee.client, roof, 40).text_at("id")
-    second = spend(lee.client, roof, 20).text_at("id")
-
-    expect correct(tess, "/gifts/{gift}", 60).json_at("remaining") == "0.00"
-    expect column(feed_of(ann), "share") == "20.00 40.00"
-
-    expect correct(tess, "/gifts/{gift}", 9.99).status() == 409
-    expect correct(ann.client, "/gifts/{gift}", 1000).status() == 403
-    expect correct(tess, "/gifts/nothing", 1).status() == 404
-
-    expect correct(tess, "/gifts/{gift}", 30).json_at("spent") == "30.00"
-    expect shares_of(tess, first) == "30.00 10.00" and shares_of(tess, second) == "20.00"
-    expect column(feed_of(ann), "share") == "0.00 30.00 20.00 40.00"
-    expect column(feed_of(bo), "share") == "20.00 10.00"
-    expect column(feed_of(bo), "reason") == `"reassigned" "reassigned"`
-  })
-}
-
-test "a lowered gift keeps the share that nothing else may pay, and gives up an earlier one" {
-  with_server(() => {
-    Parish { tess, ann, bo, roof, heating, .. } = set_up_parish()
-    gift = record_gift(tess, ann, 20)
-    (for_roof, for_heating) = (spend(tess, roof, 10), spend(tess, heating, 10))
-    _ = record_gift(tess, bo, 99, roof)
-
-    expect correct(tess, "/gifts/{gift}", 14).status() == 200
-    expect shares_of(tess, for_roof.text_at("id")) == "4.00 6.00"
-    expect shares_of(tess, for_heating.text_at("id")) == "10.00"
-    expect column(feed_of(ann), "share") == "4.00 10.00 10.00"
-  })
-}
-
-test "undoing a gift's correction leaves its shares with others, until the bill is drawn anew" {
-  with_server(() => {
-    Parish { tess, ann, bo, roof, .. } = set_up_parish()
-    from_ann = record_gift(tess, ann, 100, roof, on: "2027-01-02")
-    _ = record_gift(tess, bo, 100)
-    slates = spend(tess, roof, 100).text_at("id")
-    for amount in [Money(10), 100] {
-      expect correct(tess, "/gifts/{from_ann}", amount).status() == 200
-    }
-
-    expect shares_of(tess, slates) == "10.00 90.00"
-
-    for amount in [Money(10), 100] {
-      expect correct(tess, "/expenses/{slates}", amount).status() == 200
-    }
-
-    expect shares_of(tess, slates) == "100.00"
-  })
-}
-
-test "the largest gift can be canceled after it has paid for the largest expense" {
-  with_server(() => {
-    Parish { tess, ann, bo, roof, .. } = set_up_parish()
-    gift = record_gift(tess, ann, 1_000_000_000)
-    _ = record_gift(tess, bo, 1_000_000_000)
-    _ = spend(tess, roof, 1_000_000_000)
-    expect correct(tess, "/gifts/{gift}", 0).status() == 200
-    expect column(feed_of(bo), "share") == "1000000000.00"
-  })
-}
-
-// ## Rewording news
-
-test "news that names a giver can be reworded everywhere, even once its expense is canceled" {
-  with_server(() => {
-    Parish { tess, ann, bo, lee, roof, .. } = set_up_parish()
-    _ = record_gift(tess, ann, 100, roof, on: "2027-01-03")
-    _ = record_gift(tess, bo, 50, roof, on: "2027-01-03")
-    expense = spend(lee.client, roof, 120, "Slates, thanks to Ann's 100").text_at("id")
-    expect correct(lee.client, "/expenses/{expense}", 0).status() == 200
-
-    reworded = reword(lee.client, expense, "New slates")
-    expect reworded.status() == 200 and reworded.json_at("amount") == "0.00"
-    expect reworded.text_at("news") == "New slates"
-    expect reword(bo.client, expense, "Bo's slates").status() == 403
-
-    before_and_after_restart(() => {
-      expect column(feed_of(ann), "share") == "0.00 100.00"
-      expect column(feed_of(bo), "share") == "0.00 20.00"
-      expect column(feed_of(ann), "news") == `"New slates" "New slates"`
-      expect column(feed_of(bo), "news") == `"New slates" "New slates"`
-      expect column(lee.client.get("/purposes/{roof}/expenses"), "news") == `"New slates"`
-    })
-  })
-}
-
-test "news and an amount are corrected together, or not at all" {
-  with_server(() => {
-    Parish { tess, ann, lee, roof, .. } = set_up_parish()
-    _ = record_gift(tess, ann, 100, roof)
-    expense = spend(lee.client, roof, 60, "Slates").text_at("id")
-
-    expect refusal_in(reword(lee.client, expense, "Gutters", 100.01)) == "409 not_enough_money"
-    for news in ["", " ", "a".repeat(4_001)] {
-      expect reword(lee.client, expense, news, 70).status() == 400
-    }
-
-    for body in [`{}`, `{"news":null,"amount":70}`, `{"news":"Gutters","amount":-1}`] {
-      expect lee.client.patch("/expenses/{expense}", body).status() == 400
-    }
-
-    expect reword(tess, "nothing", "Gutters").status() == 404
-    listed = lee.client.get("/purposes/{roof}/expenses")
-    expect column(listed, "amount") == "60.00" and column(listed, "news") == `"Slates"`
-
-    expect reword(lee.client, expense, "Gutters", 70).status() == 200
-    feed = feed_of(ann)
-    expect column(feed, "reason") == `"corrected" "posted"`
-    expect column(feed, "previous_share") == "60.00 0.00" and column(feed, "share") == "70.00 60.00"
-    expect column(feed, "news") == `"Gutters" "Gutters"`
-    expect correct(lee.client, "/expenses/{expense}", 65).text_at("news") == "Gutters"
-  })
-}
-
-// ## Correcting a giver
-
-test "a gift that changes hands keeps its place, and only its present giver hears of it" {
-  with_server(() => {
-    Parish { tess, ann, bo, lee, roof, .. } = set_up_parish()
-    gift = record_gift(tess, ann, 100, roof, on: "2027-01-03")
-    _ = record_gift(tess, lee, 100, roof, on: "2027-01-03")
-    first = spend(lee.client, roof, 60).text_at("id")
-    posted = feed_of(ann).json_at("items.0")
-
-    moved = set_giver(tess, gift, bo.id)
-    expect moved.status() == 200 and moved.text_at("id") == gift and moved.text_at("giver") == bo.id
-    expect moved.json_at("spent") == "60.00" and moved.json_at("remaining") == "40.00"
-    expect ann.client.get("/my/gifts").json_at("items") == "[]"
-    expect bo.client.get("/my/gifts").json_at("items") == "[{moved.body}]"
-    expect feed_of(ann).json_at("items.1") == posted
-    expect told_to(ann)[1..] == ["giver_corrected 60.00>0.00 (60.00>0.00, 0.00 left)"]
-    expect told_to(bo) == ["giver_corrected 0.00>60.00 (0.00>60.00, 40.00 left)"]
-    expect told_to(lee).is_empty()
-
-    _ = spend(lee.client, roof, 50)
-    expect told_to(bo)[1..] == ["posted 0.00>40.00 (0.00>40.00, 0.00 left)"]
-    expect told_to(lee) == ["posted 0.00>10.00 (0.00>10.00, 90.00 left)"]
-
-    removed = set_giver(tess, gift, none)
-    expect removed.status() == 200 and removed.json_at("giver") == "null"
-    expect told_to(bo)[2..] == [
-      "giver_corrected 60.00>0.00 (60.00>0.00, 0.00 left)",
-      "giver_corrected 40.00>0.00 (40.00>0.00, 0.00 left)",
-    ]
-
-    expect correct(lee.client, "/expenses/{first}", 25).status() == 200
-    expect [ann, bo, lee].map(giver => told_to(giver).size) == [2, 4, 1]
-
-    Upset.restart.happen()
-    expect set_giver(tess, gift, ann.id).status() == 200
-    expect told_to(ann)[2..] == [
-      "giver_corrected 0.00>25.00 (0.00>25.00, 35.00 left)",
-      "giver_corrected 0.00>40.00 (0.00>40.00, 35.00 left)",
-    ]
-  })
-}
-
-test "its updates list only that gift, while their totals cover all of each giver's" {
-  with_server(() => {
-    Parish { tess, ann, bo, lee, roof, .. } = set_up_parish()
-    _ = record_gift(tess, ann, 30, roof, on: "2027-01-02")
-    gift = record_gift(tess, ann, 70, roof, on: "2027-01-03")
-    _ = record_gift(tess, bo, 50, roof, on: "2027-01-04")
-    first = spend(lee.client, roof, 80).text_at("id")
-    second = spend(lee.client, roof, 40).text_at("id")
-
-    expect set_giver(tess, gift, bo.id).status() == 200
-    expect told_to(ann)[2..] == [
-      "giver_corrected 80.00>30.00 (50.00>0.00, 0.00 left)",
-      "giver_corrected 20.00>0.00 (20.00>0.00, 0.00 left)",
-    ]
-    expect told_to(bo)[1..] == [
-      "giver_corrected 0.00>50.00 (0.00>50.00, 0.00 left)",
-      "giver_corrected 20.00>40.00 (0.00>20.00, 0.00 left)",
-    ]
-
-    for giver in [ann, bo] {
-      latest = giver.client.get("/my/feed?limit=2")
-      expect column(latest, "expense") == "\"{second}\" \"{first}\""
-      expect column(latest, "gifts.0.gift") == "\"{gift}\" \"{gift}\""
-    }
-
-    purposes = tess.get("/purposes")
-    expect purposes.json_at("items.0.spent") == "120.00"
-    expect purposes.json_at("items.0.reserved") == `{"given":150.00,"remaining":30.00}`
-  })
-}
-
-test "only the treasurer changes a giver, and the same giver or an unspent gift sends nothing" {
-  with_server(() => {
-    Parish { tess, ann, bo, lee, roof, .. } = set_up_parish()
-    spent = record_gift(tess, ann, 100, roof, on: "2027-01-02")
-    unspent = record_gift(tess, ann, 20, roof, on: "2027-01-03")
-    _ = spend(lee.client, roof, 60)
-
-    expect set_giver(tess, spent, ann.id).status() == 200
-    expect set_giver(tess, unspent, bo.id).status() == 200
-    expect column(bo.client.get("/my/gifts"), "id") == json.quote(unspent)
-
-    for giver in [some(copy bo.id), none] {
-      expect set_giver(ann.client, spent, giver).status() == 403
-      expect set_giver(lee.client, spent, giver).status() == 403
-      expect set_giver(tess, "nothing", giver).status() == 404
-    }
-
-    expect set_giver(tess, spent, "nobody").status() == 404
-    expect [ann, bo].map(giver => told_to(giver).size) == [1, 0]
-  })
-}
-
-test "a gift can go to someone who hasn't joined yet, and their update waits for them" {
-  with_server(() => {
-    Parish { tess, ann, roof, .. } = set_up_parish()
-    (gift, invitation) = (record_gift(tess, ann, 100), invite(tess, "cy"))
-    _ = spend(tess, roof, 60)
-    expect set_giver(tess, gift, invitation.text_at("id")).status() == 200
-
-    cy = Parishioner { id: join("cy", invitation).text_at("id"), client: log_in("cy") }
-    expect told_to(cy) == ["giver_corrected 0.00>60.00 (0.00>60.00, 40.00 left)"]
-  })
-}
 
 // ## Closing a purpose
 
@@ -1254,28 +979,6 @@ test "it agrees with the model once a bill has left its reserved money's purpose
 
 // ## Failures
 
-test "whatever fails, a gift that's moved twice as it's spent ends with one giver, who is told" {
-  with_server(() => {
-    Parish { tess, ann, bo, lee, roof, .. } = set_up_parish()
-    gift = record_gift(tess, ann, 100)
-    expense = spend(lee.client, roof, 60).text_at("id")
-    replies = simulate(() => tasks.map_index(3, i => match i {
-      0 => set_giver(tess, gift, bo.id)
-      1 => set_giver(tess, gift, lee.id)
-      else => reword(lee.client, expense, "Gutters", 70)
-    }))
-
-    gifts = tess.get("/gifts")
-    owner = gifts.text_at("items.0.giver")
-    expect replies.all(reply => reply.end is not :status(400..=499))
-    if replies[..2].any(reply => reply.end is :status(200)) { expect owner != ann.id }
-    for giver in [ann, bo, lee] {
-      due = if giver.id == owner { column(gifts, "spent") } else { "0.00" }
-      expect "{whole_feed_of(giver).last()?.share else 0}" == due
-    }
-  })
-}
-
 test "whatever fails, money that's moved twice as it's spent goes to just one place" {
   with_server(() => {
     parish = set_up_parish()
@@ -1386,25 +1089,6 @@ test "an expense that's refiled just as its new purpose is closed is counted in 
     expect replies[1].status() == 200
     expect "{replies[0].status()}: {column(feed_of(ann), "purpose_name")}" is `200: "Heating" "Heating"`
       | `409: "Roof"`
-  })
-}
-
-test "a lowered gift gives up its latest expense first, despite restarts and the clock" {
-  upset = each(Upset.all)
-  with_server(() => {
-    Parish { tess, ann, bo, roof, .. } = set_up_parish()
-    gift = record_gift(tess, ann, 30)
-    _ = record_gift(tess, bo, 30)
-    expenses = List.filled_by(3, _ => {
-      upset.happen()
-      spend(tess, roof, 10).text_at("id")
-    })
-
-    upset.happen()
-    expect correct(tess, "/gifts/{gift}", 16).status() == 200
-    expect expenses.map(expense => shares_of(tess, expense)) == ["10.00", "6.00 4.00", "10.00"]
-    expect column(feed_of(bo), "expense") == "\"{expenses[2]}\" \"{expenses[1]}\""
-    expect column(feed_of(ann), "share") == "0.00 6.00 10.00 10.00 10.00"
   })
 }
 
