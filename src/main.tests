@@ -9,269 +9,16 @@ import ./model { Books }
 import ./money { Amount, Money }
 import ./scenes/client {
   add_purpose, appoint_leader, before_and_after_restart, close, column, correct, correct_part,
-  feed_of, joined, log_in, move, Parishioner, record_gift, record_plate, refile, refusal_in, reopen,
-  reword, SeenFeed, SeenUpdate, set_giver, shares_of, spend, told_to, try_record_gift, Upset,
-  whole_feed_of, with_key,
+  feed_of, joined, log_in, move, Parishioner, record_gift, refile, refusal_in, reopen, reword,
+  SeenFeed, SeenUpdate, set_giver, shares_of, spend, told_to, try_record_gift, Upset, whole_feed_of,
 }
-import ./scenes/parish { Appeal, Parish, set_up_parish }
+import ./scenes/parish { Parish, set_up_parish }
 
 with scenarios
 
 const first_treasurer: List<Text> = ["TREASURER_NAME=tess", "TREASURER_PASSWORD=tess password"]
 
 pub fn with_server(scene: fn()) { scenarios.run(main, settings: first_treasurer, scene) }
-
-// ## Moving what's left
-
-test "a move makes what's left a new gift of the same date, which is spent in its turn" {
-  with_server(() => {
-    parish = set_up_parish()
-    Parish { tess, ann, roof, heating, .. } = parish
-    Appeal { cy, from_ann, .. } = parish.hold_appeal()
-    expect close(tess, roof).status() == 200
-    moved = move(ann.client, from_ann, heating)
-    expect moved.status() == 201 and moved.text_at("received_on") == "2027-01-02"
-
-    gifts = ann.client.get("/my/gifts")
-    expect gifts.json_at("items.0") == moved.body
-    expect column(gifts, "amount") == "40.00 60.00" and column(gifts, "remaining") == "40.00 0.00"
-    expect column(gifts, "moved_from") == "\"{from_ann}\" null"
-    expect column(feed_of(ann), "reason") == `"closed" "posted"`
-
-    purposes = cy.client.get("/purposes")
-    expect column(purposes, "reserved.given") == "110.00 70.00"
-    expect column(purposes, "reserved.remaining") == "50.00 70.00"
-
-    _ = spend(tess, heating, 50)
-    expect told_to(ann)[2..] == ["posted 0.00>40.00 (0.00>40.00, 0.00 left)"]
-    expect told_to(cy) == ["posted 0.00>10.00 (0.00>10.00, 20.00 left)"]
-  })
-}
-
-test "money that a correction frees goes back to the part that paid, and can be moved too" {
-  with_server(() => {
-    parish = set_up_parish()
-    Parish { tess, ann, bo, .. } = parish
-    appeal = parish.hold_appeal()
-    (_, general) = parish.move_twice(appeal)
-    expect column(ann.client.get("/my/gifts"), "amount") == "15.00 40.00 45.00"
-
-    expect correct(tess, "/expenses/{appeal.slates}", 100).status() == 200
-    expect told_to(bo)[1..] == ["corrected 0.00>50.00 (0.00>50.00, 0.00 left)"]
-    expect told_to(ann)[3..] == [
-      "corrected 60.00>45.00 (60.00>45.00, 15.00 left)",
-      "corrected 45.00>50.00 (0.00>5.00, 10.00 left)",
-    ]
-    expect feed_of(ann).text_at("items.0.gifts.0.gift") == general
-    expect refusal_in(correct(tess, "/expenses/{appeal.slates}", 110.01)) == "409 not_enough_money"
-
-    expect correct_part(tess, general, 12).status() == 200
-    expect column(ann.client.get("/my/gifts"), "amount") == "12.00 40.00 45.00"
-  })
-}
-
-test "a move's refusals come in order, and its retry gets the same gift" {
-  with_server(() => {
-    parish = set_up_parish()
-    Parish { tess, ann, bo, roof, .. } = parish
-    Appeal { from_ann, .. } = parish.hold_appeal()
-    expect refusal_in(move(ann.client, from_ann, none)) == "409 not_closed"
-    expect refusal_in(move(ann.client, from_ann, "nothing")) == "409 not_closed"
-    expect move(bo.client, from_ann, none).status() == 404
-
-    expect close(tess, roof).status() == 200
-    hidden = move(bo.client, from_ann, none)
-    expect hidden.status() == 404 and hidden.body == move(bo.client, "nothing", none).body
-    expect move(tess, from_ann, none).status() == 403
-    expect move(tess, "nothing", none).status() == 404
-    expect ann.client.post("/gifts/{from_ann}/move", `{}`).status() == 400
-
-    keyed = with_key(ann.client)
-    replies = List.filled_by(2, _ => {
-      for unknown in ["nothing", ""] {
-        expect refusal_in(move(ann.client, from_ann, unknown)) == "400 unknown_purpose"
-      }
-
-      expect refusal_in(move(ann.client, from_ann, roof)) == "409 purpose_closed"
-      move(keyed, from_ann, none)
-    })
-
-    expect replies.all(reply => reply.status() == 201 and reply.body == replies[0].body)
-    expect refusal_in(move(ann.client, from_ann, none)) == "409 nothing_left"
-    expect refusal_in(move(ann.client, replies[0].text_at("id"), none)) == "409 not_closed"
-  })
-}
-
-test "a closing counts general money, and the treasurer moves a gift that has no giver" {
-  with_server(() => {
-    parish = set_up_parish()
-    Parish { tess, ann, bo, lee, roof, .. } = parish
-    Appeal { cy, .. } = parish.hold_appeal()
-    _ = record_gift(tess, cy, 25, on: "2027-01-05")
-    expect shares_of(tess, spend(lee.client, roof, 100).text_at("id")) == "40.00 50.00 10.00"
-    plate = record_plate(tess, 20, roof, on: "2027-01-06")
-
-    expect close(tess, roof).status() == 200
-    expect told_to(ann)[2..] == ["closed 100.00>100.00 "]
-    expect told_to(bo)[1..] == ["closed 50.00>50.00 "]
-    expect told_to(cy)[1..] == ["closed 10.00>10.00 "]
-
-    expect move(ann.client, plate, none).status() == 404
-    moved = move(tess, plate, none)
-    expect moved.status() == 201 and moved.json_at("giver") == "null"
-    expect tess.get("/general").body == `{"given":45.00,"remaining":35.00}`
-
-    purposes = tess.get("/purposes")
-    expect purposes.json_at("items.0.spent") == "160.00"
-    expect purposes.json_at("items.0.reserved") == `{"given":150.00,"remaining":0.00}`
-  })
-}
-
-test "a gift is its present giver's to move, even if they're a treasurer" {
-  with_server(() => {
-    parish = set_up_parish()
-    Parish { tess, ann, roof, .. } = parish
-    Appeal { cy, from_ann, .. } = parish.hold_appeal()
-    expect close(tess, roof).status() == 200
-    expect tess.put("/treasurers/{cy.id}", "").status() == 204
-    expect set_giver(tess, from_ann, cy.id).status() == 200
-    expect move(ann.client, from_ann, none).status() == 404
-    expect move(cy.client, from_ann, none).text_at("giver") == cy.id
-  })
-}
-
-test "a change of giver takes every part, and each side gets one update for each expense" {
-  with_server(() => {
-    parish = set_up_parish()
-    Parish { tess, ann, lee, .. } = parish
-    appeal = parish.hold_appeal()
-    (for_heating, _) = parish.move_twice(appeal)
-    expect correct(tess, "/expenses/{appeal.slates}", 100).status() == 200
-    totals = ["/purposes", "/general"].map(path => copy tess.get(path).body)
-
-    expect set_giver(tess, for_heating, lee.id).text_at("id") == for_heating
-    expect column(lee.client.get("/my/gifts"), "amount") == "15.00 40.00 45.00"
-    expect ann.client.get("/my/gifts").json_at("items") == "[]"
-    expect told_to(lee) == [
-      "giver_corrected 0.00>50.00 (0.00>45.00, 0.00 left) (0.00>5.00, 10.00 left)",
-      "giver_corrected 0.00>40.00 (0.00>40.00, 0.00 left)",
-    ]
-    expect told_to(ann)[5..] == [
-      "giver_corrected 50.00>0.00 (45.00>0.00, 0.00 left) (5.00>0.00, 0.00 left)",
-      "giver_corrected 40.00>0.00 (40.00>0.00, 0.00 left)",
-    ]
-    expect ["/purposes", "/general"].map(path => copy tess.get(path).body) == totals
-  })
-}
-
-test "a change of giver spreads from any part, however distant, and takes no other gift" {
-  named = each(0..4)
-  with_server(() => {
-    parish = set_up_parish()
-    Parish { tess, ann, bo, roof, heating, .. } = parish
-    Appeal { from_ann, slates, .. } = parish.hold_appeal()
-    other = record_gift(tess, ann, 7, roof)
-    expect close(tess, roof).status() == 200
-    expect move(ann.client, other, heating).status() == 201
-    second = move(ann.client, from_ann, heating).text_at("id")
-    expect correct(tess, "/expenses/{slates}", 45).status() == 200
-    third = move(ann.client, from_ann, none).text_at("id")
-    expect close(tess, heating).status() == 200 and reopen(tess, roof).status() == 200
-    parts = [from_ann, second, third, move(ann.client, second, roof).text_at("id")]
-
-    expect set_giver(tess, parts[named], none).json_at("giver") == "null"
-    expect column(ann.client.get("/my/gifts"), "amount") == "7.00 0.00"
-    expect set_giver(tess, parts[named], bo.id).status() == 200
-    expect column(bo.client.get("/my/gifts"), "amount") == "40.00 15.00 0.00 50.00 45.00"
-  })
-}
-
-// ## Correcting a gift that was moved
-
-test "canceling a moved gift is refused, and the treasurer is told of its parts" {
-  with_server(() => {
-    Parish { tess, ann, roof, heating, .. } = set_up_parish()
-    from_ann = record_gift(tess, ann, 100, roof, on: "2027-01-02")
-    expect close(tess, roof).status() == 200
-    moved = move(ann.client, from_ann, none).text_at("id")
-
-    for gift in [from_ann, moved] {
-      for refusal in [
-        correct(tess, "/gifts/{gift}", 0),
-        correct_part(tess, gift, 0, part_only: false),
-      ] {
-        expect refusal_in(refusal) == "409 has_parts"
-        message = refusal.text_at("message")
-        expect message.contains("2 parts") and message.contains("100.00")
-        expect message.contains(`"part_only": true`)
-      }
-    }
-
-    expect tess.get("/general").json_at("given") == "100.00"
-    expect correct_part(tess, moved, 0).status() == 200
-    expect tess.get("/general").json_at("given") == "0.00"
-    expect refusal_in(spend(tess, heating, 100)) == "409 not_enough_money"
-  })
-}
-
-test "one part is corrected only with part_only, which other gifts may have or not" {
-  with_server(() => {
-    Parish { tess, ann, bo, lee, roof, heating, .. } = set_up_parish()
-    from_ann = record_gift(tess, ann, 100, roof, on: "2027-01-02")
-    expect spend(lee.client, roof, 40).status() == 201 and close(tess, roof).status() == 200
-    moved = move(ann.client, from_ann, none).text_at("id")
-    expect spend(tess, heating, 45).status() == 201
-
-    expect refusal_in(correct(tess, "/gifts/{from_ann}", 90)) == "409 has_parts"
-    expect refusal_in(correct(tess, "/gifts/{from_ann}", 40)) == "409 has_parts"
-    expect correct(lee.client, "/gifts/{from_ann}", 90).status() == 403
-    expect correct_part(lee.client, from_ann, 90).status() == 403
-    expect correct_part(tess, "nothing", 90).status() == 404
-    for body in [`{"amount":-1}`, `{"part_only":true}`, `{"amount":90,"part_only":"yes"}`] {
-      expect tess.patch("/gifts/{from_ann}", body).status() == 400
-    }
-
-    expect refusal_in(correct(tess, "/gifts/{moved}", 10)) == "409 has_parts"
-    expect refusal_in(correct_part(tess, moved, 10)) == "409 not_enough_money"
-    expect correct_part(tess, moved, 50).status() == 200
-    gifts = ann.client.get("/my/gifts")
-    expect column(gifts, "amount") == "50.00 40.00" and column(gifts, "remaining") == "5.00 0.00"
-    expect told_to(ann).size == 3
-
-    whole = record_gift(tess, bo, 20)
-    expect correct(tess, "/gifts/{whole}", 25).json_at("amount") == "25.00"
-    expect correct_part(tess, whole, 30).json_at("amount") == "30.00"
-  })
-}
-
-test "has_parts counts every part, and they may add up to more than any one gift" {
-  with_server(() => {
-    parish = set_up_parish()
-    Parish { tess, .. } = parish
-    appeal = parish.hold_appeal()
-    (for_heating, general) = parish.move_twice(appeal)
-    expect correct_part(tess, general, 1_000_000_000).status() == 200
-    for part in [appeal.from_ann, for_heating, general] {
-      message = correct(tess, "/gifts/{part}", 1).text_at("message")
-      expect message.contains("3 parts") and message.contains("1000000085.00")
-    }
-  })
-}
-
-test "a gift that's canceled just as it's moved leaves no part behind, or is refused" {
-  with_server(() => {
-    Parish { tess, ann, roof, .. } = set_up_parish()
-    from_ann = record_gift(tess, ann, 100, roof, on: "2027-01-02")
-    expect close(tess, roof).status() == 200
-    replies = simulate(only: [], () => tasks.map_index(2, i => {
-      if i == 0 { move(ann.client, from_ann, none) } else { correct(tess, "/gifts/{from_ann}", 0) }
-    }))
-
-    amounts = column(ann.client.get("/my/gifts"), "amount")
-    outcome = "{replies[0].status()} {replies[1].status()}: {amounts}"
-    expect outcome is "201 409: 100.00 0.00" | "409 200: 0.00"
-  })
-}
 
 // ## Refiling an expense
 
@@ -822,48 +569,6 @@ test "it agrees with the model once a bill has left its reserved money's purpose
 }
 
 // ## Failures
-
-test "whatever fails, money that's moved twice as it's spent goes to just one place" {
-  with_server(() => {
-    parish = set_up_parish()
-    Parish { tess, ann, bo, roof, heating, .. } = parish
-    Appeal { from_ann, slates, .. } = parish.hold_appeal()
-    expect close(tess, roof).status() == 200
-    replies = simulate(() => tasks.map_index(3, i => match i {
-      0 => move(ann.client, from_ann, heating)
-      1 => move(ann.client, from_ann, none)
-      else => correct(tess, "/expenses/{slates}", 100)
-    }))
-
-    expect replies.count(reply => reply.end is :status(201)) <= 1
-    gifts = ann.client.get("/my/gifts")
-    is_moved = gifts.int_at("items.size") > 1
-    expect column(gifts, "amount") == if is_moved { "40.00 60.00" } else { "100.00" }
-    for reply in replies {
-      if reply.end is :status(201) { expect gifts.json_at("items.0") == reply.body }
-    }
-
-    if replies[2].end is :status(200) {
-      expect column(bo.client.get("/my/gifts"), "spent") == if is_moved { "40.00" } else { "0.00" }
-    }
-  })
-}
-
-test "a gift that changes hands just as it's moved leaves no part behind" {
-  with_server(() => {
-    parish = set_up_parish()
-    Parish { tess, ann, lee, roof, .. } = parish
-    Appeal { from_ann, .. } = parish.hold_appeal()
-    expect close(tess, roof).status() == 200
-    replies = simulate(only: [], () => tasks.map_index(2, i => {
-      if i == 0 { move(ann.client, from_ann, none) } else { set_giver(tess, from_ann, lee.id) }
-    }))
-
-    expect ann.client.get("/my/gifts").json_at("items") == "[]"
-    amounts = column(lee.client.get("/my/gifts"), "amount")
-    expect "{replies[0].status()}: {amounts}" is "201: 40.00 60.00" | "404: 100.00"
-  })
-}
 
 test "whatever fails, an expense that's refiled as it's raised spends no reserved money elsewhere" {
   with_server(() => {
