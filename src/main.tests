@@ -1,23 +1,33 @@
 // These tests run the real server on a simulated network, disk and clock.
 import json
-import time
-import server/rules
-import server/scenarios { TestClient, move_clock, power_loss, start }
-import server/store
+import server/scenarios { TestClient, run_command, start }
 import ./model { Books }
-import ./money { Amount, Money }
+import ./money { Money }
 import ./scenes/client {
-  add_purpose, close, column, correct, correct_part, feed_of, joined, log_in, move, Parishioner,
-  record_gift, refile, reopen, reword, SeenFeed, SeenUpdate, set_giver, shares_of, spend, told_to,
-  try_record_gift, Upset, whole_feed_of,
+  add_purpose, close, column, correct, correct_part, joined, log_in, move, Parishioner, refile,
+  reopen, reword, SeenUpdate, set_giver, spend, try_record_gift, Upset, whole_feed_of,
 }
-import ./scenes/parish { Parish, set_up_parish }
 
 with scenarios
 
 const first_treasurer: List<Text> = ["TREASURER_NAME=tess", "TREASURER_PASSWORD=tess password"]
 
 pub fn with_server(scene: fn()) { scenarios.run(main, settings: first_treasurer, scene) }
+
+// Runs a program that saves some data and ends, and then starts the server on that data.
+pub fn with_server_after(earlier_release: concurrent fn(Str) -> u8, scene: fn()) {
+  scenarios.run(
+    main,
+    autostart: false,
+    settings: first_treasurer + ["DATA=data"],
+    other_programs: earlier_release,
+    () => {
+      expect run_command("", program: "earlier-release").exit_code == 0
+      start([])
+      scene()
+    },
+  )
+}
 
 // ## Against the model
 
@@ -338,317 +348,4 @@ test "it agrees with the model once a bill has left its reserved money's purpose
 ) {
   set_time_limit(5m)
   compare_with_model(refiled_bill + steps[..])
-}
-
-// ## Earlier data
-
-// This stands in for an earlier release, whose rows had fewer fields, and might be refused today.
-type EarlierState {
-  purposes: store.Table<Text, EarlierPurpose> = store.Table(),
-  gifts: store.Table<Text, EarlierGift> = store.Table(),
-  expenses: store.Table<Text, state.Expense> = store.Table(),
-  shares: store.Table<(Text, Text), state.Share> = store.Table(),
-  updates: store.Table<(Text, Text), EarlierUpdate> = store.Table(),
-}
-
-data EarlierPurpose { name: Text }
-
-data EarlierGift {
-  giver: Text?,
-  purpose: Text?,
-  received_on: time.Date,
-  amount: Amount,
-  spent: Amount = 0,
-}
-
-data EarlierUpdate {
-  at: Moment,
-  reason: state.Reason,
-  expense: Text,
-  expense_amount: Amount,
-  previous_share: Amount,
-  share: Amount,
-  gifts: List<state.GiftLine>,
-}
-
-EarlierState is store.Tables
-
-EarlierState is saved_state.Stored {
-  keeps_members = true
-
-  fn rules(_before: EarlierState, _after: EarlierState, edit _tx: saved_state.Tx) {}
-}
-
-fn save_earlier_data() {
-  earlier = saved_state.Database<EarlierState>.new()
-  with saved_state.Store = earlier.open() {
-    earlier.change(rules.no_caller(), (saved, _) => {
-      saved.purposes.insert("unseen", EarlierPurpose { name: "Roof\u{200b}" })
-      received_on = time.Date { year: 27, month: 1, day: 3 }
-      saved.gifts.insert("early", EarlierGift {
-        giver: none,
-        purpose: none,
-        received_on,
-        amount: 100,
-      })
-    })
-  }
-}
-
-fn main_on_earlier_data() -> u8 {
-  save_earlier_data() catch _ { panic("the earlier data couldn't be saved") }
-  main()
-}
-
-test "a gift that was saved with a mistyped year is still listed, spent and corrected" {
-  scenarios.run(main_on_earlier_data, settings: first_treasurer, () => {
-    Parish { tess, ann, heating, .. } = set_up_parish()
-    expect column(tess.get("/gifts"), "received_on") == `"0027-01-03"`
-    expect spend(tess, heating, 60).status() == 201
-    expect correct(tess, "/gifts/early", 90).status() == 200
-    expect set_giver(tess, "early", ann.id).status() == 200
-    expect told_to(ann) == ["giver_corrected 0.00>60.00 (0.00>60.00, 30.00 left)"]
-  })
-}
-
-test "a purpose that was saved with an invisible character still takes gifts and expenses" {
-  scenarios.run(main_on_earlier_data, settings: first_treasurer, () => {
-    Parish { tess, ann, .. } = set_up_parish()
-    _ = record_gift(tess, ann, 10, "unseen")
-    expect spend(tess, "unseen", 5).status() == 201
-    expect feed_of(ann).text_at("items.0.purpose_name") == "Roof\u{200b}"
-  })
-}
-
-// The appeal, with one more gift from Cy. Ann's has a mistyped year.
-fn EarlierState.add_appeal(edit self, ann: Str, bo: Str, cy: Str, at: Moment) {
-  for name in purpose_names {
-    @purposes.insert(name.lower_ascii(), EarlierPurpose { name })
-  }
-
-  @gifts.insert("001", EarlierGift { ..earlier_gift(ann, "roof", 100, year: 27, on: 2), spent: 60 })
-  @gifts.insert("002", earlier_gift(bo, "roof", 50, year: 2027, on: 3))
-  @gifts.insert("003", earlier_gift(cy, "organ", 30, year: 2027, on: 4))
-  @gifts.insert("004", earlier_gift(cy, "organ", 10, year: 2027, on: 3))
-
-  slates = state.Expense {
-    purpose: "roof",
-    news: "Slates",
-    amount: 60,
-    posted_by: cy,
-    posted_at: at,
-  }
-
-  @expenses.insert("slates", slates)
-  @shares.insert(("slates", "001"), state.Share { expense: "slates", gift: "001", amount: 60 })
-  @updates.insert((ann, "005-slates"), EarlierUpdate {
-    at,
-    reason: :posted,
-    expense: "slates",
-    expense_amount: 60,
-    previous_share: 0,
-    share: 60,
-    gifts: [state.GiftLine { gift: "001", previous_share: 0, share: 60, remaining: 40 }],
-  })
-}
-
-fn earlier_gift(giver: Str, purpose: Str, amount: Amount, year: time.Year, on: Few) -> EarlierGift {
-  EarlierGift { giver, purpose, received_on: time.Date { year, month: 1, day: on }, amount }
-}
-
-// The boiler has been canceled, refiled and raised, as in `refile_boiler`.
-fn EarlierState.add_refiled_boiler(edit self, ann: Str, bo: Str, at: Moment) {
-  for name in ["Roof", "Heating"] {
-    @purposes.insert(name.lower_ascii(), EarlierPurpose { name })
-  }
-
-  @gifts.insert("001", earlier_gift(ann, "roof", 100, year: 2027, on: 2))
-  @gifts.insert("002", EarlierGift {
-    ..earlier_gift(bo, "", 150, year: 2027, on: 3),
-    purpose: none,
-    spent: 120,
-  })
-
-  @expenses.insert("boiler", state.Expense {
-    purpose: "heating",
-    news: "Boiler",
-    amount: 120,
-    posted_by: bo,
-    posted_at: at,
-  })
-
-  @shares.insert(("boiler", "002"), state.Share { expense: "boiler", gift: "002", amount: 120 })
-
-  told: List<(Text, Text, Amount, Amount)> = [
-    (ann, "001", 0, 100),
-    (bo, "002", 0, 20),
-    (ann, "001", 100, 0),
-    (bo, "002", 20, 0),
-    (bo, "002", 0, 120),
-  ]
-  for i, (giver, gift, previous_share, share) in told {
-    remaining = (@gifts.get(gift)?.amount else 0) - share
-    @updates.insert((giver, "{i}-boiler"), EarlierUpdate {
-      at,
-      reason: if i < 2 { :posted } else { :corrected },
-      expense: "boiler",
-      expense_amount: if share == 0 { 0 } else { 120 },
-      previous_share,
-      share,
-      gifts: [state.GiftLine { gift, previous_share, share, remaining }],
-    })
-  }
-}
-
-// `add_rows` is given the ids of Ann, Bo and Cy.
-fn save_earlier_parish(add_rows: pure fn(edit EarlierState, [Text])) {
-  earlier = saved_state.Database<EarlierState>.new()
-  with saved_state.Store = earlier.open() {
-    ids = ["ann", "bo", "cy"].map(name => {
-      password = members.hash_password("{name} password", earlier)
-      earlier.change(rules.no_caller(), (_, tx) => {
-        members.add_account(edit tx, name, password, earlier).to_member().id
-      })
-    })
-
-    earlier.change(rules.no_caller(), (saved, _) => add_rows(edit saved, ids))
-  }
-}
-
-fn main_on_earlier_appeal() -> u8 {
-  save_earlier_parish(
-    (saved, ids) => saved.add_appeal(ids[0], ids[1], ids[2], Moment.epoch())
-  ) catch _ {
-    panic("the earlier data couldn't be saved")
-  }
-
-  main()
-}
-
-test "an appeal that an earlier release saved reads as it did, and can be closed and moved" {
-  scenarios.run(main_on_earlier_appeal, settings: first_treasurer, () => {
-    (tess, ann, bo) = (log_in("tess"), log_in("ann"), log_in("bo"))
-    expect column(tess.get("/purposes"), "closed") == "false false"
-    expect ann.get("/my/feed").json_at("items")
-      == `[{"id":"005-slates","at":"1970-01-01T00:00:00.000Z","reason":"posted","expense":"slates",`
-        + `"purpose_name":"Roof","news":"Slates","expense_amount":60.00,"previous_share":0.00,`
-        + `"share":60.00,"gifts":[{"gift":"001","previous_share":0.00,"share":60.00,`
-        + `"remaining":40.00}]}]`
-
-    expect close(tess, "roof").status() == 200
-    expect move(bo, "002", "organ").status() == 201
-    expect column(bo.get("/my/gifts"), "amount") == "50.00 0.00"
-    expect shares_of(tess, spend(tess, "organ", 15).text_at("id")) == "10.00 5.00"
-    expect column(log_in("cy").get("/my/gifts"), "spent") == "10.00 0.00"
-    expect move(ann, "001", none).text_at("received_on") == "0027-01-02"
-  })
-}
-
-fn main_on_earlier_boiler() -> u8 {
-  save_earlier_parish(
-    (saved, ids) => saved.add_refiled_boiler(ids[0], ids[1], Moment.epoch())
-  ) catch _ {
-    panic("the earlier data couldn't be saved")
-  }
-
-  main()
-}
-
-test "updates that an earlier release saved name their reserved gift's purpose too" {
-  scenarios.run(main_on_earlier_boiler, settings: first_treasurer, () => {
-    expect column(log_in("ann").get("/my/feed"), "purpose_name") == `"Roof" "Roof"`
-    expect column(log_in("bo").get("/my/feed"), "purpose_name") == `"Heating" "Heating" "Heating"`
-  })
-}
-
-// This stands in for a later release, which kept one closing news for each purpose.
-type OneNewsState {
-  purposes: store.Table<Text, OneNewsPurpose> = store.Table(),
-  closing_news: store.Table<Text, Text> = store.Table(),
-  gifts: store.Table<Text, EarlierGift> = store.Table(),
-  updates: store.Table<(Text, Text), OneNewsUpdate> = store.Table(),
-}
-
-data OneNewsPurpose { name: Text, is_closed: Bool }
-
-data OneNewsUpdate {
-  at: Moment,
-  reason: state.Reason,
-  expense: Text? = none,
-  expense_amount: Amount? = none,
-  closed_purpose: Text?,
-  previous_share: Money = 0,
-  share: Money = 0,
-  gifts: List<state.GiftLine>,
-}
-
-OneNewsState is store.Tables
-
-OneNewsState is saved_state.Stored {
-  keeps_members = true
-
-  fn rules(_before: OneNewsState, _after: OneNewsState, edit _tx: saved_state.Tx) {}
-}
-
-// The roof has been closed twice, and so has the organ, which was then reopened.
-fn OneNewsState.add_closings(edit self, ann: Str) {
-  for name in purpose_names {
-    id = name.lower_ascii()
-    @purposes.insert(id, OneNewsPurpose { name, is_closed: id == "roof" })
-    @closing_news.insert(id, "Second")
-    @gifts.insert("for {id}", earlier_gift(ann, id, 100, year: 2027, on: 2))
-    for change in ["001", "002"] {
-      @updates.insert((ann, "{change}-{id}"), OneNewsUpdate {
-        at: Moment.epoch(),
-        reason: :closed,
-        closed_purpose: id,
-        gifts: [state.GiftLine { gift: "for {id}", previous_share: 0, share: 0, remaining: 100 }],
-      })
-    }
-  }
-}
-
-fn save_earlier_closings() {
-  earlier = saved_state.Database<OneNewsState>.new()
-  with saved_state.Store = earlier.open() {
-    password = members.hash_password("ann password", earlier)
-    earlier.change(rules.no_caller(), (saved, tx) => {
-      saved.add_closings(members.add_account(edit tx, "ann", password, earlier).to_member().id)
-    })
-  }
-}
-
-// They're saved only once, so that a scene can restart.
-fn main_on_earlier_closings() -> u8 {
-  if Env.get("IS_RESTART") is none {
-    save_earlier_closings() catch _ { panic("the earlier data couldn't be saved") }
-  }
-
-  main()
-}
-
-fn news_about(purpose_name: Str, giver: TestClient) -> List<Text> {
-  updates = json.decode<SeenFeed>(giver.get("/my/feed").body).items.reversed()
-  updates.filter(update => update.purpose_name == purpose_name).map(update => copy update.news)
-}
-
-test "a purpose's closings that an earlier release saved count as one" {
-  scenarios.run(main_on_earlier_closings, settings: first_treasurer, () => {
-    (tess, ann) = (log_in("tess"), log_in("ann"))
-    expect news_about("Roof", ann) == ["Second", "Second"]
-    expect close(tess, "roof", "Reworded").status() == 200
-    expect news_about("Roof", ann) == ["Reworded", "Reworded"]
-
-    expect reopen(tess, "roof").status() == 200
-    for purpose in ["roof", "organ"] { expect close(tess, purpose, "Third").status() == 200 }
-    for restarts in [false, true] {
-      if restarts {
-        power_loss()
-        start(["IS_RESTART=yes"])
-      }
-
-      expect news_about("Roof", ann) == ["Reworded", "Reworded", "Third"]
-      expect news_about("Organ", ann) == ["Second", "Second", "Third"]
-    }
-  })
 }

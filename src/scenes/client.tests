@@ -37,8 +37,14 @@ pub fn join(name: Str, invitation: Reply) -> Reply {
 
 pub data Parishioner { id: Text, client: TestClient }
 
+pub fn logged_in(name: Str) -> Parishioner {
+  login = try_log_in(name)
+  Parishioner { id: login.text_at("id"), client: as_user(name).with_login(login) }
+}
+
 pub fn joined(treasurer: TestClient, name: Str) -> Parishioner {
-  Parishioner { id: join(name, invite(treasurer, name)).text_at("id"), client: log_in(name) }
+  expect join(name, invite(treasurer, name)).status() == 200
+  logged_in(name)
 }
 
 pub fn change_password(client: TestClient, from: Str, to: Str = "a better password") -> Reply {

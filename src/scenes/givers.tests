@@ -4,8 +4,8 @@ import tasks
 import server/scenarios
 import ../main { with_server }
 import ./client {
-  column, correct, feed_of, invite, join, log_in, Parishioner, record_gift, reword, set_giver,
-  spend, told_to, Upset, whole_feed_of,
+  column, correct, feed_of, invite, join, logged_in, record_gift, reword, set_giver, spend, told_to,
+  Upset, whole_feed_of,
 }
 import ./parish { Parish, set_up_parish }
 
@@ -112,8 +112,8 @@ test "a gift can go to someone who hasn't joined yet, and their update waits for
     _ = spend(tess, roof, 60)
     expect set_giver(tess, gift, invitation.text_at("id")).status() == 200
 
-    cy = Parishioner { id: join("cy", invitation).text_at("id"), client: log_in("cy") }
-    expect told_to(cy) == ["giver_corrected 0.00>60.00 (0.00>60.00, 40.00 left)"]
+    expect join("cy", invitation).status() == 200
+    expect told_to(logged_in("cy")) == ["giver_corrected 0.00>60.00 (0.00>60.00, 40.00 left)"]
   })
 }
 

@@ -3,7 +3,7 @@ import tasks
 import server/scenarios
 import ../main { with_server }
 import ./client {
-  change_password, invite, invite_again, join, joined, log_in, Parishioner, try_log_in,
+  change_password, invite, invite_again, join, joined, log_in, logged_in, try_log_in,
 }
 
 with scenarios
@@ -53,7 +53,7 @@ test "the treasurer hands over to someone who has joined" {
 
 test "when two treasurers dismiss each other at once, one is left" {
   with_server(() => {
-    tess = Parishioner { id: try_log_in("tess").text_at("id"), client: log_in("tess") }
+    tess = logged_in("tess")
     both = [tess, joined(tess.client, "ann")]
     expect tess.client.put("/treasurers/{both[1].id}", "").status() == 204
     _ = simulate(only: [], () => {
