@@ -1,15 +1,18 @@
 // Takes drawn steps on both the server and model.tests, and compares what they then show.
 import json
-import server/scenarios { TestClient }
+import server/scenarios { Reply, TestClient }
 import ../main { with_server }
-import ../model { Books }
+import ../model { Books, Change }
 import ../money { Money }
+import ../state { GiftLine }
 import ./client {
   add_purpose, close, column, correct, correct_part, joined, log_in, move, Parishioner, refile,
-  reopen, reword, SeenUpdate, set_giver, spend, try_record_gift, Upset, whole_feed_of,
+  refusal_in, reopen, reword, SeenUpdate, set_giver, spend, try_record_gift, Upset, whole_feed_of,
 }
 
 with scenarios
+
+// ## Taking a step
 
 // With so few values, steps often meet on the same giver, purpose, day or gift.
 type Two = Int where 0 <= it <= 1
@@ -39,233 +42,151 @@ data Trial {
   books: Books = Books {},
   gifts: List<Text> = [],
   expenses: List<Text> = [],
-  feeds: List<List<Text>> = [[], []],
-  closing_news: List<List<Text>> = [[], []],         // each purpose's, oldest first
-  closings_told: List<List<(Int, Int)>> = [[], []],  // each giver's, as places in `closing_news`
 }
 
-// Takes the step on the server and in the model, which have to agree on whether it's refused.
+// Takes the step on the server and in the model, which have to agree on any refusal.
 fn Trial.take_step(edit self, step: Step) {
-  var books = copy @books
-  (is_done, reply) = match step {
-    :give(giver, purpose, on, cents) => {
-      books.gifts.push(model.Gift { giver, purpose, day: on, cents: cents + 1 })
-      (amount, purpose_id) = (Money.units(cents + 1), purpose.map(at => copy @purposes[at]))
-      recorded = try_record_gift(@tess, @givers[giver].id, amount, purpose_id, "2027-01-1{on}")
-      if recorded.status() == 201 { @gifts.push(recorded.text_at("id")) }
-      (not books.is_closed(purpose), recorded)
-    }
-    :post(purpose, cents) => {
-      books.expenses.push(model.Expense { purpose, news: "As posted" })
-      posted = spend(@tess, @purposes[purpose], Money.units(cents + 1), "As posted")
-      if posted.status() == 201 { @expenses.push(posted.text_at("id")) }
-      (
-        not books.is_closed(purpose) and books.set_expense(books.expenses.size - 1, cents + 1),
-        posted,
-      )
-    }
-    :correct_expense(which, cents) => {
-      if @expenses.is_empty() { return }
-      at = which % @expenses.size
-      (
-        books.set_expense(at, cents),
-        correct(@tess, "/expenses/{@expenses[at]}", Money.units(cents)),
-      )
-    }
-    :reword(which, wording, cents) => {
-      if @expenses.is_empty() { return }
-      (at, news) = (which % @expenses.size, "Wording {wording}")
-      books.expenses[at].news = news
-      (
-        if cents is some(corrected) { books.set_expense(at, corrected) } else { true },
-        reword(@tess, @expenses[at], news, cents.map(corrected => Money.units(corrected))),
-      )
-    }
-    :refile(which, to) => {
-      if @expenses.is_empty() { return }
-      at = which % @expenses.size
-      (books.refile(at, to), refile(@tess, @expenses[at], @purposes[to]))
-    }
-    :correct_gift(which, cents, part_only) => {
-      if @gifts.is_empty() { return }
-      at = which % @gifts.size
-      (
-        books.set_gift(at, cents, part_only),
-        correct_part(@tess, @gifts[at], Money.units(cents), part_only),
-      )
-    }
-    :set_giver(which, giver) => {
-      if @gifts.is_empty() { return }
-      at = which % @gifts.size
-      books.set_giver(at, giver)
-      (true, set_giver(@tess, @gifts[at], giver.map(person => copy @givers[person].id)))
-    }
-    :close(purpose, wording) => {
-      if books.is_closed(purpose) {
-        _ = @closing_news[purpose].pop()
-      } else {
-        @add_expected_closing(purpose)
-      }
-
-      books.closed.add(purpose)
-      @closing_news[purpose].push("Closing {wording}")
-      (true, close(@tess, @purposes[purpose], "Closing {wording}"))
-    }
-    :reopen(purpose) => {
-      books.closed.retain(other => other != purpose)
-      (true, reopen(@tess, @purposes[purpose]))
-    }
-    :move(from, which, to) => {
-      reserved =
-        List.filled_by(@gifts.size, at => at).filter(at => books.gifts[at].purpose == some(from))
-      if reserved.is_empty() { return }
-      at = reserved[which % reserved.size]
-      mover = if books.gifts[at].giver is some(giver) { @givers[giver].client } else { @tess }
-      moved = move(mover, @gifts[at], to.map(purpose => copy @purposes[purpose]))
-      if moved.status() == 201 { @gifts.push(moved.text_at("id")) }
-      (books.move(at, to), moved)
-    }
-    :upset(upset) => return upset.happen()
-  }
-
-  if not is_done {
-    expect reply.status() == 409
+  if step is :upset(upset) { upset.happen() }
+  change = @change_for(step) else return
+  reply = @send(change)
+  @books = @books.after(change) catch refusal {
+    expect refusal_in(reply) == "409 {refusal.name}"
     return
   }
 
-  expect reply.status()
-    == if step is :give(_, _, _, _) | :post(_, _) | :move(_, _, _) { 201 } else { 200 }
-  @add_expected_updates(books, reason: match step {
-    :post(_, _) => "posted"
-    :correct_expense(_, _) | :reword(_, _, _) => "corrected"
-    :set_giver(_, _) => "giver_corrected"
-    else => "reassigned"
-  })
-
-  @books = books
+  expect reply.status() == if change is :give(_) | :post(_, _, _) | :move(_, _) { 201 } else { 200 }
+  if change is :give(_) | :move(_, _) { @gifts.push(reply.text_at("id")) }
+  if change is :post(_, _, _) { @expenses.push(reply.text_at("id")) }
 }
 
-fn Trial.add_expected_updates(edit self, after: Books, reason: Str) {
-  for giver in 0..2 {
-    for expense in 0..after.expenses.size {
-      var lines = "", previous_total = 0, total = 0
-      for gift in 0..after.gifts.size {
-        previous = @books.share_of(giver, expense, gift)
-        share = after.share_of(giver, expense, gift)
-        previous_total += previous
-        total += share
-        if previous != share {
-          remaining = if after.gifts[gift].giver == some(giver) { after.remaining(gift) } else { 0 }
-          lines.add(" {@gifts[gift]} {previous}>{share} {remaining}")
-        }
-      }
+// Returns none if the step changes nothing in the books, as when there's no gift for it to pick.
+fn Trial.change_for(self, step: Step) -> Change? {
+  match step {
+    :give(giver, purpose, day, cents) => :give(model.Gift { giver, purpose, day, cents: cents + 1 })
+    :post(purpose, cents) => :post(purpose, "As posted", cents + 1)
+    :correct_expense(which, cents) => :correct_expense(try pick(which, @expenses.size), none, cents)
+    :reword(which, wording, cents) => {
+      :correct_expense(try pick(which, @expenses.size), "Wording {wording}", cents)
+    }
+    :refile(which, to) => :refile(try pick(which, @expenses.size), to)
+    :correct_gift(which, cents, part_only) => {
+      :correct_gift(try pick(which, @gifts.size), cents, part_only)
+    }
+    :set_giver(which, giver) => :set_giver(try pick(which, @gifts.size), giver)
+    :close(purpose, wording) => :close(purpose, "Closing {wording}")
+    :reopen(purpose) => :reopen(purpose)
+    :move(from, which, to) => {
+      reserved = @books.gifts_where(gift => gift.purpose == some(from))
+      :move(reserved[try pick(which, reserved.size)], to)
+    }
+    :upset(_) => none
+  }
+}
 
-      if lines.is_empty() { continue }
-      whole = after.expenses[expense].paid_by.size
-      @feeds[giver].push("{reason} {@expenses[expense]} {previous_total}>{total} of {whole}{lines}")
+fn pick(which: Few, count: Int) -> Int? {
+  if count == 0 { none } else { which % count }
+}
+
+fn Trial.send(self, change: Change) -> Reply {
+  match change {
+    :give(gift) => try_record_gift(
+      @tess,
+      @giver_id(gift.giver),
+      Money.units(gift.cents),
+      @purpose_id(gift.purpose),
+      on: "2027-01-1{gift.day}",
+    )
+    :post(purpose, news, cents) => spend(@tess, @purposes[purpose], Money.units(cents), news)
+    :correct_expense(expense, news, cents) => {
+      amount = cents.map(units => Money.units(units))
+      if news is some(wording) { return reword(@tess, @expenses[expense], wording, amount) }
+      correct(@tess, "/expenses/{@expenses[expense]}", amount else panic("it corrects something"))
+    }
+    :refile(expense, purpose) => refile(@tess, @expenses[expense], @purposes[purpose])
+    :correct_gift(gift, cents, part_only) => {
+      correct_part(@tess, @gifts[gift], Money.units(cents), part_only)
+    }
+    :set_giver(gift, giver) => set_giver(@tess, @gifts[gift], @giver_id(giver))
+    :close(purpose, news) => close(@tess, @purposes[purpose], news)
+    :reopen(purpose) => reopen(@tess, @purposes[purpose])
+    :move(gift, purpose) => {
+      mover = if @books.gifts[gift].giver is some(giver) { @givers[giver].client } else { @tess }
+      move(mover, @gifts[gift], @purpose_id(purpose))
     }
   }
 }
 
-fn Trial.add_expected_closing(edit self, purpose: Int) {
-  for giver in 0..2 {
-    var lines = "", total = 0
-    for at, gift in @books.gifts {
-      if gift.giver != some(giver) { continue }
-      for expense in @books.expenses {
-        if expense.purpose == purpose { total += expense.paid_by.count(payer => payer == at) }
-      }
+fn Trial.giver_id(self, giver: Int?) -> Text? { giver.map(at => copy @givers[at].id) }
+fn Trial.purpose_id(self, purpose: Int?) -> Text? { purpose.map(at => copy @purposes[at]) }
 
-      remaining = @books.remaining(at)
-      if gift.purpose == some(purpose) and remaining > 0 {
-        spent = gift.cents - remaining
-        lines.add(" {@gifts[at]} {spent}>{spent} {remaining}")
-      }
-    }
+// ## Comparing
 
-    if total == 0 and lines.is_empty() { continue }
-    @feeds[giver].push("closed {purpose_names[purpose]} {total}>{total}{lines}")
-    @closings_told[giver].push((purpose, @closing_news[purpose].size))
-  }
-}
-
-fn SeenUpdate.summary(self) -> Text {
-  lines = @gifts.map(line => {
-    " {line.gift} {line.previous_share.units}>{line.share.units} {line.remaining.units}"
-  })
-
-  whole = if @expense_amount is some(amount) { " of {amount.units}" } else { "" }
-  change = "{@previous_share.units}>{@share.units}{whole}"
-  "{@reason} {@expense else @purpose_name} {change}{lines.join("")}"
-}
-
-// The model's totals for a purpose's reserved gifts, or for the general money, as JSON.
-fn Trial.fund_totals(self, purpose: Int?) -> Text {
-  var given = 0, remaining = 0
-  for at, gift in @books.gifts {
-    if gift.purpose != purpose { continue }
-    given += gift.cents
-    remaining += @books.remaining(at)
-  }
-
-  json.object().put("given", Money.units(given)).put("remaining", Money.units(remaining)).finish()
-}
-
-// The purpose of each reserved gift that the update lists.
-fn Trial.purposes_reserved_in(self, update: SeenUpdate) -> List<Int> {
-  update.gifts.filter_map(line => {
-    @books.gifts[@gifts.find(line.gift) else panic("the model has every gift")].purpose
-  })
-}
-
-// The feeds record every change to every share, so it's enough to compare at the end.
-fn Trial.compare_view_of(self, giver: Int) {
-  client = @givers[giver].client
-  own = List.filled_by(@gifts.size, at => at).filter(at => @books.gifts[at].giver == some(giver))
-  listed = client.get("/my/gifts?limit=200")
-  expect column(listed, "id") == own.reversed().map(at => json.quote(@gifts[at])).join(" ")
-  remainders = own.reversed().map(at => "{Money.units(@books.remaining(at))}")
-  expect column(listed, "remaining") == remainders.join(" ")
-  for row, at in own.reversed() {
+fn Trial.compare_gifts_of(self, giver: Int) {
+  own = @books.gifts_where(gift => gift.giver == some(giver)).reversed()
+  listed = @givers[giver].client.get("/my/gifts?limit=200")
+  expect column(listed, "id") == own.map(at => json.quote(@gifts[at])).join(" ")
+  for row, at in own {
     gift = @books.gifts[at]
     source = gift.moved_from.map(from => json.quote(@gifts[from])) else "null"
     expect listed.json_at("items.{row}.moved_from") == source
     expect listed.json_at("items.{row}.amount") == "{Money.units(gift.cents)}"
+    expect listed.json_at("items.{row}.remaining") == "{Money.units(@books.remaining(at))}"
   }
-
-  feed = whole_feed_of(@givers[giver])
-  expect feed.map(update => update.summary()) == @feeds[giver]
-  for at, expense in @books.expenses {
-    updates = feed.filter(update => update.expense == some(@expenses[at]))
-    expect updates.all(update => update.news == expense.news)
-    for update in updates {
-      reserved = @purposes_reserved_in(update)
-      expect reserved.all(purpose => update.purpose_name == purpose_names[purpose])
-      if reserved.is_empty() { expect update.purpose_name == purpose_names[expense.purpose] }
-    }
-
-    // Whichever updates were due, the latest gives what their gifts now pay.
-    expect (updates.last()?.share else 0).units == own.sum(gift => @books.share(at, gift))
-  }
-
-  expect client.get("/general").body == @fund_totals(none)
-  purposes = client.get("/purposes")
-  for at in 0..2 {
-    spent = @books.expenses.filter(each => each.purpose == at).sum(each => each.paid_by.size)
-    expect purposes.json_at("items.{at}.spent") == "{Money.units(spent)}"
-    expect purposes.json_at("items.{at}.reserved") == @fund_totals(at)
-    expect purposes.json_at("items.{at}.closed") == "{@books.is_closed(at)}"
-  }
-
-  expect feed.filter(update => update.reason == "closed").map(update => copy update.news)
-    == @closings_told[giver].map(((purpose, at)) => copy @closing_news[purpose][at])
 }
 
-fn Trial.compare_list_of(self, purpose: Int) {
-  filed = List
-    .filled_by(@expenses.size, at => at)
-    .filter(at => @books.expenses[at].purpose == purpose)
-    .reversed()
+fn Trial.compare_feed_of(self, giver: Int) {
+  feed = whole_feed_of(@givers[giver])
+  due = @books.updates.filter(update => update.giver == giver)
+  expect feed == due.map(update => @as_seen(update))
+
+  // Whichever updates were due, the latest for an expense gives what their gifts now pay.
+  for at, id in @expenses {
+    latest = feed.last_where(update => update.expense == some(id))
+    expect (latest?.share else 0).units == @books.share_of(giver, at)
+  }
+}
+
+fn Trial.as_seen(self, update: model.Update) -> SeenUpdate {
+  (expense, expense_amount): (Text?, Money?) = match update.subject {
+    :expense(at, cents) => (@expenses[at], Money.units(cents))
+    :closing(_) => (none, none)
+  }
+
+  SeenUpdate {
+    reason: update.reason,
+    expense,
+    purpose_name: purpose_names[@books.purpose_shown(update)],
+    news: @books.news_shown(update),
+    expense_amount,
+    previous_share: Money.units(update.previous_share),
+    share: Money.units(update.share),
+    gifts: update.lines.map(line => GiftLine {
+      gift: @gifts[line.gift],
+      previous_share: Money.units(line.previous_share),
+      share: Money.units(line.share),
+      remaining: Money.units(line.remaining),
+    }),
+  }
+}
+
+fn Trial.compare_totals_for(self, giver: Int) {
+  client = @givers[giver].client
+  expect client.get("/general").body == @totals_as_json(none)
+  purposes = client.get("/purposes")
+  for at in 0..2 {
+    expect purposes.json_at("items.{at}.spent") == "{Money.units(@books.spent_on(at))}"
+    expect purposes.json_at("items.{at}.reserved") == @totals_as_json(at)
+    expect purposes.json_at("items.{at}.closed") == "{@books.is_closed(at)}"
+  }
+}
+
+fn Trial.totals_as_json(self, purpose: Int?) -> Text {
+  (given, remaining) = @books.totals(purpose)
+  json.object().put("given", Money.units(given)).put("remaining", Money.units(remaining)).finish()
+}
+
+fn Trial.compare_expenses_for(self, purpose: Int) {
+  filed = @books.expenses_for(purpose).reversed()
   expenses = filed.map(at => copy @books.expenses[at])
   listed = @tess.get("/purposes/{@purposes[purpose]}/expenses?limit=200")
   expect column(listed, "id") == filed.map(at => json.quote(@expenses[at])).join(" ")
@@ -273,6 +194,8 @@ fn Trial.compare_list_of(self, purpose: Int) {
   expect column(listed, "amount")
     == expenses.map(expense => "{Money.units(expense.paid_by.size)}").join(" ")
 }
+
+// ## The tests
 
 fn compare_with_model(steps: [Step]) {
   with_server(() => {
@@ -284,8 +207,15 @@ fn compare_with_model(steps: [Step]) {
     }
 
     for step in steps { trial.take_step(step) }
-    for giver in 0..2 { trial.compare_view_of(giver) }
-    for purpose in 0..2 { trial.compare_list_of(purpose) }
+
+    // The feeds record every change to every share, so it's enough to compare at the end.
+    for giver in 0..2 {
+      trial.compare_gifts_of(giver)
+      trial.compare_feed_of(giver)
+      trial.compare_totals_for(giver)
+    }
+
+    for purpose in 0..2 { trial.compare_expenses_for(purpose) }
   })
 }
 
@@ -296,7 +226,8 @@ test "what the givers see agrees with a model that hands out a cent at a time" (
   compare_with_model(steps)
 }
 
-// Drawn steps seldom get this far. It leaves one gift in three parts, and another that's whole.
+// Drawn steps seldom get this far. It leaves one gift in three parts, and another that's never
+// moved.
 const two_moves: List<Step> = [
   :give(0, some(0), 0, 9),
   :give(1, none, 1, 9),
