@@ -155,6 +155,15 @@ pub fn shares_of(treasurer: TestClient, expense: Str) -> Text {
   column(treasurer.get("/expenses/{expense}/shares"), "amount")
 }
 
+data SeenShare { giver: Text, amount: Money }
+data SeenShares is json.Json { items: List<SeenShare> }
+
+// The same, each with its giver's id.
+pub fn payers_of(treasurer: TestClient, expense: Str) -> List<(Text, Money)> {
+  shares = json.decode<SeenShares>(treasurer.get("/expenses/{expense}/shares").body)
+  shares.items.map(share => (copy share.giver, share.amount))
+}
+
 // ## Feeds
 
 pub fn feed_of(giver: Parishioner) -> Reply { giver.client.get("/my/feed") }

@@ -3,8 +3,8 @@ import server/scenarios
 import ../main { with_server }
 import ../money { Money }
 import ./client {
-  before_and_after_restart, column, correct, feed_of, record_gift, refusal_in, reword, shares_of,
-  spend, Upset,
+  before_and_after_restart, column, correct, feed_of, payers_of, record_gift, refusal_in, reword,
+  shares_of, spend, told_to, Upset,
 }
 import ./parish { Parish, set_up_parish }
 
@@ -145,6 +145,28 @@ test "a lowered gift keeps the share that nothing else may pay, and gives up an 
     expect shares_of(tess, for_roof.text_at("id")) == "4.00 6.00"
     expect shares_of(tess, for_heating.text_at("id")) == "10.00"
     expect column(feed_of(ann), "share") == "4.00 10.00 10.00"
+  })
+}
+
+test "a gift isn't lowered by reassigning other gifts' shares, until their bill is drawn anew" {
+  with_server(() => {
+    Parish { tess, ann, bo, lee, max, roof, heating } = set_up_parish()
+    from_ann = record_gift(tess, ann, 50, on: "2027-01-02")
+    _ = record_gift(tess, bo, 50, on: "2027-01-03")
+    oil = spend(max.client, heating, 50).text_at("id")
+    slates = spend(lee.client, roof, 50).text_at("id")
+    _ = record_gift(tess, lee, 50, roof, on: "2027-01-04")
+
+    expect refusal_in(correct(tess, "/gifts/{from_ann}", 0)) == "409 not_enough_money"
+    expect payers_of(tess, oil) == [(ann.id, 50)] and payers_of(tess, slates) == [(bo.id, 50)]
+    expect [ann, bo].map(giver => told_to(giver).size) == [1, 1]
+
+    for amount in [Money(0), 50] {
+      expect correct(tess, "/expenses/{slates}", amount).status() == 200
+    }
+
+    expect correct(tess, "/gifts/{from_ann}", 0).status() == 200
+    expect payers_of(tess, oil) == [(bo.id, 50)] and payers_of(tess, slates) == [(lee.id, 50)]
   })
 }
 

@@ -4,8 +4,8 @@ import server/scenarios
 import ../main { with_server }
 import ../money { Money }
 import ./client {
-  column, correct, dismiss_leader, feed_of, record_gift, record_plate, refusal_in, shares_of, spend,
-  Upset,
+  column, correct, dismiss_leader, feed_of, payers_of, record_gift, record_plate, refusal_in,
+  shares_of, spend, told_to, Upset,
 }
 import ./parish { Parish, set_up_parish }
 
@@ -86,6 +86,22 @@ test "of one day's gifts the first recorded is spent first, despite restarts and
     expect correct(tess, "/expenses/{expense}", 12).status() == 200
     expect shares_of(tess, expense) == "10.00 2.00"
     expect column(feed_of(ann), "share") == "12.00 35.00"
+  })
+}
+
+test "a gift that's recorded late takes over no share, but is first in line for the next expense" {
+  with_server(() => {
+    Parish { tess, ann, bo, lee, roof, .. } = set_up_parish()
+    _ = record_gift(tess, ann, 100, on: "2027-01-03")
+    first = spend(lee.client, roof, 60).text_at("id")
+    _ = record_gift(tess, bo, 50, on: "2027-01-02")
+    expect payers_of(tess, first) == [(ann.id, 60)] and told_to(bo).is_empty()
+
+    second = spend(lee.client, roof, 70).text_at("id")
+    expect payers_of(tess, second) == [(ann.id, 20), (bo.id, 50)]
+    expect correct(lee.client, "/expenses/{second}", 0).status() == 200
+    expect payers_of(tess, first) == [(ann.id, 60)]
+    expect payers_of(tess, spend(lee.client, roof, 10).text_at("id")) == [(bo.id, 10)]
   })
 }
 

@@ -1,6 +1,7 @@
 // Recording and listing gifts.
 import json
-import server/scenarios
+import time
+import server/scenarios { wait }
 import ../main { with_server }
 import ./client {
   add_purpose, column, invite, joined, log_in, record_gift, refusal_in, try_record_gift,
@@ -29,6 +30,19 @@ test "a giver sees their own gifts, and the treasurer sees them all" {
     expect first.json_at("items.0.giver") == "null" and first.text_at("items.1.giver") == bo.id
     last = tess.get("/gifts?limit=2&from={first.text_at("next")}")
     expect last.text_at("items.0.giver") == ann.id and last.json_at("next") == "null"
+  })
+}
+
+test "a page has 50 gifts, unless it's asked for 1 to 200" {
+  with_server(() => {
+    Parish { tess, ann, .. } = set_up_parish()
+    for _ in 0..51 { _ = record_gift(tess, ann, 1, on: "2027-01-02") }
+
+    first = tess.get("/gifts")
+    expect first.int_at("items.size") == 50 and first.json_at("next") != "null"
+    longest = tess.get("/gifts?limit=200")
+    expect longest.int_at("items.size") == 51 and longest.json_at("next") == "null"
+    for limit in [0, 201] { expect tess.get("/gifts?limit={limit}").status() == 400 }
   })
 }
 
@@ -128,5 +142,22 @@ test "a gift dated before 1900 is refused" {
 
     expect try_record_gift(tess, none, 1, on: "1900-01-01").status() == 201
     expect column(tess.get("/gifts"), "received_on") == `"1900-01-01"`
+  })
+}
+
+// Waits until this long after midnight UTC, on the day that a scene begins.
+fn wait_until(time_of_day: Duration) {
+  wait(time.date(Clock.now()).start_of_day() + time_of_day - Clock.now())
+}
+
+test "a gift may be dated tomorrow once that day has begun somewhere on Earth" {
+  with_server(() => {
+    Parish { tess, ann, .. } = set_up_parish()
+    wait_until(9h + 59m)
+    expect refusal_in(try_record_gift(tess, ann.id, 1, on: "2027-03-02")) == "400 future_date"
+
+    wait_until(10h + 1m)
+    expect try_record_gift(tess, ann.id, 1, on: "2027-03-02").status() == 201
+    expect refusal_in(try_record_gift(tess, ann.id, 1, on: "2027-03-03")) == "400 future_date"
   })
 }

@@ -57,6 +57,23 @@ test "money that a correction frees goes back to the part that paid, and can be 
   })
 }
 
+test "money that's only corrected into a closed purpose gets no closed update, but can be moved" {
+  with_server(() => {
+    Parish { tess, ann, bo, roof, heating, .. } = set_up_parish()
+    _ = record_gift(tess, ann, 100, roof, on: "2027-01-02")
+    from_bo = record_gift(tess, bo, 10, roof, on: "2027-01-03")
+    expect correct(tess, "/gifts/{from_bo}", 0).status() == 200
+    expect close(tess, roof).status() == 200
+    expect correct(tess, "/gifts/{from_bo}", 30).status() == 200
+    expect close(tess, roof).status() == 200
+    expect [ann, bo].map(giver => told_to(giver).size) == [1, 0]
+
+    moved = move(bo.client, from_bo, heating)
+    expect moved.status() == 201 and moved.json_at("amount") == "30.00"
+    expect tess.patch("/gifts/{from_bo}", `{"amount":5,"part_only":null}`).status() == 400
+  })
+}
+
 test "a move's refusals come in order, and its retry gets the same gift" {
   with_server(() => {
     parish = set_up_parish()

@@ -1,10 +1,13 @@
 // Names, passwords and treasurers.
+import json
 import tasks
-import server/scenarios
+import server/scenarios { start }
 import ../main { with_server }
 import ./client {
-  change_password, invite, invite_again, join, joined, log_in, logged_in, try_log_in,
+  change_password, column, invite, invite_again, join, joined, log_in, logged_in, record_gift,
+  try_log_in,
 }
+import ./parish { Parish, set_up_parish }
 
 with scenarios
 
@@ -48,6 +51,26 @@ test "the treasurer hands over to someone who has joined" {
     expect tess.put("/treasurers/{ann.id}", "").status() == 204
     expect ann.client.delete("/treasurers/{tess_id}").status() == 204
     expect tess.get("/people").status() == 403
+  })
+}
+
+test "a start with a new TREASURER_NAME adds a treasurer, who can let the first one back in" {
+  with_server(() => {
+    Parish { tess, ann, .. } = set_up_parish()
+    gift = record_gift(tess, ann, 100, on: "2027-01-02")
+    tess_id = logged_in("tess").id
+
+    start(["TREASURER_NAME=una", "TREASURER_PASSWORD=una password"])
+    una = log_in("una")
+    expect column(una.get("/gifts"), "id") == json.quote(gift)
+    people = una.get("/people")
+    expect column(people, "name") == `"tess" "ann" "bo" "lee" "max" "una"`
+    expect column(people, "is_treasurer") == "true false false false false true"
+
+    expect invite_again(una, tess_id).status() == 403
+    expect una.delete("/treasurers/{tess_id}").status() == 204
+    invitation = invite_again(una, tess_id)
+    expect invitation.status() == 201 and join("tess", invitation).text_at("id") == tess_id
   })
 }
 

@@ -2,7 +2,8 @@
 import server/scenarios { anonymous, kill, start }
 import ../main { with_server }
 import ./client {
-  add_purpose, column, correct, invite, joined, log_in, record_gift, spend, try_add_purpose,
+  add_purpose, appoint_leader, column, correct, invite, invite_again, join, joined, log_in,
+  record_gift, refusal_in, spend, try_add_purpose,
 }
 import ./parish { Parish, set_up_parish }
 
@@ -18,6 +19,14 @@ test "the treasurer adds a purpose, whose name is still taken after a crash" {
     kill()
     start([])
     expect try_add_purpose(tess, "roof ").status() == 409
+  })
+}
+
+test "a purpose's name has at most 80 characters" {
+  with_server(() => {
+    tess = log_in("tess")
+    expect try_add_purpose(tess, "a".repeat(80)).status() == 201
+    expect try_add_purpose(tess, "a".repeat(81)).status() == 400
   })
 }
 
@@ -53,6 +62,22 @@ test "the treasurer appoints and dismisses a purpose's leaders" {
     expect tess.delete(seat).status() == 204
     expect tess.delete(seat).status() == 404
     expect tess.get("/purposes/{roof}/leaders").int_at("items.size") == 0
+  })
+}
+
+test "a leader may be appointed before joining, unlike a treasurer, and stays one if invited again" {
+  with_server(() => {
+    Parish { tess, ann, roof, .. } = set_up_parish()
+    _ = record_gift(tess, ann, 100, on: "2027-01-02")
+    invitation = invite(tess, "cy")
+    cy = invitation.text_at("id")
+    appoint_leader(tess, roof, cy)
+    expect refusal_in(tess.put("/treasurers/{cy}", "")) == "409 not_joined"
+
+    expect join("cy", invitation).status() == 200
+    expect spend(log_in("cy"), roof, 10).status() == 201
+    expect join("cy", invite_again(tess, cy)).status() == 200
+    expect spend(log_in("cy"), roof, 10).status() == 201
   })
 }
 

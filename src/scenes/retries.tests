@@ -3,8 +3,8 @@ import tasks
 import server/scenarios { Reply, TestClient, power_loss, start, wait }
 import ../main { with_server }
 import ./client {
-  close, column, correct_part, dismiss_leader, feed_of, move, record_gift, refusal_in, spend,
-  try_record_gift, with_key,
+  close, column, correct_part, dismiss_leader, feed_of, move, record_gift, refile, refusal_in,
+  reword, spend, try_record_gift, with_key,
 }
 import ./parish { Parish, set_up_parish }
 
@@ -45,6 +45,23 @@ test "a retry is recognized for a day, even after a power cut" {
     start([])
     expect send_keyed(tess, lee.client, roof, 0).body == first.body
     expect tess.get("/general").body == `{"given":5.00,"remaining":5.00}`
+  })
+}
+
+test "a retry gets its first reply, even once its expense is reworded and refiled" {
+  with_server(() => {
+    Parish { tess, ann, lee, roof, heating, .. } = set_up_parish()
+    _ = record_gift(tess, ann, 100, on: "2027-01-02")
+    first = spend(with_key(lee.client), roof, 40, "Boiler")
+    expect reword(tess, first.text_at("id"), "New boiler").status() == 200
+    expect refile(tess, first.text_at("id"), heating).status() == 200
+
+    retry = spend(with_key(lee.client), roof, 40, "Boiler")
+    expect retry.status() == 201 and retry.body == first.body
+    expect retry.text_at("news") == "Boiler" and retry.text_at("purpose") == roof
+    feed = feed_of(ann)
+    expect column(feed, "news") == `"New boiler"` and column(feed, "purpose_name") == `"Heating"`
+    expect column(feed, "share") == "40.00"
   })
 }
 
