@@ -5,7 +5,7 @@ import ./money { Amount }
 // Money that a gift could put toward an expense.
 pub data Offer { gift: Text, is_reserved: Bool, received_on: time.Date, amount: Amount }
 
-// The part of an offer that's taken, which may be nothing.
+// How much of an offer is taken, which may be nothing.
 pub data Portion { offer: Offer, taken: Amount }
 
 // Takes `wanted` from the offers, or all that they have if that's less. Gifts that came on the same

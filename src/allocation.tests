@@ -21,7 +21,7 @@ test "gifts of one day go in the order of their ids" {
   expect drawn(6, [offer("2", true, 1, 5), offer("1", true, 1, 5)]) == "1 5.00, 2 1.00"
 }
 
-test "it takes all that there is when that's too little" {
+test "a draw takes all that there is when that's too little" {
   expect drawn(1_000_000_000, [offer("a", false, 1, 5)]) == "a 5.00"
   expect drawn(1, []) == ""
 }

@@ -182,7 +182,7 @@ fn nothing_left() -> error.Error {
   error.conflict("Nothing remains of that gift.", code: "nothing_left")
 }
 
-// Parts that are linked by moves are still one person's gift, so they all change hands.
+// Parts that are linked by moves are still one person's gift, so they all get the new giver.
 pub fn State.set_giver(edit self, tx: Tx, id: Str, giver: Text?) -> Gift {
   claim if succeeds {
     (old self).gifts.row(id) is some(was)
@@ -233,7 +233,7 @@ fn State.parts_of(self, id: Str) -> List<Text> {
 // By `part_only`, the treasurer says that she means this part alone, of a gift that was moved.
 pub data GiftCorrection is Json { amount: Amount, part_only: Bool = false }
 
-// If more of the gift has been spent than it now comes to, other gifts take over the difference.
+// If more of the gift has been spent than it now comes to, the difference is reassigned.
 pub fn State.correct_gift(edit self, tx: Tx, id: Str, correction: GiftCorrection) -> Gift {
   spec amount = correction.amount
   claim if succeeds {
@@ -254,25 +254,25 @@ pub fn State.correct_gift(edit self, tx: Tx, id: Str, correction: GiftCorrection
     @keeps_amounts_since(old self) and @keeps_spending_since(old self)
   }
 
-  // It moves no more than it has to, and from the latest expense back.
+  // It reassigns no more than it has to, and from the latest expense back.
   claim if succeeds { @spent(id) == min(amount, (old self).spent(id)) }
-  claim @only_relieves(id, old self) and @relieves_latest_first(id, old self)
+  claim @only_reassigns_from(id, old self) and @reassigns_latest_first(id, old self)
   claim if succeeds { @spends_in_order_since(old self) }
 
-  // If it's whole or she says so, she's refused only if it's still overspent once no other gift can
-  // take any more.
-  spec is_clear = correction.part_only or (old self).is_whole(id)
+  // If it has one part or she says so, she's refused only if it's still overspent once no other
+  // gift can take any more.
+  spec is_clear = correction.part_only or (old self).has_one_part(id)
   claim if fails
       and is_clear
       and tx.role >= treasurer_role
       and (old self).gifts.row(id) is not none {
-    @spent(id) > amount and every expense: Text { @has_nothing_to_move(expense, id) }
+    @spent(id) > amount and every expense: Text { @has_nothing_to_reassign(expense, id) }
   }
 
   require_treasurer(tx)
   if not @gifts.has(id) { fail error.not_found() }
-  if not correction.part_only { @require_whole(id) }
-  if @gift(id).spent > correction.amount { @relieve(id, correction.amount) }
+  if not correction.part_only { @require_one_part(id) }
+  if @gift(id).spent > correction.amount { @reassign_excess(id, correction.amount) }
 
   var gift = @gift(id)
   if gift.spent > correction.amount { fail not_enough_money() }
@@ -281,7 +281,7 @@ pub fn State.correct_gift(edit self, tx: Tx, id: Str, correction: GiftCorrection
   gift
 }
 
-fn State.require_whole(self, id: Str) {
+fn State.require_one_part(self, id: Str) {
   parts = @parts_of(id)
   if parts.all(part => part == id) { return }
 
@@ -292,27 +292,28 @@ fn State.require_whole(self, id: Str) {
   )
 }
 
-// Moves a gift's shares to other gifts, latest expense first, until no more than `limit` of it is
-// spent. What no other gift can pay stays where it is.
-fn State.relieve(edit self, gift_id: Str, limit: Amount) {
+// Reassigns a gift's shares to other gifts, latest expense first, until no more than `limit` of it
+// is spent. What no other gift can pay stays where it is.
+fn State.reassign_excess(edit self, gift_id: Str, limit: Amount) {
   claim identical(@expenses, old @expenses) and @keeps_amounts_since(old self)
   claim @keeps_terms_of(old self) and @keeps_purposes_since(old self)
   claim @keeps_spending_since(old self)
   claim @passes_over_only(old self, gift_id)
   claim @spent(gift_id) >= min(limit, (old self).spent(gift_id))
-  claim @only_relieves(gift_id, old self) and @relieves_latest_first(gift_id, old self)
-  claim @spent(gift_id) <= limit or every expense: Text { @has_nothing_to_move(expense, gift_id) }
+  claim @only_reassigns_from(gift_id, old self) and @reassigns_latest_first(gift_id, old self)
+  claim @spent(gift_id) <= limit
+    or every expense: Text { @has_nothing_to_reassign(expense, gift_id) }
 
   expenses = @expenses_paid_by(gift_id)
   for done, expense_id in expenses {
-    invariant @only_relieves(gift_id, old self) and @relieves_latest_first(gift_id, old self)
+    invariant @only_reassigns_from(gift_id, old self) and @reassigns_latest_first(gift_id, old self)
     invariant @spent(gift_id) <= limit
-      or every i in 0..done { @has_nothing_to_move(expenses[i], gift_id) }
+      or every i in 0..done { @has_nothing_to_reassign(expenses[i], gift_id) }
 
     excess = @gift(gift_id).spent - limit
     if excess <= 0 { return }
 
-    @hand_over(expense_id, gift_id, min(excess, @share_amount(expense_id, gift_id)))
+    @reassign_share(expense_id, gift_id, min(excess, @share_amount(expense_id, gift_id)))
   }
 }
 
@@ -329,18 +330,18 @@ fn State.expenses_paid_by(self, gift_id: Str) -> List<Text> {
   @shares.all_with_key(it => it.gift, gift_id).reversed().keys().map(key => key.0)
 }
 
-// Has other gifts take over `wanted` of one share, or all that they can if that's less.
-fn State.hand_over(edit self, expense_id: Str, gift_id: Str, wanted: Amount) {
+// Reassigns `wanted` of one share to other gifts, or all that they can pay if that's less.
+fn State.reassign_share(edit self, expense_id: Str, gift_id: Str, wanted: Amount) {
   claim identical(@expenses, old @expenses) and @keeps_amounts_since(old self)
   claim @keeps_terms_of(old self) and @keeps_purposes_since(old self)
   claim @keeps_spending_since(old self) and @passes_over_only(old self, gift_id)
-  claim @only_relieves(gift_id, old self)
+  claim @only_reassigns_from(gift_id, old self)
   claim every other: Text {
     other == expense_id or @share(other, gift_id) == (old self).share(other, gift_id)
   }
 
   claim @spent(gift_id) >= (old self).spent(gift_id) - wanted
-  claim @has_nothing_to_move(expense_id, gift_id)
+  claim @has_nothing_to_reassign(expense_id, gift_id)
     or (@spent(gift_id) == (old self).spent(gift_id) - wanted
       and @share(expense_id, gift_id) == (old self).share(expense_id, gift_id) - wanted)
 
@@ -412,7 +413,7 @@ pub fn State.correct_expense(edit self, tx: Tx, id: Str, correction: ExpenseCorr
       and @keeps_gifts_but(none, old self)
   }
 
-  // New wording alone moves no money.
+  // New wording alone changes no share.
   claim if correction.amount is none {
     identical(@shares, old @shares)
       and identical(@gifts, old @gifts)
@@ -424,8 +425,8 @@ pub fn State.correct_expense(edit self, tx: Tx, id: Str, correction: ExpenseCorr
     @keeps_amounts_since(old self) and @keeps_spending_since(old self)
   }
 
-  // It moves only the difference. So raising an expense lowers nobody's share, lowering it raises
-  // nobody's, and other expenses keep theirs.
+  // Only the difference is drawn or given back. So raising an expense lowers nobody's share,
+  // lowering it raises nobody's, and other expenses keep theirs.
   claim if amount >= (old self).expense_amount(id) { @only_raises_shares_of(id, old self) }
   claim if amount <= (old self).expense_amount(id) { @only_lowers_shares_of(id, old self) }
 
@@ -508,9 +509,9 @@ fn State.cut_down(edit self, expense_id: Str, amount: Amount) {
   }
 
   portions = allocation.draw(amount, offers)
-  spec whole = @expense_amount(expense_id)
-  prove portions.map(each => each.offer).sum(offer => offer.amount) == whole
-  prove portions.sum(each => each.offer.amount) == whole
+  spec previous = @expense_amount(expense_id)
+  prove portions.map(each => each.offer).sum(offer => offer.amount) == previous
+  prove portions.sum(each => each.offer.amount) == previous
   prove every portion in portions { offers.has(portion.offer) }
   prove every offer in offers {
     any portion in portions { portion.offer == offer }
@@ -642,7 +643,7 @@ fn State.plan_payment(
 // Finds the gifts that are next in line for a purpose: enough to cover `wanted`, or else all.
 fn State.offers_for(self, purpose: Str, wanted: Amount, without: Text?) -> List<Offer> {
   claim every offer in result {
-    @is_whole_offer(offer) and @suits(offer.gift, purpose) and without != some(offer.gift)
+    @is_all_that_is_left(offer) and @suits(offer.gift, purpose) and without != some(offer.gift)
   }
 
   claim every id: Text {
@@ -660,7 +661,7 @@ fn State.offers_for(self, purpose: Str, wanted: Amount, without: Text?) -> List<
 // reads ever longer lists.
 fn State.offers_in(self, fund: Str, wanted: Money, without: Text?) -> List<Offer> {
   claim every offer in result {
-    @is_whole_offer(offer) and @is_in_fund(offer.gift, fund) and without != some(offer.gift)
+    @is_all_that_is_left(offer) and @is_in_fund(offer.gift, fund) and without != some(offer.gift)
   }
 
   claim every id: Text {
@@ -679,7 +680,10 @@ fn State.offers_in(self, fund: Str, wanted: Money, without: Text?) -> List<Offer
 }
 
 fn State.oldest_offers(self, fund: Str, count: u32) -> List<Offer> {
-  claim every offer in result { @is_whole_offer(offer) and @is_in_fund(offer.gift, fund) }
+  claim every offer in result {
+    @is_all_that_is_left(offer) and @is_in_fund(offer.gift, fund)
+  }
+
   claim every id: Text {
     if @is_in_fund(id, fund) and @left(id) > 0 and not has_gift(result, id) {
       result.size >= count and every offer in result { @goes_before(offer.gift, id) }
@@ -694,8 +698,8 @@ fn offer_from(id: Str, gift: Gift, amount: Amount) -> Offer {
   Offer { gift: id, is_reserved: gift.purpose is not none, received_on: gift.received_on, amount }
 }
 
-// This is the only place where money moves. A share and its gift's spending change together, so
-// they always agree. The caller sets the expense's amount, if that changes.
+// This is the only place where a share changes. What's spent of its gift changes with it, so they
+// always agree. The caller sets the expense's amount, if that changes.
 fn State.change_share(edit self, expense_id: Str, gift_id: Str, change: Money) {
   if change == 0 { return }
   var gift = @gift(gift_id)

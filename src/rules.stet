@@ -101,7 +101,7 @@ pub State is saved_state.Stored {
       gifts.all_changes(before.gifts, (_, was, now) => { was is none or was?.giver == now?.giver })
 
     money_stays = gifts_keep_givers or after.has_same_money_as(before)
-    kept_money_stays = tx.keeps_rule("a change of giver moves no money", money_stays)
+    kept_money_stays = tx.keeps_rule("a change of giver changes no share or amount", money_stays)
     proved require kept_money_stays
 
     leaders_spend = expenses.all_changes(before.expenses, (_, _, now) => {
@@ -118,12 +118,12 @@ pub State is saved_state.Stored {
 
     treasurer_refiles = refiles_nothing or (is_treasurer and after.has_same_money_as(before))
     kept_treasurer_refiles = tx.keeps_rule(
-      "only the treasurer refiles an expense, which moves no money",
+      "only the treasurer refiles an expense, which changes no share or amount",
       treasurer_refiles,
     )
     proved require kept_treasurer_refiles
 
-    // Shares can move from one gift to another while their expense stays as it was.
+    // Shares can be reassigned from one gift to another while their expense stays as it was.
     leaders_assign = shares.all_changes(before.shares, (key, _, _) => {
       is_treasurer
         or (expenses.get(key.0) is some(expense)

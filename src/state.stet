@@ -171,11 +171,11 @@ ShareIndexes is store.Indexes<(Text, Text), Share> {
 // ## Updates
 
 // Why an update was sent. It's `reassigned` if the expense is the same, but a gift that paid for it
-// was lowered, and `giver_corrected` if such a gift changed hands.
+// was lowered, and `giver_corrected` if such a gift's giver was changed.
 pub type Reason = posted | corrected | reassigned | giver_corrected | closed
 
 // One entry in a giver's feed, with the amounts as they were at the time. `share` is what all of
-// their gifts pay toward the expense, and `gifts` has those whose part in it changed.
+// their gifts pay toward the expense, and `gifts` has those whose shares changed.
 //
 // A `closed` one has a `closed_purpose` in place of an expense, and the number of that `closing`.
 // Its shares cover all of that purpose's expenses, so they may be more than an Amount, and `gifts`

@@ -226,8 +226,8 @@ test "a move takes just what's left, and changes nothing else" {
   expect rule_broken_by_move_and("rest", gift => { gift.spent = 0.01 }) == rule_on_moves
 }
 
-test "a change of giver moves no money" {
-  rule = "a change of giver moves no money"
+test "a change of giver changes no share or amount" {
+  rule = "a change of giver changes no share or amount"
   from_ann = gift_from("ann", none)
   expect rule_broken_by("tess", state => state.gifts.put("general", Gift { ..from_ann, amount: 5 }))
     == rule
@@ -245,8 +245,8 @@ test "only its leaders change an expense, and it's never removed" {
   expect rule_broken_by("tess", state => state.expenses.remove("roof work")) == rule
 }
 
-test "only the treasurer refiles an expense, which moves no money" {
-  rule = "only the treasurer refiles an expense, which moves no money"
+test "only the treasurer refiles an expense, which changes no share or amount" {
+  rule = "only the treasurer refiles an expense, which changes no share or amount"
   var before = sample()
   before.leaders.insert(("organ", "lee"), Leader { since: Moment.epoch() })
   expect rule_broken_from(before, "tess", state => state.refile("roof work", "organ")) == ""
@@ -297,7 +297,7 @@ test "a reserved gift pays only for its purpose" {
   expect rule_broken_by("tess", state => state.add_share("organ work", "for roof", 5)) == rule
 }
 
-test "nor does it pay for another purpose by a refiling" {
+test "a refiling doesn't make a reserved gift pay for another purpose" {
   var before = sample()
   before.add_share("roof work", "general", 5)
   expect rule_broken_from(before, "tess", state => state.refile("roof work", "organ")) == ""
@@ -363,7 +363,7 @@ fn rule_broken_by_sending(tamper: fn(edit List<Update>)) -> Text {
 }
 
 // One of Bo's gifts becomes Ann's.
-fn rule_broken_by_moving(giver: Str, tamper: fn(edit List<Update>)) -> Text {
+fn rule_broken_by_changing_giver(giver: Str, tamper: fn(edit List<Update>)) -> Text {
   rule_broken_by_telling(
     giver,
     state => state.gifts.put("second", Gift { ..state.gift("second"), giver: "ann" }),
@@ -371,25 +371,26 @@ fn rule_broken_by_moving(giver: Str, tamper: fn(edit List<Update>)) -> Text {
   )
 }
 
-test "when a gift changes hands both sides are told, and each only of their own part" {
+test "both sides of a change of giver are told, and each only of their own amounts" {
   giver = each("ann", "bo")
-  expect rule_broken_by_moving(giver, _ => {}) == ""
-  expect rule_broken_by_moving(giver, sent => sent.clear())
+  expect rule_broken_by_changing_giver(giver, _ => {}) == ""
+  expect rule_broken_by_changing_giver(giver, sent => sent.clear())
     == "a giver whose share changes gets an update"
 
   // Each is sent what the other should have been.
   rule = "an update gives the true amounts of shares that changed"
-  expect rule_broken_by_moving(giver, sent => {
+  expect rule_broken_by_changing_giver(giver, sent => {
     sent[0].gifts[0].remaining = 95 - sent[0].gifts[0].remaining
   }) == rule
 
-  expect rule_broken_by_moving(giver, sent => { sent[0].share = 15 - sent[0].share }) == rule
+  expect rule_broken_by_changing_giver(giver, sent => { sent[0].share = 15 - sent[0].share })
+    == rule
 }
 
-test "nobody else hears of it, and its new giver hears nothing of the former's other gifts" {
+test "nobody else hears of a change of giver, nor the new giver of the former's other gifts" {
   rule = "an update is only about its giver's gifts, and never changes"
-  expect rule_broken_by_moving("lee", sent => sent.push(update_about("second"))) == rule
-  expect rule_broken_by_moving("ann", sent => { sent[0].gifts[0].gift = "third" }) == rule
+  expect rule_broken_by_changing_giver("lee", sent => sent.push(update_about("second"))) == rule
+  expect rule_broken_by_changing_giver("ann", sent => { sent[0].gifts[0].gift = "third" }) == rule
 }
 
 test "a giver whose share changes gets an update" {

@@ -135,7 +135,7 @@ spec fn State.is_true_to_gift(self, offer: Offer) -> Bool {
     and offer.received_on == gift.received_on
 }
 
-spec fn State.is_whole_offer(self, offer: Offer) -> Bool {
+spec fn State.is_all_that_is_left(self, offer: Offer) -> Bool {
   @is_true_to_gift(offer) and offer.amount == @left(offer.gift)
 }
 
@@ -227,7 +227,7 @@ spec fn State.gives_back_in_order(self, expense_id: Str, before: State) -> Bool 
 }
 
 // This gift pays no more toward any expense than it did, and no other gift pays less.
-spec fn State.only_relieves(self, gift_id: Str, before: State) -> Bool {
+spec fn State.only_reassigns_from(self, gift_id: Str, before: State) -> Bool {
   (every expense: Text {
     @share(expense, gift_id) <= before.share(expense, gift_id)
       and (before.pays_for(expense, gift_id) or not @pays_for(expense, gift_id))
@@ -240,19 +240,19 @@ spec fn State.only_relieves(self, gift_id: Str, before: State) -> Bool {
     }
 }
 
-// Where this gift's share has shrunk, no more of it could be moved from a later expense.
-spec fn State.relieves_latest_first(self, gift_id: Str, before: State) -> Bool {
+// Where this gift's share has shrunk, no more of it could be reassigned in a later expense.
+spec fn State.reassigns_latest_first(self, gift_id: Str, before: State) -> Bool {
   every earlier: Text {
     every later: Text {
       if earlier < later and @share(earlier, gift_id) < before.share(earlier, gift_id) {
-        @has_nothing_to_move(later, gift_id)
+        @has_nothing_to_reassign(later, gift_id)
       }
     }
   }
 }
 
 // The gift has no share of this expense, or else no other suitable gift has anything left.
-spec fn State.has_nothing_to_move(self, expense_id: Str, gift_id: Str) -> Bool {
+spec fn State.has_nothing_to_reassign(self, expense_id: Str, gift_id: Str) -> Bool {
   not @pays_for(expense_id, gift_id) or every other: Text {
     if other != gift_id and @may_pay(other, expense_id) { @left(other) == 0 }
   }
@@ -272,7 +272,7 @@ spec fn State.is_part_of(self, part_id: Str, gift_id: Str) -> Bool {
   part_id == first or @gifts.row(part_id)?.first_part == some(first)
 }
 
-spec fn State.is_whole(self, id: Str) -> Bool {
+spec fn State.has_one_part(self, id: Str) -> Bool {
   every other: Text { other == id or not @is_part_of(other, id) }
 }
 

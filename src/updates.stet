@@ -15,14 +15,24 @@ type Lines = Map<Text, Map<Text, List<GiftLine>>>
 fn State.tell_of_shares(edit self, before: State, edit tx: Tx) {
   // `State.rules` doesn't let one change alter both shares and givers.
   keeps_shares = @shares.all_changes(before.shares, (_, _, _) => false)
-  changes = if keeps_shares { @changed_givers(before) } else { @changed_shares(before) }
+  if keeps_shares {
+    @send_lines(@changed_givers(before), edit tx, (_, _) => :giver_corrected)
+  } else {
+    @send_lines(@changed_shares(before), edit tx, (expense_id, amount) => {
+      reason_for_shares(before.expenses.get(expense_id)?.amount, amount)
+    })
+  }
+}
+
+// `reason_for` is given each expense's id and amount.
+fn State.send_lines(edit self, changes: Lines, edit tx: Tx, reason_for: fn(Str, Amount) -> Reason) {
   if changes.is_empty() { return }
 
   // Ids count up, so one for each update would show a giver how many others were told before them.
   change_id = tx.new_id()
   for expense_id, lines_by_giver in changes {
     expense_amount = @expense(expense_id).amount
-    reason = reason_for(keeps_shares, before.expenses.get(expense_id)?.amount, expense_amount)
+    reason = reason_for(expense_id, expense_amount)
     shares = @shares_by_giver([expense_id])
     for giver, lines in lines_by_giver {
       share = shares.get(giver) else 0
@@ -41,8 +51,8 @@ fn State.tell_of_shares(edit self, before: State, edit tx: Tx) {
   }
 }
 
-fn reason_for(keeps_shares: Bool, previous_amount: Amount?, amount: Amount) -> Reason {
-  if keeps_shares { return :giver_corrected }
+// Why an expense's shares have changed.
+fn reason_for_shares(previous_amount: Amount?, amount: Amount) -> Reason {
   if previous_amount is none { return :posted }
   if previous_amount == some(amount) { :reassigned } else { :corrected }
 }
@@ -68,17 +78,17 @@ fn State.changed_shares(self, before: State) -> Lines {
   changes
 }
 
-// For each share of a gift that has changed hands, a line for its former giver and one for its new
+// For each share of a gift whose giver has changed, a line for its former giver and one for its new
 // one. Lines are in the order of their gifts' ids.
 fn State.changed_givers(self, before: State) -> Lines {
-  var moved = List<Text>()
+  var changed = List<Text>()
   _ = @gifts.all_changes(before.gifts, (id, was, now) => {
-    if was is some(first) and now is some(gift) and gift.giver != first.giver { moved.push(id) }
+    if was is some(first) and now is some(gift) and gift.giver != first.giver { changed.push(id) }
     true
   })
 
   var changes = Lines()
-  for id in moved.sorted() {
+  for id in changed.sorted() {
     (was, now) = (before.gift(id), @gift(id))
     for share in @shares.all_with_key(it => it.gift, id).values() {
       edit lines = changes.get_or_insert(share.expense, Map())

@@ -94,8 +94,8 @@ fn main() {
   givers = List.filled_by(500, i => invite(tess, "giver {i}"))
   _ = tess.post_json<Added>("/join", json.encode(Join { code: givers[0].code, password }))
 
-  // One gift pays for 5,000 expenses with the longest news. Once the small gifts have come, it
-  // changes hands and is then canceled.
+  // One gift pays for 5,000 expenses with the longest news. Once the small gifts have come, its
+  // giver is changed, and then it's canceled.
   news = "🔔".repeat(4_000)
   bequest = record_gift(tess, givers[1].id, 5_000)
   _ = tasks.map_index(5_000, 64, _ => {

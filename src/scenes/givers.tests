@@ -11,7 +11,7 @@ import ./parish { Parish, set_up_parish }
 
 with scenarios
 
-test "a gift that changes hands keeps its place, and only its present giver hears of it" {
+test "a gift whose giver is changed keeps its place, and only its present giver hears of it" {
   with_server(() => {
     Parish { tess, ann, bo, lee, roof, .. } = set_up_parish()
     gift = record_gift(tess, ann, 100, roof, on: "2027-01-03")
@@ -19,11 +19,12 @@ test "a gift that changes hands keeps its place, and only its present giver hear
     first = spend(lee.client, roof, 60).text_at("id")
     posted = feed_of(ann).json_at("items.0")
 
-    moved = set_giver(tess, gift, bo.id)
-    expect moved.status() == 200 and moved.text_at("id") == gift and moved.text_at("giver") == bo.id
-    expect moved.json_at("spent") == "60.00" and moved.json_at("remaining") == "40.00"
+    changed = set_giver(tess, gift, bo.id)
+    expect changed.status() == 200 and changed.text_at("id") == gift
+    expect changed.text_at("giver") == bo.id
+    expect changed.json_at("spent") == "60.00" and changed.json_at("remaining") == "40.00"
     expect ann.client.get("/my/gifts").json_at("items") == "[]"
-    expect bo.client.get("/my/gifts").json_at("items") == "[{moved.body}]"
+    expect bo.client.get("/my/gifts").json_at("items") == "[{changed.body}]"
     expect feed_of(ann).json_at("items.1") == posted
     expect told_to(ann)[1..] == ["giver_corrected 60.00>0.00 (60.00>0.00, 0.00 left)"]
     expect told_to(bo) == ["giver_corrected 0.00>60.00 (0.00>60.00, 40.00 left)"]

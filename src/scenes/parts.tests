@@ -58,7 +58,7 @@ test "a change of giver spreads from any part, however distant, and takes no oth
   })
 }
 
-test "a gift that changes hands just as it's moved leaves no part behind" {
+test "a gift whose giver is changed just as it's moved leaves no part behind" {
   with_server(() => {
     parish = set_up_parish()
     Parish { tess, ann, lee, roof, .. } = parish
@@ -126,9 +126,9 @@ test "one part is corrected only with part_only, which other gifts may have or n
     expect column(gifts, "amount") == "50.00 40.00" and column(gifts, "remaining") == "5.00 0.00"
     expect told_to(ann).size == 3
 
-    whole = record_gift(tess, bo, 20)
-    expect correct(tess, "/gifts/{whole}", 25).json_at("amount") == "25.00"
-    expect correct_part(tess, whole, 30).json_at("amount") == "30.00"
+    from_bo = record_gift(tess, bo, 20)
+    expect correct(tess, "/gifts/{from_bo}", 25).json_at("amount") == "25.00"
+    expect correct_part(tess, from_bo, 30).json_at("amount") == "30.00"
   })
 }
 

@@ -126,9 +126,15 @@ test "neither another giver nor the leader can tell who gave the rest, or in wha
 type Others = one_giver | two_givers | the_plate
 
 // Records an amount as two gifts.
-fn record_in_parts(treasurer: TestClient, givers: [Text], amount: Money, purpose: Text?, on: Str) {
-  for (giver, part) in [(givers.first(), Money(1)), (givers.last(), amount - 1)] {
-    expect try_record_gift(treasurer, giver.map(id => copy id), part, purpose, on).status() == 201
+fn record_as_two_gifts(
+  treasurer: TestClient,
+  givers: [Text],
+  amount: Money,
+  purpose: Text?,
+  on: Str,
+) {
+  for (giver, size) in [(givers.first(), Money(1)), (givers.last(), amount - 1)] {
+    expect try_record_gift(treasurer, giver.map(id => copy id), size, purpose, on).status() == 201
   }
 }
 
@@ -158,12 +164,15 @@ test "general money, a correction, a lowered gift and a refusal don't show who g
         tess.get("/general")
       },
       () => {
-        for (amount, purpose, on) in hidden { record_in_parts(tess, givers, amount, purpose, on) }
+        for (amount, purpose, on) in hidden {
+          record_as_two_gifts(tess, givers, amount, purpose, on)
+        }
+
         tess.get("/general")
       },
     )
 
-    // This is the general gift that's ahead of Bo's, or the larger part of it.
+    // This is the general gift that's ahead of Bo's, or the larger of the two.
     ahead = tess.get("/gifts?limit=1")
     own = record_gift(tess, bo, 20)
     expect spend(tess, heating, 5).status() == 201
@@ -172,7 +181,7 @@ test "general money, a correction, a lowered gift and a refusal don't show who g
     expect correct(lee.client, expense, 185.01).status() == 409
     expect correct(lee.client, expense, 40).status() == 200
 
-    // It's lowered until 2.00 is ahead of Bo, who takes over part of both expenses.
+    // It's lowered until 2.00 is ahead of Bo, who takes over some of both expenses.
     lowered = json.decode<Money>(ahead.json_at("items.0.amount")) - 38
     expect correct(tess, "/gifts/{ahead.text_at("items.0.id")}", lowered).status() == 200
     expect correct(lee.client, expense, 60).status() == 200
@@ -193,7 +202,7 @@ test "a giver can't tell whom a gift went to or came from, or what else they gav
     _ = record_gift(tess, bo, 20)
     gift = record_gift(tess, bo, 70)
     expense = spend(tess, roof, 90).text_at("id")
-    moved = worlds.secretly_either(
+    changed = worlds.secretly_either(
       owner: tess,
       outsiders: [bo.client],
       () => set_giver(tess, gift, ann.id),
@@ -201,7 +210,7 @@ test "a giver can't tell whom a gift went to or came from, or what else they gav
     )
 
     // The treasurer has to see a difference, so she looks before the gift comes back.
-    expect moved.status() == 200 and tess.get("/gifts").status() == 200
+    expect changed.status() == 200 and tess.get("/gifts").status() == 200
     expect set_giver(tess, gift, bo.id).status() == 200
     expect column(feed_of(bo), "share") == "60.00 20.00 60.00"
     expect reword(bo.client, expense, "Gutters").status() == 403
