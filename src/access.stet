@@ -14,10 +14,6 @@ fn State.require_leader(self, person: Str, role: Int, purpose: Str) {
   if role < treasurer_role and not @leaders.has((purpose, person)) { fail not_a_leader() }
 }
 
-fn not_a_leader() -> error.Error {
-  error.forbidden("Only this purpose's leaders may do that.", code: "not_a_leader")
-}
-
 // Only the treasurer may know that someone else's gift exists.
 fn require_mover(tx: Tx, gift: Gift) {
   if gift.giver == some(tx.user_id) { return }

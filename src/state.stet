@@ -1,8 +1,9 @@
-// The stored data. books.stet changes it, updates.stet tells the givers, rules.stet checks every
-// change, access.stet says who may see and do what, and terms.stet has the claims' terms.
+// The stored data. books.stet changes it, shares.stet works out who pays, updates.stet tells the
+// givers, and rules.stet checks every change. access.stet says who may see and do what, terms.stet
+// has the claims' terms, and refusals.stet the refusals that they name.
 //
 // The tables are private to these files, so a route reaches them only through their functions.
-part access, books, rules, terms, updates
+part access, books, refusals, rules, shares, terms, updates
 
 import error
 import json { Json }
