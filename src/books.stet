@@ -320,7 +320,7 @@ pub fn State.post_expense(
     posted_at: tx.now,
   })
 
-  @raise(id, amount)
+  @raise_to(id, amount)
   (id, @expense(id))
 }
 
@@ -371,7 +371,7 @@ pub fn State.correct_expense(edit self, tx: Tx, id: Str, correction: ExpenseCorr
       fail purpose_closed()
     }
 
-    if new < expense.amount { @cut_down(id, new) } else { @raise(id, new - expense.amount) }
+    if new < expense.amount { @lower_to(id, new) } else { @raise_to(id, new) }
   }
 
   if correction.news is some(news) { @expenses.put(id, Expense { ..@expense(id), news }) }

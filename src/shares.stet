@@ -4,20 +4,26 @@ part of state
 
 // ## Changing an expense's amount
 
-fn State.raise(edit self, expense_id: Str, extra: Amount) {
+// Draws the difference from the gifts that are next in line.
+fn State.raise_to(edit self, expense_id: Str, amount: Amount) {
+  require amount >= @expense(expense_id).amount
   claim if succeeds {
-    @expense_amount(expense_id) == (old self).expense_amount(expense_id) + extra
+    @expense_amount(expense_id) == amount
       and @keeps_amounts_since(old self)
       and @keeps_spending_since(old self)
   }
 
   claim @keeps_terms_of(old self) and @spends_in_order_since(old self)
   claim @only_raises_shares_of(expense_id, old self)
-  claim if extra == 0 { succeeds and @only_lowers_shares_of(expense_id, old self) }
-  claim if (old self).expenses.row(expense_id) is some(expense) {
-    succeeds == (extra.units <= (old self).cents_for(expense.purpose))
+  claim if amount == (old self).expense_amount(expense_id) {
+    succeeds and @only_lowers_shares_of(expense_id, old self)
   }
 
+  claim if (old self).expenses.row(expense_id) is some(expense) {
+    succeeds == (amount.units - expense.amount.units <= (old self).cents_for(expense.purpose))
+  }
+
+  extra = amount - @expense(expense_id).amount
   portions = @plan_payment(expense_id, extra)
   if portions.sum(portion => portion.taken) < extra {
     proof if @expenses.row(expense_id) is some(expense) {
@@ -28,11 +34,11 @@ fn State.raise(edit self, expense_id: Str, extra: Amount) {
   }
 
   @pay(expense_id, portions)
-  @set_amount(expense_id, @expense(expense_id).amount + extra)
+  @set_amount(expense_id, amount)
 }
 
 // Draws the lower amount from the expense's own shares, and gives the rest back.
-fn State.cut_down(edit self, expense_id: Str, amount: Amount) {
+fn State.lower_to(edit self, expense_id: Str, amount: Amount) {
   require amount < @expense(expense_id).amount
   claim @expense_amount(expense_id) == amount
   claim @keeps_amounts_since(old self) and @keeps_spending_since(old self)

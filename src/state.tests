@@ -137,8 +137,8 @@ test "a closed purpose takes nothing new, and only the treasurer changes its exp
   paid.gifts.insert("plate", Gift { ..gift_from("", none), giver: none })
   paid.add_share("roof work", "plate", 5)
   lowered: Amount = each(0, 4.99)
-  expect rule_broken_from(paid, "tess", state => state.cut_down("roof work", lowered)) == ""
-  expect rule_broken_from(paid, "lee", state => state.cut_down("roof work", lowered)) == rule
+  expect rule_broken_from(paid, "tess", state => state.lower_to("roof work", lowered)) == ""
+  expect rule_broken_from(paid, "lee", state => state.lower_to("roof work", lowered)) == rule
 }
 
 test "only the treasurer appoints or dismisses a leader" {
