@@ -138,28 +138,6 @@ fn State.updates_to(self, giver: Str) -> store.Iter<(Text, Text), Update> {
   @updates.all().under(giver).reversed()
 }
 
-// An expense may have been refiled since a reserved gift paid for it, so the gift's purpose comes
-// first. One update never lists gifts that are reserved for two purposes.
-pub fn State.purpose_of(self, update: Update) -> Text {
-  reserved = update.gifts.first_where(line => @reserved_for(line) is not none)
-  if reserved is some(line) and @reserved_for(line) is some(purpose) { return purpose }
-  update.closed_purpose else @expense_of(update).purpose
-}
-
-fn State.reserved_for(self, line: GiftLine) -> Text? {
-  @gifts.read(line.gift, gift => gift.purpose) else panic("a gift is never removed")
-}
-
-// Whoever was sent an update may read its news.
-pub fn State.news_of(self, update: Update) -> News {
-  purpose = update.closed_purpose else return @expense_of(update).news
-  @closing_news.get((purpose, update.closing)) else panic("closing news is never removed")
-}
-
-fn State.expense_of(self, update: Update) -> Expense {
-  @expense(update.expense else panic("only a closed update has no expense"))
-}
-
 // ## Totals
 
 // Every parishioner may see these. They leave out how many gifts there are, since a total of one

@@ -1,5 +1,6 @@
-// Writes the givers' feeds. It works from what a change did to the shares, their givers and the
-// purposes, and runs as part of every change, so no route can forget to tell a giver.
+// Writes the givers' updates, and looks up the purpose and news that each one shows. Writing works
+// from what a change did to the shares, their givers and the purposes, and runs as part of every
+// change, so no route can forget to tell a giver.
 part of state
 
 fn State.send_updates(edit self, before: State, edit tx: Tx) {
@@ -180,4 +181,35 @@ fn State.leftovers_by_giver(self, purpose: Str) -> Map<Text, List<GiftLine>> {
   }
 
   lines
+}
+
+// ## What an update shows
+
+// An expense may have been refiled since a reserved gift paid for it, so the gift's purpose comes
+// first. One update never lists gifts that are reserved for two purposes.
+pub fn State.purpose_of(self, update: Update) -> Text {
+  @reserved_purpose_in(update.gifts) else update.closed_purpose else @expense_of(update).purpose
+}
+
+// The purpose of the first of these gifts that has one.
+fn State.reserved_purpose_in(self, lines: [GiftLine]) -> Text? {
+  spec first = lines.first_where(line => @gifts.row(line.gift)?.purpose is not none)
+  claim result == if first is some(line) { @gifts.row(line.gift)?.purpose } else { none }
+
+  for line in lines {
+    purpose = @gifts.read(line.gift, gift => gift.purpose) else panic("a gift is never removed")
+    if purpose is not none { return purpose }
+  }
+
+  none
+}
+
+// Whoever was sent an update may read its news.
+pub fn State.news_of(self, update: Update) -> News {
+  purpose = update.closed_purpose else return @expense_of(update).news
+  @closing_news.get((purpose, update.closing)) else panic("closing news is never removed")
+}
+
+fn State.expense_of(self, update: Update) -> Expense {
+  @expense(update.expense else panic("only a closed update has no expense"))
 }
