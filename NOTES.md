@@ -2,51 +2,61 @@
 
 ## Rules that must always hold
 
+`State.rules` in src/rules.stet has the same subjects, and the names in parentheses are its rules.
+
 **Purposes**
 
-1. Only a treasurer adds, closes or reopens a purpose, or chooses its leaders. It keeps its name.
+1. Only a treasurer adds, closes or reopens a purpose, which keeps its name, or chooses its leaders.
+   (`treasurer_changes_purposes`, `treasurer_chooses_leaders`)
 
 **Closings**
 
 2. Only a treasurer words a closing's news, which is final once its purpose is reopened.
+   (`treasurer_words_closings`, `reopening_makes_news_final`)
 3. A closed purpose takes no new gift or expense, and only a treasurer changes the amount of one of
-   its expenses.
+   its expenses. (`closed_purposes_take_nothing`)
 
 **Moves**
 
 4. What I reserved leaves its purpose only while that's closed, and only when its giver at the time
-   moves it, or a treasurer if it has none.
+   moves it, or a treasurer if it has none. (`givers_move_what_is_left`)
 5. Closing, reopening and moving change no share, nor the total that I've given or have left.
-6. The parts of a gift, however many moves apart, have the same giver. One of them is corrected only
-   when the treasurer says that she means that part alone.
+6. The parts of a gift, however many moves apart, have the same giver (`keeps_parts_together`). One of
+   them is corrected only when the treasurer says that she means that part alone.
 
 **Gifts**
 
 7. Apart from a move, only a treasurer records a gift, or changes its amount or giver.
-8. A gift keeps its purpose, date and origin, and none is recorded with a date before 1900.
-9. A change of giver changes no share, amount or total, and nor does new wording.
+   (`treasurer_records_gifts`)
+8. None is recorded with a date before 1900, and each keeps its purpose, date and origin.
+   (`gifts_date_from_1900`, `gifts_keep_their_terms`)
+9. A change of giver changes no share, amount or total (`new_givers_change_no_amount`). Nor does
+   rewording any news.
 
 **Expenses**
 
 10. Only a treasurer or a purpose's leaders spend on it, or change who pays for its expenses.
+    (`leaders_change_expenses`, `leaders_change_shares`)
 11. A purpose's `spent` is the sum of the expenses in its list.
 
 **Shares**
 
-12. The shares of an expense add up to it, to the cent.
-13. No cent of my gift is spent twice.
+12. The shares of an expense add up to it, to the cent. (`shares_add_up_to_expenses`)
+13. No cent of my gift is spent twice. (`shares_add_up_to_what_is_spent`)
 14. Reserved money is spent before general money, and older gifts before newer ones.
+    (`spends_in_order_since`)
 
 **Reserved money and refiling**
 
 15. Only a treasurer refiles an expense. That changes no share or amount, nor what the parish has
-    spent in all, and a refused refiling changes nothing.
-16. What I reserved for a purpose is spent on nothing else.
+    spent in all (`treasurer_refiles`). A refused refiling changes nothing.
+16. What I reserved for a purpose is spent on nothing else. (`reserved_gifts_pay_for_their_purpose`,
+    `honors_reservations`)
 
 **Feeds**
 
 17. Whenever my share of an expense changes, I'm told, with the true amounts. So my latest update for
-    an expense gives what my gifts now pay toward it.
+    an expense gives what my gifts now pay toward it. (`guard_feeds`)
 18. My feed never lists my reserved gift under another purpose.
 19. No other giver sees my name, or anything of my gifts beyond the totals. That holds through
     closings and moves, and for both sides of a change of giver.

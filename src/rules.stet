@@ -1,5 +1,5 @@
 // The rules that run after every change, whichever route made it. If one is broken, nothing is
-// saved.
+// saved. NOTES.md has them under the same subjects.
 part of state
 
 pub State is saved_state.Stored {
@@ -10,162 +10,50 @@ pub State is saved_state.Stored {
   }
 
   fn rules(before: State, after: State, edit tx: Tx) {
-    // A new table won't compile until it's listed here.
-    State { inviters: _, purposes, closing_news, leaders, gifts, expenses, shares, updates: _ } =
-      after
-    is_treasurer = tx.role >= treasurer_role
+    // A new table won't compile until it's listed here, so that it isn't left without rules.
+    State {
+      inviters: _,
+      purposes: _,
+      closing_news: _,
+      leaders: _,
+      gifts: _,
+      expenses: _,
+      shares: _,
+      updates: _,
+    } = after
 
-    purposes_stay = purposes.all_changes(before.purposes, (_, was, now) => {
-      is_treasurer and (was is none or was?.name == now?.name)
-    })
+    // Purposes
+    treasurer_changes_purposes(before, after, edit tx)
+    treasurer_chooses_leaders(before, after, edit tx)
 
-    kept_purposes_stay =
-      tx.keeps_rule("only the treasurer changes a purpose, and it keeps its name", purposes_stay)
-    proved require kept_purposes_stay
+    // Closings
+    treasurer_words_closings(before, after, edit tx)
+    reopening_makes_news_final(before, after, edit tx)
+    closed_purposes_take_nothing(before, after, edit tx)
 
-    closing_news_stays = closing_news.all_changes(before.closing_news, (_, _, now) => {
-      is_treasurer and now is not none
-    })
+    // Moves
+    givers_move_what_is_left(before, after, edit tx)
 
-    kept_closing_news_stays = tx.keeps_rule(
-      "only the treasurer words closing news, and it's never removed",
-      closing_news_stays,
-    )
-    proved require kept_closing_news_stays
+    // Gifts
+    treasurer_records_gifts(before, after, edit tx)
+    gifts_date_from_1900(before, after, edit tx)
+    gifts_keep_their_terms(before, after, edit tx)
+    new_givers_change_no_amount(before, after, edit tx)
 
-    old_news_stays = after.keeps_old_news(before)
-    kept_old_news_stays =
-      tx.keeps_rule("a closing's news is final once it's reopened", old_news_stays)
-    proved require kept_old_news_stays
+    // Expenses
+    leaders_change_expenses(before, after, edit tx)
+    leaders_change_shares(before, after, edit tx)
 
-    closings_hold = after.respects_closings(before, is_treasurer)
-    kept_closings_hold = tx.keeps_rule(
-      "a closed purpose takes nothing new, and only the treasurer changes its expenses' amounts",
-      closings_hold,
-    )
-    proved require kept_closings_hold
+    // Shares
+    shares_add_up_to_expenses(before, after, edit tx)
+    shares_add_up_to_what_is_spent(before, after, edit tx)
 
-    treasurer_appoints = leaders.all_changes(before.leaders, (_, _, _) => is_treasurer)
-    kept_treasurer_appoints =
-      tx.keeps_rule("only the treasurer appoints or dismisses a leader", treasurer_appoints)
-    proved require kept_treasurer_appoints
+    // Reserved money and refiling
+    treasurer_refiles(before, after, edit tx)
+    reserved_gifts_pay_for_their_purpose(before, after, edit tx)
 
-    moves_are_allowed = gifts.all_changes(before.gifts, (id, was, now) => {
-      source = now?.moved_from else return true
-      was is not none or (before.lets_move(tx, source) and after.only_splits(before, source, id))
-    })
-
-    kept_moves_are_allowed = tx.keeps_rule(
-      "only a gift's giver moves it, out of a closed purpose, and nothing else changes",
-      moves_are_allowed,
-    )
-    proved require kept_moves_are_allowed
-
-    // The rule above says all that a move may do.
-    is_move = not gifts.all_changes(before.gifts, (_, was, now) => {
-      was is not none or now?.moved_from is none
-    })
-
-    treasurer_records = is_treasurer
-      or is_move
-      or gifts.all_changes(before.gifts, (_, was, now) => {
-        was?.amount == now?.amount and was?.giver == now?.giver
-      })
-
-    kept_treasurer_records =
-      tx.keeps_rule("only the treasurer sets a gift's amount or giver", treasurer_records)
-    proved require kept_treasurer_records
-
-    // Gifts that were saved before this rule may be older, and so may what's moved from them.
-    dates_are_likely = is_move or gifts.all_changes(before.gifts, (_, was, now) => {
-      gift = now else return true
-      was is not none or gift.received_on.year >= 1900
-    })
-
-    kept_dates_are_likely = tx.keeps_rule("a new gift is dated 1900 or later", dates_are_likely)
-    proved require kept_dates_are_likely
-
-    gifts_keep_terms = gifts.all_changes(before.gifts, (_, was, now) => {
-      first = was else return true
-      now is some(gift)
-        and gift.purpose == first.purpose
-        and gift.received_on == first.received_on
-        and gift.moved_from == first.moved_from
-    })
-
-    kept_gifts_keep_terms =
-      tx.keeps_rule("a gift keeps its purpose, date and origin", gifts_keep_terms)
-    proved require kept_gifts_keep_terms
-
-    gifts_keep_givers =
-      gifts.all_changes(before.gifts, (_, was, now) => { was is none or was?.giver == now?.giver })
-
-    money_stays = gifts_keep_givers or after.has_same_money_as(before)
-    kept_money_stays = tx.keeps_rule("a change of giver changes no share or amount", money_stays)
-    proved require kept_money_stays
-
-    leaders_spend = expenses.all_changes(before.expenses, (_, _, now) => {
-      now is some(expense) and (is_treasurer or before.leaders.has((expense.purpose, tx.user_id)))
-    })
-
-    kept_leaders_spend =
-      tx.keeps_rule("only its leaders change an expense, and it's never removed", leaders_spend)
-    proved require kept_leaders_spend
-
-    refiles_nothing = expenses.all_changes(before.expenses, (_, was, now) => {
-      was is none or was?.purpose == now?.purpose
-    })
-
-    treasurer_refiles = refiles_nothing or (is_treasurer and after.has_same_money_as(before))
-    kept_treasurer_refiles = tx.keeps_rule(
-      "only the treasurer refiles an expense, which changes no share or amount",
-      treasurer_refiles,
-    )
-    proved require kept_treasurer_refiles
-
-    // Shares can be reassigned from one gift to another while their expense stays as it was.
-    leaders_assign = shares.all_changes(before.shares, (key, _, _) => {
-      is_treasurer
-        or (expenses.get(key.0) is some(expense)
-          and before.leaders.has((expense.purpose, tx.user_id)))
-    })
-
-    kept_leaders_assign =
-      tx.keeps_rule("only an expense's leaders change who pays for it", leaders_assign)
-    proved require kept_leaders_assign
-
-    shares_add_up = after.shares_match_expenses(before)
-    kept_shares_add_up = tx.keeps_rule("an expense's shares add up to it", shares_add_up)
-    proved require kept_shares_add_up
-
-    // Gift's own `where` keeps what's spent within its amount.
-    spending_adds_up = after.shares_match_gifts(before)
-    kept_spending_adds_up =
-      tx.keeps_rule("a gift's shares add up to what's spent of it", spending_adds_up)
-    proved require kept_spending_adds_up
-
-    // Gifts keep their purposes, so a share only has to be checked when it grows, or when its
-    // expense is refiled.
-    grown_shares_suit = shares.all_changes(before.shares, (key, was, now) => {
-      share = now else return true
-      if key != (share.expense, share.gift) { return false }
-      if share.amount <= (was?.amount else 0) { return true }
-      gifts.get(share.gift) is some(gift)
-        and expenses.get(share.expense) is some(expense)
-        and (gift.purpose is none or gift.purpose == some(expense.purpose))
-    })
-
-    refiled_shares_suit = expenses.all_changes(before.expenses, (id, was, now) => {
-      if was is none or was?.purpose == now?.purpose { return true }
-      shares.all().under(id).keys().all(key => {
-        gifts.get(key.1) is some(gift) and (gift.purpose is none or gift.purpose == now?.purpose)
-      })
-    })
-
-    purposes_are_kept = grown_shares_suit and refiled_shares_suit
-    kept_purposes_are_kept =
-      tx.keeps_rule("a reserved gift pays only for its purpose", purposes_are_kept)
-    proved require kept_purposes_are_kept
+    // Feeds
+    guard_feeds(before, after, edit tx)
 
     // These are only proved, since a check would have to read the gifts that didn't change.
     if not tx.skips_proof {
@@ -173,45 +61,98 @@ pub State is saved_state.Stored {
       proved require if before.keeps_parts_together() { after.keeps_parts_together() }
       proved require if before.honors_reservations() { after.honors_reservations() }
     }
-
-    guard_feeds(before, after, edit tx)
   }
 }
 
-// ## Closed purposes
+fn is_by_treasurer(tx: Tx) -> Bool { tx.role >= treasurer_role }
+
+// ## Purposes
+
+inline fn treasurer_changes_purposes(before: State, after: State, edit tx: Tx) {
+  holds = after.purposes.all_changes(before.purposes, (_, was, now) => {
+    is_by_treasurer(tx) and (was is none or was?.name == now?.name)
+  })
+
+  kept = tx.keeps_rule("only the treasurer changes a purpose, and it keeps its name", holds)
+  proved require kept
+}
+
+inline fn treasurer_chooses_leaders(before: State, after: State, edit tx: Tx) {
+  holds = after.leaders.all_changes(before.leaders, (_, _, _) => is_by_treasurer(tx))
+  kept = tx.keeps_rule("only the treasurer appoints or dismisses a leader", holds)
+  proved require kept
+}
+
+// ## Closings
+
+inline fn treasurer_words_closings(before: State, after: State, edit tx: Tx) {
+  holds = after.closing_news.all_changes(before.closing_news, (_, _, now) => {
+    is_by_treasurer(tx) and now is not none
+  })
+
+  kept = tx.keeps_rule("only the treasurer words closing news, and it's never removed", holds)
+  proved require kept
+}
 
 // Only the latest closing is reworded, while it lasts, and the next gets a number of its own.
-fn State.keeps_old_news(self, before: State) -> Bool {
-  counts_closings = @purposes.all_changes(before.purposes, (id, was, now) => {
-    added = if @is_closed(id) and not before.is_closed(id) { 1 } else { 0 }
+inline fn reopening_makes_news_final(before: State, after: State, edit tx: Tx) {
+  counts_closings = after.purposes.all_changes(before.purposes, (id, was, now) => {
+    added = if after.is_closed(id) and not before.is_closed(id) { 1 } else { 0 }
     now?.latest_closing == some((was?.latest_closing else 0) + added)
   })
 
-  counts_closings and @closing_news.all_changes(before.closing_news, ((id, closing), was, _) => {
+  rewords_latest = after.closing_news.all_changes(before.closing_news, ((id, closing), was, _) => {
     was is none
       or (before.is_closed(id) and before.purposes.get(id)?.latest_closing == some(closing))
   })
+
+  kept = tx.keeps_rule(
+    "a closing's news is final once it's reopened",
+    counts_closings and rewords_latest,
+  )
+  proved require kept
 }
 
-fn State.respects_closings(self, before: State, is_treasurer: Bool) -> Bool {
-  takes_no_gift = @gifts.all_changes(before.gifts, (_, was, now) => {
+inline fn closed_purposes_take_nothing(before: State, after: State, edit tx: Tx) {
+  takes_no_gift = after.gifts.all_changes(before.gifts, (_, was, now) => {
     was is not none or not before.is_closed(now?.purpose)
   })
 
-  takes_no_gift and @expenses.all_changes(before.expenses, (_, was, now) => {
+  takes_no_expense = after.expenses.all_changes(before.expenses, (_, was, now) => {
     expense = now else return true
     not before.is_closed(expense.purpose)
       or (was is some(first)
         and first.purpose == expense.purpose
-        and (is_treasurer or expense.amount == first.amount))
+        and (is_by_treasurer(tx) or expense.amount == first.amount))
   })
+
+  kept = tx.keeps_rule(
+    "a closed purpose takes nothing new, and only the treasurer changes its expenses' amounts",
+    takes_no_gift and takes_no_expense,
+  )
+  proved require kept
+}
+
+// ## Moves
+
+inline fn givers_move_what_is_left(before: State, after: State, edit tx: Tx) {
+  holds = after.gifts.all_changes(before.gifts, (id, was, now) => {
+    source = now?.moved_from else return true
+    was is not none or (before.lets_move(tx, source) and after.only_splits(before, source, id))
+  })
+
+  kept = tx.keeps_rule(
+    "only a gift's giver moves it, out of a closed purpose, and nothing else changes",
+    holds,
+  )
+  proved require kept
 }
 
 // The treasurer stands in for the giver of a gift that has none.
 fn State.lets_move(self, tx: Tx, gift_id: Str) -> Bool {
   gift = @gifts.get(gift_id) else return false
   @is_closed(gift.purpose)
-    and if gift.giver is some(giver) { giver == tx.user_id } else { tx.role >= treasurer_role }
+    and if gift.giver is some(giver) { giver == tx.user_id } else { is_by_treasurer(tx) }
 }
 
 // The new gift has all that was left of its source, and no other gift has changed, nor any share.
@@ -227,7 +168,60 @@ fn State.only_splits(self, before: State, source_id: Str, new_id: Str) -> Bool {
     and @shares.all_changes(before.shares, (_, _, _) => false)
 }
 
-// ## Totals
+fn is_made_by_a_move(was: Gift?, now: Gift?) -> Bool { was is none and now?.moved_from is not none }
+
+// ## Gifts
+
+// `givers_move_what_is_left` says all that a change may do if it has a move.
+inline fn treasurer_records_gifts(before: State, after: State, edit tx: Tx) {
+  holds = is_by_treasurer(tx)
+    or after.has_moved_a_gift_since(before)
+    or after.gifts.all_changes(before.gifts, (_, was, now) => {
+      was?.amount == now?.amount and was?.giver == now?.giver
+    })
+
+  kept = tx.keeps_rule("apart from a move, only the treasurer sets a gift's amount or giver", holds)
+  proved require kept
+}
+
+fn State.has_moved_a_gift_since(self, before: State) -> Bool {
+  // A table has no test for any change, only for all.
+  not @gifts.all_changes(before.gifts, (_, was, now) => not is_made_by_a_move(was, now))
+}
+
+// Gifts that were saved before this rule may be older, and so may what's moved from them.
+inline fn gifts_date_from_1900(before: State, after: State, edit tx: Tx) {
+  holds = after.gifts.all_changes(before.gifts, (_, was, now) => {
+    gift = now else return true
+    was is not none or is_made_by_a_move(was, now) or gift.received_on.year >= 1900
+  })
+
+  kept = tx.keeps_rule("a new gift is dated 1900 or later", holds)
+  proved require kept
+}
+
+inline fn gifts_keep_their_terms(before: State, after: State, edit tx: Tx) {
+  holds = after.gifts.all_changes(before.gifts, (_, was, now) => {
+    first = was else return true
+    now is some(gift)
+      and gift.purpose == first.purpose
+      and gift.received_on == first.received_on
+      and gift.moved_from == first.moved_from
+  })
+
+  kept = tx.keeps_rule("a gift keeps its purpose, date and origin", holds)
+  proved require kept
+}
+
+inline fn new_givers_change_no_amount(before: State, after: State, edit tx: Tx) {
+  keeps_givers = after.gifts.all_changes(before.gifts, (_, was, now) => {
+    was is none or was?.giver == now?.giver
+  })
+
+  holds = keeps_givers or after.has_same_money_as(before)
+  kept = tx.keeps_rule("a change of giver changes no share or amount", holds)
+  proved require kept
+}
 
 fn State.has_same_money_as(self, before: State) -> Bool {
   @shares.all_changes(before.shares, (_, _, _) => false)
@@ -237,7 +231,45 @@ fn State.has_same_money_as(self, before: State) -> Bool {
     })
 }
 
-// The claims on these two let a route's proof use what books.stet claims.
+// ## Expenses
+
+inline fn leaders_change_expenses(before: State, after: State, edit tx: Tx) {
+  holds = after.expenses.all_changes(before.expenses, (_, _, now) => {
+    now is some(expense)
+      and (is_by_treasurer(tx) or before.leaders.has((expense.purpose, tx.user_id)))
+  })
+
+  kept = tx.keeps_rule("only its leaders change an expense, and it's never removed", holds)
+  proved require kept
+}
+
+// Shares can be reassigned from one gift to another while their expense stays as it was.
+inline fn leaders_change_shares(before: State, after: State, edit tx: Tx) {
+  holds = after.shares.all_changes(before.shares, (key, _, _) => {
+    is_by_treasurer(tx)
+      or (after.expenses.get(key.0) is some(expense)
+        and before.leaders.has((expense.purpose, tx.user_id)))
+  })
+
+  kept = tx.keeps_rule("only an expense's leaders change who pays for it", holds)
+  proved require kept
+}
+
+// ## Shares
+
+inline fn shares_add_up_to_expenses(before: State, after: State, edit tx: Tx) {
+  kept = tx.keeps_rule("an expense's shares add up to it", after.shares_match_expenses(before))
+  proved require kept
+}
+
+// Gift's own `where` keeps what's spent within its amount.
+inline fn shares_add_up_to_what_is_spent(before: State, after: State, edit tx: Tx) {
+  kept =
+    tx.keeps_rule("a gift's shares add up to what's spent of it", after.shares_match_gifts(before))
+  proved require kept
+}
+
+// The claims on these two let a route's proof use what books.stet and shares.stet claim.
 fn State.shares_match_expenses(self, before: State) -> Bool {
   claim if @keeps_amounts_since(before) { result }
 
@@ -262,6 +294,46 @@ fn State.shares_match_gifts(self, before: State) -> Bool {
     totals_before: before.gifts,
     total: gift => gift.spent.units,
   )
+}
+
+// ## Reserved money and refiling
+
+inline fn treasurer_refiles(before: State, after: State, edit tx: Tx) {
+  refiles_nothing = after.expenses.all_changes(before.expenses, (_, was, now) => {
+    was is none or was?.purpose == now?.purpose
+  })
+
+  holds = refiles_nothing or (is_by_treasurer(tx) and after.has_same_money_as(before))
+  kept =
+    tx.keeps_rule("only the treasurer refiles an expense, which changes no share or amount", holds)
+  proved require kept
+}
+
+// Gifts keep their purposes, so a share only has to be checked when it grows, or when its expense
+// is refiled.
+inline fn reserved_gifts_pay_for_their_purpose(before: State, after: State, edit tx: Tx) {
+  grown_shares_suit = after.shares.all_changes(before.shares, (key, was, now) => {
+    share = now else return true
+    if key != (share.expense, share.gift) { return false }
+    if share.amount <= (was?.amount else 0) { return true }
+    after.gifts.get(share.gift) is some(gift)
+      and after.expenses.get(share.expense) is some(expense)
+      and (gift.purpose is none or gift.purpose == some(expense.purpose))
+  })
+
+  refiled_shares_suit = after.expenses.all_changes(before.expenses, (id, was, now) => {
+    if was is none or was?.purpose == now?.purpose { return true }
+    after.shares.all().under(id).keys().all(key => {
+      after.gifts.get(key.1) is some(gift)
+        and (gift.purpose is none or gift.purpose == now?.purpose)
+    })
+  })
+
+  kept = tx.keeps_rule(
+    "a reserved gift pays only for its purpose",
+    grown_shares_suit and refiled_shares_suit,
+  )
+  proved require kept
 }
 
 // ## Feeds

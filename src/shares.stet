@@ -106,7 +106,7 @@ fn State.set_amount(edit self, expense_id: Str, amount: Amount) {
 // is spent. What no other gift can pay stays where it is.
 fn State.reassign_excess(edit self, gift_id: Str, limit: Amount) {
   claim identical(@expenses, old @expenses) and @keeps_amounts_since(old self)
-  claim @keeps_terms_of(old self) and @keeps_purposes_since(old self)
+  claim @keeps_terms_of(old self) and @honors_reservations_since(old self)
   claim @keeps_spending_since(old self)
   claim @passes_over_only(old self, gift_id)
   claim @spent(gift_id) >= min(limit, (old self).spent(gift_id))
@@ -143,7 +143,7 @@ fn State.expenses_paid_by(self, gift_id: Str) -> List<Text> {
 // Reassigns `wanted` of one share to other gifts, or all that they can pay if that's less.
 fn State.reassign_share(edit self, expense_id: Str, gift_id: Str, wanted: Amount) {
   claim identical(@expenses, old @expenses) and @keeps_amounts_since(old self)
-  claim @keeps_terms_of(old self) and @keeps_purposes_since(old self)
+  claim @keeps_terms_of(old self) and @honors_reservations_since(old self)
   claim @keeps_spending_since(old self) and @passes_over_only(old self, gift_id)
   claim @only_reassigns_from(gift_id, old self)
   claim every other: Text {
@@ -255,7 +255,7 @@ fn offer_from(id: Str, gift: Gift, amount: Amount) -> Offer {
 fn State.pay(edit self, expense_id: Str, portions: [Portion]) {
   proved require every portion in portions { @may_pay(portion.offer.gift, expense_id) }
   claim @adds_to_shares(old self, expense_id, portions.sum(each => each.taken))
-  claim @keeps_terms_of(old self) and @keeps_purposes_since(old self)
+  claim @keeps_terms_of(old self) and @honors_reservations_since(old self)
   claim @keeps_spending_since(old self)
   claim @has_paid(old self, expense_id, portions)
   claim @cents_for_expense(expense_id)
@@ -263,7 +263,7 @@ fn State.pay(edit self, expense_id: Str, portions: [Portion]) {
 
   for done, portion in portions {
     invariant @adds_to_shares(old self, expense_id, portions[..done].sum(each => each.taken))
-    invariant @keeps_terms_of(old self) and @keeps_purposes_since(old self)
+    invariant @keeps_terms_of(old self) and @honors_reservations_since(old self)
     invariant @keeps_spending_since(old self)
     invariant @has_paid(old self, expense_id, portions[..done])
     invariant @cents_for_expense(expense_id)

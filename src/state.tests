@@ -149,8 +149,8 @@ test "only the treasurer appoints or dismisses a leader" {
   expect rule_broken_by("ann", state => state.leaders.remove(("roof", "lee"))) == rule
 }
 
-test "only the treasurer sets a gift's amount or giver" {
-  rule = "only the treasurer sets a gift's amount or giver"
+test "apart from a move, only the treasurer sets a gift's amount or giver" {
+  rule = "apart from a move, only the treasurer sets a gift's amount or giver"
   id = each("general", "new")
   gift = each(
     Gift { ..gift_from("bo", none), amount: 5 },

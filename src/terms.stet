@@ -53,7 +53,7 @@ spec fn State.keeps_totals_of(self, giver: Text?, before: State) -> Bool {
 }
 
 // Each share that has changed is under its own key, and each that has grown suits its gift.
-spec fn State.keeps_purposes_since(self, before: State) -> Bool {
+spec fn State.honors_reservations_since(self, before: State) -> Bool {
   every key: (Text, Text) {
     if @shares.row(key) is some(share) and before.shares.row(key) != some(share) {
       key == (share.expense, share.gift)
