@@ -1,24 +1,28 @@
 # What Your Gift Did
 
-An HTTP service that tells each giver which of the parish's work their gifts paid for.
+People who give to a church roof fund rarely hear what happened next. This HTTP service tells each
+giver which of the parish's work their gifts paid for.
 
-The treasurer records gifts, some reserved for a purpose. A purpose's leaders post news with the
-amount spent. The service assigns each expense to the oldest suitable gifts, reserved money first,
-and puts an update in the feed of everyone who paid. Other parishioners see only totals. When the work
-is done, the treasurer closes its purpose. Its givers are told, and choose where what's left goes.
-NOTES.md has the finer rules.
+The treasurer records gifts. Each is either reserved for a purpose, such as the roof, or is general
+money. A purpose's leaders post news with the amount that they spent. The service draws that expense
+from the gifts that are reserved for its purpose and then from general money, oldest first. What one
+gift pays toward one expense is its *share*, and everyone who paid gets an update in their feed. Other
+parishioners see only totals.
 
-**The totals can reveal a gift's size, though never whose it is.** They're exact and current, so
-someone who watches them sees each gift arrive or move, and a purpose with only one gift shows it
-outright. A treasurer can use someone's invitation code, and so sign in as them.
+When the work is done, the treasurer closes its purpose. Its givers are told, and each can *move* what's
+left of their gift to another purpose or to general money. The gift is then in two *parts*. NOTES.md has
+the finer rules.
 
 ## Running it
+
+Build the server and start it:
 
     stet build
     TREASURER_NAME=tess TREASURER_PASSWORD='a long password' tmp/main
 
-The first start makes the treasurer's account. It listens on 127.0.0.1:8080 and keeps its data in
-data/, unless you set `HOST`, `PORT` or `DATA`. In another shell:
+The first start makes the treasurer's account. The server listens on 127.0.0.1:8080 and keeps its data
+in data/, unless you set `HOST`, `PORT` or `DATA`. Then run this in another shell, which needs curl and
+Python:
 
 ```sh
 api=127.0.0.1:8080
@@ -37,9 +41,35 @@ curl -s $api/gifts --oauth2-bearer $tess \
 curl -s $api/purposes/$roof/expenses --oauth2-bearer $tess \
   --json '{"news": "The north side has new slates.", "amount": 60.50}'
 
-# Her feed has the news, her share of 60.50, and the 39.50 that remains.
+# Ann reads her feed.
 curl -s $api/my/feed --oauth2-bearer $(log_in ann)
 ```
+
+Her feed has one update, with the news, her share of 60.50, and the 39.50 that remains. Its ids and time
+are left out here.
+
+```json
+{
+  "items": [{
+    "id": "…", "at": "…", "reason": "posted", "expense": "…",
+    "purpose_name": "Roof", "news": "The north side has new slates.",
+    "expense_amount": 60.50, "previous_share": 0.00, "share": 60.50,
+    "gifts": [{"gift": "…", "previous_share": 0.00, "share": 60.50, "remaining": 39.50}]
+  }],
+  "next": null
+}
+```
+
+## Looking after it
+
+- **To back up the data,** stop the server and copy the whole data folder to another machine. To restore
+  it, put that copy in the folder's place while the server is stopped. It has every name and amount, so
+  keep it private.
+- **Take a backup before you upgrade.** A new release may upgrade the data as it starts, and an older
+  release may then refuse to open it.
+- **The server speaks plain HTTP,** so put a proxy with HTTPS in front of it before others use it. Set
+  `STET_BEHIND_PROXY=https`, or else everyone counts as one client for the limits on logging in. Set
+  `HOSTS` to the site's name, and have the proxy pass on `Host` and add `X-Forwarded-For`.
 
 ## Routes
 
@@ -99,116 +129,71 @@ An update whose `reason` is `closed` has null for `expense` and `expense_amount`
   bill again gets 409 `not_enough_money`, and its givers have already been told that it's canceled.
 - Undoing a gift's correction doesn't give it back its shares. Lowering the bill and raising it again
   draws them anew.
+- A closing's news can't be reworded once its purpose is reopened, even if it names a giver.
 
-## What's proved, and what isn't
+## What others can learn of a gift
 
-A *share* is what one gift pays toward one expense. A gift is *suitable* for an expense if it's general
-money, or reserved for that expense's purpose.
+- **The totals can reveal a gift's size, though never whose it is.** They're exact and current, so
+  someone who watches them sees each gift arrive or move, and a purpose with only one gift shows it
+  outright.
+- Your own share shows how much money was ahead of yours, though not whose.
+- News is shown as it's written, so nothing stops a leader or a treasurer from naming a giver in it.
+- A treasurer sees every gift, and could invite you again and use the code to sign in as you.
 
-The proofs trust the library's store and sign-in. They don't rule out a request that panics or runs
-out of time or memory, which saves nothing.
+## What's proved, and what's only tested
 
-**Proved for every route:**
-- An expense's shares add up to it, to the cent.
-- What's spent of a gift is the sum of its shares.
+The proofs trust the library's store and sign-in. They don't rule out a request that panics or runs out
+of time or memory, which saves nothing.
+
+**A giver relies on these, which are proved for every route:**
+- An expense's shares add up to it, to the cent, and what's spent of a gift is the sum of its shares.
 - A reserved gift pays only for its purpose, even if an expense is refiled.
-- A gift pays more only once every suitable gift ahead of it is used up. Reserved money goes before
-  general, then the earlier date, then the lower id. This holds at the time of paying: shares stay
-  as they are if an older gift is recorded late, or their expense is refiled.
-- No gift changes its purpose or date. A new one is dated 1900 or later, unless a move made it.
-- A gift is moved only while its purpose is closed, and only by its giver at the time, or a treasurer
-  if it has none. A treasurer can remove any gift's giver, so this doesn't stop them from moving it.
-- A move makes a new gift of just what was left, with the same giver and date. It changes no other
-  gift, and no share.
-- Gifts that are linked by moves, however distantly, have the same giver.
-- A closed purpose takes no new gift, nor a new or refiled expense, and only a treasurer changes the
-  amount of one of its expenses.
-- Only a purpose's latest closing is reworded, and only until it's reopened.
-- Changing a gift's giver or refiling an expense changes no share, and no gift's or expense's amount.
-- Apart from a move, only a treasurer records a gift, or changes its amount or giver.
-- Only a treasurer adds, closes or reopens a purpose, words its closing news, appoints a leader or
-  refiles an expense.
-- Only a treasurer or one of its purpose's leaders changes an expense, or who pays for it.
+- A gift pays more only once those that are ahead of it for that expense are used up. That holds at the
+  time of paying, and not for a gift that's recorded late or an expense that's refiled.
+- A move takes just what's left, out of a closed purpose, and a gift's parts all have one giver. Only
+  that giver moves it, or a treasurer if it has none. A treasurer can remove any gift's giver, so this
+  doesn't stop them from moving it.
 
-**Proved of the function behind a route:**
-- A gift or an expense is saved just as it was given, and a correction leaves exactly the new amount,
-  news or giver. None of those changes another gift's amount.
-- Without `part_only`, correcting a gift that a move made or took from is refused, and changes nothing.
-- Changing the giver of a gift and its parts changes nothing else in the books. Changing only the news
-  touches no gift, share or amount, and no other expense.
-- A treasurer can close or reopen any purpose, which touches no gift, share, expense or other purpose.
-- A move goes to the chosen purpose, and changes nobody's total of what they've given or have left.
-- A refiling gives the expense the chosen purpose, and changes nothing else in the books. A refused one
-  changes nothing, and nor does naming the purpose that it has.
-- An update in `/my/feed` that lists any reserved gift names the purpose of such a gift, whatever has
-  become of its expense. That they're all for one purpose is only tested.
-- A move or a refiling is refused just for the reasons that NOTES.md lists, and in that order.
-- A leader or a treasurer can post or correct an expense exactly when the suitable gifts have enough
-  left, unless its purpose is closed to that change.
-- Posting or correcting an expense leaves other expenses' shares alone. Raising one lowers no share,
-  and lowering one raises none. General money goes back before reserved, and newer before older.
-- Correcting a gift changes no expense's amount, and lowers no other gift's share. Other gifts take
-  over only what it no longer covers, starting with the expense that has the highest id. If it has no
-  other parts, or with `part_only`, the treasurer is refused only if the suitable gifts have too little
-  left to do that.
+**A giver's updates are checked on every change,** which saves nothing if the check fails. Each giver
+whose share changed gets one update for that expense, and a closing tells each of its givers once. An
+update has the true amounts, which never change, and lists only gifts that are its giver's or just were.
+That no gift is overspent is checked too.
 
-**Proved about privacy,** also of those functions. These proofs hide other people's gifts and updates.
-They treat the totals, purposes, leaders, expenses and all news as *public*, so they don't say who may
-read those.
-- `/my/feed` and `/my/gifts` depend only on what's public, and on one page of the caller's own updates
-  or gifts. The feed also depends on the purposes of the gifts that those updates list, which were the
-  caller's at the time. The store is trusted to make that page and its cursor from those rows alone.
-- `/purposes`, `/general` and a purpose's list of expenses, with its refusals, depend only on what's
-  public.
-- Whoever posts or corrects an expense gets back that expense, or one of four fixed refusals. All
-  that the gifts decide is whether there's enough money in total.
-- A move's refusal depends only on the caller, that gift and the purposes. To anyone but a treasurer,
-  someone else's gift is refused just as an unknown one is.
+**A treasurer relies on these, which are proved for every route:**
+- Apart from a move, only a treasurer records or corrects a gift. Only a treasurer adds, closes or
+  reopens a purpose, appoints a leader or refiles an expense.
+- An expense is changed only by a treasurer or one of its purpose's leaders.
+- A closed purpose takes no new gift or expense, and only a treasurer changes its expenses' amounts.
+- Changing a giver or refiling an expense changes no share, and no gift's or expense's amount.
 
-These don't cover timing, or what a change writes into a giver's own updates and gifts, such as an id.
-Nor do they stop a leader from naming a giver in the news, or the totals from showing a gift's size.
-A giver's own share shows how much money was ahead of theirs, though not whose.
+**These are proved of the function behind each route:**
+- A gift, an expense or a correction is saved just as it was given.
+- Someone who may post or correct an expense is refused only for lack of money or a closed purpose.
+- Correcting an expense leaves other expenses' shares alone, and correcting a gift changes no expense's
+  amount. A gift that has parts isn't corrected without `part_only`.
+- An update that lists reserved gifts names the purpose of one of them.
 
-**Checked on every change,** which saves nothing if it fails:
-- No more is spent of a gift than was given.
-- Each giver whose share changed gets one update for that expense, and nobody else gets one for it.
-  That includes both sides when a gift changes hands.
-- It lists just the gifts whose shares changed for them, and every amount in it is right. It goes on
-  from their last update, so the latest gives what their gifts now pay.
-- Closing an open purpose sends one `closed` update to each giver who pays toward it or has money left
-  for it, and nothing else sends one. It lists just their gifts with money left for it, and every
-  amount in it is right. It points to that closing's news.
-- An update lists only its own giver's gifts. One that they've just lost shows 0 as its share and as
-  what remains.
-- An update's amounts never change. Its news and purpose can, since it shows the latest.
+**Privacy is proved of those functions too:**
+- What you read of your feed, your gifts, the purposes and the expenses depends only on what's *public*,
+  on your own gifts and updates, and on the purposes of the gifts that those updates list.
+- Of the gifts, posting or correcting an expense shows only whether there's enough money in all. A
+  refused move shows nobody but a treasurer that someone else's gift exists.
 
-**Only tested:**
-- That each route reads and checks its inputs, passes them on with its caller, and sends what its
-  function returned. That includes each refusal's status and code.
-- That the treasurer's lists are closed to others, and a purpose's expenses to all but its leaders and
-  the treasurer.
-- That ids grow, even across a power cut or with the clock set back. "First recorded" and "latest
-  expense" rest on that.
-- The totals and each update's reason. These, the feeds and what remains of each gift are compared
-  with a model that hands out one cent at a time.
-- That a purpose's `spent` is the sum of its list, that a refiled expense stands there by when it was
-  posted, and that its updates show its new purpose unless they list a reserved gift. These are
-  compared with the model too.
-- That a giver, a leader and a stranger are sent the same bytes whoever gave the rest, and however
-  it was split. The stories have general money, corrections, lowered gifts, refusals, a closing and
-  moves.
-- That a giver is sent the same bytes whoever a gift went to or came from, and whatever else they gave.
-- That every feed and list has an expense's or a closing's latest wording, and that a refused
-  correction saves neither its news nor its amount.
-- The count and total that `has_parts` gives, and its place among the refusals.
-- That the treasurer's `?giver=` lists just that person's gifts, or else is refused.
-- Which new gifts, changes of giver and purposes' names are accepted.
-- That older data still works: dates and names that were saved before their limits, purposes from before
-  they could be closed, closings that shared their news, and updates for a bill that was refiled.
-- That the feed doesn't say who posted the news.
-- That a code works until it's used or replaced, or the treasurer who made it is shut out.
-- Appointing treasurers, races, retries and crashes.
-- Size. One expense can draw on 200,000 gifts, which takes four to eight seconds, and a gift can change
-  hands or be canceled after paying for 5,000 expenses with the longest news. Closing a purpose with
-  that many gifts, or refiling such an expense, takes under a second. slow/largest.sh runs that size,
-  and the gate a quarter of it.
+Those proofs count the totals, purposes, leaders, expenses and all news as public, so they don't say who
+may read those. They trust the store to make a page and its cursor from your rows alone. They don't cover
+timing, or what a change writes into your own updates and gifts, such as an id.
+
+**The rest is only tested:**
+- Each route checks its inputs, passes them on with its caller, and sends its function's answer with the
+  right status. The treasurer's lists are closed to others, and a purpose's expenses to all but its
+  leaders and the treasurer.
+- Feeds, totals and what remains of each gift agree with a model that hands out a cent at a time. That
+  covers each update's reason and latest news, and that its reserved gifts have one purpose.
+- A giver, a leader and a stranger are sent the same bytes whoever gave the rest, however it was split.
+- Ids grow despite power cuts and a clock that's set back. The order of one day's gifts rests on that.
+- Invitations, appointing treasurers, retries, races and crashes work as described.
+- Earlier releases' data still works, even with names and dates that would now be refused.
+- One expense can draw on 200,000 gifts, which takes four to eight seconds.
+
+`stet prove --list-claims` lists the claims on each function, and src/rules.stet has the rules for every
+route. To check it all, run `stet prove --thorough`, `stet test --thorough --scripts` and slow/largest.sh.
