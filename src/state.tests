@@ -1,8 +1,12 @@
 // These tests break each rule in `State.rules` on purpose. The routes never do, so nothing else
 // would notice if a rule were weakened or removed.
 
-fn gift_from(giver: Str, purpose: Text?) -> Gift {
+fn gift_from(giver: Text?, purpose: Text?) -> Gift {
   Gift { giver, purpose, received_on: time.date(Moment.epoch()), amount: 100 }
+}
+
+fn gift_in(year: time.Year) -> Gift {
+  Gift { ..gift_from("bo", none), received_on: time.Date { year, month: 1, day: 3 } }
 }
 
 fn update_about(gift: Str) -> Update {
@@ -49,6 +53,21 @@ fn State.refile(edit self, id: Str, purpose: Str) {
   @expenses.put(id, Expense { ..@expense(id), purpose })
 }
 
+fn State.close_roof(edit self) {
+  _ = @purposes.update("roof", roof => {
+    roof.is_closed = true
+    roof.latest_closing += 1
+  })
+
+  @closing_news.put(("roof", @latest_closing("roof")), "Done")
+}
+
+fn closed_sample() -> State {
+  var state = sample()
+  state.close_roof()
+  state
+}
+
 // Returns the rule that `user_id` breaks by making this edit to the sample, or "" if there's none.
 // Tess is the treasurer.
 fn rule_broken_by(user_id: Str, make_edit: fn(edit State)) -> Text {
@@ -63,6 +82,8 @@ fn rule_broken_from(before: State, user_id: Str, make_edit: fn(edit State)) -> T
   if tx.broken_rule is some(broken) { "{broken.text()}" } else { "" }
 }
 
+// ## Purposes
+
 test "only the treasurer changes a purpose, and it keeps its name" {
   rule = "only the treasurer changes a purpose, and it keeps its name"
   bells = Purpose { name: "Bells" }
@@ -74,22 +95,17 @@ test "only the treasurer changes a purpose, and it keeps its name" {
   expect rule_broken_by("lee", state => state.close_roof()) == rule
 }
 
-fn State.close_roof(edit self) {
-  _ = @purposes.update("roof", roof => {
-    roof.is_closed = true
-    roof.latest_closing += 1
-  })
-
-  @closing_news.put(("roof", @latest_closing("roof")), "Done")
+test "only the treasurer appoints or dismisses a leader" {
+  rule = "only the treasurer appoints or dismisses a leader"
+  leader = Leader { since: Moment.epoch() }
+  expect rule_broken_by("tess", state => state.leaders.put(("roof", "ann"), leader)) == ""
+  expect rule_broken_by("lee", state => state.leaders.put(("roof", "ann"), leader)) == rule
+  expect rule_broken_by("ann", state => state.leaders.remove(("roof", "lee"))) == rule
 }
+
+// ## Closings
 
 fn State.reword_closing(edit self, closing: Int) { @closing_news.put(("roof", closing), "Dry") }
-
-fn closed_sample() -> State {
-  var state = sample()
-  state.close_roof()
-  state
-}
 
 test "only the treasurer words closing news, and it's never removed" {
   rule = "only the treasurer words closing news, and it's never removed"
@@ -134,54 +150,14 @@ test "a closed purpose takes nothing new, and only the treasurer changes its exp
     == rule
 
   var paid = closed_sample()
-  paid.gifts.insert("plate", Gift { ..gift_from("", none), giver: none })
+  paid.gifts.insert("plate", gift_from(none, none))
   paid.add_share("roof work", "plate", 5)
   lowered: Amount = each(0, 4.99)
   expect rule_broken_from(paid, "tess", state => state.lower_to("roof work", lowered)) == ""
   expect rule_broken_from(paid, "lee", state => state.lower_to("roof work", lowered)) == rule
 }
 
-test "only the treasurer appoints or dismisses a leader" {
-  rule = "only the treasurer appoints or dismisses a leader"
-  leader = Leader { since: Moment.epoch() }
-  expect rule_broken_by("tess", state => state.leaders.put(("roof", "ann"), leader)) == ""
-  expect rule_broken_by("lee", state => state.leaders.put(("roof", "ann"), leader)) == rule
-  expect rule_broken_by("ann", state => state.leaders.remove(("roof", "lee"))) == rule
-}
-
-test "apart from a move, only the treasurer sets a gift's amount or giver" {
-  rule = "apart from a move, only the treasurer sets a gift's amount or giver"
-  id = each("general", "new")
-  gift = each(
-    Gift { ..gift_from("bo", none), amount: 5 },
-    Gift { ..gift_from("bo", none), giver: none },
-    gift_from("ann", none),
-  )
-  expect rule_broken_by("tess", state => state.gifts.put(id, gift)) == ""
-  expect rule_broken_by("bo", state => state.gifts.put(id, gift)) == rule
-}
-
-fn gift_in(year: time.Year) -> Gift {
-  Gift { ..gift_from("bo", none), received_on: time.Date { year, month: 1, day: 3 } }
-}
-
-test "a new gift is dated 1900 or later" {
-  expect rule_broken_by("tess", state => state.gifts.put("new", gift_in(1900))) == ""
-  expect rule_broken_by("tess", state => state.gifts.put("new", gift_in(each(27, 1899))))
-    == "a new gift is dated 1900 or later"
-}
-
-test "a gift keeps its purpose, date and origin" {
-  rule = "a gift keeps its purpose, date and origin"
-  later = Gift { ..gift_from("bo", none), received_on: time.date(Moment.epoch() + 24h) }
-  changed = each(gift_from("bo", some("roof")), later, Gift {
-    ..gift_from("bo", none),
-    moved_from: "for roof",
-  })
-
-  expect rule_broken_by("tess", state => state.gifts.put("general", changed)) == rule
-  expect rule_broken_by("tess", state => state.gifts.remove("general")) == rule
-}
+// ## Moves
 
 // Moves the gift for the roof to general money.
 fn State.move_for_roof(edit self) {
@@ -226,6 +202,35 @@ test "a move takes just what's left, and changes nothing else" {
   expect rule_broken_by_move_and("rest", gift => { gift.spent = 0.01 }) == rule_on_moves
 }
 
+// ## Gifts
+
+test "apart from a move, only the treasurer sets a gift's amount or giver" {
+  rule = "apart from a move, only the treasurer sets a gift's amount or giver"
+  id = each("general", "new")
+  gift =
+    each(Gift { ..gift_from("bo", none), amount: 5 }, gift_from(none, none), gift_from("ann", none))
+  expect rule_broken_by("tess", state => state.gifts.put(id, gift)) == ""
+  expect rule_broken_by("bo", state => state.gifts.put(id, gift)) == rule
+}
+
+test "a new gift is dated 1900 or later" {
+  expect rule_broken_by("tess", state => state.gifts.put("new", gift_in(1900))) == ""
+  expect rule_broken_by("tess", state => state.gifts.put("new", gift_in(each(27, 1899))))
+    == "a new gift is dated 1900 or later"
+}
+
+test "a gift keeps its purpose, date and origin" {
+  rule = "a gift keeps its purpose, date and origin"
+  later = Gift { ..gift_from("bo", none), received_on: time.date(Moment.epoch() + 24h) }
+  changed = each(gift_from("bo", some("roof")), later, Gift {
+    ..gift_from("bo", none),
+    moved_from: "for roof",
+  })
+
+  expect rule_broken_by("tess", state => state.gifts.put("general", changed)) == rule
+  expect rule_broken_by("tess", state => state.gifts.remove("general")) == rule
+}
+
 test "a change of giver changes no share or amount" {
   rule = "a change of giver changes no share or amount"
   from_ann = gift_from("ann", none)
@@ -237,6 +242,8 @@ test "a change of giver changes no share or amount" {
   }) == rule
 }
 
+// ## Expenses
+
 test "only its leaders change an expense, and it's never removed" {
   rule = "only its leaders change an expense, and it's never removed"
   expect rule_broken_by("lee", state => state.add_share("roof work", "general", 5)) == ""
@@ -245,23 +252,11 @@ test "only its leaders change an expense, and it's never removed" {
   expect rule_broken_by("tess", state => state.expenses.remove("roof work")) == rule
 }
 
-test "only the treasurer refiles an expense, which changes no share or amount" {
-  rule = "only the treasurer refiles an expense, which changes no share or amount"
-  var before = sample()
-  before.leaders.insert(("organ", "lee"), Leader { since: Moment.epoch() })
-  expect rule_broken_from(before, "tess", state => state.refile("roof work", "organ")) == ""
-  expect rule_broken_from(before, "lee", state => state.refile("roof work", "organ")) == rule
-  expect rule_broken_by("tess", state => {
-    state.refile("roof work", "organ")
-    state.add_share(each("roof work", "organ work"), "general", 5)
-  }) == rule
-}
-
 // Returns the rule that `user_id` breaks by having another gift pay for this expense.
 fn rule_broken_by_swapping(user_id: Str, expense: Str) -> Text {
   var before = sample()
-  before.gifts.insert("plate", Gift { ..gift_from("", none), giver: none })
-  before.gifts.insert("box", Gift { ..gift_from("", none), giver: none })
+  before.gifts.insert("plate", gift_from(none, none))
+  before.gifts.insert("box", gift_from(none, none))
   before.add_share(expense, "plate", 5)
   rule_broken_from(before, user_id, state => {
     state.change_share(expense, "plate", -5)
@@ -277,6 +272,8 @@ test "only an expense's leaders change who pays for it" {
   expect rule_broken_by_swapping("ann", "roof work") == rule
 }
 
+// ## Shares
+
 test "an expense's shares add up to it" {
   expect rule_broken_by("tess", state => {
     state.add_share("roof work", "general", 5)
@@ -291,6 +288,20 @@ test "a gift's shares add up to what's spent of it" {
   }) == "a gift's shares add up to what's spent of it"
 }
 
+// ## Reserved money and refiling
+
+test "only the treasurer refiles an expense, which changes no share or amount" {
+  rule = "only the treasurer refiles an expense, which changes no share or amount"
+  var before = sample()
+  before.leaders.insert(("organ", "lee"), Leader { since: Moment.epoch() })
+  expect rule_broken_from(before, "tess", state => state.refile("roof work", "organ")) == ""
+  expect rule_broken_from(before, "lee", state => state.refile("roof work", "organ")) == rule
+  expect rule_broken_by("tess", state => {
+    state.refile("roof work", "organ")
+    state.add_share(each("roof work", "organ work"), "general", 5)
+  }) == rule
+}
+
 test "a reserved gift pays only for its purpose" {
   rule = "a reserved gift pays only for its purpose"
   expect rule_broken_by("tess", state => state.add_share("roof work", "for roof", 5)) == ""
@@ -302,11 +313,13 @@ test "a refiling doesn't make a reserved gift pay for another purpose" {
   before.add_share("roof work", "general", 5)
   expect rule_broken_from(before, "tess", state => state.refile("roof work", "organ")) == ""
 
-  before.gifts.insert("plate", Gift { ..gift_from("", some("roof")), giver: none })
+  before.gifts.insert("plate", gift_from(none, some("roof")))
   before.add_share("roof work", each("for roof", "plate"), 0.01)
   expect rule_broken_from(before, "tess", state => state.refile("roof work", "organ"))
     == "a reserved gift pays only for its purpose"
 }
+
+// ## Feeds
 
 test "an update is only about its giver's gifts, and never changes" {
   rule = "an update is only about its giver's gifts, and never changes"
