@@ -53,7 +53,7 @@ test "a gift whose giver is changed keeps its place, and only its present giver 
   })
 }
 
-test "a change of giver's updates list only that gift, while their totals cover all of each giver's" {
+test "a change of giver's updates list only that gift, and their totals cover all of a giver's" {
   with_server(() => {
     Parish { tess, ann, bo, lee, roof, .. } = set_up_parish()
     _ = record_gift(tess, ann, 30, roof, on: "2027-01-02")
@@ -118,7 +118,7 @@ test "a gift can go to someone who hasn't joined yet, and their update waits for
   })
 }
 
-test "whatever fails, a gift whose giver is changed twice as it's spent ends with one, who is told" {
+test "whatever fails, a gift that gets two new givers as it's spent ends with one, who is told" {
   with_server(() => {
     Parish { tess, ann, bo, lee, roof, .. } = set_up_parish()
     gift = record_gift(tess, ann, 100)

@@ -65,7 +65,7 @@ test "the treasurer appoints and dismisses a purpose's leaders" {
   })
 }
 
-test "a leader may be appointed before joining, unlike a treasurer, and stays one if invited again" {
+test "a leader, unlike a treasurer, needn't have joined, and stays one if invited again" {
   with_server(() => {
     Parish { tess, ann, roof, .. } = set_up_parish()
     _ = record_gift(tess, ann, 100, on: "2027-01-02")
