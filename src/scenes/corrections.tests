@@ -150,7 +150,9 @@ test "a lowered gift keeps the share that nothing else may pay, and gives up an 
 
 test "a gift isn't lowered by reassigning other gifts' shares, until their bill is drawn anew" {
   with_server(() => {
-    Parish { tess, ann, bo, lee, max, roof, heating } = set_up_parish()
+    parish = set_up_parish()
+    Parish { tess, ann, bo, lee, roof, heating } = parish
+    max = parish.appoint_max()
     from_ann = record_gift(tess, ann, 50, on: "2027-01-02")
     _ = record_gift(tess, bo, 50, on: "2027-01-03")
     oil = spend(max.client, heating, 50).text_at("id")

@@ -13,7 +13,7 @@ with scenarios
 
 test "an expense takes reserved money first, then general money, and the oldest of each first" {
   with_server(() => {
-    Parish { tess, ann, bo, lee, roof, heating, .. } = set_up_parish()
+    Parish { tess, ann, bo, lee, roof, heating } = set_up_parish()
     _ = record_gift(tess, ann, 500, heating, on: "2027-01-01")
     _ = record_gift(tess, ann, 70, on: "2027-01-03")
     _ = record_gift(tess, bo, 10, on: "2027-01-02")

@@ -5,25 +5,30 @@ import ./client {
   spend,
 }
 
-// Tess is the treasurer, Lee leads the roof, and Max leads the heating. Nothing has been given.
+// Tess is the treasurer, and Lee leads the roof. Nothing has been given. Keep this small, since the
+// longer a scene is, the fewer orders of its races are tried.
 pub data Parish {
   tess: TestClient,
   ann: Parishioner,
   bo: Parishioner,
   lee: Parishioner,
-  max: Parishioner,
   roof: Text,
   heating: Text,
 }
 
 pub fn set_up_parish() -> Parish {
   tess = log_in("tess")
-  (ann, bo) = (joined(tess, "ann"), joined(tess, "bo"))
-  (lee, max) = (joined(tess, "lee"), joined(tess, "max"))
+  (ann, bo, lee) = (joined(tess, "ann"), joined(tess, "bo"), joined(tess, "lee"))
   (roof, heating) = (add_purpose(tess, "Roof"), add_purpose(tess, "Heating"))
   appoint_leader(tess, roof, lee.id)
-  appoint_leader(tess, heating, max.id)
-  Parish { tess, ann, bo, lee, max, roof, heating }
+  Parish { tess, ann, bo, lee, roof, heating }
+}
+
+// Max joins, and leads the heating.
+pub fn Parish.appoint_max(self) -> Parishioner {
+  max = joined(@tess, "max")
+  appoint_leader(@tess, @heating, max.id)
+  max
 }
 
 pub data Appeal { cy: Parishioner, from_ann: Text, from_bo: Text, slates: Text }

@@ -104,7 +104,7 @@ test "canceling a moved gift is refused, and the treasurer is told of its parts"
 
 test "one part is corrected only with part_only, which other gifts may have or not" {
   with_server(() => {
-    Parish { tess, ann, bo, lee, roof, heating, .. } = set_up_parish()
+    Parish { tess, ann, bo, lee, roof, heating } = set_up_parish()
     from_ann = record_gift(tess, ann, 100, roof, on: "2027-01-02")
     expect spend(lee.client, roof, 40).status() == 201 and close(tess, roof).status() == 200
     moved = move(ann.client, from_ann, none).text_at("id")

@@ -64,8 +64,8 @@ test "a start with a new TREASURER_NAME adds a treasurer, who can let the first 
     una = log_in("una")
     expect column(una.get("/gifts"), "id") == json.quote(gift)
     people = una.get("/people")
-    expect column(people, "name") == `"tess" "ann" "bo" "lee" "max" "una"`
-    expect column(people, "is_treasurer") == "true false false false false true"
+    expect column(people, "name") == `"tess" "ann" "bo" "lee" "una"`
+    expect column(people, "is_treasurer") == "true false false false true"
 
     expect invite_again(una, tess_id).status() == 403
     expect una.delete("/treasurers/{tess_id}").status() == 204

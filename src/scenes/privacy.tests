@@ -143,7 +143,7 @@ test "general money, a correction, a lowered gift and a refusal don't show who g
   set_time_limit(5m)
   others = each(Others.all)
   two_worlds.run(with_server, worlds => {
-    Parish { tess, ann, bo, lee, roof, heating, .. } = set_up_parish()
+    Parish { tess, ann, bo, lee, roof, heating } = set_up_parish()
     (cy, di) = (invite(tess, "cy").text_at("id"), invite(tess, "di").text_at("id"))
     givers: List<Text> = match others {
       :one_giver => [cy]
@@ -222,7 +222,7 @@ test "a giver can't tell whom a gift went to or came from, or what else they gav
 test "a giver can't tell from a closing or a move who gave the rest, or in what amounts" {
   set_time_limit(5m)
   two_worlds.run(with_server, worlds => {
-    Parish { tess, ann, bo, lee, roof, heating, .. } = set_up_parish()
+    Parish { tess, ann, bo, lee, roof, heating } = set_up_parish()
     cy = joined(tess, "cy")
     own = record_gift(tess, bo, 20, roof, on: "2027-02-02")
     _ = worlds.secretly_either(

@@ -57,7 +57,8 @@ test "a refiled expense is the same bill, and its updates show its new purpose" 
 test "only the treasurer refiles, and a refusal or the same purpose changes nothing" {
   with_server(() => {
     parish = set_up_parish()
-    Parish { tess, ann, lee, max, roof, heating, .. } = parish
+    Parish { tess, ann, lee, roof, heating, .. } = parish
+    max = parish.appoint_max()
     boiler = parish.misfile_boiler()
     appoint_leader(tess, heating, lee.id)
     before = parish.snapshot(boiler)
@@ -80,7 +81,8 @@ test "only the treasurer refiles, and a refusal or the same purpose changes noth
 test "a refiled expense is listed by when it was posted, and is its new leaders' to correct" {
   with_server(() => {
     parish = set_up_parish()
-    Parish { tess, bo, lee, max, roof, heating, .. } = parish
+    Parish { tess, bo, lee, roof, heating, .. } = parish
+    max = parish.appoint_max()
     boiler = parish.misfile_boiler()
     expect spend(max.client, heating, 10, "Oil").status() == 201
     expect refile(tess, boiler, heating).status() == 200
@@ -104,7 +106,8 @@ test "raising a refiled expense draws on its new purpose's reserved money, and n
   is_given_first = each(false, true)
   with_server(() => {
     parish = set_up_parish()
-    Parish { tess, ann, bo, lee, max, roof, heating } = parish
+    Parish { tess, ann, bo, lee, roof, heating } = parish
+    max = parish.appoint_max()
     boiler = parish.misfile_boiler()
     _ = record_gift(tess, lee, 50, roof, on: "2027-01-01")
     if not is_given_first { expect refile(tess, boiler, heating).status() == 200 }
@@ -149,7 +152,8 @@ test "an expense may leave a closed purpose but not join one, and counts in its 
 test "a canceled expense can be refiled, and then raised again" {
   with_server(() => {
     parish = set_up_parish()
-    Parish { tess, ann, bo, lee, max, heating, .. } = parish
+    Parish { tess, ann, bo, lee, heating, .. } = parish
+    max = parish.appoint_max()
     boiler = parish.misfile_boiler()
     expect correct(lee.client, "/expenses/{boiler}", 0).status() == 200
     refiled = refile(tess, boiler, heating)
